@@ -1,0 +1,3 @@
+// A paged store for enormous integer sequences.
+
+pub module
