@@ -1,0 +1,56 @@
+// A fixed number of page-sized sheets, laid end to end so that a term is one index away.
+
+// What's known of one term.
+pub type Cell = unknown | value(Int)
+
+type Mark = unknown | value
+
+// `filled` counts the cells before the sheet's first unknown one.
+pub data Progress { filled: Size = 0 }
+
+pub type Bank {
+  page_size: Size,
+  values: List<Int>,
+  marks: List<Mark>,
+  pub readonly progress: List<Progress>,
+}
+
+pub fn Bank.new(sheets: Size, page_size: Size) -> Bank {
+  Bank {
+    page_size,
+    values: List.filled(sheets * page_size, 0),
+    marks: List.filled(sheets * page_size, Mark.unknown),
+    progress: List.filled(sheets, Progress {}),
+  }
+}
+
+// Returns the position of a sheet's first cell.
+pub fn Bank.start(self, sheet: Int) -> Int { sheet * @page_size }
+
+pub inline fn Bank.cell(self, at: Int) -> Cell {
+  match @marks[at] {
+    :unknown => :unknown
+    :value => :value(@values[at])
+  }
+}
+
+pub inline fn Bank.put_value(edit self, at: Int, value: Int) {
+  @values[at] = value
+  @marks[at] = :value
+}
+
+// Notes that a sheet's cells from offset `first` up to `end` are now all known.
+pub fn Bank.note_filled(edit self, sheet: Int, first: Size, end: Size) {
+  marks = @marks[@start(sheet)..@start(sheet + 1)]
+  edit progress = @progress[sheet]
+  if first <= progress.filled { progress.filled = max(progress.filled, end) }
+  while progress.filled < marks.size and marks[progress.filled] is not :unknown {
+    progress.filled += 1
+  }
+}
+
+pub fn Bank.erase(edit self, sheet: Int) {
+  start = @start(sheet)
+  @marks[start..start + @page_size].fill(:unknown)
+  @progress[sheet] = Progress {}
+}

@@ -1,0 +1,84 @@
+// Knows where each page is, and makes room in memory by evicting the least recently used one.
+
+import ./bank { Bank, Cell }
+import ./options { Options }
+import ./recency { Recency }
+
+// What has happened to a sequence's pages since it was made.
+pub data Stats {
+  // Evicted pages that were thrown away.
+  drops: Int = 0,
+}
+
+type Location { frame: u32? = none }
+
+pub type Pager {
+  pub readonly length: Size,
+  pub readonly page_size: Size,
+  shift: Int where 0 <= it < 64,
+  locations: List<Location>,
+  // Each of its sheets is a frame.
+  pub memory: Bank,
+  page_in_frame: List<Int?>,
+  recency: Recency,
+  pub stats: Stats = Stats {},
+}
+
+pub fn Pager.new(length: Size, options: Options) -> Pager {
+  Pager {
+    length,
+    page_size: options.page_size,
+    shift: options.page_size.trailing_zeros(),
+    locations: List.filled(length.ceil_div(options.page_size), Location {}),
+    memory: Bank(options.memory_pages, options.page_size),
+    page_in_frame: List<Int?>.filled(options.memory_pages, none),
+    recency: Recency(options.memory_pages),
+  }
+}
+
+pub fn Pager.page_count(self) -> Size { @locations.size }
+pub inline fn Pager.page_of(self, term: Int) -> Int { term >> @shift }
+pub fn Pager.first_term(self, page: Int) -> Int { page * @page_size }
+
+// Returns the term after a page's last one. The last page may be short.
+pub fn Pager.end_term(self, page: Int) -> Int { min(@first_term(page + 1), @length) }
+
+// Returns the position in memory of a term whose page is in the given frame.
+pub fn Pager.position(self, frame: Int, term: Int) -> Int {
+  @memory.start(frame) + (term & (@page_size - 1))
+}
+
+// Returns the frame that holds a page, or none if its terms have to be computed.
+pub fn Pager.find(edit self, page: Int) -> Int? {
+  frame = Int(try @locations[page].frame)
+  @recency.touch(frame)
+  frame
+}
+
+// Returns the frame that holds a page, and gives it a blank one if it has none.
+pub fn Pager.open(edit self, page: Int) -> Int {
+  if @find(page) is some(frame) { return frame }
+
+  frame = @assign_frame(page)
+  @memory.erase(frame)
+  frame
+}
+
+pub fn Pager.cell(edit self, term: Int) -> Cell {
+  frame = @find(@page_of(term)) else return :unknown
+  @memory.cell(@position(frame, term))
+}
+
+fn Pager.assign_frame(edit self, page: Int) -> Int {
+  frame = @recency.oldest
+  if @page_in_frame[frame] is some(evicted) { @evict(evicted) }
+  @page_in_frame[frame] = page
+  @locations[page].frame = u32(frame)
+  @recency.touch(frame)
+  frame
+}
+
+fn Pager.evict(edit self, page: Int) {
+  @locations[page].frame = none
+  @stats.drops += 1
+}

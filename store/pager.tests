@@ -1,0 +1,25 @@
+fn Pager.put(edit self, term: Int, value: Int) {
+  frame = @open(@page_of(term))
+  @memory.put_value(@position(frame, term), value)
+}
+
+test "a full memory drops the page that has gone unused for longest" {
+  var pager = Pager(100, Options { page_size: 4, memory_pages: 2 })
+  pager.put(1, 10)
+  pager.put(5, 50)
+  expect pager.cell(1) == :value(10)
+  pager.put(8, 80)
+  expect pager.cell(5) == :unknown and pager.stats.drops == 1
+  expect pager.cell(1) == :value(10) and pager.cell(8) == :value(80)
+}
+
+test "a reused frame shows nothing of the page that it held" {
+  var pager = Pager(100, Options { page_size: 4, memory_pages: 2 })
+  for term in [1, 5, 8] { pager.put(term, 1) }
+  expect pager.cell(9) == :unknown
+}
+
+test "the last page ends with the sequence" {
+  pager = Pager(10, Options { page_size: 4, memory_pages: 2 })
+  expect pager.page_count() == 3 and pager.first_term(2) == 8 and pager.end_term(2) == 10
+}
