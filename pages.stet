@@ -1,3 +1,40 @@
-// A paged store for enormous integer sequences.
+// A paged store for enormous integer sequences. It presents a sequence as one array, and fills the
+// pages that are missing by a formula that's passed with each read.
 
 pub module
+
+import ./store/filler { Filler }
+import ./store/options
+import ./store/pager
+import ./store/problem
+import ./store/terms
+
+pub type Fault = terms.Fault
+pub type FrameCount = options.FrameCount
+pub type Options = options.Options
+pub type PageSize = options.PageSize
+pub type Problem = problem.Problem
+pub type Reference = problem.Reference
+pub type Stats = pager.Stats
+pub type Terms = terms.Terms
+
+// The terms from 0 up to, but not including, `length`.
+pub unique type Sequence { pub readonly length: Size, filler: Filler }
+
+// Allocates all the memory that the sequence will ever use.
+pub fn Sequence.new(length: Size, settings: Options = Options {}) -> Sequence {
+  Sequence { length, filler: Filler(length, settings) }
+}
+
+// Returns a term. `formula(n, terms)` computes term n, and reads others by `terms.get`. Pass the
+// same formula with every read of one sequence. It may be run many times, and for any earlier term.
+pub fn Sequence.get<E>(
+  edit self,
+  term: Int,
+  formula: pure fn(Int, edit Terms) -> Int fails Fault | E,
+) -> Int fails Problem | E {
+  if not 0 <= term < @length { fail Problem.no_such_term(term) }
+  @filler.get(term, formula)
+}
+
+pub fn Sequence.stats(self) -> Stats { @filler.pager().stats }

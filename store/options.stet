@@ -10,4 +10,7 @@ pub data Options {
   page_size: PageSize = 4096,
   // How many pages memory holds.
   memory_pages: FrameCount = 1024,
+  // The stack has an entry for each page, which is enough for a chain that runs through all of
+  // them, and this many more. A term that reads a later one takes an entry of its own.
+  spare_depth: Size = 65_536,
 }

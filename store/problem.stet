@@ -1,0 +1,21 @@
+// Why a read can fail, apart from the formula's own failures.
+
+pub type Problem =
+  // The term that was asked for isn't in the sequence.
+  | no_such_term(Int)
+  // The formula for one term read another that isn't in the sequence.
+  | bad_reference(Reference)
+  // The terms that were waiting for each other didn't fit on the stack.
+  | too_deep
+
+pub data Reference { term: Int, reads: Int }
+
+Problem is Shown {
+  fn text(self) -> Text {
+    match self {
+      :no_such_term(term) => "the sequence has no term {term}"
+      :bad_reference(bad) => "term {bad.term} reads term {bad.reads}, which isn't in the sequence"
+      :too_deep => "a chain of terms is too long for the stack, so raise spare_depth"
+    }
+  }
+}

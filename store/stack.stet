@@ -1,0 +1,40 @@
+// The explicit stack. Each job on it is waiting for a term that the job above it will find.
+
+import ./problem { Problem }
+
+// A job finds its goal by filling the terms from `cursor` up to `end`, which are on one page.
+pub data Job {
+  goal: Int,
+  cursor: Int,
+  end: Int,
+  // No job above this one fills ahead of need at or after this term.
+  limit: Int,
+}
+
+pub type Stack { jobs: List<Job>, pub readonly depth: Size = 0 }
+
+pub fn Stack.new(capacity: Size) -> Stack {
+  Stack { jobs: List.filled(capacity, Job { goal: 0, cursor: 0, end: 0, limit: 0 }) }
+}
+
+pub fn Stack.top(self) -> edit Job fails nothing { @jobs[@depth - 1] }
+
+// Replaces whatever is on the stack with one job.
+pub fn Stack.start(edit self, goal: Int, first: Int, end: Int) {
+  @jobs[0] = Job { goal, cursor: first, end, limit: end }
+  @depth = 1
+}
+
+// Adds a job for a term that the top job has read. Its page runs from `page_start` to `page_end`.
+//
+// The job fills as much of the page as comes before every waiting term. A later term is computed
+// alone, because its neighbors may need the terms that are waiting, or lead ever further ahead.
+pub fn Stack.push(edit self, goal: Int, page_start: Int, page_end: Int) {
+  limit = min(@top().limit, @top().cursor)
+  (cursor, end) = if goal < limit { (page_start, min(page_end, limit)) } else { (goal, goal + 1) }
+  if @depth == @jobs.size { fail Problem.too_deep }
+  @jobs[@depth] = Job { goal, cursor, end, limit }
+  @depth += 1
+}
+
+pub fn Stack.pop(edit self) { @depth -= 1 }

@@ -1,0 +1,14 @@
+// Formulas and settings that several tests share.
+
+import pages { Options, Terms }
+
+pub const tiny = Options { page_size: 4, memory_pages: 2 }
+
+pub fn triangular(n: Int, edit a: Terms) -> Int {
+  if n == 0 { 0 } else { a.get(n - 1) + n }
+}
+
+// It panics at term 93, which doesn't fit in an Int.
+pub fn fibonacci(n: Int, edit a: Terms) -> Int {
+  if n < 2 { n } else { a.get(n - 1) + a.get(n - 2) }
+}

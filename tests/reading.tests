@@ -1,0 +1,63 @@
+import pages { Options, Problem, Reference, Sequence, Terms }
+import ./formulas { fibonacci, tiny, triangular }
+
+test "a term has the same value after its page has been dropped" {
+  var sequence = Sequence(100, tiny)
+  for n in [99, 3, 50, 99, 0, 51] { expect sequence.get(n, triangular) == n * (n + 1) / 2 }
+  expect sequence.stats().drops > 0
+}
+
+test "the formula isn't run past the term that's asked for" {
+  var sequence = Sequence(1000)
+  expect sequence.get(92, fibonacci) == 7_540_113_804_746_346_429
+}
+
+test "a chain of 200,000 faults doesn't overflow the program's stack" {
+  var sequence = Sequence(200_000, Options { page_size: 1, memory_pages: 2, spare_depth: 0 })
+  expect sequence.get(199_999, triangular) == 19_999_900_000
+}
+
+test "a term outside the sequence is refused" {
+  length = each(0, 1, 10)
+  term = each(-1, length, Int.max_value(), Int.min_value())
+  var sequence = Sequence(length, tiny)
+  expect sequence.get(term, triangular) fails Problem.no_such_term(term)
+}
+
+test "a formula that reads outside the sequence is reported" {
+  reads = each(-1, 10, 11, 12, Int.max_value(), Int.min_value())
+  var sequence = Sequence(10, tiny)
+  expect sequence.get(9, (n, edit a) => if n == 9 {
+    a.get(8) + a.get(reads)
+  } else {
+    n
+  }) fails Problem.bad_reference(Reference { term: 9, reads })
+}
+
+// The number of steps that the 3n + 1 rule takes to reach 1.
+fn collatz(n: Int, edit a: Terms) -> Int {
+  if n <= 1 { 0 } else if n % 2 == 0 { 1 + a.get(n / 2) } else { 1 + a.get(3 * n + 1) }
+}
+
+test "a term may read a later one" {
+  var sequence = Sequence(10_000, Options { page_size: 16, memory_pages: 8 })
+  expect sequence.get(27, collatz) == 111
+}
+
+test "a chain of later terms that doesn't fit on the stack is reported" {
+  var sequence = Sequence(100, Options { ..tiny, spare_depth: 5 })
+  expect sequence.get(0, (n, edit a) => if n == 99 {
+    0
+  } else {
+    a.get(n + 1) + 1
+  }) fails Problem.too_deep
+}
+
+test "a formula that catches a fault can't store a wrong value" {
+  var sequence = Sequence(100, tiny)
+  expect sequence.get(99, (n, edit a) => if n == 0 {
+    0
+  } else {
+    (a.get(n - 1) catch _ { -5 }) + 1
+  }) == 99
+}
