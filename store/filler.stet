@@ -6,6 +6,7 @@
 import ./options { Options }
 import ./pager { Pager }
 import ./problem { Problem, Reference }
+import ./replay { Bookmark }
 import ./stack { Job, Stack }
 import ./terms { Fault, Terms }
 
@@ -29,13 +30,14 @@ pub fn Filler.get<E>(
 ) -> Int fails Problem | E {
   if @terms.pager.cell(term) is :value(value) { return value }
 
+  @terms.replay.forget_from(0)
   @stack.start(term, @pager().first_term(@pager().page_of(term)), term + 1)
   loop {
     if @skip_known_terms() {
       @work_on_top_job(formula)
     } else if @terms.pager.cell(@stack.top().goal) is :value(value) {
-      @stack.pop()
-      if @stack.depth == 0 { return value }
+      if @stack.depth == 1 { return value }
+      @hand_down(value)
     } else {
       // The goal was computed, but its page was evicted while the job waited for another.
       edit job = @stack.top()
@@ -46,30 +48,45 @@ pub fn Filler.get<E>(
 
 // Moves the top job to its next unknown term, and returns whether it has one.
 fn Filler.skip_known_terms(edit self) -> Bool {
-  edit job = @stack.top()
-  edit pager = @terms.pager
-  page = pager.page_of(job.goal)
-  if pager.find(page) is some(frame) {
-    job.cursor = max(job.cursor, pager.first_term(page) + pager.memory.progress[frame].filled)
-    while job.cursor < job.end {
-      if pager.memory.cell(pager.position(frame, job.cursor)) is :unknown { break }
-      job.cursor += 1
-    }
-  }
+  Job { cursor, end, .. } = @stack.top()
+  if cursor >= end { return false }
 
-  job.cursor < job.end
+  next = @terms.pager.first_unknown(cursor, end)
+  if next != cursor { @move_to(next) }
+  next < end
+}
+
+fn Filler.move_to(edit self, term: Int) {
+  edit job = @stack.top()
+  job.cursor = term
+  job.bookmark.reads = none
+  @terms.replay.forget_from(job.bookmark.start)
+}
+
+// Ends the top job, and logs its goal's value for the term that was waiting for it.
+fn Filler.hand_down(edit self, value: Int) {
+  @terms.replay.forget_from(@stack.top().bookmark.start)
+  @stack.pop()
+  Bookmark { start, reads } = @stack.top().bookmark
+  @terms.replay.record(start, reads else panic("a job waits because an attempt faulted"), value)
 }
 
 // Either computes at least the top job's next term, or pushes a job for a term that it needs.
 fn Filler.work_on_top_job<E>(edit self, formula: pure fn(Int, edit Terms) -> Int fails Fault | E)
     fails Problem | E {
-  Job { cursor, end, .. } = @stack.top()
-  @terms.begin()
+  Job { cursor, end, bookmark, .. } = @stack.top()
+  @terms.begin(bookmark.start)
   match attempt(edit @terms, cursor, formula) {
-    :value(value) => @stack.top().cursor = fill(edit @terms, cursor, value, end, formula)
+    :value(value) => @move_to(fill(edit @terms, cursor, value, end, formula))
     :missing(term) => {
+      // Each attempt gets further than the last, unless the log has overflowed.
+      if bookmark.reads is some(before) and @terms.reads <= before {
+        fail Problem.too_many_reads(cursor)
+      }
+
+      @stack.top().bookmark.reads = @terms.reads
       page = @pager().page_of(term)
-      @stack.push(term, @pager().first_term(page), @pager().end_term(page))
+      @stack.push(term, @pager().first_term(page), @pager().end_term(page), @terms.replay.size)
     }
   }
 }
@@ -90,7 +107,7 @@ fn fill<E>(
   offset = terms.pager.position(frame, first) - first
   terms.pager.memory.put_value(first + offset, first_value)
 
-  terms.begin()
+  terms.begin(none)
   var term = first + 1
   while term < end {
     if terms.pager.memory.cell(term + offset) is :unknown {

@@ -69,6 +69,17 @@ pub fn Pager.cell(edit self, term: Int) -> Cell {
   @memory.cell(@position(frame, term))
 }
 
+// Returns the first unknown term from `first` up to `end`, which are on one page, or else `end`.
+pub fn Pager.first_unknown(edit self, first: Int, end: Int) -> Int {
+  page = @page_of(first)
+  frame = @find(page) else return first
+  for term in max(first, @first_term(page) + @memory.progress[frame].filled)..end {
+    if @memory.cell(@position(frame, term)) is :unknown { return term }
+  }
+
+  end
+}
+
 fn Pager.assign_frame(edit self, page: Int) -> Int {
   frame = @recency.oldest
   if @page_in_frame[frame] is some(evicted) { @evict(evicted) }

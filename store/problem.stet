@@ -7,6 +7,8 @@ pub type Problem =
   | bad_reference(Reference)
   // The terms that were waiting for each other didn't fit on the stack.
   | too_deep
+  // This term reads more pages than memory holds, and more values than can be remembered.
+  | too_many_reads(Int)
 
 pub data Reference { term: Int, reads: Int }
 
@@ -16,6 +18,7 @@ Problem is Shown {
       :no_such_term(term) => "the sequence has no term {term}"
       :bad_reference(bad) => "term {bad.term} reads term {bad.reads}, which isn't in the sequence"
       :too_deep => "a chain of terms is too long for the stack, so raise spare_depth"
+      :too_many_reads(term) => "term {term} reads too much, so raise memory_pages or replay_size"
     }
   }
 }

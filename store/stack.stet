@@ -1,6 +1,7 @@
 // The explicit stack. Each job on it is waiting for a term that the job above it will find.
 
 import ./problem { Problem }
+import ./replay { Bookmark }
 
 // A job finds its goal by filling the terms from `cursor` up to `end`, which are on one page.
 pub data Job {
@@ -9,19 +10,22 @@ pub data Job {
   end: Int,
   // No job above this one fills ahead of need at or after this term.
   limit: Int,
+  // What the term at the cursor has read so far.
+  bookmark: Bookmark,
 }
 
 pub type Stack { jobs: List<Job>, pub readonly depth: Size = 0 }
 
 pub fn Stack.new(capacity: Size) -> Stack {
-  Stack { jobs: List.filled(capacity, Job { goal: 0, cursor: 0, end: 0, limit: 0 }) }
+  unused = Job { goal: 0, cursor: 0, end: 0, limit: 0, bookmark: Bookmark { start: 0 } }
+  Stack { jobs: List.filled(capacity, unused) }
 }
 
 pub fn Stack.top(self) -> edit Job fails nothing { @jobs[@depth - 1] }
 
 // Replaces whatever is on the stack with one job.
 pub fn Stack.start(edit self, goal: Int, first: Int, end: Int) {
-  @jobs[0] = Job { goal, cursor: first, end, limit: end }
+  @jobs[0] = Job { goal, cursor: first, end, limit: end, bookmark: Bookmark { start: 0 } }
   @depth = 1
 }
 
@@ -29,11 +33,11 @@ pub fn Stack.start(edit self, goal: Int, first: Int, end: Int) {
 //
 // The job fills as much of the page as comes before every waiting term. A later term is computed
 // alone, because its neighbors may need the terms that are waiting, or lead ever further ahead.
-pub fn Stack.push(edit self, goal: Int, page_start: Int, page_end: Int) {
+pub fn Stack.push(edit self, goal: Int, page_start: Int, page_end: Int, log_start: Size) {
   limit = min(@top().limit, @top().cursor)
   (cursor, end) = if goal < limit { (page_start, min(page_end, limit)) } else { (goal, goal + 1) }
   if @depth == @jobs.size { fail Problem.too_deep }
-  @jobs[@depth] = Job { goal, cursor, end, limit }
+  @jobs[@depth] = Job { goal, cursor, end, limit, bookmark: Bookmark { start: log_start } }
   @depth += 1
 }
 

@@ -3,6 +3,7 @@
 import hint
 import ./options { Options }
 import ./pager { Pager }
+import ./replay { Replay }
 
 // Ends a formula's attempt at a term. The store catches it, so a formula just lets it pass.
 // The private field keeps a formula from making one.
@@ -18,30 +19,52 @@ pub unique type Terms {
   internal pager: Pager,
   views: List<View>,
   epoch: Int = 0,
+  internal replay: Replay,
+  // Where the reads of the current attempt are logged, if they are.
+  log_start: Size? = none,
+  // How many reads have succeeded in this run of attempts.
+  internal reads: Int = 0,
   // It's kept here and not in the Fault, so that a formula can't hide it by catching that.
   internal stop: Stop? = none,
 }
 
 internal fn Terms.new(length: Size, options: Options) -> Terms {
   pager = Pager(length, options)
-  Terms { views: List.filled(pager.page_count(), View { epoch: -1, offset: 0 }), pager }
+  views = List.filled(pager.page_count(), View { epoch: -1, offset: 0 })
+  Terms { pager, views, replay: Replay(options.replay_size) }
 }
 
 // Returns another term of the sequence. If that has to be computed first, this fails, and the
 // formula is run again once the term is ready.
 pub inline fn Terms.get(edit self, term: Int) -> Int fails Fault {
   if @views.get(@pager.page_of(term)) is some(view) and view.epoch == @epoch {
-    if @pager.memory.cell(term + view.offset) is :value(value) { return value }
+    if @pager.memory.cell(term + view.offset) is :value(value) {
+      @reads += 1
+      return value
+    }
   }
 
-  @look_up(term) else fail Fault {}
+  @get_slowly(term) else fail Fault {}
 }
 
-// The slow path, which an epoch takes once for each page that it reads.
-fn Terms.look_up(edit self, term: Int) -> Int? {
+// An attempt that's logged takes this path for every read. Others take it once for each page.
+fn Terms.get_slowly(edit self, term: Int) -> Int? {
   hint.no_inline()
 
   if @stop is not none { return none }
+  value = if @log_start is some(start) {
+    found = @replay.recall(start, @reads) else try @look_up(term)
+    @replay.record(start, @reads, found)
+    found
+  } else {
+    try @look_up(term)
+  }
+
+  @reads += 1
+  value
+}
+
+fn Terms.look_up(edit self, term: Int) -> Int? {
   if not 0 <= term < @pager.length {
     @stop = :outside(term)
     return none
@@ -50,7 +73,7 @@ fn Terms.look_up(edit self, term: Int) -> Int? {
   page = @pager.page_of(term)
   if @pager.find(page) is some(frame) {
     at = @pager.position(frame, term)
-    @views[page] = View { epoch: @epoch, offset: at - term }
+    if @log_start is none { @views[page] = View { epoch: @epoch, offset: at - term } }
     if @pager.memory.cell(at) is :value(value) { return value }
   }
 
@@ -58,8 +81,11 @@ fn Terms.look_up(edit self, term: Int) -> Int? {
   none
 }
 
-// Prepares for a run of attempts, during which no page is evicted.
-internal fn Terms.begin(edit self) {
+// Prepares for a run of attempts, during which no page is evicted. With a `log_start`, the
+// run is a single attempt, which replays the reads that are logged from there on and logs the rest.
+internal fn Terms.begin(edit self, log_start: Size?) {
   @epoch += 1
+  @log_start = log_start
+  @reads = 0
   @stop = none
 }

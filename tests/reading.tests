@@ -61,3 +61,27 @@ test "a formula that catches a fault can't store a wrong value" {
     (a.get(n - 1) catch _ { -5 }) + 1
   }) == 99
 }
+
+// Terms 0 to 98 are their own numbers, and term 99 adds them up.
+fn total(n: Int, edit a: Terms) -> Int {
+  if n < 99 { return n }
+  var sum = 0
+  for k in 0..n { sum += a.get(k) }
+  sum
+}
+
+test "a term can read more pages than memory holds" {
+  var sequence = Sequence(100, Options { ..tiny, replay_size: 99 })
+  expect sequence.get(99, total) == 4851
+}
+
+test "a term whose pages all fit in memory needs no replay" {
+  var sequence = Sequence(100, Options { page_size: 4, memory_pages: 25, replay_size: 0 })
+  expect sequence.get(99, total) == 4851
+}
+
+test "a term that fits in neither is reported, and doesn't loop forever" {
+  var sequence = Sequence(100, Options { ..tiny, replay_size: 20 })
+  expect sequence.get(99, total) fails Problem.too_many_reads(99)
+  expect sequence.get(98, total) == 98
+}
