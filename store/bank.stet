@@ -1,9 +1,10 @@
 // A fixed number of page-sized sheets, laid end to end so that a term is one index away.
 
-// What's known of one term.
-pub type Cell = unknown | value(Int)
+// What's known of one term. A failed term holds its culprit, which is the term where the failure
+// began. So a failure is kept, passed on and recomputed just as a value is.
+pub type Cell = unknown | value(Int) | failed(Int)
 
-type Mark = unknown | value
+type Mark = unknown | value | failed
 
 // `filled` counts the cells before the sheet's first unknown one.
 pub data Progress { filled: Size = 0 }
@@ -31,12 +32,16 @@ pub inline fn Bank.cell(self, at: Int) -> Cell {
   match @marks[at] {
     :unknown => :unknown
     :value => :value(@values[at])
+    :failed => :failed(@values[at])
   }
 }
 
-pub inline fn Bank.put_value(edit self, at: Int, value: Int) {
-  @values[at] = value
-  @marks[at] = :value
+pub inline fn Bank.put(edit self, at: Int, cell: Cell) {
+  match cell {
+    :unknown => @marks[at] = :unknown
+    :value(value) => (@marks[at], @values[at]) = (:value, value)
+    :failed(culprit) => (@marks[at], @values[at]) = (:failed, culprit)
+  }
 }
 
 // Notes that a sheet's cells from offset `first` up to `end` are now all known.

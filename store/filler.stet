@@ -3,17 +3,18 @@
 // A formula can't be paused. So when it reads a missing term, its attempt is abandoned, a job for
 // that term goes on the stack, and the attempt is made again when that job is done.
 
+import ./bank { Cell }
 import ./options { Options }
 import ./pager { Pager }
 import ./problem { Problem, Reference }
 import ./replay { Bookmark }
-import ./stack { Job, Stack }
+import ./stack { Job, OnFailure, Stack }
 import ./terms { Fault, Terms }
 
 pub type Filler { terms: Terms, stack: Stack }
 
 // How an attempt at a term ended.
-type Outcome = value(Int) | missing(Int)
+type Outcome = known(Cell) | missing(Int)
 
 pub fn Filler.new(length: Size, options: Options) -> Filler {
   terms = Terms(length, options)
@@ -28,20 +29,44 @@ pub fn Filler.get<E>(
   term: Int,
   formula: pure fn(Int, edit Terms) -> Int fails Fault | E,
 ) -> Int fails Problem | E {
-  if @terms.pager.cell(term) is :value(value) { return value }
+  var cell = @terms.pager.cell(term)
+  if cell is :unknown {
+    @stack.start(term, @pager().first_term(@pager().page_of(term)), term + 1, :mark)
+    cell = @run(formula)
+  }
 
+  match cell {
+    :value(value) => value
+    :failed(culprit) => {
+      // A cell has no room for the failure itself, so the culprit is made to fail again.
+      @stack.start(culprit, culprit, culprit + 1, :report)
+      _ = @run(formula)
+      fail Problem.formula_changed
+    }
+    :unknown => panic("a job only ends when its goal is known")
+  }
+}
+
+// Works until the stack's only job is done, and returns the cell of its goal.
+fn Filler.run<E>(edit self, formula: pure fn(Int, edit Terms) -> Int fails Fault | E) -> Cell
+    fails Problem | E {
   @terms.replay.forget_from(0)
-  @stack.start(term, @pager().first_term(@pager().page_of(term)), term + 1)
   loop {
     if @skip_known_terms() {
       @work_on_top_job(formula)
-    } else if @terms.pager.cell(@stack.top().goal) is :value(value) {
-      if @stack.depth == 1 { return value }
-      @hand_down(value)
-    } else {
+      continue
+    }
+
+    goal = @stack.top().goal
+    cell = @terms.pager.cell(goal)
+    if cell is :unknown {
       // The goal was computed, but its page was evicted while the job waited for another.
-      edit job = @stack.top()
-      (job.cursor, job.end) = (job.goal, job.goal + 1)
+      @move_to(goal)
+      @stack.top().end = goal + 1
+    } else if @stack.depth == 1 {
+      return cell
+    } else {
+      @hand_down(cell)
     }
   }
 }
@@ -50,6 +75,7 @@ pub fn Filler.get<E>(
 fn Filler.skip_known_terms(edit self) -> Bool {
   Job { cursor, end, .. } = @stack.top()
   if cursor >= end { return false }
+  if @stack.on_failure() is :report { return true }
 
   next = @terms.pager.first_unknown(cursor, end)
   if next != cursor { @move_to(next) }
@@ -63,12 +89,25 @@ fn Filler.move_to(edit self, term: Int) {
   @terms.replay.forget_from(job.bookmark.start)
 }
 
-// Ends the top job, and logs its goal's value for the term that was waiting for it.
-fn Filler.hand_down(edit self, value: Int) {
+// Ends the top job, and gives its goal's cell to the term that was waiting for it.
+fn Filler.hand_down(edit self, cell: Cell) {
   @terms.replay.forget_from(@stack.top().bookmark.start)
   @stack.pop()
-  Bookmark { start, reads } = @stack.top().bookmark
-  @terms.replay.record(start, reads else panic("a job waits because an attempt faulted"), value)
+  if cell is :value(value) {
+    Bookmark { start, reads } = @stack.top().bookmark
+    @terms.replay.record(start, reads else panic("a job waits because an attempt faulted"), value)
+  } else {
+    @settle(cell)
+  }
+}
+
+// Stores the cell of the top job's next term, and moves past it.
+//
+// A page only gets a frame here, so a long chain of waiting jobs evicts nothing.
+fn Filler.settle(edit self, cell: Cell) {
+  term = @stack.top().cursor
+  @terms.pager.put(term, cell)
+  @move_to(term + 1)
 }
 
 // Either computes at least the top job's next term, or pushes a job for a term that it needs.
@@ -76,8 +115,11 @@ fn Filler.work_on_top_job<E>(edit self, formula: pure fn(Int, edit Terms) -> Int
     fails Problem | E {
   Job { cursor, end, bookmark, .. } = @stack.top()
   @terms.begin(bookmark.start)
-  match attempt(edit @terms, cursor, formula) {
-    :value(value) => @move_to(fill(edit @terms, cursor, value, end, formula))
+  match attempt(edit @terms, cursor, @stack.on_failure(), formula) {
+    :known(cell) => {
+      @settle(cell)
+      if cursor + 1 < end { @move_to(fill(edit @terms, cursor + 1, end, formula)) }
+    }
     :missing(term) => {
       // Each attempt gets further than the last, unless the log has overflowed.
       if bookmark.reads is some(before) and @terms.reads <= before {
@@ -91,28 +133,24 @@ fn Filler.work_on_top_job<E>(edit self, formula: pure fn(Int, edit Terms) -> Int
   }
 }
 
-// Stores a term's value, and computes the terms after it until one needs a missing term or `end` is
-// reached. Returns the term that it stopped at.
-//
-// The page only gets a frame here, so a long chain of waiting jobs evicts nothing.
+// The hot loop. It computes terms of a page that's in memory, from `first` until one needs a
+// missing term or `end` is reached, and returns the term that it stopped at.
 fn fill<E>(
   edit terms: Terms,
   first: Int,
-  first_value: Int,
   end: Int,
   formula: pure fn(Int, edit Terms) -> Int fails Fault | E,
 ) -> Int fails Problem | E {
   page = terms.pager.page_of(first)
-  frame = terms.pager.open(page)
+  frame = terms.pager.find(page) else panic("the term before `first` has just been stored")
   offset = terms.pager.position(frame, first) - first
-  terms.pager.memory.put_value(first + offset, first_value)
-
   terms.begin(none)
-  var term = first + 1
+
+  var term = first
   while term < end {
     if terms.pager.memory.cell(term + offset) is :unknown {
-      :value(value) = attempt(edit terms, term, formula) else break
-      terms.pager.memory.put_value(term + offset, value)
+      :known(cell) = attempt(edit terms, term, :mark, formula) else break
+      terms.pager.memory.put(term + offset, cell)
     }
 
     term += 1
@@ -126,12 +164,22 @@ fn fill<E>(
 inline fn attempt<E>(
   edit terms: Terms,
   term: Int,
+  on_failure: OnFailure,
   formula: pure fn(Int, edit Terms) -> Int fails Fault | E,
 ) -> Outcome fails Problem | E {
-  answer = some(formula(term, edit terms)) catch Fault(_) { none }
-  match terms.stop {
-    none => :value(answer else panic("only a read that has stopped the attempt makes a Fault"))
-    some(:missing(other)) => :missing(other)
-    some(:outside(other)) => fail Problem.bad_reference(Reference { term, reads: other })
+  answer = (some(formula(term, edit terms)) catch Fault(_) { none }) catch failure {
+    if terms.stop is none and on_failure is :report { fail failure }
+    none
+  }
+
+  // Whatever the formula did after a read had stopped it doesn't count.
+  stop =
+    terms.stop else return :known(if answer is some(value) { :value(value) } else { :failed(term) })
+  terms.stop = none
+  match (stop, on_failure) {
+    (:missing(other), _) => :missing(other)
+    (:failed(other), _) => :known(:failed(other.culprit))
+    (:outside(_), :mark) => :known(:failed(term))
+    (:outside(other), :report) => fail Problem.bad_reference(Reference { term, reads: other })
   }
 }

@@ -55,13 +55,18 @@ pub fn Pager.find(edit self, page: Int) -> Int? {
   frame
 }
 
-// Returns the frame that holds a page, and gives it a blank one if it has none.
-pub fn Pager.open(edit self, page: Int) -> Int {
-  if @find(page) is some(frame) { return frame }
+// Stores what's known of a term. If its page isn't anywhere, it's given a blank frame.
+pub fn Pager.put(edit self, term: Int, cell: Cell) {
+  page = @page_of(term)
+  frame = @find(page) else {
+    blank = @assign_frame(page)
+    @memory.erase(blank)
+    blank
+  }
 
-  frame = @assign_frame(page)
-  @memory.erase(frame)
-  frame
+  @memory.put(@position(frame, term), cell)
+  offset = term - @first_term(page)
+  @memory.note_filled(frame, offset, offset + 1)
 }
 
 pub fn Pager.cell(edit self, term: Int) -> Cell {

@@ -1,21 +1,16 @@
-fn Pager.put(edit self, term: Int, value: Int) {
-  frame = @open(@page_of(term))
-  @memory.put_value(@position(frame, term), value)
-}
-
 test "a full memory drops the page that has gone unused for longest" {
   var pager = Pager(100, Options { page_size: 4, memory_pages: 2 })
-  pager.put(1, 10)
-  pager.put(5, 50)
+  pager.put(1, :value(10))
+  pager.put(5, :value(50))
   expect pager.cell(1) == :value(10)
-  pager.put(8, 80)
+  pager.put(8, :value(80))
   expect pager.cell(5) == :unknown and pager.stats.drops == 1
   expect pager.cell(1) == :value(10) and pager.cell(8) == :value(80)
 }
 
 test "a reused frame shows nothing of the page that it held" {
   var pager = Pager(100, Options { page_size: 4, memory_pages: 2 })
-  for term in [1, 5, 8] { pager.put(term, 1) }
+  for term in [1, 5, 8] { pager.put(term, :value(1)) }
   expect pager.cell(9) == :unknown
 }
 

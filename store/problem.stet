@@ -9,6 +9,8 @@ pub type Problem =
   | too_deep
   // This term reads more pages than memory holds, and more values than can be remembered.
   | too_many_reads(Int)
+  // Terms came out differently when they were computed again, so the formula must have changed.
+  | formula_changed
 
 pub data Reference { term: Int, reads: Int }
 
@@ -19,6 +21,7 @@ Problem is Shown {
       :bad_reference(bad) => "term {bad.term} reads term {bad.reads}, which isn't in the sequence"
       :too_deep => "a chain of terms is too long for the stack, so raise spare_depth"
       :too_many_reads(term) => "term {term} reads too much, so raise memory_pages or replay_size"
+      :formula_changed => "the formula isn't the one that this sequence was read with before"
     }
   }
 }

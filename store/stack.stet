@@ -14,7 +14,10 @@ pub data Job {
   bookmark: Bookmark,
 }
 
-pub type Stack { jobs: List<Job>, pub readonly depth: Size = 0 }
+// A term that fails is normally just marked, since the reader may not depend on it.
+pub type OnFailure = mark | report
+
+pub type Stack { jobs: List<Job>, pub readonly depth: Size = 0, first_job: OnFailure = :mark }
 
 pub fn Stack.new(capacity: Size) -> Stack {
   unused = Job { goal: 0, cursor: 0, end: 0, limit: 0, bookmark: Bookmark { start: 0 } }
@@ -24,9 +27,15 @@ pub fn Stack.new(capacity: Size) -> Stack {
 pub fn Stack.top(self) -> edit Job fails nothing { @jobs[@depth - 1] }
 
 // Replaces whatever is on the stack with one job.
-pub fn Stack.start(edit self, goal: Int, first: Int, end: Int) {
+pub fn Stack.start(edit self, goal: Int, first: Int, end: Int, on_failure: OnFailure) {
   @jobs[0] = Job { goal, cursor: first, end, limit: end, bookmark: Bookmark { start: 0 } }
   @depth = 1
+  @first_job = on_failure
+}
+
+// Says what should happen if the top job's next term fails.
+pub fn Stack.on_failure(self) -> OnFailure {
+  if @depth == 1 { @first_job } else { :mark }
 }
 
 // Adds a job for a term that the top job has read. Its page runs from `page_start` to `page_end`.

@@ -10,7 +10,9 @@ import ./replay { Replay }
 pub type Fault { seal: Bool = true }
 
 // Why an attempt couldn't go on.
-internal type Stop = missing(Int) | outside(Int)
+internal type Stop = missing(Int) | outside(Int) | failed(FailedRead)
+
+internal data FailedRead { term: Int, culprit: Int }
 
 // Where a page's terms are in memory: term t is at `t + offset`. It holds only during one epoch.
 type View { epoch: Int, offset: Int }
@@ -74,7 +76,14 @@ fn Terms.look_up(edit self, term: Int) -> Int? {
   if @pager.find(page) is some(frame) {
     at = @pager.position(frame, term)
     if @log_start is none { @views[page] = View { epoch: @epoch, offset: at - term } }
-    if @pager.memory.cell(at) is :value(value) { return value }
+    match @pager.memory.cell(at) {
+      :value(value) => return value
+      :failed(culprit) => {
+        @stop = :failed(FailedRead { term, culprit })
+        return none
+      }
+      :unknown => {}
+    }
   }
 
   @stop = :missing(term)

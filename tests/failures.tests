@@ -1,0 +1,49 @@
+import pages { Problem, Reference, Sequence, Terms }
+import ./formulas { tiny }
+
+data TooLarge { term: Int }
+
+fn checked_fibonacci(n: Int, edit a: Terms) -> Int {
+  if n < 2 { return n }
+  a.get(n - 1).checked_add(a.get(n - 2)) else fail TooLarge { term: n }
+}
+
+test "a formula's own failure reaches a reader who's far down the chain" {
+  var sequence = Sequence(10_000, tiny)
+  for n in [9999, 93, 94, 5000] {
+    expect sequence.get(n, checked_fibonacci) fails TooLarge { term: 93 }
+  }
+
+  expect sequence.get(92, checked_fibonacci) == 7_540_113_804_746_346_429
+}
+
+// The even terms count up from 0, but the odd ones lead back to term -1.
+fn by_twos(n: Int, edit a: Terms) -> Int {
+  if n == 0 { 0 } else { a.get(n - 2) + 1 }
+}
+
+test "a bad term doesn't spoil the others on its page" {
+  var sequence = Sequence(100, tiny)
+  expect sequence.get(98, by_twos) == 49
+  expect sequence.get(99, by_twos) fails Problem.bad_reference(Reference { term: 1, reads: -1 })
+  expect sequence.get(2, by_twos) == 1
+}
+
+fn turns_faults_into_failures(n: Int, edit a: Terms) -> Int {
+  if n == 0 {
+    0
+  } else {
+    1 + (a.get(n - 1) catch _ { fail TooLarge { term: n } })
+  }
+}
+
+test "a failure that only came from catching a fault isn't believed" {
+  var sequence = Sequence(100, tiny)
+  expect sequence.get(99, turns_faults_into_failures) == 99
+}
+
+test "a term that failed before, and doesn't now, shows that the formula has changed" {
+  var sequence = Sequence(100, tiny)
+  expect sequence.get(93, checked_fibonacci) fails TooLarge { term: 93 }
+  expect sequence.get(93, (n, edit _a) => n) fails Problem.formula_changed
+}
