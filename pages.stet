@@ -9,6 +9,7 @@ import ./store/pager
 import ./store/problem
 import ./store/terms
 
+pub type Circle = problem.Circle
 pub type Fault = terms.Fault
 pub type FrameCount = options.FrameCount
 pub type Options = options.Options

@@ -1,7 +1,7 @@
 // A fixed number of page-sized sheets, laid end to end so that a term is one index away.
 
 // What's known of one term. A failed term holds its culprit, which is the term where the failure
-// began. So a failure is kept, passed on and recomputed just as a value is.
+// began, or the lowest term of a circle. So a failure is kept and recomputed just as a value is.
 pub type Cell = unknown | value(Int) | failed(Int)
 
 type Mark = unknown | value | failed

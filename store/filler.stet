@@ -120,17 +120,23 @@ fn Filler.work_on_top_job<E>(edit self, formula: pure fn(Int, edit Terms) -> Int
       @settle(cell)
       if cursor + 1 < end { @move_to(fill(edit @terms, cursor + 1, end, formula)) }
     }
-    :missing(term) => {
-      // Each attempt gets further than the last, unless the log has overflowed.
-      if bookmark.reads is some(before) and @terms.reads <= before {
-        fail Problem.too_many_reads(cursor)
-      }
-
-      @stack.top().bookmark.reads = @terms.reads
-      page = @pager().page_of(term)
-      @stack.push(term, @pager().first_term(page), @pager().end_term(page), @terms.replay.size)
-    }
+    :missing(term) => @wait_for(term)
   }
+}
+
+// Makes the top job wait for a term that its attempt found missing.
+fn Filler.wait_for(edit self, term: Int) {
+  if @stack.circle_closed_by(term) is some(lowest) { return @settle(:failed(lowest)) }
+
+  // Each attempt gets further than the last, unless the log has overflowed.
+  edit job = @stack.top()
+  if job.bookmark.reads is some(before) and @terms.reads <= before {
+    fail Problem.too_many_reads(job.cursor)
+  }
+
+  job.bookmark.reads = @terms.reads
+  page = @pager().page_of(term)
+  @stack.push(term, @pager().first_term(page), @pager().end_term(page), @terms.replay.size)
 }
 
 // The hot loop. It computes terms of a page that's in memory, from `first` until one needs a
@@ -178,7 +184,9 @@ inline fn attempt<E>(
   terms.stop = none
   match (stop, on_failure) {
     (:missing(other), _) => :missing(other)
-    (:failed(other), _) => :known(:failed(other.culprit))
+    (:failed(other), :mark) => :known(:failed(other.culprit))
+    // A culprit only reads a failed term if they're on a circle, so that's followed all the way.
+    (:failed(other), :report) => :missing(other.term)
     (:outside(_), :mark) => :known(:failed(term))
     (:outside(other), :report) => fail Problem.bad_reference(Reference { term, reads: other })
   }

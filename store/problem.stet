@@ -5,6 +5,8 @@ pub type Problem =
   | no_such_term(Int)
   // The formula for one term read another that isn't in the sequence.
   | bad_reference(Reference)
+  // The term depends on terms that depend on each other.
+  | circular(Circle)
   // The terms that were waiting for each other didn't fit on the stack.
   | too_deep
   // This term reads more pages than memory holds, and more values than can be remembered.
@@ -14,11 +16,27 @@ pub type Problem =
 
 pub data Reference { term: Int, reads: Int }
 
+// Each of these terms reads the next, and the last reads the first, which is the lowest.
+pub data Circle { terms: List<Int> }
+
+const most_terms_shown = 12
+
+Circle is Shown {
+  fn text(self) -> Text {
+    var text = ""
+    for term in @terms.first_items(most_terms_shown) { text.add("{term} -> ") }
+    if @terms.size > most_terms_shown { text.add("({@terms.size - most_terms_shown} more) -> ") }
+    if @terms.first() is some(first) { text.add_int(first) }
+    text
+  }
+}
+
 Problem is Shown {
   fn text(self) -> Text {
     match self {
       :no_such_term(term) => "the sequence has no term {term}"
       :bad_reference(bad) => "term {bad.term} reads term {bad.reads}, which isn't in the sequence"
+      :circular(circle) => "circular dependency: {circle}"
       :too_deep => "a chain of terms is too long for the stack, so raise spare_depth"
       :too_many_reads(term) => "term {term} reads too much, so raise memory_pages or replay_size"
       :formula_changed => "the formula isn't the one that this sequence was read with before"

@@ -1,6 +1,7 @@
 // The explicit stack. Each job on it is waiting for a term that the job above it will find.
 
-import ./problem { Problem }
+import ./chain { Chain }
+import ./problem { Circle, Problem }
 import ./replay { Bookmark }
 
 // A job finds its goal by filling the terms from `cursor` up to `end`, which are on one page.
@@ -12,30 +13,53 @@ pub data Job {
   limit: Int,
   // What the term at the cursor has read so far.
   bookmark: Bookmark,
+  // The terms that are waiting for the goal, and the goal itself.
+  chain: Chain,
 }
 
 // A term that fails is normally just marked, since the reader may not depend on it.
 pub type OnFailure = mark | report
 
-pub type Stack { jobs: List<Job>, pub readonly depth: Size = 0, first_job: OnFailure = :mark }
+pub type Stack { jobs: List<Job>, pub readonly depth: Size = 0, mode: OnFailure = :mark }
 
 pub fn Stack.new(capacity: Size) -> Stack {
-  unused = Job { goal: 0, cursor: 0, end: 0, limit: 0, bookmark: Bookmark { start: 0 } }
-  Stack { jobs: List.filled(capacity, unused) }
+  Stack { jobs: List.filled(capacity, first_job(0, 0, 0)) }
+}
+
+fn first_job(goal: Int, cursor: Int, end: Int) -> Job {
+  Job { goal, cursor, end, limit: end, bookmark: Bookmark { start: 0 }, chain: Chain(0, goal) }
 }
 
 pub fn Stack.top(self) -> edit Job fails nothing { @jobs[@depth - 1] }
 
-// Replaces whatever is on the stack with one job.
+// Replaces whatever is on the stack with one job. If it says :report, it must be for a single term.
 pub fn Stack.start(edit self, goal: Int, first: Int, end: Int, on_failure: OnFailure) {
-  @jobs[0] = Job { goal, cursor: first, end, limit: end, bookmark: Bookmark { start: 0 } }
+  @jobs[0] = first_job(goal, first, end)
   @depth = 1
-  @first_job = on_failure
+  @mode = on_failure
+}
+
+// Returns the chain that ends at the top job's next term. Nothing is known to depend on a term
+// that's only filled because it shares a page with the goal, so that starts a new chain.
+fn Stack.chain(self) -> Chain {
+  job = @top()
+  if job.cursor == job.goal { job.chain } else { Chain(@depth - 1, job.cursor) }
 }
 
 // Says what should happen if the top job's next term fails.
 pub fn Stack.on_failure(self) -> OnFailure {
-  if @depth == 1 { @first_job } else { :mark }
+  if @mode is :report and @chain().head == 0 { :report } else { :mark }
+}
+
+// If the top job's next term is seen to close a circle by reading `term`, returns the circle's
+// lowest term. If that's the term whose failure is to be reported, it fails with the circle.
+pub fn Stack.circle_closed_by(self, term: Int) -> Int? {
+  lowest = try @chain().circle_closed_by(term)
+  if @on_failure() is :report and term == @jobs[0].goal {
+    fail Problem.circular(Circle { terms: @jobs[..@depth].map(job => job.goal) })
+  }
+
+  lowest
 }
 
 // Adds a job for a term that the top job has read. Its page runs from `page_start` to `page_end`.
@@ -45,8 +69,9 @@ pub fn Stack.on_failure(self) -> OnFailure {
 pub fn Stack.push(edit self, goal: Int, page_start: Int, page_end: Int, log_start: Size) {
   limit = min(@top().limit, @top().cursor)
   (cursor, end) = if goal < limit { (page_start, min(page_end, limit)) } else { (goal, goal + 1) }
+  chain = @chain().followed_by(goal)
   if @depth == @jobs.size { fail Problem.too_deep }
-  @jobs[@depth] = Job { goal, cursor, end, limit, bookmark: Bookmark { start: log_start } }
+  @jobs[@depth] = Job { goal, cursor, end, limit, bookmark: Bookmark { start: log_start }, chain }
   @depth += 1
 }
 
