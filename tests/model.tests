@@ -1,0 +1,88 @@
+// Compares the store with plain recursion, on random formulas and very small memories.
+
+import pages { Options, Problem, Sequence, Terms }
+import random
+
+// A term reads others in order, and then either fails or mixes what it read.
+data Recipe { reads: List<Int>, is_broken: Bool }
+data Broken { term: Int }
+
+type Answer = value(Int) | broken(Int) | outside((Int, Int)) | circle(List<Int>)
+
+fn follow(recipes: [Recipe], n: Int, edit a: Terms) -> Int {
+  var value = n
+  for other in recipes[n].reads { value = value *% 31 +% a.get(other) }
+  if recipes[n].is_broken { fail Broken { term: n } }
+  value
+}
+
+fn stored_answer(edit sequence: Sequence, recipes: [Recipe], term: Int) -> Answer {
+  Answer.value(sequence.get(term, (n, edit a) => follow(recipes, n, edit a))) catch failure {
+    match failure {
+      Broken(broken) => :broken(broken.term)
+      Problem.bad_reference(bad) => :outside((bad.term, bad.reads))
+      Problem.circular(circle) => :circle(circle.terms)
+      else => panic("{failure}")
+    }
+  }
+}
+
+// The plain version. `path` has the terms that are waiting for this one.
+fn plain_answer(recipes: [Recipe], n: Int, path: [Int], edit known: Map<Int, Int>) -> Answer {
+  if known.get(n) is some(value) { return :value(value) }
+  if path.find(n) is some(at) {
+    circle = path[at..]
+    lowest = circle.find_min_by(term => term) else panic("the circle has n in it")
+    return :circle(circle[lowest..] + circle[..lowest])
+  }
+
+  var value = n
+  for other in recipes[n].reads {
+    if not 0 <= other < recipes.size { return :outside((n, other)) }
+    answer = plain_answer(recipes, other, path + [n], edit known)
+    :value(found) = answer else return answer
+    value = value *% 31 +% found
+  }
+
+  if recipes[n].is_broken { return :broken(n) }
+  known[n] = value
+  :value(value)
+}
+
+// About one read in `rarity` may be of any term at all, or of one just outside the sequence.
+fn random_recipes(edit rng: random.Rng, length: Int, rarity: Int) -> List<Recipe> {
+  List.filled_by(length, n => {
+    var reads = List<Int>()
+    for _ in 0..rng.below(4) {
+      if rng.below(rarity) == 0 {
+        reads.push(rng.below(length + 2) - 1)
+      } else if n > 0 {
+        reads.push(n - 1 - rng.below(if rng.below(3) == 0 { n } else { min(n, 3) }))
+      }
+    }
+
+    Recipe { reads, is_broken: rng.below(8 * rarity) == 0 }
+  })
+}
+
+fn random_options(edit rng: random.Rng) -> Options {
+  Options {
+    page_size: 1 << rng.below(4),
+    memory_pages: 2 + rng.below(6),
+    spare_depth: 1000,
+    replay_size: 1000,
+  }
+}
+
+test "every read gives what plain recursion does" (seed: u64) {
+  var rng = random.new(seed)
+  for rarity in [2, 6, 20, 1000] {
+    recipes = random_recipes(edit rng, 1 + rng.below(30), rarity)
+    var sequence = Sequence(recipes.size, random_options(edit rng)), known = Map<Int, Int>()
+    for _ in 0..20 {
+      term = rng.below(recipes.size)
+      expect stored_answer(edit sequence, recipes, term)
+        == plain_answer(recipes, term, [], edit known)
+    }
+  }
+}
