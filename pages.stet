@@ -4,6 +4,7 @@
 pub module
 
 import ./store/filler { Filler }
+import ./store/ledger
 import ./store/options
 import ./store/pager
 import ./store/problem
@@ -16,11 +17,24 @@ pub type Options = options.Options
 pub type PageSize = options.PageSize
 pub type Problem = problem.Problem
 pub type Reference = problem.Reference
+pub type Span = ledger.Span
 pub type Stats = pager.Stats
 pub type Terms = terms.Terms
 
 // The terms from 0 up to, but not including, `length`.
 pub unique type Sequence { pub readonly length: Size, filler: Filler }
+
+// What has been recorded about a page. Work is one unit for each term, one for each read, and
+// whatever the formula adds by `Terms.add_work`.
+pub data PageReport {
+  // The work of its own terms.
+  work: Int,
+  // The work of computing it again, along with the pages that it needs.
+  rebuild_cost: Int,
+  // The pages that it reads, apart from itself. There's room for eight spans.
+  dependencies: List<Span>,
+  has_more_dependencies: Bool,
+}
 
 // Allocates all the memory that the sequence will ever use.
 pub fn Sequence.new(length: Size, settings: Options = Options {}) -> Sequence {
@@ -39,3 +53,16 @@ pub fn Sequence.get<E>(
 }
 
 pub fn Sequence.stats(self) -> Stats { @filler.pager().stats }
+
+// Describes the page that holds a term, without filling or touching it.
+pub fn Sequence.page_holding(self, term: Int) -> PageReport? {
+  if not 0 <= term < @length { return none }
+
+  record = @filler.pager().ledger.records[@filler.pager().page_of(term)]
+  PageReport {
+    work: record.work,
+    rebuild_cost: record.rebuild_cost(),
+    dependencies: record.dependencies().list(),
+    has_more_dependencies: record.has_unlisted,
+  }
+}

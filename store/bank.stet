@@ -6,8 +6,9 @@ pub type Cell = unknown | value(Int) | failed(Int)
 
 type Mark = unknown | value | failed
 
-// `filled` counts the cells before the sheet's first unknown one.
-pub data Progress { filled: Size = 0 }
+// `filled` counts the cells before the sheet's first unknown one, and `work` is what all its known
+// cells took to compute.
+pub data Progress { filled: Size = 0, work: Int = 0 }
 
 pub type Bank {
   page_size: Size,
@@ -44,10 +45,11 @@ pub inline fn Bank.put(edit self, at: Int, cell: Cell) {
   }
 }
 
-// Notes that a sheet's cells from offset `first` up to `end` are now all known.
-pub fn Bank.note_filled(edit self, sheet: Int, first: Size, end: Size) {
+// Notes that a sheet's cells from offset `first` up to `end` are now all known, for more work.
+pub fn Bank.note_filled(edit self, sheet: Int, first: Size, end: Size, work: Int) {
   marks = @marks[@start(sheet)..@start(sheet + 1)]
   edit progress = @progress[sheet]
+  progress.work = progress.work.saturating_add(work)
   if first <= progress.filled { progress.filled = max(progress.filled, end) }
   while progress.filled < marks.size and marks[progress.filled] is not :unknown {
     progress.filled += 1

@@ -7,7 +7,6 @@ import ./bank { Cell }
 import ./options { Options }
 import ./pager { Pager }
 import ./problem { Problem, Reference }
-import ./replay { Bookmark }
 import ./stack { Job, OnFailure, Stack }
 import ./terms { Fault, Terms }
 
@@ -91,22 +90,27 @@ fn Filler.move_to(edit self, term: Int) {
 
 // Ends the top job, and gives its goal's cell to the term that was waiting for it.
 fn Filler.hand_down(edit self, cell: Cell) {
-  @terms.replay.forget_from(@stack.top().bookmark.start)
+  done = @stack.top()
+  @terms.replay.forget_from(done.bookmark.start)
   @stack.pop()
+
+  Job { cursor, bookmark, .. } = @stack.top()
+  reads = bookmark.reads else panic("a job waits because an attempt faulted")
+  edit pager = @terms.pager
+  pager.ledger.note_read(pager.page_of(cursor), pager.page_of(done.goal))
   if cell is :value(value) {
-    Bookmark { start, reads } = @stack.top().bookmark
-    @terms.replay.record(start, reads else panic("a job waits because an attempt faulted"), value)
+    @terms.replay.record(bookmark.start, reads, value)
   } else {
-    @settle(cell)
+    @settle(cell, work: reads)
   }
 }
 
-// Stores the cell of the top job's next term, and moves past it.
+// Stores the cell of the top job's next term, whose formula did this work, and moves past it.
 //
 // A page only gets a frame here, so a long chain of waiting jobs evicts nothing.
-fn Filler.settle(edit self, cell: Cell) {
+fn Filler.settle(edit self, cell: Cell, work: Int) {
   term = @stack.top().cursor
-  @terms.pager.put(term, cell)
+  @terms.pager.put(term, cell, work + 1)
   @move_to(term + 1)
 }
 
@@ -114,10 +118,10 @@ fn Filler.settle(edit self, cell: Cell) {
 fn Filler.work_on_top_job<E>(edit self, formula: pure fn(Int, edit Terms) -> Int fails Fault | E)
     fails Problem | E {
   Job { cursor, end, bookmark, .. } = @stack.top()
-  @terms.begin(bookmark.start)
+  @terms.begin(@pager().page_of(cursor), bookmark.start)
   match attempt(edit @terms, cursor, @stack.on_failure(), formula) {
     :known(cell) => {
-      @settle(cell)
+      @settle(cell, @terms.work)
       if cursor + 1 < end { @move_to(fill(edit @terms, cursor + 1, end, formula)) }
     }
     :missing(term) => @wait_for(term)
@@ -126,15 +130,15 @@ fn Filler.work_on_top_job<E>(edit self, formula: pure fn(Int, edit Terms) -> Int
 
 // Makes the top job wait for a term that its attempt found missing.
 fn Filler.wait_for(edit self, term: Int) {
-  if @stack.circle_closed_by(term) is some(lowest) { return @settle(:failed(lowest)) }
+  if @stack.circle_closed_by(term) is some(lowest) { return @settle(:failed(lowest), @terms.work) }
 
   // Each attempt gets further than the last, unless the log has overflowed.
   edit job = @stack.top()
-  if job.bookmark.reads is some(before) and @terms.reads <= before {
+  if job.bookmark.reads is some(before) and @terms.logged_reads <= before {
     fail Problem.too_many_reads(job.cursor)
   }
 
-  job.bookmark.reads = @terms.reads
+  job.bookmark.reads = @terms.logged_reads
   page = @pager().page_of(term)
   @stack.push(term, @pager().first_term(page), @pager().end_term(page), @terms.replay.size)
 }
@@ -150,20 +154,23 @@ fn fill<E>(
   page = terms.pager.page_of(first)
   frame = terms.pager.find(page) else panic("the term before `first` has just been stored")
   offset = terms.pager.position(frame, first) - first
-  terms.begin(none)
+  terms.begin(page, none)
 
-  var term = first
+  // An attempt that's abandoned isn't part of what the page costs.
+  var term = first, computed = 0, work = 0
   while term < end {
     if terms.pager.memory.cell(term + offset) is :unknown {
       :known(cell) = attempt(edit terms, term, :mark, formula) else break
       terms.pager.memory.put(term + offset, cell)
+      computed += 1
+      work = terms.work
     }
 
     term += 1
   }
 
-  page_start = terms.pager.first_term(page)
-  terms.pager.memory.note_filled(frame, first - page_start, term - page_start)
+  terms.pager.note_filled(frame, first, term, work + computed)
+  terms.pager.stats.terms_computed += computed
   term
 }
 

@@ -1,11 +1,14 @@
 // Knows where each page is, and makes room in memory by evicting the least recently used one.
 
 import ./bank { Bank, Cell }
+import ./ledger { Ledger }
 import ./options { Options }
 import ./recency { Recency }
 
 // What has happened to a sequence's pages since it was made.
 pub data Stats {
+  // Terms that were computed, counting each time that one was computed again.
+  terms_computed: Int = 0,
   // Evicted pages that were thrown away.
   drops: Int = 0,
 }
@@ -21,18 +24,21 @@ pub type Pager {
   pub memory: Bank,
   page_in_frame: List<Int?>,
   recency: Recency,
+  pub ledger: Ledger,
   pub stats: Stats = Stats {},
 }
 
 pub fn Pager.new(length: Size, options: Options) -> Pager {
+  pages = length.ceil_div(options.page_size)
   Pager {
     length,
     page_size: options.page_size,
     shift: options.page_size.trailing_zeros(),
-    locations: List.filled(length.ceil_div(options.page_size), Location {}),
+    locations: List.filled(pages, Location {}),
     memory: Bank(options.memory_pages, options.page_size),
     page_in_frame: List<Int?>.filled(options.memory_pages, none),
     recency: Recency(options.memory_pages),
+    ledger: Ledger(pages),
   }
 }
 
@@ -56,7 +62,7 @@ pub fn Pager.find(edit self, page: Int) -> Int? {
 }
 
 // Stores what's known of a term. If its page isn't anywhere, it's given a blank frame.
-pub fn Pager.put(edit self, term: Int, cell: Cell) {
+pub fn Pager.put(edit self, term: Int, cell: Cell, work: Int) {
   page = @page_of(term)
   frame = @find(page) else {
     blank = @assign_frame(page)
@@ -64,9 +70,19 @@ pub fn Pager.put(edit self, term: Int, cell: Cell) {
     blank
   }
 
-  @memory.put(@position(frame, term), cell)
-  offset = term - @first_term(page)
-  @memory.note_filled(frame, offset, offset + 1)
+  // A term on a circle can be on the stack more than once, and its work only counts the first time.
+  at = @position(frame, term)
+  if @memory.cell(at) is not :unknown { return }
+  @memory.put(at, cell)
+  @note_filled(frame, term, term + 1, work)
+  @stats.terms_computed += 1
+}
+
+// Notes that the terms from `first` up to `end` are now all known, in a frame, for more work.
+pub fn Pager.note_filled(edit self, frame: Int, first: Int, end: Int, work: Int) {
+  page = @page_of(first)
+  @memory.note_filled(frame, first - @first_term(page), end - @first_term(page), work)
+  @ledger.note_work(page, @memory.progress[frame].work)
 }
 
 pub fn Pager.cell(edit self, term: Int) -> Cell {

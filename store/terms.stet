@@ -9,6 +9,9 @@ import ./replay { Replay }
 // The private field keeps a formula from making one.
 pub type Fault { seal: Bool = true }
 
+// Added work stops here, which leaves room to count any number of reads on top of it.
+const most_work = 1 << 62
+
 // Why an attempt couldn't go on.
 internal type Stop = missing(Int) | outside(Int) | failed(FailedRead)
 
@@ -24,8 +27,11 @@ pub unique type Terms {
   internal replay: Replay,
   // Where the reads of the current attempt are logged, if they are.
   log_start: Size? = none,
-  // How many reads have succeeded in this run of attempts.
-  internal reads: Int = 0,
+  // How many reads have succeeded in an attempt that's logged.
+  internal logged_reads: Int = 0,
+  // The page whose terms are being attempted, and the work of this run of attempts.
+  page: Int = 0,
+  internal work: Int = 0,
   // It's kept here and not in the Fault, so that a formula can't hide it by catching that.
   internal stop: Stop? = none,
 }
@@ -41,7 +47,7 @@ internal fn Terms.new(length: Size, options: Options) -> Terms {
 pub inline fn Terms.get(edit self, term: Int) -> Int fails Fault {
   if @views.get(@pager.page_of(term)) is some(view) and view.epoch == @epoch {
     if @pager.memory.cell(term + view.offset) is :value(value) {
-      @reads += 1
+      @work += 1
       return value
     }
   }
@@ -49,20 +55,25 @@ pub inline fn Terms.get(edit self, term: Int) -> Int fails Fault {
   @get_slowly(term) else fail Fault {}
 }
 
+// Tells the store about work that it can't see, such as the steps of a primality test. The unit is
+// the work of one read. It only affects which pages are saved.
+pub inline fn Terms.add_work(edit self, amount: Size) { @work = min(@work + amount, most_work) }
+
 // An attempt that's logged takes this path for every read. Others take it once for each page.
 fn Terms.get_slowly(edit self, term: Int) -> Int? {
   hint.no_inline()
 
   if @stop is not none { return none }
   value = if @log_start is some(start) {
-    found = @replay.recall(start, @reads) else try @look_up(term)
-    @replay.record(start, @reads, found)
+    found = @replay.recall(start, @logged_reads) else try @look_up(term)
+    @replay.record(start, @logged_reads, found)
+    @logged_reads += 1
     found
   } else {
     try @look_up(term)
   }
 
-  @reads += 1
+  @work += 1
   value
 }
 
@@ -76,7 +87,9 @@ fn Terms.look_up(edit self, term: Int) -> Int? {
   if @pager.find(page) is some(frame) {
     at = @pager.position(frame, term)
     if @log_start is none { @views[page] = View { epoch: @epoch, offset: at - term } }
-    match @pager.memory.cell(at) {
+    cell = @pager.memory.cell(at)
+    if cell is not :unknown { @pager.ledger.note_read(@page, page) }
+    match cell {
       :value(value) => return value
       :failed(culprit) => {
         @stop = :failed(FailedRead { term, culprit })
@@ -92,9 +105,11 @@ fn Terms.look_up(edit self, term: Int) -> Int? {
 
 // Prepares for a run of attempts, during which no page is evicted. With a `log_start`, the
 // run is a single attempt, which replays the reads that are logged from there on and logs the rest.
-internal fn Terms.begin(edit self, log_start: Size?) {
+internal fn Terms.begin(edit self, page: Int, log_start: Size?) {
   @epoch += 1
   @log_start = log_start
-  @reads = 0
+  @logged_reads = 0
+  @page = page
+  @work = 0
   @stop = none
 }
