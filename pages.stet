@@ -27,6 +27,8 @@ pub unique type Sequence { pub readonly length: Size, filler: Filler }
 // What has been recorded about a page. Work is one unit for each term, one for each read, and
 // whatever the formula adds by `Terms.add_work`.
 pub data PageReport {
+  is_in_memory: Bool,
+  is_on_disk: Bool,
   // The work of its own terms.
   work: Int,
   // The work of computing it again, along with the pages that it needs.
@@ -58,8 +60,12 @@ pub fn Sequence.stats(self) -> Stats { @filler.pager().stats }
 pub fn Sequence.page_holding(self, term: Int) -> PageReport? {
   if not 0 <= term < @length { return none }
 
-  record = @filler.pager().ledger.records[@filler.pager().page_of(term)]
+  page = @filler.pager().page_of(term)
+  location = @filler.pager().locations[page]
+  record = @filler.pager().ledger.records[page]
   PageReport {
+    is_in_memory: location.frame is not none,
+    is_on_disk: location.slot is not none,
     work: record.work,
     rebuild_cost: record.rebuild_cost(),
     dependencies: record.dependencies().list(),

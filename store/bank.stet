@@ -61,3 +61,10 @@ pub fn Bank.erase(edit self, sheet: Int) {
   @marks[start..start + @page_size].fill(:unknown)
   @progress[sheet] = Progress {}
 }
+
+pub fn Bank.copy_sheet(edit self, sheet: Int, source: Bank, source_sheet: Int) {
+  (to, from) = (@start(sheet), source.start(source_sheet))
+  @values[to..to + @page_size].copy_from(source.values[from..from + source.page_size])
+  @marks[to..to + @page_size].copy_from(source.marks[from..from + source.page_size])
+  @progress[sheet] = source.progress[source_sheet]
+}

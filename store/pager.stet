@@ -1,6 +1,8 @@
-// Knows where each page is, and makes room in memory by evicting the least recently used one.
+// Knows where each page is. It makes room in memory by evicting the least recently used page, which
+// it either saves or drops.
 
 import ./bank { Bank, Cell }
+import ./disk { Disk }
 import ./ledger { Ledger }
 import ./options { Options }
 import ./recency { Recency }
@@ -11,19 +13,29 @@ pub data Stats {
   terms_computed: Int = 0,
   // Evicted pages that were thrown away.
   drops: Int = 0,
+  // Evicted pages that were written to the disk. One that's there already isn't counted.
+  saves: Int = 0,
+  reloads: Int = 0,
 }
 
-type Location { frame: u32? = none }
+pub data Location {
+  frame: u32? = none,
+  slot: u32? = none,
+  // Whether the frame has terms that the disk doesn't.
+  has_unsaved_terms: Bool = false,
+}
 
 pub type Pager {
   pub readonly length: Size,
   pub readonly page_size: Size,
   shift: Int where 0 <= it < 64,
-  locations: List<Location>,
+  reload_cost: Size,
+  pub readonly locations: List<Location>,
   // Each of its sheets is a frame.
   pub memory: Bank,
   page_in_frame: List<Int?>,
   recency: Recency,
+  disk: Disk,
   pub ledger: Ledger,
   pub stats: Stats = Stats {},
 }
@@ -34,10 +46,12 @@ pub fn Pager.new(length: Size, options: Options) -> Pager {
     length,
     page_size: options.page_size,
     shift: options.page_size.trailing_zeros(),
+    reload_cost: options.reload_cost,
     locations: List.filled(pages, Location {}),
     memory: Bank(options.memory_pages, options.page_size),
     page_in_frame: List<Int?>.filled(options.memory_pages, none),
     recency: Recency(options.memory_pages),
+    disk: Disk(options.disk_pages, options.page_size),
     ledger: Ledger(pages),
   }
 }
@@ -54,11 +68,21 @@ pub fn Pager.position(self, frame: Int, term: Int) -> Int {
   @memory.start(frame) + (term & (@page_size - 1))
 }
 
-// Returns the frame that holds a page, or none if its terms have to be computed.
+// Returns the frame that holds a page, after reloading it if it's only on the disk. Returns none if
+// its terms have to be computed.
 pub fn Pager.find(edit self, page: Int) -> Int? {
+  if @touch(page) is some(frame) { frame } else { @reload(page, try @locations[page].slot) }
+}
+
+// If a page is in memory, makes it the last that will be evicted, and returns its frame.
+pub fn Pager.touch(edit self, page: Int) -> Int? {
   frame = Int(try @locations[page].frame)
   @recency.touch(frame)
   frame
+}
+
+pub fn Pager.needs_reload(self, page: Int) -> Bool {
+  @locations[page].frame is none and @locations[page].slot is not none
 }
 
 // Stores what's known of a term. If its page isn't anywhere, it's given a blank frame.
@@ -83,6 +107,7 @@ pub fn Pager.note_filled(edit self, frame: Int, first: Int, end: Int, work: Int)
   page = @page_of(first)
   @memory.note_filled(frame, first - @first_term(page), end - @first_term(page), work)
   @ledger.note_work(page, @memory.progress[frame].work)
+  @locations[page].has_unsaved_terms = true
 }
 
 pub fn Pager.cell(edit self, term: Int) -> Cell {
@@ -101,16 +126,52 @@ pub fn Pager.first_unknown(edit self, first: Int, end: Int) -> Int {
   end
 }
 
+fn Pager.reload(edit self, page: Int, slot: Int) -> Int {
+  // The page that's evicted to make room mustn't be saved over this one.
+  worth = @disk.slots[slot].worth
+  @disk.set_worth(slot, Int.max_value())
+  frame = @assign_frame(page)
+  @disk.set_worth(slot, worth)
+
+  @disk.load(slot, edit @memory, frame)
+  @stats.reloads += 1
+  frame
+}
+
 fn Pager.assign_frame(edit self, page: Int) -> Int {
   frame = @recency.oldest
-  if @page_in_frame[frame] is some(evicted) { @evict(evicted) }
+  if @page_in_frame[frame] is some(evicted) { @evict(evicted, frame) }
   @page_in_frame[frame] = page
   @locations[page].frame = u32(frame)
   @recency.touch(frame)
   frame
 }
 
-fn Pager.evict(edit self, page: Int) {
+fn Pager.evict(edit self, page: Int, frame: Int) {
+  if @locations[page].has_unsaved_terms or @locations[page].slot is none {
+    if @save(page, frame) { @stats.saves += 1 } else { @stats.drops += 1 }
+  }
+
   @locations[page].frame = none
-  @stats.drops += 1
+  @locations[page].has_unsaved_terms = false
+}
+
+// Saves a page if it's dearer to rebuild than to reload, and it either has a slot already or is
+// worth more than the cheapest one. Returns whether it did.
+fn Pager.save(edit self, page: Int, frame: Int) -> Bool {
+  worth = @ledger.records[page].rebuild_cost()
+  if worth <= @reload_cost { return false }
+
+  slot = if @locations[page].slot is some(own) {
+    Int(own)
+  } else {
+    cheapest = @disk.cheapest() else return false
+    if worth <= @disk.slots[cheapest].worth { return false }
+    if @disk.slots[cheapest].page is some(displaced) { @locations[displaced].slot = none }
+    cheapest
+  }
+
+  @disk.save(slot, page, worth, @memory, frame)
+  @locations[page].slot = u32(slot)
+  true
 }

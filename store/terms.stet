@@ -84,6 +84,12 @@ fn Terms.look_up(edit self, term: Int) -> Int? {
   }
 
   page = @pager.page_of(term)
+  if @pager.needs_reload(page) {
+    // That evicts a page, which ends every view. It mustn't be the page that's being filled.
+    _ = @pager.touch(@page)
+    @epoch += 1
+  }
+
   if @pager.find(page) is some(frame) {
     at = @pager.position(frame, term)
     if @log_start is none { @views[page] = View { epoch: @epoch, offset: at - term } }
@@ -103,7 +109,7 @@ fn Terms.look_up(edit self, term: Int) -> Int? {
   none
 }
 
-// Prepares for a run of attempts, during which no page is evicted. With a `log_start`, the
+// Prepares for a run of attempts at the terms of one page. With a `log_start`, the
 // run is a single attempt, which replays the reads that are logged from there on and logs the rest.
 internal fn Terms.begin(edit self, page: Int, log_start: Size?) {
   @epoch += 1

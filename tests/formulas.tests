@@ -2,7 +2,13 @@
 
 import pages { Options, Terms }
 
-pub const tiny = Options { page_size: 4, memory_pages: 2, spare_depth: 1000, replay_size: 1000 }
+pub const tiny = Options {
+  page_size: 4,
+  memory_pages: 2,
+  disk_pages: 0,
+  spare_depth: 1000,
+  replay_size: 1000,
+}
 
 pub fn triangular(n: Int, edit a: Terms) -> Int {
   if n == 0 { 0 } else { a.get(n - 1) + n }

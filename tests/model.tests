@@ -69,20 +69,33 @@ fn random_options(edit rng: random.Rng) -> Options {
   Options {
     page_size: 1 << rng.below(4),
     memory_pages: 2 + rng.below(6),
+    disk_pages: rng.below(5),
+    reload_cost: rng.below(40),
     spare_depth: 1000,
     replay_size: 1000,
   }
+}
+
+fn expect_within_limits(sequence: Sequence, options: Options) {
+  firsts = List.filled_by(sequence.length, n => n).filter(n => n % options.page_size == 0)
+  reports = firsts.filter_map(n => sequence.page_holding(n))
+  expect reports.count(page => page.is_in_memory) <= options.memory_pages
+  expect reports.count(page => page.is_on_disk) <= options.disk_pages
+  expect reports.all(page => not page.is_on_disk or page.rebuild_cost > options.reload_cost)
 }
 
 test "every read gives what plain recursion does" (seed: u64) {
   var rng = random.new(seed)
   for rarity in [2, 6, 20, 1000] {
     recipes = random_recipes(edit rng, 1 + rng.below(30), rarity)
-    var sequence = Sequence(recipes.size, random_options(edit rng)), known = Map<Int, Int>()
+    options = random_options(edit rng)
+    var sequence = Sequence(recipes.size, options), known = Map<Int, Int>()
     for _ in 0..20 {
       term = rng.below(recipes.size)
       expect stored_answer(edit sequence, recipes, term)
         == plain_answer(recipes, term, [], edit known)
+
+      expect_within_limits(sequence, options)
     }
   }
 }

@@ -1,0 +1,57 @@
+import pages { Options, Sequence, Terms }
+import ./formulas { tiny, triangular }
+
+// The terms of page p take p units each, on top of their own unit.
+fn ever_dearer(n: Int, edit a: Terms) -> Int {
+  a.add_work(n / 4)
+  n
+}
+
+fn pages_on_disk(sequence: Sequence) -> List<Int> {
+  List
+    .filled_by(sequence.length / 4, page => page)
+    .filter(page => sequence.page_holding(4 * page)?.is_on_disk == true)
+}
+
+test "a page is saved just when it's dearer to rebuild than to reload" {
+  var sequence = Sequence(40, Options { ..tiny, disk_pages: 10, reload_cost: 20 })
+  for n in 0..40 { _ = sequence.get(n, ever_dearer) }
+
+  // Page 4 costs exactly 20, and pages 8 and 9 are still in memory.
+  expect pages_on_disk(sequence) == [5, 6, 7]
+  expect sequence.stats().saves == 3 and sequence.stats().drops == 5
+}
+
+test "a saved page is reloaded and not recomputed, and is only written once" {
+  var sequence = Sequence(40, Options { ..tiny, disk_pages: 10, reload_cost: 0 })
+  for _ in 0..3 {
+    for n in 0..40 { expect sequence.get(n, triangular) == n * (n + 1) / 2 }
+  }
+
+  stats = sequence.stats()
+  expect stats.terms_computed == 40 and stats.saves == 10 and stats.reloads == 20
+}
+
+test "a cheap page is saved if the pages behind it are dear" {
+  var sequence = Sequence(40, Options { ..tiny, disk_pages: 10, reload_cost: 40 })
+  _ = sequence.get(39, triangular)
+  expect pages_on_disk(sequence) == [5, 6, 7]
+}
+
+test "a full disk keeps the dearest pages" {
+  var sequence = Sequence(40, Options { ..tiny, disk_pages: 2, reload_cost: 0 })
+  for page in [3, 7, 1, 9, 2, 5, 0, 4] { _ = sequence.get(4 * page + 3, ever_dearer) }
+  expect pages_on_disk(sequence) == [7, 9]
+}
+
+test "a page that's being reloaded doesn't lose its slot to the one that it evicts" {
+  var sequence = Sequence(40, Options { ..tiny, disk_pages: 1, reload_cost: 0 })
+  for n in [3, 39, 35, 3] { expect sequence.get(n, ever_dearer) == n }
+  expect sequence.stats().reloads == 1
+}
+
+test "a page that was saved half full is saved again when it has more" {
+  var sequence = Sequence(40, Options { ..tiny, disk_pages: 10, reload_cost: 0 })
+  for n in [1, 4, 8, 3, 4, 8, 3, 0] { expect sequence.get(n, ever_dearer) == n }
+  expect sequence.stats().terms_computed == 6
+}
