@@ -51,7 +51,20 @@ pub fn Sequence.get<E>(
   formula: pure fn(Int, edit Terms) -> Int fails Fault | E,
 ) -> Int fails Problem | E {
   if not 0 <= term < @length { fail Problem.no_such_term(term) }
-  @filler.get(term, formula)
+  @filler.get(term, term + 1, formula)
+}
+
+// Fills `out` with the terms from `first` on. It's much faster than a `get` for each. If one of
+// them fails, so does this, and `out` then has the terms before it.
+pub fn Sequence.copy_terms<E>(
+  edit self,
+  first: Int,
+  edit out: [Int],
+  formula: pure fn(Int, edit Terms) -> Int fails Fault | E,
+) fails Problem | E {
+  if not 0 <= first <= @length { fail Problem.no_such_term(first) }
+  if out.size > @length - first { fail Problem.no_such_term(@length) }
+  @filler.copy_terms(first, edit out, formula)
 }
 
 pub fn Sequence.stats(self) -> Stats { @filler.pager().stats }

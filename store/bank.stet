@@ -37,6 +37,12 @@ pub inline fn Bank.cell(self, at: Int) -> Cell {
   }
 }
 
+// Returns up to `most` values in a row, and stops short at a cell that has none.
+pub fn Bank.values_from(self, at: Int, most: Size) -> [Int] {
+  count = @marks[at..at + most].find_where(mark => mark is not :value) else most
+  @values[at..at + count]
+}
+
 pub inline fn Bank.put(edit self, at: Int, cell: Cell) {
   match cell {
     :unknown => @marks[at] = :unknown

@@ -22,15 +22,34 @@ pub fn Filler.new(length: Size, options: Options) -> Filler {
 
 pub fn Filler.pager(self) -> read Pager { @terms.pager }
 
-// Returns a term of the sequence. If it's missing, its page is filled as far as that term.
+// Copies the terms from `first` on, which must all be in the sequence.
+pub fn Filler.copy_terms<E>(
+  edit self,
+  first: Int,
+  edit out: [Int],
+  formula: pure fn(Int, edit Terms) -> Int fails Fault | E,
+) fails Problem | E {
+  var done = 0
+  while done < out.size {
+    out[done] = @get(first + done, first + out.size, formula)
+    done += 1
+    if done < out.size {
+      done += @terms.pager.copy_values(first + done, edit out[done..])
+    }
+  }
+}
+
+// Returns a term of the sequence. If it's missing, its page is filled, but not from `end` on.
 pub fn Filler.get<E>(
   edit self,
   term: Int,
+  end: Int,
   formula: pure fn(Int, edit Terms) -> Int fails Fault | E,
 ) -> Int fails Problem | E {
   var cell = @terms.pager.cell(term)
   if cell is :unknown {
-    @stack.start(term, @pager().first_term(@pager().page_of(term)), term + 1, :mark)
+    page = @pager().page_of(term)
+    @stack.start(term, @pager().first_term(page), min(end, @pager().end_term(page)), :mark)
     cell = @run(formula)
   }
 

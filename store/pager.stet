@@ -115,6 +115,16 @@ pub fn Pager.cell(edit self, term: Int) -> Cell {
   @memory.cell(@position(frame, term))
 }
 
+// Copies the values from `first` on, until its page ends, `out` is full or a term has no value.
+// Returns how many it copied.
+pub fn Pager.copy_values(edit self, first: Int, edit out: [Int]) -> Size {
+  page = @page_of(first)
+  frame = @find(page) else return 0
+  values = @memory.values_from(@position(frame, first), min(out.size, @end_term(page) - first))
+  out[..values.size].copy_from(values)
+  values.size
+}
+
 // Returns the first unknown term from `first` up to `end`, which are on one page, or else `end`.
 pub fn Pager.first_unknown(edit self, first: Int, end: Int) -> Int {
   page = @page_of(first)

@@ -17,6 +17,12 @@ test "a formula's own failure reaches a reader who's far down the chain" {
   expect sequence.get(92, checked_fibonacci) == 7_540_113_804_746_346_429
 }
 
+test "a run stops at its first bad term" {
+  var sequence = Sequence(100, tiny), out = [-1; 4]
+  expect sequence.copy_terms(91, edit out, checked_fibonacci) fails TooLarge { term: 93 }
+  expect out == [4_660_046_610_375_530_309, 7_540_113_804_746_346_429, -1, -1]
+}
+
 // The even terms count up from 0, but the odd ones lead back to term -1.
 fn by_twos(n: Int, edit a: Terms) -> Int {
   if n == 0 { 0 } else { a.get(n - 2) + 1 }

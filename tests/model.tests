@@ -76,6 +76,30 @@ fn random_options(edit rng: random.Rng) -> Options {
   }
 }
 
+fn expect_run_to_match(
+  edit sequence: Sequence,
+  recipes: [Recipe],
+  edit rng: random.Rng,
+  edit known: Map<Int, Int>,
+) {
+  first = rng.below(recipes.size)
+  var out = List.filled(1 + rng.below(recipes.size - first), 0), has_failed = false
+  sequence.copy_terms(first, edit out, (n, edit a) => follow(recipes, n, edit a)) catch _ {
+    has_failed = true
+  }
+
+  for k, value in out {
+    :value(expected) = plain_answer(recipes, first + k, [], edit known) else {
+      expect has_failed
+      return
+    }
+
+    expect value == expected
+  }
+
+  expect not has_failed
+}
+
 fn expect_within_limits(sequence: Sequence, options: Options) {
   firsts = List.filled_by(sequence.length, n => n).filter(n => n % options.page_size == 0)
   reports = firsts.filter_map(n => sequence.page_holding(n))
@@ -91,6 +115,10 @@ test "every read gives what plain recursion does" (seed: u64) {
     options = random_options(edit rng)
     var sequence = Sequence(recipes.size, options), known = Map<Int, Int>()
     for _ in 0..20 {
+      if rng.below(4) == 0 {
+        expect_run_to_match(edit sequence, recipes, edit rng, edit known)
+      }
+
       term = rng.below(recipes.size)
       expect stored_answer(edit sequence, recipes, term)
         == plain_answer(recipes, term, [], edit known)

@@ -85,3 +85,23 @@ test "a term that fits in neither is reported, and doesn't loop forever" {
   expect sequence.get(99, total) fails Problem.too_many_reads(99)
   expect sequence.get(98, total) == 98
 }
+
+test "a run of terms is the same as each of them" {
+  first = each(0..=14)
+  var sequence = Sequence(14, tiny), out = List.filled(each(0..=14 - first), -1)
+  sequence.copy_terms(first, edit out, triangular)
+  expect out == List.filled_by(out.size, k => (first + k) * (first + k + 1) / 2)
+}
+
+test "the formula isn't run past the end of a run" {
+  var sequence = Sequence(1000), out = [0; 93]
+  sequence.copy_terms(0, edit out, fibonacci)
+  expect out[92] == 7_540_113_804_746_346_429
+}
+
+test "a run that leaves the sequence is refused before anything is copied" {
+  (first, missing) = each((-1, -1), (8, 10), (10, 10), (Int.max_value(), Int.max_value()))
+  var sequence = Sequence(10, tiny), out = [-1; 3]
+  expect sequence.copy_terms(first, edit out, triangular) fails Problem.no_such_term(missing)
+  expect out == [-1; 3]
+}
