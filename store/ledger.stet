@@ -18,7 +18,7 @@ pub type Record {
   // The total work of the earlier pages that are listed.
   listed_work: Int = 0,
   // The highest cost of rebuilding any earlier page that it reads, listed or not.
-  dearest_dependency: Int = 0,
+  pub readonly dearest_dependency: Int = 0,
 }
 
 pub fn Record.dependencies(self) -> [Span] { @spans[..@span_count] }

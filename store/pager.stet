@@ -6,6 +6,7 @@ import ./disk { Disk }
 import ./ledger { Ledger }
 import ./options { Options }
 import ./recency { Recency }
+import ./worth { worth_of }
 
 // What has happened to a sequence's pages since it was made.
 pub data Stats {
@@ -169,9 +170,9 @@ fn Pager.evict(edit self, page: Int, frame: Int) {
 // Saves a page if it's dearer to rebuild than to reload, and it either has a slot already or is
 // worth more than the cheapest one. Returns whether it did.
 fn Pager.save(edit self, page: Int, frame: Int) -> Bool {
-  worth = @ledger.records[page].rebuild_cost()
-  if worth <= @reload_cost { return false }
+  if @ledger.records[page].rebuild_cost() <= @reload_cost { return false }
 
+  worth = worth_of(@ledger, page)
   slot = if @locations[page].slot is some(own) {
     Int(own)
   } else {

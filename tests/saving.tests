@@ -1,4 +1,4 @@
-import pages { Options, Sequence, Terms }
+import pages { Fault, Options, Sequence, Terms }
 import ./formulas { tiny, triangular }
 
 // The terms of page p take p units each, on top of their own unit.
@@ -54,4 +54,29 @@ test "a page that was saved half full is saved again when it has more" {
   var sequence = Sequence(40, Options { ..tiny, disk_pages: 10, reload_cost: 0 })
   for n in [1, 4, 8, 3, 4, 8, 3, 0] { expect sequence.get(n, ever_dearer) == n }
   expect sequence.stats().terms_computed == 6
+}
+
+// Fills a chain of 1000 pages with room to save 40, and returns the most that a read then computes.
+fn longest_rebuild(formula: pure fn(Int, edit Terms) -> Int fails Fault) -> Int {
+  var sequence =
+    Sequence(4000, Options { ..tiny, memory_pages: 4, disk_pages: 40, reload_cost: 10 })
+  _ = sequence.get(3999, formula)
+
+  var longest = 0
+  for n in reverse 0..500 {
+    before = sequence.stats().terms_computed
+    _ = sequence.get(8 * n, formula)
+    longest = max(longest, sequence.stats().terms_computed - before)
+  }
+
+  longest
+}
+
+test "a small disk spreads its checkpoints along the whole chain" {
+  expect longest_rebuild(triangular) <= 2 * 4000 / 40
+}
+
+test "a chain that reaches two pages back gets checkpoints that are two pages long" {
+  expect longest_rebuild((n, edit a) => if n < 7 { n } else { a.get(n - 7) +% a.get(n - 1) })
+    <= 2 * 4000 / 20
 }
