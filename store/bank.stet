@@ -37,6 +37,11 @@ pub inline fn Bank.cell(self, at: Int) -> Cell {
   }
 }
 
+pub inline fn Bank.is_unknown(self, at: Int) -> Bool { @marks[at] is :unknown }
+
+// Returns the value of a cell that's known to have one.
+pub inline fn Bank.value(self, at: Int) -> Int { @values[at] }
+
 // Returns up to `most` values in a row, and stops short at a cell that has none.
 pub fn Bank.values_from(self, at: Int, most: Size) -> [Int] {
   count = @marks[at..at + most].find_where(mark => mark is not :value) else most

@@ -3,12 +3,13 @@
 // A formula can't be paused. So when it reads a missing term, its attempt is abandoned, a job for
 // that term goes on the stack, and the attempt is made again when that job is done.
 
+import hint
 import ./bank { Cell }
 import ./options { Options }
 import ./pager { Pager }
 import ./problem { Problem, Reference }
 import ./stack { Job, OnFailure, Stack }
-import ./terms { Fault, Terms }
+import ./terms { Fault, Offset, Recent, Stop, Terms }
 
 pub type Filler { terms: Terms, stack: Stack }
 
@@ -162,38 +163,8 @@ fn Filler.wait_for(edit self, term: Int) {
   @stack.push(term, @pager().first_term(page), @pager().end_term(page), @terms.replay.size)
 }
 
-// The hot loop. It computes terms of a page that's in memory, from `first` until one needs a
-// missing term or `end` is reached, and returns the term that it stopped at.
-fn fill<E>(
-  edit terms: Terms,
-  first: Int,
-  end: Int,
-  formula: pure fn(Int, edit Terms) -> Int fails Fault | E,
-) -> Int fails Problem | E {
-  page = terms.pager.page_of(first)
-  frame = terms.pager.find(page) else panic("the term before `first` has just been stored")
-  offset = terms.pager.position(frame, first) - first
-  terms.begin(page, none)
-
-  // An attempt that's abandoned isn't part of what the page costs.
-  var term = first, computed = 0, work = 0
-  while term < end {
-    if terms.pager.memory.cell(term + offset) is :unknown {
-      :known(cell) = attempt(edit terms, term, :mark, formula) else break
-      terms.pager.memory.put(term + offset, cell)
-      computed += 1
-      work = terms.work
-    }
-
-    term += 1
-  }
-
-  terms.pager.note_filled(frame, first, term, work + computed)
-  terms.pager.stats.terms_computed += computed
-  term
-}
-
-inline fn attempt<E>(
+// Makes one attempt at a term.
+fn attempt<E>(
   edit terms: Terms,
   term: Int,
   on_failure: OnFailure,
@@ -205,15 +176,65 @@ inline fn attempt<E>(
   }
 
   // Whatever the formula did after a read had stopped it doesn't count.
-  stop =
-    terms.stop else return :known(if answer is some(value) { :value(value) } else { :failed(term) })
-  terms.stop = none
-  match (stop, on_failure) {
-    (:missing(other), _) => :missing(other)
-    (:failed(other), :mark) => :known(:failed(other.culprit))
+  if terms.stop is none and answer is some(value) { return :known(:value(value)) }
+
+  match (terms.stop, on_failure) {
     // A culprit only reads a failed term if they're on a circle, so that's followed all the way.
-    (:failed(other), :report) => :missing(other.term)
-    (:outside(_), :mark) => :known(:failed(term))
-    (:outside(other), :report) => fail Problem.bad_reference(Reference { term, reads: other })
+    (some(:failed(other)), :report) => :missing(other.term)
+    (some(:outside(other)), :report) => fail Problem.bad_reference(Reference { term, reads: other })
+    else => outcome_without_value(term, terms.stop)
   }
+}
+
+fn outcome_without_value(term: Int, stop: Stop?) -> Outcome {
+  match stop {
+    some(:missing(other)) => :missing(other)
+    some(:failed(other)) => :known(:failed(other.culprit))
+    some(:outside(_)) | none => :known(:failed(term))
+  }
+}
+
+// The hot loop. It computes terms of a page that's in memory, from `first` until one needs a
+// missing term or `end` is reached, and returns the term that it stopped at. It logs no reads.
+fn fill<E>(
+  edit terms: Terms,
+  first: Size,
+  end: Size,
+  formula: pure fn(Int, edit Terms) -> Int fails Fault | E,
+) -> Int {
+  hint.no_inline()
+
+  page = terms.pager.page_of(first)
+  frame = terms.pager.find(page) else panic("the term before `first` has just been stored")
+  offset: Offset = terms.pager.position(frame, first) - first
+  terms.begin(page, none)
+  terms.recent = Recent { first, end: first, offset }
+
+  var term = first, skipped = 0
+  while term < end {
+    work_before = terms.work
+    if not terms.pager.memory.is_unknown(term + offset) {
+      hint.cold_path()
+      skipped += 1
+      terms.recent.first = term + 1
+    } else if (some(formula(term, edit terms)) catch _ { none }) is some(value)
+        and terms.stop is none {
+      terms.pager.memory.put(term + offset, :value(value))
+    } else if outcome_without_value(term, terms.stop.take()) is :known(failure) {
+      hint.cold_path()
+      terms.pager.memory.put(term + offset, failure)
+      terms.recent.first = term + 1
+    } else {
+      terms.work = work_before  // An attempt that's abandoned isn't part of what the page costs.
+      break
+    }
+
+    term += 1
+    terms.recent.end = term
+  }
+
+  computed = term - first - skipped
+  terms.pager.note_filled(frame, first, term, terms.work + computed)
+  terms.pager.stats.terms_computed += computed
+  term
 }

@@ -17,10 +17,18 @@ internal type Stop = missing(Int) | outside(Int) | failed(FailedRead)
 
 internal data FailedRead { term: Int, culprit: Int }
 
+// The distance from a term's number to its position in memory.
+internal type Offset = Int where -(1 << 56) <= it <= 1 << 56
+
 // Where a page's terms are in memory: term t is at `t + offset`. It holds only during one epoch.
-type View { epoch: Int, offset: Int }
+type View { epoch: Int, offset: Offset }
+
+// Terms that have just been computed, from `first` up to `end`. They're what most formulas read,
+// and they're known to have values, so reading one takes a single test. Term t is at `t + offset`.
+internal data Recent { first: Size = 0, end: Size = 0, offset: Offset = 0 }
 
 pub unique type Terms {
+  internal recent: Recent = Recent {},
   internal pager: Pager,
   views: List<View>,
   epoch: Int = 0,
@@ -45,6 +53,11 @@ internal fn Terms.new(length: Size, options: Options) -> Terms {
 // Returns another term of the sequence. If that has to be computed first, this fails, and the
 // formula is run again once the term is ready.
 pub inline fn Terms.get(edit self, term: Int) -> Int fails Fault {
+  if @recent.first <= term < @recent.end {
+    @work += 1
+    return @pager.memory.value(term + @recent.offset)
+  }
+
   if @views.get(@pager.page_of(term)) is some(view) and view.epoch == @epoch {
     if @pager.memory.cell(term + view.offset) is :value(value) {
       @work += 1
@@ -109,10 +122,11 @@ fn Terms.look_up(edit self, term: Int) -> Int? {
   none
 }
 
-// Prepares for a run of attempts at the terms of one page. With a `log_start`, the
-// run is a single attempt, which replays the reads that are logged from there on and logs the rest.
+// Prepares for a run of attempts at the terms of one page. With a `log_start`, the run is a single
+// attempt, which replays the reads that are logged from there on and logs the rest.
 internal fn Terms.begin(edit self, page: Int, log_start: Size?) {
   @epoch += 1
+  @recent = Recent {}
   @log_start = log_start
   @logged_reads = 0
   @page = page
