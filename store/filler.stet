@@ -111,6 +111,7 @@ fn Filler.move_to(edit self, term: Int) {
 // Ends the top job, and gives its goal's cell to the term that was waiting for it.
 fn Filler.hand_down(edit self, cell: Cell) {
   done = @stack.top()
+  if done.is_after_gap and cell is :value(_) { fail Problem.too_deep }
   @terms.replay.forget_from(done.bookmark.start)
   @stack.pop()
 

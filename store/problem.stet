@@ -16,16 +16,22 @@ pub type Problem =
 
 pub data Reference { term: Int, reads: Int }
 
-// Each of these terms reads the next, and the last reads the first, which is the lowest.
-pub data Circle { terms: List<Int> }
+// A circle of `length` terms, in which each reads the next and the last reads the first. `terms`
+// starts with the lowest. It has all of them if they fit on the stack, and otherwise the first
+// ones.
+pub data Circle { terms: List<Int>, length: Int }
 
 const most_terms_shown = 12
 
 Circle is Shown {
   fn text(self) -> Text {
+    shown = @terms.first_items(most_terms_shown)
     var text = ""
-    for term in @terms.first_items(most_terms_shown) { text.add("{term} -> ") }
-    if @terms.size > most_terms_shown { text.add("({@terms.size - most_terms_shown} more) -> ") }
+    for term in shown { text.add("{term} -> ") }
+    if @length > shown.size {
+      text.add("({(@length - shown.size).with_commas()} more) -> ")
+    }
+
     if @terms.first() is some(first) { text.add_int(first) }
     text
   }

@@ -15,6 +15,8 @@ pub data Job {
   bookmark: Bookmark,
   // The terms that are waiting for the goal, and the goal itself.
   chain: Chain,
+  // Whether jobs between this one and the one below it have been forgotten.
+  is_after_gap: Bool = false,
 }
 
 // A term that fails is normally just marked, since the reader may not depend on it.
@@ -56,7 +58,9 @@ pub fn Stack.on_failure(self) -> OnFailure {
 pub fn Stack.circle_closed_by(self, term: Int) -> Int? {
   lowest = try @chain().circle_closed_by(term)
   if @on_failure() is :report and term == @jobs[0].goal {
-    fail Problem.circular(Circle { terms: @jobs[..@depth].map(job => job.goal) })
+    listed = @jobs[..@depth].find_where(job => job.is_after_gap) else @depth
+    terms = @jobs[..listed].map(job => job.goal)
+    fail Problem.circular(Circle { terms, length: @chain().length })
   }
 
   lowest
@@ -70,9 +74,24 @@ pub fn Stack.push(edit self, goal: Int, page_start: Int, page_end: Int, log_star
   limit = min(@top().limit, @top().cursor)
   (cursor, end) = if goal < limit { (page_start, min(page_end, limit)) } else { (goal, goal + 1) }
   chain = @chain().followed_by(goal)
-  if @depth == @jobs.size { fail Problem.too_deep }
+  if @depth == @jobs.size { @forget_part_of_chain() }
   @jobs[@depth] = Job { goal, cursor, end, limit, bookmark: Bookmark { start: log_start }, chain }
   @depth += 1
+}
+
+// Makes room on a full stack, by forgetting the third quarter of the top chain.
+//
+// The chain may be a circle that's longer than the stack, as when term 0 reads the last term. If it
+// is, or if it ends in any other failure, the forgotten terms fail too and needn't be returned to.
+fn Stack.forget_part_of_chain(edit self) {
+  head = @chain().head
+  count = (@depth - head) / 4
+  if count == 0 { fail Problem.too_deep }
+
+  gap = head + 2 * count
+  @jobs.copy_items(gap + count, gap, @depth - gap - count)
+  @jobs[gap].is_after_gap = true
+  @depth -= count
 }
 
 pub fn Stack.pop(edit self) { @depth -= 1 }

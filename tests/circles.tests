@@ -1,7 +1,7 @@
-import pages { Circle, Problem, Sequence, Terms }
+import pages { Circle, Options, Problem, Sequence, Terms }
 import ./formulas { tiny }
 
-fn circle(terms: [Int]) -> Problem { :circular(Circle { terms }) }
+fn circle(terms: [Int]) -> Problem { :circular(Circle { terms, length: terms.size }) }
 
 test "a term that reads itself is a circle" {
   var sequence = Sequence(10, tiny)
@@ -46,6 +46,34 @@ test "pages that read each other aren't a circle unless their terms are" {
   var sequence = Sequence(8, tiny)
   n = each(0..8)
   expect sequence.get(n, crossed) == [10, 12, 10, 13, 14, 10, 11, 10][n]
+}
+
+// The mistake is that term 0 wraps around to the last term.
+fn wrapped(length: Int, n: Int, edit a: Terms) -> Int { a.get((n - 1).floor_mod(length)) + 1 }
+
+test "a circle that just fits on the stack is listed in full" {
+  var sequence = Sequence(40, Options { ..tiny, spare_depth: 30 })
+  backward = List.filled_by(40, k => (40 - k) % 40)
+  expect sequence.get(
+    each(0, 17, 39),
+    (n, edit a) => wrapped(40, n, edit a),
+  ) fails Problem.circular(Circle { terms: backward, length: 40 })
+}
+
+test "a circle that's longer than the stack is reported by its first terms and its length" {
+  var sequence = Sequence(1000, Options { ..tiny, page_size: 256, spare_depth: 8 })
+  expect sequence.get(
+    each(0, 500, 999),
+    (n, edit a) => wrapped(1000, n, edit a),
+  ) fails Problem.circular(Circle { terms: [0, 999, 998, 997, 996, 995], length: 1000 })
+}
+
+test "a long circle is found at the end of a long chain" {
+  var sequence = Sequence(1000, Options { ..tiny, page_size: 256, spare_depth: 4 })
+  expect sequence.get(
+    0,
+    (n, edit a) => a.get(if n == 999 { 300 } else { n + 1 }),
+  ) fails Problem.circular(Circle { terms: [300, 301, 302, 303], length: 700 })
 }
 
 test "a circle's message names its terms" {

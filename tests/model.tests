@@ -1,13 +1,13 @@
 // Compares the store with plain recursion, on random formulas and very small memories.
 
-import pages { Options, Problem, Sequence, Terms }
+import pages { Circle, Options, Problem, Sequence, Terms }
 import random
 
 // A term reads others in order, and then either fails or mixes what it read.
 data Recipe { reads: List<Int>, is_broken: Bool }
 data Broken { term: Int }
 
-type Answer = value(Int) | broken(Int) | outside((Int, Int)) | circle(List<Int>)
+type Answer = value(Int) | broken(Int) | outside((Int, Int)) | circle(Circle) | too_deep
 
 fn follow(recipes: [Recipe], n: Int, edit a: Terms) -> Int {
   var value = n
@@ -21,7 +21,8 @@ fn stored_answer(edit sequence: Sequence, recipes: [Recipe], term: Int) -> Answe
     match failure {
       Broken(broken) => :broken(broken.term)
       Problem.bad_reference(bad) => :outside((bad.term, bad.reads))
-      Problem.circular(circle) => :circle(circle.terms)
+      Problem.circular(circle) => :circle(circle)
+      Problem.too_deep => :too_deep
       else => panic("{failure}")
     }
   }
@@ -33,7 +34,7 @@ fn plain_answer(recipes: [Recipe], n: Int, path: [Int], edit known: Map<Int, Int
   if path.find(n) is some(at) {
     circle = path[at..]
     lowest = circle.find_min_by(term => term) else panic("the circle has n in it")
-    return :circle(circle[lowest..] + circle[..lowest])
+    return :circle(Circle { terms: circle[lowest..] + circle[..lowest], length: circle.size })
   }
 
   var value = n
@@ -124,6 +125,26 @@ test "every read gives what plain recursion does" (seed: u64) {
         == plain_answer(recipes, term, [], edit known)
 
       expect_within_limits(sequence, options)
+    }
+  }
+}
+
+test "a stack that's too small may refuse a read or shorten a circle, but never lies" (seed: u64) {
+  var rng = random.new(seed)
+  recipes = random_recipes(edit rng, 1 + rng.below(40), 1 + rng.below(3))
+  options = Options { ..random_options(edit rng), page_size: 16, spare_depth: rng.below(8) }
+  var sequence = Sequence(recipes.size, options), known = Map<Int, Int>()
+  for term in 0..recipes.size {
+    match (
+      stored_answer(edit sequence, recipes, term),
+      plain_answer(recipes, term, [], edit known),
+    ) {
+      (:too_deep, _) => {}
+      (:circle(got), :circle(whole)) => {
+        expect got.length == whole.length and got.terms.size > 0
+        expect whole.terms.starts_with(got.terms)
+      }
+      (got, expected) => expect got == expected
     }
   }
 }
