@@ -50,7 +50,7 @@ pub fn Filler.get<E>(
   var cell = @terms.pager.cell(term)
   if cell is :unknown {
     page = @pager().page_of(term)
-    @stack.start(term, @pager().first_term(page), min(end, @pager().end_term(page)), :mark)
+    @start(term, @pager().first_term(page), min(end, @pager().end_term(page)), :mark)
     cell = @run(formula)
   }
 
@@ -58,7 +58,7 @@ pub fn Filler.get<E>(
     :value(value) => value
     :failed(culprit) => {
       // A cell has no room for the failure itself, so the culprit is made to fail again.
-      @stack.start(culprit, culprit, culprit + 1, :report)
+      @start(culprit, culprit, culprit + 1, :report)
       _ = @run(formula)
       fail Problem.formula_changed
     }
@@ -66,10 +66,14 @@ pub fn Filler.get<E>(
   }
 }
 
+fn Filler.start(edit self, goal: Int, first: Int, end: Int, on_failure: OnFailure) {
+  @terms.replay.forget_from(0)
+  @stack.start(goal, first, end, @terms.replay.bookmark(0), on_failure)
+}
+
 // Works until the stack's only job is done, and returns the cell of its goal.
 fn Filler.run<E>(edit self, formula: pure fn(Int, edit Terms) -> Int fails Fault | E) -> Cell
     fails Problem | E {
-  @terms.replay.forget_from(0)
   loop {
     if @skip_known_terms() {
       @work_on_top_job(formula)
@@ -120,7 +124,7 @@ fn Filler.hand_down(edit self, cell: Cell) {
   edit pager = @terms.pager
   pager.ledger.note_read(pager.page_of(cursor), pager.page_of(done.goal))
   if cell is :value(value) {
-    @terms.replay.record(bookmark.start, reads, value)
+    @terms.replay.record(bookmark, reads, value)
   } else {
     @settle(cell, work: reads)
   }
@@ -139,7 +143,7 @@ fn Filler.settle(edit self, cell: Cell, work: Int) {
 fn Filler.work_on_top_job<E>(edit self, formula: pure fn(Int, edit Terms) -> Int fails Fault | E)
     fails Problem | E {
   Job { cursor, end, bookmark, .. } = @stack.top()
-  @terms.begin(@pager().page_of(cursor), bookmark.start)
+  @terms.begin(@pager().page_of(cursor), bookmark)
   match attempt(edit @terms, cursor, @stack.on_failure(), formula) {
     :known(cell) => {
       @settle(cell, @terms.work)
@@ -161,7 +165,8 @@ fn Filler.wait_for(edit self, term: Int) {
 
   job.bookmark.reads = @terms.logged_reads
   page = @pager().page_of(term)
-  @stack.push(term, @pager().first_term(page), @pager().end_term(page), @terms.replay.size)
+  bookmark = @terms.replay.bookmark(@stack.depth)
+  @stack.push(term, @pager().first_term(page), @pager().end_term(page), bookmark)
 }
 
 // Makes one attempt at a term.

@@ -18,7 +18,7 @@ pub data Options {
   // The stack has an entry for each page, which is enough for a chain that runs through all of
   // them, and this many more. A term that reads a later one takes an entry of its own.
   spare_depth: Size = 65_536,
-  // How many of the values that waiting terms have read are remembered. A term that reads more
-  // pages than memory holds needs room for all of its reads.
+  // Each waiting term remembers its first eight reads, and they share room for this many more. A
+  // term needs room for all of its reads if their pages don't stay in memory.
   replay_size: Size = 1 << 20,
 }

@@ -3,27 +3,38 @@
 // Otherwise a term that reads more pages than memory holds would never finish, since fetching its
 // last page would evict its first. A formula is pure, so it repeats its reads in the same order.
 
-// The part of the log that belongs to one waiting term.
+// Each job has room for this many reads, however much of the log the jobs below it have used.
+const reads_per_job = 8
+
+// The part of the log that one job may use, from `start` up to `end`.
 pub data Bookmark {
-  start: Size,
-  // How many reads succeeded in the term's last attempt, if it has had one.
+  start: Size = 0,
+  end: Size = 0,
+  // How many reads succeeded in the last attempt at the job's term, if it has had one.
   reads: Int? = none,
 }
 
 // The log is a stack too. The values from the last bookmark on belong to the top job.
-pub type Replay { values: List<Int>, pub readonly size: Size = 0 }
+pub type Replay { values: List<Int>, shared_room: Size, size: Size = 0 }
 
-pub fn Replay.new(capacity: Size) -> Replay { Replay { values: List.filled(capacity, 0) } }
+pub fn Replay.new(shared_room: Size, jobs: Size) -> Replay {
+  Replay { values: List.filled(shared_room + reads_per_job * jobs, 0), shared_room }
+}
+
+// Returns the bookmark for a new job that has this many others below it.
+pub fn Replay.bookmark(self, jobs_below: Size) -> Bookmark {
+  Bookmark { start: @size, end: min(@shared_room + reads_per_job * (jobs_below + 1), @values.size) }
+}
 
 // Returns what the top job's term got from one of its reads, which are numbered from 0.
-pub fn Replay.recall(self, start: Size, number: Int) -> Int? {
-  if start + number < @size { @values[start + number] } else { none }
+pub fn Replay.recall(self, bookmark: Bookmark, number: Int) -> Int? {
+  if bookmark.start + number < @size { @values[bookmark.start + number] } else { none }
 }
 
 // Logs a read, if there's room and all the reads before it were logged. A read that isn't logged
 // is simply made again, which only fails if its page has gone.
-pub fn Replay.record(edit self, start: Size, number: Int, value: Int) {
-  if start + number == @size and @size < @values.size {
+pub fn Replay.record(edit self, bookmark: Bookmark, number: Int, value: Int) {
+  if bookmark.start + number == @size and @size < bookmark.end {
     @values[@size] = value
     @size += 1
   }

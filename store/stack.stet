@@ -25,18 +25,25 @@ pub type OnFailure = mark | report
 pub type Stack { jobs: List<Job>, pub readonly depth: Size = 0, mode: OnFailure = :mark }
 
 pub fn Stack.new(capacity: Size) -> Stack {
-  Stack { jobs: List.filled(capacity, first_job(0, 0, 0)) }
+  Stack { jobs: List.filled(capacity, first_job(0, 0, 0, Bookmark {})) }
 }
 
-fn first_job(goal: Int, cursor: Int, end: Int) -> Job {
-  Job { goal, cursor, end, limit: end, bookmark: Bookmark { start: 0 }, chain: Chain(0, goal) }
+fn first_job(goal: Int, cursor: Int, end: Int, bookmark: Bookmark) -> Job {
+  Job { goal, cursor, end, limit: end, bookmark, chain: Chain(0, goal) }
 }
 
 pub fn Stack.top(self) -> edit Job fails nothing { @jobs[@depth - 1] }
 
 // Replaces whatever is on the stack with one job. If it says :report, it must be for a single term.
-pub fn Stack.start(edit self, goal: Int, first: Int, end: Int, on_failure: OnFailure) {
-  @jobs[0] = first_job(goal, first, end)
+pub fn Stack.start(
+  edit self,
+  goal: Int,
+  first: Int,
+  end: Int,
+  bookmark: Bookmark,
+  on_failure: OnFailure,
+) {
+  @jobs[0] = first_job(goal, first, end, bookmark)
   @depth = 1
   @mode = on_failure
 }
@@ -70,12 +77,12 @@ pub fn Stack.circle_closed_by(self, term: Int) -> Int? {
 //
 // The job fills as much of the page as comes before every waiting term. A later term is computed
 // alone, because its neighbors may need the terms that are waiting, or lead ever further ahead.
-pub fn Stack.push(edit self, goal: Int, page_start: Int, page_end: Int, log_start: Size) {
+pub fn Stack.push(edit self, goal: Int, page_start: Int, page_end: Int, bookmark: Bookmark) {
   limit = min(@top().limit, @top().cursor)
   (cursor, end) = if goal < limit { (page_start, min(page_end, limit)) } else { (goal, goal + 1) }
   chain = @chain().followed_by(goal)
   if @depth == @jobs.size { @forget_part_of_chain() }
-  @jobs[@depth] = Job { goal, cursor, end, limit, bookmark: Bookmark { start: log_start }, chain }
+  @jobs[@depth] = Job { goal, cursor, end, limit, bookmark, chain }
   @depth += 1
 }
 

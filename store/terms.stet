@@ -3,7 +3,7 @@
 import hint
 import ./options { Options }
 import ./pager { Pager }
-import ./replay { Replay }
+import ./replay { Bookmark, Replay }
 
 // Ends a formula's attempt at a term. The store catches it, so a formula just lets it pass.
 // The private field keeps a formula from making one.
@@ -34,7 +34,7 @@ pub unique type Terms {
   epoch: Int = 0,
   internal replay: Replay,
   // Where the reads of the current attempt are logged, if they are.
-  log_start: Size? = none,
+  log: Bookmark? = none,
   // How many reads have succeeded in an attempt that's logged.
   internal logged_reads: Int = 0,
   // The page whose terms are being attempted, and the work of this run of attempts.
@@ -47,7 +47,11 @@ pub unique type Terms {
 internal fn Terms.new(length: Size, options: Options) -> Terms {
   pager = Pager(length, options)
   views = List.filled(pager.page_count(), View { epoch: -1, offset: 0 })
-  Terms { pager, views, replay: Replay(options.replay_size) }
+  Terms {
+    pager,
+    views,
+    replay: Replay(options.replay_size, pager.page_count() + options.spare_depth),
+  }
 }
 
 // Returns another term of the sequence. If that has to be computed first, this fails, and the
@@ -77,9 +81,9 @@ fn Terms.get_slowly(edit self, term: Int) -> Int? {
   hint.no_inline()
 
   if @stop is not none { return none }
-  value = if @log_start is some(start) {
-    found = @replay.recall(start, @logged_reads) else try @look_up(term)
-    @replay.record(start, @logged_reads, found)
+  value = if @log is some(bookmark) {
+    found = @replay.recall(bookmark, @logged_reads) else try @look_up(term)
+    @replay.record(bookmark, @logged_reads, found)
     @logged_reads += 1
     found
   } else {
@@ -105,7 +109,7 @@ fn Terms.look_up(edit self, term: Int) -> Int? {
 
   if @pager.find(page) is some(frame) {
     at = @pager.position(frame, term)
-    if @log_start is none { @views[page] = View { epoch: @epoch, offset: at - term } }
+    if @log is none { @views[page] = View { epoch: @epoch, offset: at - term } }
     cell = @pager.memory.cell(at)
     if cell is not :unknown { @pager.ledger.note_read(@page, page) }
     match cell {
@@ -122,12 +126,12 @@ fn Terms.look_up(edit self, term: Int) -> Int? {
   none
 }
 
-// Prepares for a run of attempts at the terms of one page. With a `log_start`, the run is a single
-// attempt, which replays the reads that are logged from there on and logs the rest.
-internal fn Terms.begin(edit self, page: Int, log_start: Size?) {
+// Prepares for a run of attempts at the terms of one page. With a `log`, the run is a single
+// attempt, which replays the reads that are logged there and logs the rest.
+internal fn Terms.begin(edit self, page: Int, log: Bookmark?) {
   @epoch += 1
   @recent = Recent {}
-  @log_start = log_start
+  @log = log
   @logged_reads = 0
   @page = page
   @work = 0

@@ -73,7 +73,7 @@ fn random_options(edit rng: random.Rng) -> Options {
     disk_pages: rng.below(5),
     reload_cost: rng.below(40),
     spare_depth: 1000,
-    replay_size: 1000,
+    replay_size: 0,
   }
 }
 

@@ -80,7 +80,16 @@ test "a term whose pages all fit in memory needs no replay" {
   expect sequence.get(99, total) == 4851
 }
 
-test "a term that fits in neither is reported, and doesn't loop forever" {
+fn three_pages_back(n: Int, edit a: Terms) -> Int {
+  if n < 12 { n } else { a.get(0) + a.get(5) + a.get(10) + a.get(n - 1) }
+}
+
+test "terms with a few reads each never run out of replay, however many are waiting" {
+  var sequence = Sequence(1000, Options { ..tiny, spare_depth: 0, replay_size: 0 })
+  expect sequence.get(999, three_pages_back) == 11 + 15 * 988
+}
+
+test "a term that fits in neither memory nor the replay is reported, and doesn't loop forever" {
   var sequence = Sequence(100, Options { ..tiny, replay_size: 20 })
   expect sequence.get(99, total) fails Problem.too_many_reads(99)
   expect sequence.get(98, total) == 98
