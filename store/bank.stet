@@ -6,6 +6,8 @@ pub type Cell = unknown | value(Int) | failed(Int)
 
 type Mark = unknown | value | failed
 
+const mixer: u64 = 0x9e37_79b9_7f4a_7c15
+
 // `filled` counts the cells before the sheet's first unknown one, and `work` is what all its known
 // cells took to compute.
 pub data Progress { filled: Size = 0, work: Int = 0 }
@@ -78,4 +80,22 @@ pub fn Bank.copy_sheet(edit self, sheet: Int, source: Bank, source_sheet: Int) {
   @values[to..to + @page_size].copy_from(source.values[from..from + source.page_size])
   @marks[to..to + @page_size].copy_from(source.marks[from..from + source.page_size])
   @progress[sheet] = source.progress[source_sheet]
+}
+
+// Sums up a sheet's first `count` cells, which must be known. All failures count alike.
+pub fn Bank.checksum(self, sheet: Int, count: Size) -> u64 {
+  start = @start(sheet)
+  (marks, values) = (@marks[start..start + count], @values[start..start + count])
+
+  // Each cell is mixed with its own salt, and doesn't wait for the cell before it.
+  var sum: u64 = 0, salt: u64 = 0
+  for k, value in values {
+    salt = salt +% mixer
+    if marks[k] is :value {
+      salted = u64.wrap(value) ^ salt
+      sum = sum +% ((salted *% mixer) ^ salted.mul_high(mixer))
+    }
+  }
+
+  sum
 }

@@ -16,3 +16,14 @@ test "erasing a sheet leaves its neighbors alone" {
   expect List.filled_by(6, at => bank.cell(at))
     == [:value(0), :value(1), :unknown, :unknown, :value(4), :value(5)]
 }
+
+test "a checksum notices a changed value, a swap and a failure" (a: Int, b: Int) {
+  var bank = Bank(4, 2)
+  cells: [Cell; 6] = [:value(a), :value(b), :value(b), :value(a), :value(a), :failed(b)]
+  for at, cell in cells { bank.put(at, cell) }
+  bank.put(6, :value(a))
+  bank.put(7, :value(b +% 1))
+  expect (bank.checksum(0, 2) == bank.checksum(1, 2)) == (a == b)
+  expect bank.checksum(0, 2) != bank.checksum(2, 2)
+  expect bank.checksum(0, 2) != bank.checksum(3, 2)
+}

@@ -40,7 +40,8 @@ pub fn Filler.copy_terms<E>(
   }
 }
 
-// Returns a term of the sequence. If it's missing, its page is filled, but not from `end` on.
+// Returns a term of the sequence. If it's missing, its page is filled, but not with terms from
+// `end` on that have never been computed.
 pub fn Filler.get<E>(
   edit self,
   term: Int,
@@ -50,16 +51,22 @@ pub fn Filler.get<E>(
   var cell = @terms.pager.cell(term)
   if cell is :unknown {
     page = @pager().page_of(term)
-    @start(term, @pager().first_term(page), min(end, @pager().end_term(page)), :mark)
+    page_end = @pager().end_term(page)
+
+    // A page that has been full is filled again in full, so that its checksum is compared.
+    fill_end = if @pager().has_been_full(page) { page_end } else { min(end, page_end) }
+    @start(term, @pager().first_term(page), fill_end, :mark)
     cell = @run(formula)
   }
 
+  if @pager().is_spoiled { fail Problem.formula_changed }
   match cell {
     :value(value) => value
     :failed(culprit) => {
       // A cell has no room for the failure itself, so the culprit is made to fail again.
       @start(culprit, culprit, culprit + 1, :report)
       _ = @run(formula)
+      @terms.pager.is_spoiled = true
       fail Problem.formula_changed
     }
     :unknown => panic("a job only ends when its goal is known")

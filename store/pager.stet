@@ -38,6 +38,10 @@ pub type Pager {
   recency: Recency,
   disk: Disk,
   pub ledger: Ledger,
+  // A page gets its checksum when it's first full, and has to match it whenever it's full again.
+  checksums: List<u64?>,
+  // Whether terms have been seen to come out differently. None of them can be trusted after that.
+  pub is_spoiled: Bool = false,
   pub stats: Stats = Stats {},
 }
 
@@ -54,6 +58,7 @@ pub fn Pager.new(length: Size, options: Options) -> Pager {
     recency: Recency(options.memory_pages),
     disk: Disk(options.disk_pages, options.page_size),
     ledger: Ledger(pages),
+    checksums: List<u64?>.filled(pages, none),
   }
 }
 
@@ -106,10 +111,20 @@ pub fn Pager.put(edit self, term: Int, cell: Cell, work: Int) {
 // Notes that the terms from `first` up to `end` are now all known, in a frame, for more work.
 pub fn Pager.note_filled(edit self, frame: Int, first: Int, end: Int, work: Int) {
   page = @page_of(first)
+  size = @end_term(page) - @first_term(page)
+  was_full = @memory.progress[frame].filled == size
   @memory.note_filled(frame, first - @first_term(page), end - @first_term(page), work)
   @ledger.note_work(page, @memory.progress[frame].work)
   @locations[page].has_unsaved_terms = true
+
+  if not was_full and @memory.progress[frame].filled == size {
+    checksum = @memory.checksum(frame, size)
+    if @checksums[page] is some(before) and before != checksum { @is_spoiled = true }
+    @checksums[page] = checksum
+  }
 }
+
+pub fn Pager.has_been_full(self, page: Int) -> Bool { @checksums[page] is not none }
 
 pub fn Pager.cell(edit self, term: Int) -> Cell {
   frame = @find(@page_of(term)) else return :unknown

@@ -12,6 +12,7 @@ pub type Problem =
   // This term reads more pages than memory holds, and more values than can be remembered.
   | too_many_reads(Int)
   // Terms came out differently when they were computed again, so the formula must have changed.
+  // Every later read fails in the same way.
   | formula_changed
 
 pub data Reference { term: Int, reads: Int }

@@ -53,3 +53,17 @@ test "a term that failed before, and doesn't now, shows that the formula has cha
   expect sequence.get(93, checked_fibonacci) fails TooLarge { term: 93 }
   expect sequence.get(93, (n, edit _a) => n) fails Problem.formula_changed
 }
+
+test "a page that comes out differently shows that the formula has changed" {
+  (changed, read_back) = (each(0..4), each(0..4))
+  var sequence = Sequence(100, tiny)
+  for n in [3, 7, 11] { expect sequence.get(n, (k, edit _a) => k) == n }
+  expect sequence.get(read_back, (k, edit _a) => if k == changed {
+    -1
+  } else {
+    k
+  }) fails Problem.formula_changed
+
+  // The wrong terms are in memory by now, so nothing more is given out.
+  expect sequence.get(changed, (k, edit _a) => k) fails Problem.formula_changed
+}
