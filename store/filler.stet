@@ -129,7 +129,7 @@ fn Filler.hand_down(edit self, cell: Cell) {
   Job { cursor, bookmark, .. } = @stack.top()
   reads = bookmark.reads else panic("a job waits because an attempt faulted")
   edit pager = @terms.pager
-  pager.ledger.note_read(pager.page_of(cursor), pager.page_of(done.goal))
+  pager.note_read(pager.page_of(cursor), pager.page_of(done.goal))
   if cell is :value(value) {
     @terms.replay.record(bookmark, reads, value)
   } else {

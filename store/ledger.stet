@@ -6,19 +6,21 @@
 // The pages from `first` to `last`, including both.
 pub data Span { first: u32, last: u32 }
 
+type Work = Int where it >= 0
+
 const most_spans = 8
 
 pub type Record {
   // The work of the page's own terms, or of the most of them that it has held.
-  pub readonly work: Int = 0,
+  pub readonly work: Work = 0,
   spans: [Span; most_spans] = [Span { first: 0, last: 0 }; most_spans],
   span_count: u8 where it <= most_spans = 0,
   // Whether it has read a page that there was no room to list.
   pub readonly has_unlisted: Bool = false,
   // The total work of the earlier pages that are listed.
-  listed_work: Int = 0,
+  listed_work: Work = 0,
   // The highest cost of rebuilding any earlier page that it reads, listed or not.
-  pub readonly dearest_dependency: Int = 0,
+  pub readonly dearest_dependency: Work = 0,
 }
 
 pub fn Record.dependencies(self) -> [Span] { @spans[..@span_count] }
@@ -29,8 +31,13 @@ pub fn Record.dependencies(self) -> [Span] { @spans[..@span_count] }
 // grows exponentially. So this takes the longest route, or all the direct dependencies if they come
 // to more. The true cost is at least that.
 pub fn Record.rebuild_cost(self) -> Int {
+  claim result == min(@recorded_cost(), Int.max_value())
+
   @work.saturating_add(max(@dearest_dependency, @listed_work))
 }
+
+// The same cost in exact arithmetic, for claims.
+pub spec fn Record.recorded_cost(self) -> Int { @work + max(@dearest_dependency, @listed_work) }
 
 // Adds a page to the dependencies, and returns false if it's there already or there's no room.
 fn Record.list(edit self, page: u32) -> Bool {

@@ -37,15 +37,22 @@ pub type Pager {
   page_in_frame: List<Int?>,
   recency: Recency,
   disk: Disk,
-  pub ledger: Ledger,
+  pub readonly ledger: Ledger,
   // A page gets its checksum when it's first full, and has to match it whenever it's full again.
   checksums: List<u64?>,
   // Whether terms have been seen to come out differently. None of them can be trusted after that.
   pub is_spoiled: Bool = false,
   pub stats: Stats = Stats {},
 }
+  // No page is ever on the disk that would be cheaper to rebuild, even as its counts change.
+  claim @ledger.records.size == @locations.size
+  claim every page, location in @locations {
+    if location.slot is not none { @ledger.records[page].recorded_cost() > @reload_cost }
+  }
 
 pub fn Pager.new(length: Size, options: Options) -> Pager {
+  claim result.reload_cost == options.reload_cost
+
   pages = length.ceil_div(options.page_size)
   Pager {
     length,
@@ -124,6 +131,9 @@ pub fn Pager.note_filled(edit self, frame: Int, first: Int, end: Int, work: Int)
   }
 }
 
+// Notes that a term of `page` has read a term of `other`.
+pub fn Pager.note_read(edit self, page: Int, other: Int) { @ledger.note_read(page, other) }
+
 pub fn Pager.has_been_full(self, page: Int) -> Bool { @checksums[page] is not none }
 
 pub fn Pager.cell(edit self, term: Int) -> Cell {
@@ -174,6 +184,13 @@ fn Pager.assign_frame(edit self, page: Int) -> Int {
 }
 
 fn Pager.evict(edit self, page: Int, frame: Int) {
+  claim before Disk.save(page: saved) {
+    (old @ledger).records[saved].recorded_cost() > old @reload_cost
+  }
+
+  // So that never saving anything wouldn't pass, a page that's plainly worth saving is saved.
+  claim if (old self).is_worth_saving(page) { @locations[page].slot is not none }
+
   if @locations[page].has_unsaved_terms or @locations[page].slot is none {
     if @save(page, frame) { @stats.saves += 1 } else { @stats.drops += 1 }
   }
@@ -200,4 +217,12 @@ fn Pager.save(edit self, page: Int, frame: Int) -> Bool {
   @disk.save(slot, page, worth, @memory, frame)
   @locations[page].slot = u32(slot)
   true
+}
+
+// Whether a page is dearer to rebuild than to reload, and its own work alone outbids a slot.
+spec fn Pager.is_worth_saving(self, page: Int) -> Bool {
+  @ledger.records[page].recorded_cost() > @reload_cost
+    and @disk.cheapest() is some(slot)
+    and @disk.slots.get(slot) is some(cheapest)
+    and cheapest.worth < @ledger.records[page].work
 }

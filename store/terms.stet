@@ -111,7 +111,7 @@ fn Terms.look_up(edit self, term: Int) -> Int? {
     at = @pager.position(frame, term)
     if @log is none { @views[page] = View { epoch: @epoch, offset: at - term } }
     cell = @pager.memory.cell(at)
-    if cell is not :unknown { @pager.ledger.note_read(@page, page) }
+    if cell is not :unknown { @pager.note_read(@page, page) }
     match cell {
       :value(value) => return value
       :failed(culprit) => {
