@@ -8,7 +8,7 @@ import ./bank { Cell }
 import ./options { Options }
 import ./pager { Pager }
 import ./problem { Problem, Reference }
-import ./stack { Job, OnFailure, Stack }
+import ./stack { CircleOnStack, Job, OnFailure, Stack }
 import ./terms { Fault, Offset, Recent, Stop, Terms }
 
 pub type Filler { terms: Terms, stack: Stack }
@@ -40,14 +40,26 @@ pub fn Filler.copy_terms<E>(
   }
 }
 
-// Returns a term of the sequence. If it's missing, its page is filled, but not with terms from
-// `end` on that have never been computed.
+// Returns a term of the sequence, or fails with the reason that it has no value.
 pub fn Filler.get<E>(
   edit self,
   term: Int,
   end: Int,
   formula: pure fn(Int, edit Terms) -> Int fails Fault | E,
 ) -> Int fails Problem | E {
+  @find_value(term, end, formula) catch CircleOnStack(_) { fail Problem.circular(@stack.circle()) }
+}
+
+// If the term is missing, its page is filled, but not with terms from `end` on that have never been
+// computed.
+fn Filler.find_value<E>(
+  edit self,
+  term: Int,
+  end: Int,
+  formula: pure fn(Int, edit Terms) -> Int fails Fault | E,
+) -> Int fails Problem | CircleOnStack | E {
+  claim never allocates
+
   var cell = @terms.pager.cell(term)
   if cell is :unknown {
     page = @pager().page_of(term)
@@ -80,7 +92,7 @@ fn Filler.start(edit self, goal: Int, first: Int, end: Int, on_failure: OnFailur
 
 // Works until the stack's only job is done, and returns the cell of its goal.
 fn Filler.run<E>(edit self, formula: pure fn(Int, edit Terms) -> Int fails Fault | E) -> Cell
-    fails Problem | E {
+    fails Problem | CircleOnStack | E {
   loop {
     if @skip_known_terms() {
       @work_on_top_job(formula)
@@ -148,7 +160,7 @@ fn Filler.settle(edit self, cell: Cell, work: Int) {
 
 // Either computes at least the top job's next term, or pushes a job for a term that it needs.
 fn Filler.work_on_top_job<E>(edit self, formula: pure fn(Int, edit Terms) -> Int fails Fault | E)
-    fails Problem | E {
+    fails Problem | CircleOnStack | E {
   Job { cursor, end, bookmark, .. } = @stack.top()
   @terms.begin(@pager().page_of(cursor), bookmark)
   match attempt(edit @terms, cursor, @stack.on_failure(), formula) {

@@ -144,6 +144,8 @@ pub fn Pager.cell(edit self, term: Int) -> Cell {
 // Copies the values from `first` on, until its page ends, `out` is full or a term has no value.
 // Returns how many it copied.
 pub fn Pager.copy_values(edit self, first: Int, edit out: [Int]) -> Size {
+  claim never allocates
+
   page = @page_of(first)
   frame = @find(page) else return 0
   values = @memory.values_from(@position(frame, first), min(out.size, @end_term(page) - first))

@@ -22,6 +22,9 @@ pub data Job {
 // A term that fails is normally just marked, since the reader may not depend on it.
 pub type OnFailure = mark | report
 
+// Listing a circle takes memory, so that's left until the work has stopped.
+pub data CircleOnStack {}
+
 pub type Stack { jobs: List<Job>, pub readonly depth: Size = 0, mode: OnFailure = :mark }
 
 pub fn Stack.new(capacity: Size) -> Stack {
@@ -61,16 +64,17 @@ pub fn Stack.on_failure(self) -> OnFailure {
 }
 
 // If the top job's next term is seen to close a circle by reading `term`, returns the circle's
-// lowest term. If that's the term whose failure is to be reported, it fails with the circle.
-pub fn Stack.circle_closed_by(self, term: Int) -> Int? {
+// lowest term. If that's the term whose failure is to be reported, it fails instead.
+pub fn Stack.circle_closed_by(self, term: Int) -> Int? fails CircleOnStack {
   lowest = try @chain().circle_closed_by(term)
-  if @on_failure() is :report and term == @jobs[0].goal {
-    listed = @jobs[..@depth].find_where(job => job.is_after_gap) else @depth
-    terms = @jobs[..listed].map(job => job.goal)
-    fail Problem.circular(Circle { terms, length: @chain().length })
-  }
-
+  if @on_failure() is :report and term == @jobs[0].goal { fail CircleOnStack {} }
   lowest
+}
+
+// Lists the circle that the whole stack forms, after a CircleOnStack.
+pub fn Stack.circle(self) -> Circle {
+  listed = @jobs[..@depth].find_where(job => job.is_after_gap) else @depth
+  Circle { terms: @jobs[..listed].map(job => job.goal), length: @chain().length }
 }
 
 // Adds a job for a term that the top job has read. Its page runs from `page_start` to `page_end`.

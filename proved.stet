@@ -1,0 +1,16 @@
+// This file is only here for its proofs. The claims of a function that takes a closure are checked
+// for the closures that it's given, so this gives it one that does all that a formula can.
+
+import ./pages { Sequence, Terms }
+
+pub data Overflow {}
+
+fn formula(n: Int, edit terms: Terms) -> Int {
+  terms.add_work(1)
+  terms.get(terms.get(n - 1)).checked_add(n) else fail Overflow {}
+}
+
+pub fn read_both_ways(edit sequence: Sequence, term: Int, edit out: [Int]) -> Int {
+  sequence.copy_terms(term, edit out, formula)
+  sequence.get(term, formula)
+}
