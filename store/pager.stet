@@ -54,16 +54,20 @@ pub fn Pager.new(length: Size, options: Options) -> Pager {
   claim result.reload_cost == options.reload_cost
 
   pages = length.ceil_div(options.page_size)
+
+  // A short sequence doesn't pay for frames and slots that it could never fill.
+  frames = min(options.memory_pages, max(pages, 1))
+  slots = min(options.disk_pages, pages)
   Pager {
     length,
     page_size: options.page_size,
     shift: options.page_size.trailing_zeros(),
     reload_cost: options.reload_cost,
     locations: List.filled(pages, Location {}),
-    memory: Bank(options.memory_pages, options.page_size),
-    page_in_frame: List<Int?>.filled(options.memory_pages, none),
-    recency: Recency(options.memory_pages),
-    disk: Disk(options.disk_pages, options.page_size),
+    memory: Bank(frames, options.page_size),
+    page_in_frame: List<Int?>.filled(frames, none),
+    recency: Recency(frames),
+    disk: Disk(slots, options.page_size),
     ledger: Ledger(pages),
     checksums: List<u64?>.filled(pages, none),
   }

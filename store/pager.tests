@@ -18,3 +18,8 @@ test "the last page ends with the sequence" {
   pager = Pager(10, Options { page_size: 4, memory_pages: 2 })
   expect pager.page_count() == 3 and pager.first_term(2) == 8 and pager.end_term(2) == 10
 }
+
+test "a short sequence has no more frames or slots than pages" {
+  pager = Pager(10, Options { page_size: 4, memory_pages: 1 << 50, disk_pages: 1 << 50 })
+  expect pager.page_in_frame.size == 3 and pager.disk.slots.size == 3
+}
