@@ -1,5 +1,5 @@
-// Knows where each page is. It makes room in memory by evicting the least recently used page, which
-// it either saves or drops.
+// Knows where each page is. It makes room in memory by evicting a page that hasn't been used
+// lately, which it either saves or drops.
 
 import ./bank { Bank, Cell }
 import ./disk { Disk }
@@ -181,12 +181,31 @@ fn Pager.reload(edit self, page: Int, slot: Int) -> Int {
 }
 
 fn Pager.assign_frame(edit self, page: Int) -> Int {
-  frame = @recency.oldest
+  nearby = @page_in_frame.size / 8
+  frame = @recency.choose(
+    candidate => @page_in_frame[candidate] is some(held)
+      and is_frontier(held, nearby, @ledger, @locations)
+  )
+
   if @page_in_frame[frame] is some(evicted) { @evict(evicted, frame) }
   @page_in_frame[frame] = page
   @locations[page].frame = u32(frame)
   @recency.touch(frame)
   frame
+}
+
+// Whether a chain would go on from this page: it reads from some way back, up to `nearby` pages,
+// and the page that's as far ahead isn't in memory.
+//
+// A formula that reads both n - 1 and n / 2 follows many such chains at once, each half as fast as
+// the last. Plain LRU would lose the slow ones' places, and catching one up would evict the rest.
+fn is_frontier(page: Int, nearby: Int, ledger: Ledger, locations: [Location]) -> Bool {
+  var reach = 1
+  for span in ledger.records[page].dependencies() {
+    if page - span.first <= nearby { reach = max(reach, page - span.first) }
+  }
+
+  locations[page].slot is none and locations.get(page + reach) is some(next) and next.frame is none
 }
 
 fn Pager.evict(edit self, page: Int, frame: Int) {

@@ -7,6 +7,29 @@ test "the oldest frame is the one at the front of a plain queue" (frames: Frames
     recency.touch(frame)
     queue.retain(other => other != frame)
     queue.push(frame)
-    expect recency.oldest == queue[0]
+    expect recency.choose(_ => false) == queue[0]
   }
+}
+
+test "the frame that was used last is never chosen" (frames: Frames, picks: [(u8, u8)]) {
+  var recency = Recency(frames + 1)
+  for (pick, wanted) in picks {
+    used = Int(pick) % (frames + 1)
+    recency.touch(used)
+    chosen = recency.choose(frame => ((wanted >> frame) & 1) == 0)
+    expect chosen != used
+    recency.touch(chosen)
+  }
+}
+
+test "a wanted frame outlasts the others, but not forever" {
+  var recency = Recency(4), chosen = List<Int>()
+  recency.touch(0)
+  for _ in 0..60 {
+    frame = recency.choose(other => other == 0)
+    chosen.push(frame)
+    recency.touch(frame)
+  }
+
+  expect chosen.find(0) == 3 * (most_reprieves + 1)
 }

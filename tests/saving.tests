@@ -80,3 +80,16 @@ test "a chain that reaches two pages back gets checkpoints that are two pages lo
   expect longest_rebuild((n, edit a) => if n < 7 { n } else { a.get(n - 7) +% a.get(n - 1) })
     <= 2 * 4000 / 20
 }
+
+test "a formula that follows several chains at once doesn't thrash a small memory" {
+  options = Options { page_size: 4, memory_pages: 64, disk_pages: 64, reload_cost: 50 }
+  var sequence = Sequence(20_000, options)
+  _ = sequence.get(19_999, (n, edit a) => if n < 10 {
+    1
+  } else {
+    a.get(n - 10) +% a.get(n - 1) +% a.get(n / 3)
+  })
+
+  // The chains come to 1 + 1/3 + 1/9 + ... = 1.5 times the sequence.
+  expect sequence.stats().terms_computed <= 32_000
+}
