@@ -3,7 +3,6 @@
 // A formula can't be paused. So when it reads a missing term, its attempt is abandoned, a job for
 // that term goes on the stack, and the attempt is made again when that job is done.
 
-import hint
 import ./bank { Cell }
 import ./options { Options }
 import ./pager { Pager }
@@ -227,8 +226,6 @@ fn fill<E>(
   end: Size,
   formula: pure fn(Int, edit Terms) -> Int fails Fault | E,
 ) -> Int {
-  hint.no_inline()
-
   page = terms.pager.page_of(first)
   frame = terms.pager.find(page) else panic("the term before `first` has just been stored")
   offset: Offset = terms.pager.position(frame, first) - first
@@ -239,14 +236,12 @@ fn fill<E>(
   while term < end {
     work_before = terms.work
     if not terms.pager.memory.is_unknown(term + offset) {
-      hint.cold_path()
       skipped += 1
       terms.recent.first = term + 1
     } else if (some(formula(term, edit terms)) catch _ { none }) is some(value)
         and terms.stop is none {
       terms.pager.memory.put(term + offset, :value(value))
     } else if outcome_without_value(term, terms.stop.take()) is :known(failure) {
-      hint.cold_path()
       terms.pager.memory.put(term + offset, failure)
       terms.recent.first = term + 1
     } else {

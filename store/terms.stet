@@ -1,6 +1,5 @@
 // The view of a sequence that a formula is given.
 
-import hint
 import ./options { Options }
 import ./pager { Pager }
 import ./replay { Bookmark, Replay }
@@ -78,8 +77,6 @@ pub inline fn Terms.add_work(edit self, amount: Size) { @work = min(@work + amou
 
 // An attempt that's logged takes this path for every read. Others take it once for each page.
 fn Terms.get_slowly(edit self, term: Int) -> Int? {
-  hint.no_inline()
-
   if @stop is not none { return none }
   value = if @log is some(bookmark) {
     found = @replay.recall(bookmark, @logged_reads) else try @look_up(term)
