@@ -5,16 +5,16 @@ pub module
 
 import ./store/filler { Filler }
 import ./store/ledger
-import ./store/options
+import ./store/options as sizes
 import ./store/pager
 import ./store/problem
 import ./store/terms
 
 pub type Circle = problem.Circle
 pub type Fault = terms.Fault
-pub type FrameCount = options.FrameCount
-pub type Options = options.Options
-pub type PageSize = options.PageSize
+pub type FrameCount = sizes.FrameCount
+pub type Options = sizes.Options
+pub type PageSize = sizes.PageSize
 pub type Problem = problem.Problem
 pub type Reference = problem.Reference
 pub type Span = ledger.Span
@@ -38,9 +38,12 @@ pub data PageReport {
   has_more_dependencies: Bool,
 }
 
-// Allocates all the memory that the sequence will ever use.
-pub fn Sequence.new(length: Size, settings: Options = Options {}) -> Sequence {
-  Sequence { length, filler: Filler(length, settings) }
+// Allocates all the memory that the sequence will ever use. Apart from the pages in memory and on
+// the disk, that's about 300 bytes for each page of the sequence.
+pub fn Sequence.new(length: Size, options: Options = Options {}) -> Sequence {
+  require length.ceil_div(options.page_size) <= 1 << 32  // A page's number is kept in 32 bits.
+
+  Sequence { length, filler: Filler(length, options) }
 }
 
 // Returns a term. `formula(n, terms)` computes term n, and reads others by `terms.get`. Pass the

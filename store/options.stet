@@ -12,8 +12,8 @@ pub data Options {
   memory_pages: FrameCount = 1024,
   // How many pages the simulated disk holds. It may be 0.
   disk_pages: Size = 4096,
-  // What reloading a page costs, in units of work. One unit is a term or a read, which take about a
-  // nanosecond, so the default is like a fast SSD.
+  // What reloading a page costs, in units of work. One unit is a term or a read, which take a few
+  // nanoseconds, so the default is like an SSD.
   reload_cost: Size = 50_000,
   // The stack has an entry for each page, which is enough for a chain that runs through all of
   // them, and this many more. A term that reads a later one takes an entry of its own.
