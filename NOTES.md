@@ -14,3 +14,20 @@
 4. Memory and the disk stay at the sizes that I chose, however many terms I read.
 5. A long chain of faults never overflows my program's stack.
 6. A bad term spoils only the terms that depend on it, and not the others on its page.
+
+## Other rules
+- Terms are 64-bit integers. A sequence has at most 2^32 pages.
+- A page that costs exactly as much to rebuild as to reload is dropped.
+- A page lists up to eight spans of pages that it reads, and says if there were more. Those that
+  aren't listed still count toward the dearest route. Later pages add nothing to its cost.
+- A page's recorded work is the most that it has held. Recomputing it, or an attempt that faults,
+  adds nothing.
+- A formula is only run past the terms that were asked for if another term reads that far, or if it
+  has been run there before.
+- A formula can't recover from a read that fails. If it catches the fault, its answer is ignored.
+- A circle is listed from its lowest term, in the order that its terms read each other. If it's
+  longer than the stack, it has its exact length but only its first terms, about half a stack's worth.
+- A chain of reads of later terms takes a stack entry for each. If it ends in a value and doesn't fit,
+  the read fails with `too_deep`.
+- `too_deep` and `too_many_reads` are about the store's room and not about a term. So they end the
+  read even if they arose in an earlier term that it didn't need, and the sequence stays usable.
