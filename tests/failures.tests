@@ -67,3 +67,27 @@ test "a page that comes out differently shows that the formula has changed" {
   // The wrong terms are in memory by now, so nothing more is given out.
   expect sequence.get(changed, (k, edit _a) => k) fails Problem.formula_changed
 }
+
+// If it's denied the term before, it tries one that's outside the sequence.
+fn stubborn(n: Int, edit a: Terms) -> Int {
+  if n == 0 {
+    0
+  } else {
+    1 + (a.get(n - 1) catch _ { a.get(-1) })
+  }
+}
+
+test "what a formula reads after catching a fault is ignored" {
+  var sequence = Sequence(100, tiny)
+  expect sequence.get(99, stubborn) == 99
+}
+
+test "a problem's message names the term, or the option to raise" {
+  expect "{Problem.no_such_term(7)}" == "the sequence has no term 7"
+  expect "{Problem.bad_reference(Reference { term: 1, reads: -1 })}"
+    == "term 1 reads term -1, which isn't in the sequence"
+
+  expect "{Problem.too_deep}".ends_with("raise spare_depth")
+  expect "{Problem.too_many_reads(9)}"
+    == "term 9 reads too much, so raise memory_pages or replay_size"
+}
