@@ -1,0 +1,157 @@
+// Random formulas, and a plain recursion that says what their terms are.
+
+import pages { Circle, Options, Problem, Sequence, Terms }
+import random
+
+// A choice reads one of `count` terms from `first` on, depending on all that has been read so far.
+pub data Choice { first: Int, count: Int }
+
+pub type Step = fixed(Int) | chosen(Choice) | labor(Size)
+
+// A term takes its steps in order, and then either fails or gives a mix of what it read.
+pub data Recipe { steps: List<Step>, is_broken: Bool }
+pub data Broken { term: Int }
+
+pub type Answer =
+  | value(Int)
+  | broken(Int)
+  | outside((Int, Int))
+  | circle(Circle)
+  | too_deep
+  | too_many_reads(Int)
+
+pub fn Recipe.read_count(self) -> Size { @steps.count(step => step is not :labor(_)) }
+
+pub fn Choice.term(self, value: Int) -> Int { @first + value.floor_mod(@count) }
+
+pub fn mix(value: Int, other: Int) -> Int { value *% 31 +% other }
+
+fn follow(recipes: [Recipe], n: Int, edit a: Terms) -> Int {
+  var value = n
+  for step in recipes[n].steps {
+    match step {
+      :fixed(other) => value = mix(value, a.get(other))
+      :chosen(choice) => value = mix(value, a.get(choice.term(value)))
+      :labor(units) => a.add_work(units)
+    }
+  }
+
+  if recipes[n].is_broken { fail Broken { term: n } }
+  value
+}
+
+fn answer_of(problem: Problem) -> Answer {
+  match problem {
+    :bad_reference(bad) => :outside((bad.term, bad.reads))
+    :circular(circle) => :circle(circle)
+    :too_deep => :too_deep
+    :too_many_reads(term) => :too_many_reads(term)
+    :no_such_term(_) | :formula_changed => panic("{problem}")
+  }
+}
+
+pub fn stored_answer(edit sequence: Sequence, recipes: [Recipe], term: Int) -> Answer {
+  Answer.value(sequence.get(term, (n, edit a) => follow(recipes, n, edit a))) catch failure {
+    match failure {
+      Broken(broken) => :broken(broken.term)
+      Problem(problem) => answer_of(problem)
+    }
+  }
+}
+
+// Copies a run of terms, and returns its failure if it has one.
+pub fn stored_run(
+  edit sequence: Sequence,
+  recipes: [Recipe],
+  first: Int,
+  edit out: [Int],
+) -> Answer? {
+  sequence.copy_terms(first, edit out, (n, edit a) => follow(recipes, n, edit a)) catch failure {
+    match failure {
+      Broken(broken) => return :broken(broken.term)
+      Problem(problem) => return answer_of(problem)
+    }
+  }
+
+  none
+}
+
+// The plain version. `path` has the terms that are waiting for this one.
+fn plain_answer(recipes: [Recipe], n: Int, path: [Int], edit known: Map<Int, Int>) -> Answer {
+  if known.get(n) is some(value) { return :value(value) }
+  if path.find(n) is some(at) {
+    circle = path[at..]
+    lowest = circle.find_min_by(term => term) else panic("the circle has n in it")
+    return :circle(Circle { terms: circle[lowest..] + circle[..lowest], length: circle.size })
+  }
+
+  var value = n
+  for step in recipes[n].steps {
+    other = match step {
+      :fixed(term) => term
+      :chosen(choice) => choice.term(value)
+      :labor(_) => continue
+    }
+
+    if not 0 <= other < recipes.size { return :outside((n, other)) }
+    answer = plain_answer(recipes, other, path + [n], edit known)
+    :value(found) = answer else return answer
+    value = mix(value, found)
+  }
+
+  if recipes[n].is_broken { return :broken(n) }
+  known[n] = value
+  :value(value)
+}
+
+pub fn plain_answers(recipes: [Recipe]) -> List<Answer> {
+  var known = Map<Int, Int>()
+  List.filled_by(recipes.size, n => plain_answer(recipes, n, [], edit known))
+}
+
+// About one read in `rarity` may be of any term at all, or of one just outside the sequence.
+fn random_step(edit rng: random.Rng, n: Int, length: Int, rarity: Int) -> Step {
+  is_wild = rng.below(rarity) == 0
+  if rng.below(4) == 0 or (n == 0 and not is_wild) { return :labor(rng.below(30)) }
+
+  reach = if rng.below(3) == 0 { n } else { min(n, 3) }
+  choice = if is_wild {
+    Choice { first: -1, count: length + 2 }
+  } else {
+    Choice { first: n - reach, count: reach }
+  }
+
+  if rng.below(3) == 0 { :chosen(choice) } else { :fixed(choice.term(rng.below(choice.count))) }
+}
+
+// Each term takes up to four steps.
+pub fn short_recipes(edit rng: random.Rng, length: Int, rarity: Int) -> List<Recipe> {
+  List.filled_by(length, n => Recipe {
+    steps: List.filled_by(rng.below(5), _ => random_step(edit rng, n, length, rarity)),
+    is_broken: rng.below(8 * rarity) == 0,
+  })
+}
+
+// A few terms take hundreds of steps. The rest take one at most, which keeps the time within reason
+// when memory is tiny.
+pub fn long_recipes(edit rng: random.Rng, length: Int, rarity: Int) -> List<Recipe> {
+  long_terms = List.filled_by(3, _ => rng.below(length))
+  List.filled_by(length, n => {
+    count = if long_terms.has(n) { 9 + rng.below(400) } else { Int(rng.below(4) == 0) }
+    Recipe {
+      steps: List.filled_by(count, _ => random_step(edit rng, n, length, rarity)),
+      is_broken: rng.below(8 * rarity) == 0,
+    }
+  })
+}
+
+pub fn random_options(edit rng: random.Rng) -> Options {
+  Options {
+    page_size: 1 << rng.below(4),
+    memory_pages: 2 + rng.below(6),
+    disk_pages: rng.below(5),
+    reload_cost: rng.below(80),
+    spare_depth: 1000,
+    replay_size: 0,
+  }
+}
