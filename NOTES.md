@@ -22,6 +22,10 @@
   aren't listed still count toward the dearest route. Later pages add nothing to its cost.
 - A page's recorded work is the most that it has held. Recomputing it, or an attempt that faults,
   adds nothing.
+- A term that fails counts the work that it did up to then. A read that fails is a dependency, but
+  isn't work.
+- A page goes by what the pages that it reads had cost when it read them. If they grow later, its
+  cost may be too low.
 - A formula is only run past the terms that were asked for if another term reads that far, or if it
   has been run there before.
 - A formula can't recover from a read that fails. If it catches the fault, its answer is ignored.

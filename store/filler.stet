@@ -7,7 +7,7 @@ import ./bank { Cell }
 import ./options { Options }
 import ./pager { Pager }
 import ./problem { Problem, Reference }
-import ./stack { CircleOnStack, Job, OnFailure, Stack }
+import ./stack { CircleOnStack, Job, OnFailure, Stack, Wait }
 import ./terms { Fault, Offset, Recent, Stop, Terms }
 
 pub type Filler { terms: Terms, stack: Stack }
@@ -126,7 +126,7 @@ fn Filler.skip_known_terms(edit self) -> Bool {
 fn Filler.move_to(edit self, term: Int) {
   edit job = @stack.top()
   job.cursor = term
-  job.bookmark.reads = none
+  job.wait = none
   @terms.replay.forget_from(job.bookmark.start)
 }
 
@@ -137,14 +137,19 @@ fn Filler.hand_down(edit self, cell: Cell) {
   @terms.replay.forget_from(done.bookmark.start)
   @stack.pop()
 
+  @end_wait(@stack.top().wait else panic("a job waits because an attempt faulted"), cell)
+}
+
+// Gives the top job's next term the cell that it's waiting for. If that has failed, so has the
+// term.
+fn Filler.end_wait(edit self, wait: Wait, cell: Cell) {
   Job { cursor, bookmark, .. } = @stack.top()
-  reads = bookmark.reads else panic("a job waits because an attempt faulted")
   edit pager = @terms.pager
-  pager.note_read(pager.page_of(cursor), pager.page_of(done.goal))
+  pager.note_read(pager.page_of(cursor), pager.page_of(wait.term))
   if cell is :value(value) {
-    @terms.replay.record(bookmark, reads, value)
+    @terms.replay.record(bookmark, wait.reads, value)
   } else {
-    @settle(cell, work: reads)
+    @settle(cell, wait.work)
   }
 }
 
@@ -173,15 +178,16 @@ fn Filler.work_on_top_job<E>(edit self, formula: pure fn(Int, edit Terms) -> Int
 
 // Makes the top job wait for a term that its attempt found missing.
 fn Filler.wait_for(edit self, term: Int) {
-  if @stack.circle_closed_by(term) is some(lowest) { return @settle(:failed(lowest), @terms.work) }
+  wait = Wait { term, reads: @terms.logged_reads, work: @terms.work }
+  if @stack.circle_closed_by(term) is some(lowest) { return @end_wait(wait, :failed(lowest)) }
 
   // Each attempt gets further than the last, unless the log has overflowed.
   edit job = @stack.top()
-  if job.bookmark.reads is some(before) and @terms.logged_reads <= before {
+  if job.wait is some(before) and wait.reads <= before.reads {
     fail Problem.too_many_reads(job.cursor)
   }
 
-  job.bookmark.reads = @terms.logged_reads
+  job.wait = wait
   page = @pager().page_of(term)
   bookmark = @terms.replay.bookmark(@stack.depth)
   @stack.push(term, @pager().first_term(page), @pager().end_term(page), bookmark)

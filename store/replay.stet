@@ -7,12 +7,7 @@
 const reads_per_job = 8
 
 // The part of the log that one job may use, from `start` up to `end`.
-pub data Bookmark {
-  start: Size = 0,
-  end: Size = 0,
-  // How many reads succeeded in the last attempt at the job's term, if it has had one.
-  reads: Int? = none,
-}
+pub data Bookmark { start: Size = 0, end: Size = 0 }
 
 // The log is a stack too. The values from the last bookmark on belong to the top job.
 pub type Replay { values: List<Int>, shared_room: Size, size: Size = 0 }

@@ -4,6 +4,9 @@ import ./chain { Chain }
 import ./problem { Circle, Problem }
 import ./replay { Bookmark }
 
+// An attempt that stopped at a missing term, after this many reads and this much work.
+pub data Wait { term: Int, reads: Int, work: Int }
+
 // A job finds its goal by filling the terms from `cursor` up to `end`, which are on one page.
 pub data Job {
   goal: Int,
@@ -13,6 +16,8 @@ pub data Job {
   limit: Int,
   // What the term at the cursor has read so far.
   bookmark: Bookmark,
+  // The last attempt at that term, if it has had one.
+  wait: Wait? = none,
   // The terms that are waiting for the goal, and the goal itself.
   chain: Chain,
   // Whether jobs between this one and the one below it have been forgotten.

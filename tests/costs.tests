@@ -1,4 +1,4 @@
-import pages { Sequence, Span, Terms }
+import pages { Options, Problem, Sequence, Span, Terms }
 import ./formulas { tiny, triangular }
 
 test "a page's work and dependencies are recorded, and don't grow when it's recomputed" {
@@ -39,4 +39,49 @@ test "no amount of work overflows the counts" {
   var sequence = Sequence(100, tiny)
   expect sequence.get(99, endless_labor) == 4950
   expect sequence.page_holding(99)?.rebuild_cost == Int.max_value()
+}
+
+// Term 0 reads outside the sequence, and term 4 does its work before it finds that out.
+fn labor_in_vain(n: Int, edit a: Terms) -> Int {
+  a.add_work(100)
+  a.get(n - 4)
+}
+
+test "a term that fails counts its work, whether or not it had to wait for the failure" {
+  var sequence = Sequence(8, tiny)
+  for n in each([4, 4], [0, 4]) { expect sequence.get(n, labor_in_vain) fails _ }
+  expect sequence.page_holding(4)?.work == 101
+}
+
+test "each term of a circle depends on the page that it reads, even if the circle is cut short" {
+  var sequence = Sequence(40, Options { ..tiny, memory_pages: 10, spare_depth: each(0, 100) })
+  expect sequence.get(0, (n, edit a) => a.get((n + 1) % 40)) fails Problem.circular(_)
+  for page in 0..10 {
+    report = try sequence.page_holding(4 * page)
+    next = u32((page + 1) % 10)
+    expect report.dependencies.all(span => span == Span { first: next, last: next })
+  }
+
+  expect sequence.page_holding(39)?.dependencies == [Span { first: 0, last: 0 }]
+}
+
+test "every read counts, whether it's of the page being filled or of another" {
+  var sequence = Sequence(8, tiny)
+  _ = sequence.get(7, (n, edit a) => if n < 4 { n } else { a.get(0) + a.get(1) + a.get(n - 1) })
+  expect sequence.page_holding(7)?.work == 4 + 4 * 3
+}
+
+// Term 0 is good, term 1 fails, and only `reader` reads one of them.
+fn lone_read(reader: Int, other: Int, n: Int, edit a: Terms) -> Int {
+  if n == 1 { a.get(-1) } else if n == reader { a.get(other) } else { n }
+}
+
+test "a page in memory is a dependency whichever term reads it, and even if the read fails" {
+  (reader, other) = (each(4..8), each(0, 1))
+  var sequence = Sequence(8, tiny)
+  for n in [3, 7] {
+    _ = sequence.get(n, (k, edit a) => lone_read(reader, other, k, edit a)) catch _ { 0 }
+  }
+
+  expect sequence.page_holding(7)?.dependencies == [Span { first: 0, last: 0 }]
 }
