@@ -93,3 +93,18 @@ test "a formula that follows several chains at once doesn't thrash a small memor
   // The chains come to 1 + 1/3 + 1/9 + ... = 1.5 times the sequence.
   expect sequence.stats().terms_computed <= 32_000
 }
+
+// Each term of the third page reads the first page, the second, and then the first again.
+fn back_and_forth(n: Int, edit a: Terms) -> Int {
+  if n < 8 { n + 1 } else { 100 * a.get(n - 8) + 10 * a.get(n - 4) + a.get(n - 8) }
+}
+
+test "a reload in the middle of a page disturbs neither that page nor a later read" {
+  var sequence = Sequence(12, Options { ..tiny, disk_pages: 3, reload_cost: 0 }), out = [0; 12]
+  sequence.copy_terms(0, edit out, back_and_forth)
+  expect out == [1, 2, 3, 4, 5, 6, 7, 8, 151, 262, 373, 484]
+
+  // With two frames, the two pages that are read evict each other for each term after the first.
+  stats = sequence.stats()
+  expect stats.terms_computed == 12 and stats.reloads == 6
+}
