@@ -189,8 +189,7 @@ fn Filler.wait_for(edit self, term: Int) {
 
   job.wait = wait
   page = @pager().page_of(term)
-  bookmark = @terms.replay.bookmark(@stack.depth)
-  @stack.push(term, @pager().first_term(page), @pager().end_term(page), bookmark)
+  @stack.push(term, @pager().first_term(page), @pager().end_term(page), edit @terms.replay)
 }
 
 // Makes one attempt at a term.

@@ -10,7 +10,7 @@ const reads_per_job = 8
 pub data Bookmark { start: Size = 0, end: Size = 0 }
 
 // The log is a stack too. The values from the last bookmark on belong to the top job.
-pub type Replay { values: List<Int>, shared_room: Size, size: Size = 0 }
+pub type Replay { values: List<Int>, shared_room: Size, pub readonly size: Size = 0 }
 
 pub fn Replay.new(shared_room: Size, jobs: Size) -> Replay {
   Replay { values: List.filled(shared_room + reads_per_job * jobs, 0), shared_room }
@@ -33,6 +33,12 @@ pub fn Replay.record(edit self, bookmark: Bookmark, number: Int, value: Int) {
     @values[@size] = value
     @size += 1
   }
+}
+
+// Logs again the reads from `first` up to `end`, which have just been forgotten, as far as they
+// fit.
+pub fn Replay.move_down(edit self, bookmark: Bookmark, first: Size, end: Size) {
+  for at in first..end { @record(bookmark, at - first, @values[at]) }
 }
 
 pub fn Replay.forget_from(edit self, start: Size) { @size = start }

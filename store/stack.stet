@@ -2,7 +2,7 @@
 
 import ./chain { Chain }
 import ./problem { Circle, Problem }
-import ./replay { Bookmark }
+import ./replay { Bookmark, Replay }
 
 // An attempt that stopped at a missing term, after this many reads and this much work.
 pub data Wait { term: Int, reads: Int, work: Int }
@@ -86,12 +86,12 @@ pub fn Stack.circle(self) -> Circle {
 //
 // The job fills as much of the page as comes before every waiting term. A later term is computed
 // alone, because its neighbors may need the terms that are waiting, or lead ever further ahead.
-pub fn Stack.push(edit self, goal: Int, page_start: Int, page_end: Int, bookmark: Bookmark) {
+pub fn Stack.push(edit self, goal: Int, page_start: Int, page_end: Int, edit replay: Replay) {
   limit = min(@top().limit, @top().cursor)
   (cursor, end) = if goal < limit { (page_start, min(page_end, limit)) } else { (goal, goal + 1) }
   chain = @chain().followed_by(goal)
-  if @depth == @jobs.size { @forget_part_of_chain() }
-  @jobs[@depth] = Job { goal, cursor, end, limit, bookmark, chain }
+  if @depth == @jobs.size { @forget_part_of_chain(edit replay) }
+  @jobs[@depth] = Job { goal, cursor, end, limit, bookmark: replay.bookmark(@depth), chain }
   @depth += 1
 }
 
@@ -99,13 +99,21 @@ pub fn Stack.push(edit self, goal: Int, page_start: Int, page_end: Int, bookmark
 //
 // The chain may be a circle that's longer than the stack, as when term 0 reads the last term. If it
 // is, or if it ends in any other failure, the forgotten terms fail too and needn't be returned to.
-fn Stack.forget_part_of_chain(edit self) {
+fn Stack.forget_part_of_chain(edit self, edit replay: Replay) {
   head = @chain().head
   count = (@depth - head) / 4
   if count == 0 { fail Problem.too_deep }
 
-  gap = head + 2 * count
-  @jobs.copy_items(gap + count, gap, @depth - gap - count)
+  // The jobs above the gap move down, and so do their reads, or a long circle would fill the log.
+  (gap, logged) = (head + 2 * count, replay.size)
+  replay.forget_from(@jobs[gap].bookmark.start)
+  for from in gap + count..@depth {
+    (job, bookmark) = (@jobs[from], replay.bookmark(from - count))
+    end = if from + 1 < @depth { @jobs[from + 1].bookmark.start } else { logged }
+    replay.move_down(bookmark, job.bookmark.start, end)
+    @jobs[from - count] = Job { ..job, bookmark }
+  }
+
   @jobs[gap].is_after_gap = true
   @depth -= count
 }

@@ -80,3 +80,17 @@ test "a circle's message names its terms" {
   expect "{circle([5, 70, 9])}" == "circular dependency: 5 -> 70 -> 9 -> 5"
   expect "{circle(List.filled_by(20, n => n))}".ends_with("10 -> 11 -> (8 more) -> 0")
 }
+
+// Terms 12 and up form a circle, and each reads three pages before it reads the next.
+fn busy_circle(n: Int, edit a: Terms) -> Int {
+  if n < 12 {
+    n
+  } else {
+    a.get(0) + a.get(4) + a.get(8) + a.get(if n == 199 { 12 } else { n + 1 })
+  }
+}
+
+test "a long circle is found even if its terms have more reads in all than the replay holds" {
+  var sequence = Sequence(200, Options { ..tiny, spare_depth: 0, replay_size: 0 })
+  expect sequence.get(12, busy_circle) fails Problem.circular(Circle { length: 188, .. })
+}

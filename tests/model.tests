@@ -3,8 +3,8 @@
 import pages { Options, Sequence }
 import random
 import ./recipes {
-  Answer, Recipe, long_recipes, plain_answers, random_options, short_recipes, stored_answer,
-  stored_run,
+  Answer, Recipe, circle_recipes, long_recipes, plain_answers, random_options, short_recipes,
+  stored_answer, stored_run,
 }
 
 // A run has the values before its first bad term, leaves the rest alone, and fails as that term
@@ -78,10 +78,7 @@ test "a replay that's too small may refuse a term with many reads, but never lie
   }
 }
 
-test "a stack that's too small may refuse a read or shorten a circle, but never lies" (seed: u64) {
-  var rng = random.new(seed)
-  recipes = short_recipes(edit rng, 1 + rng.below(40), 1 + rng.below(3))
-  options = Options { ..random_options(edit rng), page_size: 16, spare_depth: rng.below(8) }
+fn expect_no_lies(recipes: [Recipe], options: Options) {
   var sequence = Sequence(recipes.size, options)
   for term, expected in plain_answers(recipes) {
     match (stored_answer(edit sequence, recipes, term), expected) {
@@ -93,4 +90,21 @@ test "a stack that's too small may refuse a read or shorten a circle, but never 
       (got, _) => expect got == expected
     }
   }
+}
+
+test "a stack that's too small may refuse a read or shorten a circle, but never lies" (seed: u64) {
+  var rng = random.new(seed)
+  recipes = short_recipes(edit rng, 1 + rng.below(40), 1 + rng.below(3))
+  expect_no_lies(recipes, Options {
+    ..random_options(edit rng),
+    page_size: 16,
+    spare_depth: rng.below(8),
+  })
+}
+
+test "a circle that's longer than the stack doesn't run out of replay" (seed: u64) {
+  var rng = random.new(seed)
+  recipes = circle_recipes(edit rng, 20 + rng.below(60))
+  options = Options { ..random_options(edit rng), page_size: 4, spare_depth: 2 + rng.below(8) }
+  expect_no_lies(recipes, options)
 }

@@ -145,6 +145,17 @@ pub fn long_recipes(edit rng: random.Rng, length: Int, rarity: Int) -> List<Reci
   })
 }
 
+// The first 16 terms read nothing. Each of the rest makes up to six reads of those, and then reads
+// the next term, and the last leads back to one of the others.
+pub fn circle_recipes(edit rng: random.Rng, length: Int) -> List<Recipe> {
+  List.filled_by(length, n => {
+    if n < 16 { return Recipe { steps: [], is_broken: false } }
+    var steps = List.filled_by(rng.below(7), _ => Step.chosen(Choice { first: 0, count: 16 }))
+    steps.push(:fixed(if n + 1 < length { n + 1 } else { 16 + rng.below(length - 16) }))
+    Recipe { steps, is_broken: false }
+  })
+}
+
 pub fn random_options(edit rng: random.Rng) -> Options {
   Options {
     page_size: 1 << rng.below(4),
