@@ -1,5 +1,7 @@
 // Keeps the frames in the order of their last use, as a doubly linked ring.
 
+must only panic explicitly
+
 // A frame that's still wanted is passed over this many times before it's taken anyway. In trials,
 // 8 to 40 did about equally well.
 const most_reprieves = 16
@@ -7,21 +9,56 @@ const most_reprieves = 16
 type Link { older: Int, newer: Int }
 
 // The ring is closed, so the newest frame is the one that's "older" than the oldest.
-pub type Recency { links: List<Link>, oldest: Int, reprieves: List<Int> }
+pub type Recency {
+  links: List<Link>,
+  oldest: Int,
+  reprieves: List<Size>,
+  // Each frame's place in the queue, where the oldest is at 0.
+  places: ProofOnly<List<Int>>,
+}
+  claim @reprieves.size == @links.size and @places.size == @links.size
+  claim 0 <= @oldest < @links.size and @places[@oldest] == 0
+  // No two frames have one place, and the links lead to the places on either side.
+  claim every frame in 0..@links.size, other in 0..@links.size {
+    if @places[frame] == @places[other] { frame == other }
+  }
+  claim every frame, link in @links {
+    0 <= @places[frame] < @links.size
+      and 0 <= link.older < @links.size
+      and 0 <= link.newer < @links.size
+      and @places[link.older]
+        == (if @places[frame] == 0 { @links.size } else { @places[frame] }) - 1
+      and @places[link.newer]
+        == if @places[frame] == @links.size - 1 { 0 } else { @places[frame] + 1 }
+  }
+  claim every method { @frame_count() == (old self).frame_count() }
+
+pub fn Recency.frame_count(self) -> Size { @links.size }
+
+pub spec fn Recency.is_newest(self, frame: Int) -> Bool { @places.get(frame) == @links.size - 1 }
 
 pub fn Recency.new(frames: Size) -> Recency {
   require frames > 0
+  claim result.frame_count() == frames
 
   links = List.filled_by(frames, frame => Link {
     older: (frame + frames - 1) % frames,
     newer: (frame + 1) % frames,
   })
 
-  Recency { links, oldest: 0, reprieves: List.filled(frames, 0) }
+  Recency {
+    links,
+    oldest: 0,
+    reprieves: List<Size>.filled(frames, 0),
+    places: proof_only(range_list(0, frames)),
+  }
 }
 
 // Notes that a frame has just been used.
 pub fn Recency.touch(edit self, frame: Int) {
+  require 0 <= frame < @frame_count()
+  claim @is_newest(frame)
+
   @reprieves[frame] = most_reprieves
   @make_newest(frame)
 }
@@ -30,7 +67,14 @@ pub fn Recency.touch(edit self, frame: Int) {
 // of the queue. Fewer than half can do so at once, so the frame that was used last is never chosen,
 // unless it's the only one.
 pub fn Recency.choose(edit self, is_wanted: fn(Int) -> Bool) -> Int {
-  for _ in 0..(@links.size - 1) / 2 {
+  claim 0 <= result < @frame_count()
+  claim if @frame_count() > 1 { not (old self).is_newest(result) }
+
+  for passed in 0..(@links.size - 1) / 2 {
+    invariant every frame, place in old @places {
+      if place >= passed { @places[frame] == place - passed }
+    }
+
     if @reprieves[@oldest] == 0 or not is_wanted(@oldest) { break }
     @reprieves[@oldest] -= 1
     @make_newest(@oldest)
@@ -40,10 +84,16 @@ pub fn Recency.choose(edit self, is_wanted: fn(Int) -> Bool) -> Int {
 }
 
 fn Recency.make_newest(edit self, frame: Int) {
+  require 0 <= frame < @frame_count()
+  claim every other, place in old @places {
+    @places[other] == place_after(place, (old @places)[frame], @links.size)
+  }
+
   newest = @links[@oldest].older
   if frame == newest { return }
 
   Link { older, newer } = @links[frame]
+  @places = proof_only(@places.map(place => place_after(place, @places[frame], @links.size)))
   if frame == @oldest {
     @oldest = newer
     return
@@ -54,4 +104,9 @@ fn Recency.make_newest(edit self, frame: Int) {
   @links[frame] = Link { older: newest, newer: @oldest }
   @links[newest].newer = frame
   @links[@oldest].older = frame
+}
+
+// Where a frame goes when the one at place `moved` goes to the back of the queue.
+spec fn place_after(place: Int, moved: Int, frames: Int) -> Int {
+  if place == moved { frames - 1 } else if place > moved { place - 1 } else { place }
 }
