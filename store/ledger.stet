@@ -3,6 +3,8 @@
 // Work is one unit for each term, one for each read, and whatever the formula adds. Sums of work
 // stop at the largest Int, since all such pages are too dear to rebuild.
 
+must only panic explicitly
+
 // The pages from `first` to `last`, including both.
 pub data Span { first: u32, last: u32 }
 
@@ -25,6 +27,10 @@ pub type Record {
 
 pub fn Record.dependencies(self) -> [Span] { @spans[..@span_count] }
 
+pub spec fn Record.lists(self, page: Int) -> Bool {
+  any k in 0..@span_count { @spans[k].first <= page <= @spans[k].last }
+}
+
 // What it costs to rebuild the page when the earlier pages that it reads are gone too.
 //
 // Adding up their own costs would count a page that they share once for each route to it, which
@@ -41,6 +47,12 @@ pub spec fn Record.recorded_cost(self) -> Int { @work + max(@dearest_dependency,
 
 // Adds a page to the dependencies, and returns false if it's there already or there's no room.
 fn Record.list(edit self, page: u32) -> Bool {
+  claim @lists(page) or @has_unlisted
+  claim result == (@lists(page) and not (old self).lists(page))
+  claim every other: Int {
+    if other != page or (old self).lists(page) { @lists(other) == (old self).lists(other) }
+  }
+
   if @dependencies().any(span => span.first <= page <= span.last) { return false }
 
   for edit span in @spans[..@span_count] {
@@ -60,10 +72,25 @@ fn Record.list(edit self, page: u32) -> Bool {
   true
 }
 
-pub type Ledger { pub readonly records: List<Record> }
+pub type Ledger { pub readonly records: List<Record> } where records.size <= 1 << 32
+  // Nothing that has been recorded is lost, and no page ever gets cheaper.
+  claim every method {
+    @records.size == old @records.size and every page, record in old @records {
+      @records[page].recorded_cost() >= record.recorded_cost() and every other: Int {
+        if (old self).has_noted(page, other) { @has_noted(page, other) }
+      }
+    }
+  }
+
+// Whether a page's record allows for its having read another.
+pub spec fn Ledger.has_noted(self, page: Int, other: Int) -> Bool {
+  page == other
+    or @records.get(page) is some(record) and (record.lists(other) or record.has_unlisted)
+}
 
 pub fn Ledger.new(pages: Size) -> Ledger {
   require pages <= 1 << 32
+  claim result.records.size == pages
 
   Ledger { records: List.filled(pages, Record {}) }
 }
@@ -71,11 +98,22 @@ pub fn Ledger.new(pages: Size) -> Ledger {
 // Notes that the terms that a page now holds took this much work. Computing them again after the
 // page has been dropped adds nothing.
 pub fn Ledger.note_work(edit self, page: Int, work: Int) {
+  require 0 <= page < @records.size
+  claim @records[page].work == max((old @records)[page].work, work)
+
   @records[page].work = max(@records[page].work, work)
 }
 
 // Notes that a term of `page` has read a term of `other`.
 pub fn Ledger.note_read(edit self, page: Int, other: Int) {
+  require 0 <= page < @records.size, 0 <= other < @records.size
+  claim @has_noted(page, other)
+
+  // A page costs at least its own work plus that of rebuilding an earlier page that it has read.
+  claim if other < page {
+    @records[page].recorded_cost() >= @records[page].work + @records[other].rebuild_cost()
+  }
+
   if other == page { return }
 
   is_new = @records[page].list(u32(other))

@@ -6,10 +6,15 @@
 // number. A page is worth the tallest tick that lies between it and a page that it reads. As the
 // disk fills, the shortest ticks go first, and the checkpoints that remain are still evenly spaced.
 
+must only panic explicitly
+
 import ./ledger { Ledger }
 
 // Estimates the work that a slot saves by holding this page. It's never less than the page's own.
 pub fn worth_of(ledger: Ledger, page: Int) -> Int {
+  require 0 <= page < ledger.records.size
+  claim result >= ledger.records[page].work
+
   record = ledger.records[page]
   cost = record.rebuild_cost()
   var worth = max(record.work, share_of_tick(record.dearest_dependency, cost, record.work))
@@ -25,6 +30,8 @@ pub fn worth_of(ledger: Ledger, page: Int) -> Int {
 // gets a kth of the tick. `low` and `high` are the rebuild costs of the page that's read and of the
 // reader, and `work` is the reader's own.
 fn share_of_tick(low: Int, high: Int, work: Int) -> Int {
+  require low >= 0, high >= 0, work >= 0
+
   // The page that's read may have grown since.
   if high - low < max(work, 1) { return 0 }
 
