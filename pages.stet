@@ -4,6 +4,7 @@
 pub module
 
 import ./store/filler { Filler }
+import ./store/layout { Layout }
 import ./store/ledger
 import ./store/options as sizes
 import ./store/pager
@@ -43,7 +44,7 @@ pub data PageReport {
 pub fn Sequence.new(length: Size, options: Options = Options {}) -> Sequence {
   require length.ceil_div(options.page_size) <= 1 << 32  // A page's number is kept in 32 bits.
 
-  Sequence { length, filler: Filler(length, options) }
+  Sequence { length, filler: Filler(Layout(length, options.page_size), options) }
 }
 
 // Returns a term. `formula(n, terms)` computes term n, and reads others by `terms.get`. Pass the
@@ -76,7 +77,7 @@ pub fn Sequence.stats(self) -> Stats { @filler.pager().stats }
 pub fn Sequence.page_holding(self, term: Int) -> PageReport? {
   if not 0 <= term < @length { return none }
 
-  page = @filler.pager().page_of(term)
+  page = @filler.pager().layout.page_of(term)
   location = @filler.pager().locations[page]
   record = @filler.pager().ledger.records[page]
   PageReport {

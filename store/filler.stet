@@ -4,6 +4,7 @@
 // that term goes on the stack, and the attempt is made again when that job is done.
 
 import ./bank { Cell }
+import ./layout { Layout }
 import ./options { Options }
 import ./pager { Pager }
 import ./problem { Problem, Reference }
@@ -15,9 +16,9 @@ pub type Filler { terms: Terms, stack: Stack }
 // How an attempt at a term ended.
 type Outcome = known(Cell) | missing(Int)
 
-pub fn Filler.new(length: Size, options: Options) -> Filler {
-  terms = Terms(length, options)
-  Filler { stack: Stack(terms.pager.page_count() + options.spare_depth), terms }
+pub fn Filler.new(layout: Layout, options: Options) -> Filler {
+  terms = Terms(layout, options)
+  Filler { stack: Stack(layout.page_count + options.spare_depth), terms }
 }
 
 pub fn Filler.pager(self) -> read Pager { @terms.pager }
@@ -61,12 +62,12 @@ fn Filler.find_value<E>(
 
   var cell = @terms.pager.cell(term)
   if cell is :unknown {
-    page = @pager().page_of(term)
-    page_end = @pager().end_term(page)
+    page = @pager().layout.page_of(term)
+    page_end = @pager().layout.end_term(page)
 
     // A page that has been full is filled again in full, so that its checksum is compared.
     fill_end = if @pager().has_been_full(page) { page_end } else { min(end, page_end) }
-    @start(term, @pager().first_term(page), fill_end, :mark)
+    @start(term, @pager().layout.first_term(page), fill_end, :mark)
     cell = @run(formula)
   }
 
@@ -145,7 +146,7 @@ fn Filler.hand_down(edit self, cell: Cell) {
 fn Filler.end_wait(edit self, wait: Wait, cell: Cell) {
   Job { cursor, bookmark, .. } = @stack.top()
   edit pager = @terms.pager
-  pager.note_read(pager.page_of(cursor), pager.page_of(wait.term))
+  pager.note_read(pager.layout.page_of(cursor), pager.layout.page_of(wait.term))
   if cell is :value(value) {
     @terms.replay.record(bookmark, wait.reads, value)
   } else {
@@ -166,7 +167,7 @@ fn Filler.settle(edit self, cell: Cell, work: Int) {
 fn Filler.work_on_top_job<E>(edit self, formula: pure fn(Int, edit Terms) -> Int fails Fault | E)
     fails Problem | CircleOnStack | E {
   Job { cursor, end, bookmark, .. } = @stack.top()
-  @terms.begin(@pager().page_of(cursor), bookmark)
+  @terms.begin(@pager().layout.page_of(cursor), bookmark)
   match attempt(edit @terms, cursor, @stack.on_failure(), formula) {
     :known(cell) => {
       @settle(cell, @terms.work)
@@ -188,8 +189,13 @@ fn Filler.wait_for(edit self, term: Int) {
   }
 
   job.wait = wait
-  page = @pager().page_of(term)
-  @stack.push(term, @pager().first_term(page), @pager().end_term(page), edit @terms.replay)
+  page = @pager().layout.page_of(term)
+  @stack.push(
+    term,
+    @pager().layout.first_term(page),
+    @pager().layout.end_term(page),
+    edit @terms.replay,
+  )
 }
 
 // Makes one attempt at a term.
@@ -231,7 +237,7 @@ fn fill<E>(
   end: Size,
   formula: pure fn(Int, edit Terms) -> Int fails Fault | E,
 ) -> Int {
-  page = terms.pager.page_of(first)
+  page = terms.pager.layout.page_of(first)
   frame = terms.pager.find(page) else panic("the term before `first` has just been stored")
   offset: Offset = terms.pager.position(frame, first) - first
   terms.begin(page, none)

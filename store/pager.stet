@@ -3,6 +3,7 @@
 
 import ./bank { Bank, Cell }
 import ./disk { Disk }
+import ./layout { Layout }
 import ./ledger { Ledger }
 import ./options { Options }
 import ./recency { Recency }
@@ -27,9 +28,7 @@ pub data Location {
 }
 
 pub type Pager {
-  pub readonly length: Size,
-  pub readonly page_size: Size,
-  shift: Int where 0 <= it < 64,
+  pub readonly layout: Layout,
   reload_cost: Size,
   pub readonly locations: List<Location>,
   // Each of its sheets is a frame.
@@ -50,39 +49,30 @@ pub type Pager {
     if location.slot is not none { @ledger.records[page].recorded_cost() > @reload_cost }
   }
 
-pub fn Pager.new(length: Size, options: Options) -> Pager {
+pub fn Pager.new(layout: Layout, options: Options) -> Pager {
   claim result.reload_cost == options.reload_cost
 
-  pages = length.ceil_div(options.page_size)
+  pages = layout.page_count
 
   // A short sequence doesn't pay for frames and slots that it could never fill.
   frames = min(options.memory_pages, max(pages, 1))
   slots = min(options.disk_pages, pages)
   Pager {
-    length,
-    page_size: options.page_size,
-    shift: options.page_size.trailing_zeros(),
+    layout,
     reload_cost: options.reload_cost,
     locations: List.filled(pages, Location {}),
-    memory: Bank(frames, options.page_size),
+    memory: Bank(frames, layout.page_size),
     page_in_frame: List<Int?>.filled(frames, none),
     recency: Recency(frames),
-    disk: Disk(slots, options.page_size),
+    disk: Disk(slots, layout.page_size),
     ledger: Ledger(pages),
     checksums: List<u64?>.filled(pages, none),
   }
 }
 
-pub fn Pager.page_count(self) -> Size { @locations.size }
-pub inline fn Pager.page_of(self, term: Int) -> Int { term >> @shift }
-pub fn Pager.first_term(self, page: Int) -> Int { page * @page_size }
-
-// Returns the term after a page's last one. The last page may be short.
-pub fn Pager.end_term(self, page: Int) -> Int { min(@first_term(page + 1), @length) }
-
 // Returns the position in memory of a term whose page is in the given frame.
 pub fn Pager.position(self, frame: Int, term: Int) -> Int {
-  @memory.start(frame) + (term & (@page_size - 1))
+  @memory.start(frame) + (term & (@layout.page_size - 1))
 }
 
 // Returns the frame that holds a page, after reloading it if it's only on the disk. Returns none if
@@ -104,7 +94,7 @@ pub fn Pager.needs_reload(self, page: Int) -> Bool {
 
 // Stores what's known of a term. If its page isn't anywhere, it's given a blank frame.
 pub fn Pager.put(edit self, term: Int, cell: Cell, work: Int) {
-  page = @page_of(term)
+  page = @layout.page_of(term)
   frame = @find(page) else {
     blank = @assign_frame(page)
     @memory.erase(blank)
@@ -121,10 +111,10 @@ pub fn Pager.put(edit self, term: Int, cell: Cell, work: Int) {
 
 // Notes that the terms from `first` up to `end` are now all known, in a frame, for more work.
 pub fn Pager.note_filled(edit self, frame: Int, first: Int, end: Int, work: Int) {
-  page = @page_of(first)
-  size = @end_term(page) - @first_term(page)
+  page = @layout.page_of(first)
+  size = @layout.end_term(page) - @layout.first_term(page)
   was_full = @memory.progress[frame].filled == size
-  @memory.note_filled(frame, first - @first_term(page), end - @first_term(page), work)
+  @memory.note_filled(frame, first - @layout.first_term(page), end - @layout.first_term(page), work)
   @ledger.note_work(page, @memory.progress[frame].work)
   @locations[page].has_unsaved_terms = true
 
@@ -141,7 +131,7 @@ pub fn Pager.note_read(edit self, page: Int, other: Int) { @ledger.note_read(pag
 pub fn Pager.has_been_full(self, page: Int) -> Bool { @checksums[page] is not none }
 
 pub fn Pager.cell(edit self, term: Int) -> Cell {
-  frame = @find(@page_of(term)) else return :unknown
+  frame = @find(@layout.page_of(term)) else return :unknown
   @memory.cell(@position(frame, term))
 }
 
@@ -150,18 +140,19 @@ pub fn Pager.cell(edit self, term: Int) -> Cell {
 pub fn Pager.copy_values(edit self, first: Int, edit out: [Int]) -> Size {
   claim never allocates
 
-  page = @page_of(first)
+  page = @layout.page_of(first)
   frame = @find(page) else return 0
-  values = @memory.values_from(@position(frame, first), min(out.size, @end_term(page) - first))
+  values =
+    @memory.values_from(@position(frame, first), min(out.size, @layout.end_term(page) - first))
   out[..values.size].copy_from(values)
   values.size
 }
 
 // Returns the first unknown term from `first` up to `end`, which are on one page, or else `end`.
 pub fn Pager.first_unknown(edit self, first: Int, end: Int) -> Int {
-  page = @page_of(first)
+  page = @layout.page_of(first)
   frame = @find(page) else return first
-  for term in max(first, @first_term(page) + @memory.progress[frame].filled)..end {
+  for term in max(first, @layout.first_term(page) + @memory.progress[frame].filled)..end {
     if @memory.cell(@position(frame, term)) is :unknown { return term }
   }
 

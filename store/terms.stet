@@ -1,5 +1,6 @@
 // The view of a sequence that a formula is given.
 
+import ./layout { Layout }
 import ./options { Options }
 import ./pager { Pager }
 import ./replay { Bookmark, Replay }
@@ -43,13 +44,13 @@ pub unique type Terms {
   internal stop: Stop? = none,
 }
 
-internal fn Terms.new(length: Size, options: Options) -> Terms {
-  pager = Pager(length, options)
-  views = List.filled(pager.page_count(), View { epoch: -1, offset: 0 })
+internal fn Terms.new(layout: Layout, options: Options) -> Terms {
+  pager = Pager(layout, options)
+  views = List.filled(layout.page_count, View { epoch: -1, offset: 0 })
   Terms {
     pager,
     views,
-    replay: Replay(options.replay_size, pager.page_count() + options.spare_depth),
+    replay: Replay(options.replay_size, layout.page_count + options.spare_depth),
   }
 }
 
@@ -61,7 +62,7 @@ pub inline fn Terms.get(edit self, term: Int) -> Int fails Fault {
     return @pager.memory.value(term + @recent.offset)
   }
 
-  if @views.get(@pager.page_of(term)) is some(view) and view.epoch == @epoch {
+  if @views.get(@pager.layout.page_of(term)) is some(view) and view.epoch == @epoch {
     if @pager.memory.cell(term + view.offset) is :value(value) {
       @work += 1
       return value
@@ -92,12 +93,12 @@ fn Terms.get_slowly(edit self, term: Int) -> Int? {
 }
 
 fn Terms.look_up(edit self, term: Int) -> Int? {
-  if not 0 <= term < @pager.length {
+  if not 0 <= term < @pager.layout.length {
     @stop = :outside(term)
     return none
   }
 
-  page = @pager.page_of(term)
+  page = @pager.layout.page_of(term)
   if @pager.needs_reload(page) {
     // That evicts a page, which ends every view. It mustn't be the page that's being filled.
     _ = @pager.touch(@page)
