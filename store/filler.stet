@@ -78,7 +78,7 @@ fn Filler.find_value<E>(
       // A cell has no room for the failure itself, so the culprit is made to fail again.
       @start(culprit, culprit, culprit + 1, :report)
       _ = @run(formula)
-      @terms.pager.is_spoiled = true
+      @terms.pager.spoil()
       fail Problem.formula_changed
     }
     :unknown => panic("a job only ends when its goal is known")
@@ -251,9 +251,9 @@ fn fill<E>(
       terms.recent.first = term + 1
     } else if (some(formula(term, edit terms)) catch _ { none }) is some(value)
         and terms.stop is none {
-      terms.pager.memory.put(term + offset, :value(value))
+      terms.pager.put_at(term + offset, :value(value))
     } else if outcome_without_value(term, terms.stop.take()) is :known(failure) {
-      terms.pager.memory.put(term + offset, failure)
+      terms.pager.put_at(term + offset, failure)
       terms.recent.first = term + 1
     } else {
       terms.work = work_before  // An attempt that's abandoned isn't part of what the page costs.
@@ -265,7 +265,6 @@ fn fill<E>(
   }
 
   computed = term - first - skipped
-  terms.pager.note_filled(frame, first, term, terms.work + computed)
-  terms.pager.stats.terms_computed += computed
+  terms.pager.note_filled(frame, first, term, terms.work + computed, computed)
   term
 }

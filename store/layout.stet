@@ -53,6 +53,6 @@ pub fn Layout.end_term(self, page: Int) -> Size {
 }
 
 // Whether the terms from `first` up to `end` are all on a page. There may be none.
-pub spec fn Layout.is_on_page(self, page: Int, first: Int, end: Int) -> Bool {
+pub fn Layout.is_on_page(self, page: Int, first: Int, end: Int) -> Bool {
   @has_page(page) and @first_term(page) <= first <= end <= @end_term(page)
 }
