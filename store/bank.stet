@@ -40,11 +40,20 @@ pub fn Bank.new(sheets: Size, page_size: Size) -> Bank {
 pub fn Bank.sheet_count(self) -> Size { @progress.size }
 pub fn Bank.cell_count(self) -> Size { @values.size }
 
+pub spec fn Bank.cell_at(self, at: Int) -> Cell {
+  if not 0 <= at < @values.size { return :unknown }
+  match @marks[at] {
+    :unknown => :unknown
+    :value => :value(@values[at])
+    :failed => :failed(@values[at])
+  }
+}
+
 // A sheet's cell, for claims. Outside this module they needn't know how sheets are laid out.
 pub spec fn Bank.cell_in(self, sheet: Int, offset: Int) -> Cell {
   opaque
   if 0 <= sheet < @sheet_count() and 0 <= offset < @page_size {
-    @cell(sheet * @page_size + offset)
+    @cell_at(sheet * @page_size + offset)
   } else {
     :unknown
   }
@@ -67,6 +76,7 @@ pub fn Bank.start(self, sheet: Int) -> Size {
 
 pub inline fn Bank.cell(self, at: Int) -> Cell {
   require 0 <= at < @cell_count()
+  claim result == @cell_at(at)
 
   match @marks[at] {
     :unknown => :unknown
@@ -92,7 +102,7 @@ pub inline fn Bank.value(self, at: Int) -> Int {
 pub fn Bank.values_from(self, at: Size, most: Size) -> [Int] {
   require at + most <= @cell_count()
   claim result.size <= most
-  claim every k, value in result { @cell(at + k) == :value(value) }
+  claim every k, value in result { @cell_at(at + k) == :value(value) }
 
   count = @marks[at..at + most].find_where(mark => mark is not :value) else most
   @values[at..at + count]
@@ -101,7 +111,7 @@ pub fn Bank.values_from(self, at: Size, most: Size) -> [Int] {
 pub inline fn Bank.put(edit self, at: Int, cell: Cell) {
   require 0 <= at < @cell_count()
   claim every other in 0..@cell_count() {
-    @cell(other) == if other == at { cell } else { (old self).cell(other) }
+    @cell_at(other) == if other == at { cell } else { (old self).cell_at(other) }
   }
 
   match cell {

@@ -62,6 +62,11 @@ pub fn Disk.save(edit self, slot: Int, page: Int, worth: Int, memory: Bank, fram
 pub fn Disk.load(self, slot: Int, edit memory: Bank, frame: Int) {
   require 0 <= slot < @slots.size, 0 <= frame < memory.sheet_count()
   require memory.page_size == @sheets.page_size
+  claim every offset: Int {
+    memory.cell_in(frame, offset) == @sheets.cell_in(slot, offset)
+  }
+
+  claim memory.differs_only_in(frame, old memory)
 
   memory.copy_sheet(frame, @sheets, slot)
 }

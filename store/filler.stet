@@ -251,9 +251,9 @@ fn fill<E>(
       terms.recent.first = term + 1
     } else if (some(formula(term, edit terms)) catch _ { none }) is some(value)
         and terms.stop is none {
-      terms.pager.put_at(term + offset, :value(value))
+      terms.pager.put_at(term + offset, term, :value(value))
     } else if outcome_without_value(term, terms.stop.take()) is :known(failure) {
-      terms.pager.put_at(term + offset, failure)
+      terms.pager.put_at(term + offset, term, failure)
       terms.recent.first = term + 1
     } else {
       terms.work = work_before  // An attempt that's abandoned isn't part of what the page costs.

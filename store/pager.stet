@@ -73,6 +73,18 @@ pub type Pager {
       @layout.has_page(page) and @locations[page].slot == u32(slot)
     }
   }
+  // A page that's in both places is the same in both, unless it's marked to be saved again.
+  claim every location in @locations {
+    if location.frame is some(frame)
+        and location.slot is some(slot)
+        and not location.has_unsaved_terms {
+      every offset: Int {
+        @memory.cell_in(frame, offset) == @disk.sheets.cell_in(slot, offset)
+      }
+    }
+  }
+  // Evicting, saving and reloading may drop a whole page, but never change or move a term.
+  claim every method except [put, put_at, occupy] { @keeps_cells_of(old self) }
   // Memory and the disk keep their sizes.
   claim every method {
     @layout == old @layout
@@ -85,10 +97,47 @@ pub type Pager {
     if location.slot is not none { @ledger.records[page].recorded_cost() > @reload_cost }
   }
 
+// What's stored for a term of a page, whether that's in memory or on the disk.
+pub spec fn Pager.stored_in(self, page: Int, offset: Int) -> Cell {
+  location = @locations.get(page) else return :unknown
+  if location.frame is some(frame) { return @memory.cell_in(frame, offset) }
+  if location.slot is some(slot) { return @disk.sheets.cell_in(slot, offset) }
+  :unknown
+}
+
+pub spec fn Pager.stored(self, term: Int) -> Cell {
+  page = @layout.page_of(term)
+  @stored_in(page, term - page * @layout.page_size)
+}
+
+pub spec fn Pager.holds(self, page: Int) -> Bool {
+  @locations.get(page) is some(location)
+    and (location.frame is not none or location.slot is not none)
+}
+
+// Whether each page that's still stored has just the cells that it had.
+pub spec fn Pager.keeps_cells_of(self, before: Pager) -> Bool {
+  every page: Int, offset: Int {
+    if @holds(page) {
+      before.holds(page) and @stored_in(page, offset) == before.stored_in(page, offset)
+    }
+  }
+}
+
+// The same, apart from one term.
+pub spec fn Pager.keeps_others_of(self, before: Pager, term: Int) -> Bool {
+  every page: Int, offset: Int {
+    if @holds(page) and page * @layout.page_size + offset != term {
+      @stored_in(page, offset) == before.stored_in(page, offset)
+    }
+  }
+}
+
 pub fn Pager.new(layout: Layout, options: Options) -> Pager {
   claim result.layout == layout and result.reload_cost == options.reload_cost
   claim result.memory.sheet_count() <= options.memory_pages
   claim result.disk.slots.size <= options.disk_pages
+  claim every page: Int { not result.holds(page) }
 
   pages = layout.page_count
 
@@ -108,6 +157,17 @@ pub fn Pager.new(layout: Layout, options: Options) -> Pager {
   }
 }
 
+// Whether a term's page is in memory, with the term at this position.
+pub spec fn Pager.is_at(self, term: Int, at: Int) -> Bool {
+  page = @layout.page_of(term)
+  @frame_of(page) is some(frame) and at == term + (frame - page) * @layout.page_size
+}
+
+pub proof fn Pager.is_stored_at(self, term: Int, at: Int) {
+  require @is_at(term, at)
+  claim 0 <= at < @memory.cell_count() and @stored(term) == @memory.cell_at(at)
+}
+
 // Returns the position in memory of a term whose page is in the given frame.
 pub fn Pager.position(self, frame: Int, term: Int) -> Size {
   require 0 <= frame < @memory.sheet_count(), term >= 0
@@ -120,7 +180,7 @@ pub fn Pager.position(self, frame: Int, term: Int) -> Size {
 // its terms have to be computed.
 pub fn Pager.find(edit self, page: Int) -> Int? {
   require @layout.has_page(page)
-  claim result == @frame_of(page)
+  claim result == @frame_of(page) and (result is not none) == (old self).holds(page)
 
   if @touch(page) is some(frame) { frame } else { @reload(page, try @locations[page].slot) }
 }
@@ -147,6 +207,11 @@ pub fn Pager.put(edit self, term: Int, cell: Cell, work: Int) {
   require @layout.has_term(term)
   claim @frame_of(@layout.page_of(term)) is not none
 
+  // A term that's known is never overwritten, and no other term changes.
+  claim @stored(term)
+    == if (old self).stored(term) is :unknown { cell } else { (old self).stored(term) }
+  claim @keeps_others_of(old self, term)
+
   page = @layout.page_of(term)
   frame = @find(page) else {
     blank = @free_frame()
@@ -157,14 +222,18 @@ pub fn Pager.put(edit self, term: Int, cell: Cell, work: Int) {
 
   // A term on a circle can be on the stack more than once, and its work only counts the first time.
   at = @position(frame, term)
+  proof @is_stored_at(term, at)
   if @memory.cell(at) is not :unknown { return }
-  @memory.put(at, cell)
+  @locations[page].has_unsaved_terms = true
+  @put_at(at, term, cell)
   @note_filled(frame, term, term + 1, work, computed: 1)
 }
 
-// Stores a cell at a position in memory, for a caller that then calls `note_filled`.
-pub inline fn Pager.put_at(edit self, at: Int, cell: Cell) {
-  require 0 <= at < @memory.cell_count()
+// Stores a term's cell at its position in memory, for a caller that then calls `note_filled`.
+pub inline fn Pager.put_at(edit self, at: Int, term: Int, cell: Cell) {
+  proved require @layout.has_term(term) and @is_at(term, at)
+  proved require @locations[@layout.page_of(term)].has_unsaved_terms
+  claim @stored(term) == cell and @keeps_others_of(old self, term)
 
   @memory.put(at, cell)
 }
@@ -208,9 +277,12 @@ pub fn Pager.has_been_full(self, page: Int) -> Bool {
 
 pub fn Pager.cell(edit self, term: Int) -> Cell {
   require @layout.has_term(term)
+  claim result == (old self).stored(term) and result == @stored(term)
 
   frame = @find(@layout.page_of(term)) else return :unknown
-  @memory.cell(@position(frame, term))
+  at = @position(frame, term)
+  proof @is_stored_at(term, at)
+  @memory.cell(at)
 }
 
 // Copies the values from `first` on, until its page ends, `out` is full or a term has no value.
@@ -219,11 +291,19 @@ pub fn Pager.copy_values(edit self, first: Int, edit out: [Int]) -> Size {
   require @layout.has_term(first)
   claim never allocates
   claim result <= out.size
+  claim every k in 0..result { (old self).stored(first + k) == :value(out[k]) }
+  claim out[result..] == (old out)[result..]
 
   page = @layout.page_of(first)
   frame = @find(page) else return 0
   most = min(out.size, @layout.end_term(page) - first)
-  values = @memory.values_from(@position(frame, first), most)
+  at = @position(frame, first)
+  values = @memory.values_from(at, most)
+  prove every k in 0..values.size { (old self).stored(first + k) == :value(values[k]) } by {
+    prove @layout.page_of(first + k) == page
+    @is_stored_at(first + k, at + k)
+  }
+
   out[..values.size].copy_from(values)
   values.size
 }
@@ -253,6 +333,7 @@ fn Pager.reload(edit self, page: Int, slot: Int) -> Int {
   frame = @free_frame()
   @disk.set_worth(slot, worth)
 
+  prove @locations[page].slot == u32(slot)
   @disk.load(slot, edit @memory, frame)
   @occupy(frame, page)
   tally.add(edit @stats.reloads, 1)
@@ -262,6 +343,7 @@ fn Pager.reload(edit self, page: Int, slot: Int) -> Int {
 // Returns a frame that holds no page, after evicting the one that was there.
 fn Pager.free_frame(edit self) -> Int {
   claim 0 <= result < @page_in_frame.size and @page_in_frame[result] is none
+  claim @keeps_pinned_slots_of(old self)
   claim every page: Int {
     @frame_of(page) is none or @frame_of(page) == (old self).frame_of(page)
   }
@@ -275,6 +357,15 @@ fn Pager.free_frame(edit self) -> Int {
 fn Pager.occupy(edit self, frame: Int, page: Int) {
   proved require 0 <= frame < @page_in_frame.size and @page_in_frame[frame] is none
   proved require @layout.has_page(page) and @frame_of(page) is none
+  proved require every offset: Int { @memory.cell_in(frame, offset) == @stored_in(page, offset) }
+  claim @frame_of(page) == frame
+  claim every other: Int {
+    if other != page { @holds(other) == (old self).holds(other) }
+  }
+
+  claim every other: Int, offset: Int {
+    @stored_in(other, offset) == (old self).stored_in(other, offset)
+  }
 
   @page_in_frame[frame] = page
   @locations[page].frame = u32(frame)
@@ -307,6 +398,7 @@ fn holds_frontier(
 
 fn Pager.evict(edit self, page: Int, frame: Int) {
   proved require @frame_of(page) == frame
+  claim @keeps_pinned_slots_of(old self)
   claim before Disk.save(page: saved) {
     (old @ledger).records[saved].recorded_cost() > old @reload_cost
   }
@@ -331,6 +423,7 @@ fn Pager.evict(edit self, page: Int, frame: Int) {
 // worth more than the cheapest one. Returns whether it did.
 fn Pager.save(edit self, page: Int, frame: Int) -> Bool {
   proved require @frame_of(page) == frame
+  claim @keeps_pinned_slots_of(old self)
 
   if @ledger.records[page].rebuild_cost() <= @reload_cost { return false }
 
@@ -355,4 +448,13 @@ spec fn Pager.is_worth_saving(self, page: Int) -> Bool {
     and @disk.cheapest() is some(slot)
     and @disk.slots.get(slot) is some(cheapest)
     and cheapest.worth < @ledger.records[page].work
+}
+
+// A slot is pinned by giving it the highest worth, which no other page can outbid.
+spec fn Pager.keeps_pinned_slots_of(self, before: Pager) -> Bool {
+  every slot, entry in before.disk.slots {
+    if entry.worth == Int.max_value() {
+      @disk.slots.get(slot) is some(now) and now.page == entry.page
+    }
+  }
 }
