@@ -94,6 +94,7 @@ pub inline fn Bank.is_unknown(self, at: Int) -> Bool {
 // Returns the value of a cell that's known to have one.
 pub inline fn Bank.value(self, at: Int) -> Int {
   require 0 <= at < @cell_count()
+  claim if @cell_at(at) is :value(value) { result == value }
 
   @values[at]
 }

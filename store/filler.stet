@@ -9,7 +9,7 @@ import ./options { Options }
 import ./pager { Pager }
 import ./problem { Problem, Reference }
 import ./stack { CircleOnStack, Job, OnFailure, Stack, Wait }
-import ./terms { Fault, Offset, Recent, Stop, Terms }
+import ./terms { Fault, Stop, Terms }
 
 pub type Filler { terms: Terms, stack: Stack }
 
@@ -35,7 +35,7 @@ pub fn Filler.copy_terms<E>(
     out[done] = @get(first + done, first + out.size, formula)
     done += 1
     if done < out.size {
-      done += @terms.pager.copy_values(first + done, edit out[done..])
+      done += @terms.changing_pager().copy_values(first + done, edit out[done..])
     }
   }
 }
@@ -60,7 +60,7 @@ fn Filler.find_value<E>(
 ) -> Int fails Problem | CircleOnStack | E {
   claim never allocates
 
-  var cell = @terms.pager.cell(term)
+  var cell = @terms.changing_pager().cell(term)
   if cell is :unknown {
     page = @pager().layout.page_of(term)
     page_end = @pager().layout.end_term(page)
@@ -78,7 +78,7 @@ fn Filler.find_value<E>(
       // A cell has no room for the failure itself, so the culprit is made to fail again.
       @start(culprit, culprit, culprit + 1, :report)
       _ = @run(formula)
-      @terms.pager.spoil()
+      @terms.changing_pager().spoil()
       fail Problem.formula_changed
     }
     :unknown => panic("a job only ends when its goal is known")
@@ -100,7 +100,7 @@ fn Filler.run<E>(edit self, formula: pure fn(Int, edit Terms) -> Int fails Fault
     }
 
     goal = @stack.top().goal
-    cell = @terms.pager.cell(goal)
+    cell = @terms.changing_pager().cell(goal)
     if cell is :unknown {
       // The goal was computed, but its page was evicted while the job waited for another.
       @move_to(goal)
@@ -119,7 +119,7 @@ fn Filler.skip_known_terms(edit self) -> Bool {
   if cursor >= end { return false }
   if @stack.on_failure() is :report { return true }
 
-  next = @terms.pager.first_unknown(cursor, end)
+  next = @terms.changing_pager().first_unknown(cursor, end)
   if next != cursor { @move_to(next) }
   next < end
 }
@@ -145,8 +145,8 @@ fn Filler.hand_down(edit self, cell: Cell) {
 // term.
 fn Filler.end_wait(edit self, wait: Wait, cell: Cell) {
   Job { cursor, bookmark, .. } = @stack.top()
-  edit pager = @terms.pager
-  pager.note_read(pager.layout.page_of(cursor), pager.layout.page_of(wait.term))
+  layout = @pager().layout
+  @terms.changing_pager().note_read(layout.page_of(cursor), layout.page_of(wait.term))
   if cell is :value(value) {
     @terms.replay.record(bookmark, wait.reads, value)
   } else {
@@ -159,7 +159,7 @@ fn Filler.end_wait(edit self, wait: Wait, cell: Cell) {
 // A page only gets a frame here, so a long chain of waiting jobs evicts nothing.
 fn Filler.settle(edit self, cell: Cell, work: Int) {
   term = @stack.top().cursor
-  @terms.pager.put(term, cell, work + 1)
+  @terms.changing_pager().put(term, cell, work + 1)
   @move_to(term + 1)
 }
 
@@ -237,34 +237,28 @@ fn fill<E>(
   end: Size,
   formula: pure fn(Int, edit Terms) -> Int fails Fault | E,
 ) -> Int {
-  page = terms.pager.layout.page_of(first)
-  frame = terms.pager.find(page) else panic("the term before `first` has just been stored")
-  offset: Offset = terms.pager.position(frame, first) - first
-  terms.begin(page, none)
-  terms.recent = Recent { first, end: first, offset }
-
+  terms.begin_run(first, end)
   var term = first, skipped = 0
   while term < end {
     work_before = terms.work
-    if not terms.pager.memory.is_unknown(term + offset) {
+    if not terms.is_next_unknown() {
       skipped += 1
-      terms.recent.first = term + 1
+      terms.skip_next()
     } else if (some(formula(term, edit terms)) catch _ { none }) is some(value)
         and terms.stop is none {
-      terms.pager.put_at(term + offset, term, :value(value))
-    } else if outcome_without_value(term, terms.stop.take()) is :known(failure) {
-      terms.pager.put_at(term + offset, term, failure)
-      terms.recent.first = term + 1
+      terms.put_next(:value(value))
+    } else if outcome_without_value(term, terms.take_stop()) is :known(failure) {
+      terms.put_next(failure)
     } else {
       terms.work = work_before  // An attempt that's abandoned isn't part of what the page costs.
       break
     }
 
     term += 1
-    terms.recent.end = term
   }
 
   computed = term - first - skipped
-  terms.pager.note_filled(frame, first, term, terms.work + computed, computed)
+  work = terms.work.saturating_add(computed)
+  terms.changing_pager().note_filled(first, term, work, computed)
   term
 }

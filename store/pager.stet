@@ -83,6 +83,10 @@ pub type Pager {
       }
     }
   }
+  // A failed term's culprit is in the sequence.
+  claim every page: Int, offset: Int {
+    if @stored_in(page, offset) is :failed(culprit) { @layout.has_term(culprit) }
+  }
   // Evicting, saving and reloading may drop a whole page, but never change or move a term.
   claim every method except [put, put_at, occupy] { @keeps_cells_of(old self) }
   // Memory and the disk keep their sizes.
@@ -157,15 +161,17 @@ pub fn Pager.new(layout: Layout, options: Options) -> Pager {
   }
 }
 
-// Whether a term's page is in memory, with the term at this position.
-pub spec fn Pager.is_at(self, term: Int, at: Int) -> Bool {
-  page = @layout.page_of(term)
-  @frame_of(page) is some(frame) and at == term + (frame - page) * @layout.page_size
+// Whether a page is in memory, with each term t at position `t + offset`.
+pub spec fn Pager.has_offset(self, page: Int, offset: Int) -> Bool {
+  @frame_of(page) is some(frame) and offset == frame * @layout.page_size - page * @layout.page_size
 }
 
-pub proof fn Pager.is_stored_at(self, term: Int, at: Int) {
-  require @is_at(term, at)
-  claim 0 <= at < @memory.cell_count() and @stored(term) == @memory.cell_at(at)
+pub proof fn Pager.is_stored_at(self, term: Int, page: Int, offset: Int) {
+  require @has_offset(page, offset)
+  require page * @layout.page_size <= term < page * @layout.page_size + @layout.page_size
+  claim @layout.page_of(term) == page
+  claim 0 <= term + offset < @memory.cell_count()
+    and @stored(term) == @memory.cell_at(term + offset)
 }
 
 // Returns the position in memory of a term whose page is in the given frame.
@@ -181,6 +187,8 @@ pub fn Pager.position(self, frame: Int, term: Int) -> Size {
 pub fn Pager.find(edit self, page: Int) -> Int? {
   require @layout.has_page(page)
   claim result == @frame_of(page) and (result is not none) == (old self).holds(page)
+  claim if not (old self).needs_reload(page) { @locations == old @locations }
+  claim @keeps_newest_page_of(old self)
 
   if @touch(page) is some(frame) { frame } else { @reload(page, try @locations[page].slot) }
 }
@@ -190,6 +198,7 @@ pub fn Pager.frame_of(self, page: Int) -> Int? { Int(try (try @locations.get(pag
 // If a page is in memory, makes it the last that will be evicted, and returns its frame.
 pub fn Pager.touch(edit self, page: Int) -> Int? {
   require @layout.has_page(page)
+  claim result == @frame_of(page) and if result is some(frame) { @recency.is_newest(frame) }
 
   frame = Int(try @locations[page].frame)
   @recency.touch(frame)
@@ -205,6 +214,7 @@ pub fn Pager.needs_reload(self, page: Int) -> Bool {
 // Stores what's known of a term. If its page isn't anywhere, it's given a blank frame.
 pub fn Pager.put(edit self, term: Int, cell: Cell, work: Int) {
   require @layout.has_term(term)
+  require if cell is :failed(culprit) { @layout.has_term(culprit) }
   claim @frame_of(@layout.page_of(term)) is not none
 
   // A term that's known is never overwritten, and no other term changes.
@@ -222,35 +232,46 @@ pub fn Pager.put(edit self, term: Int, cell: Cell, work: Int) {
 
   // A term on a circle can be on the stack more than once, and its work only counts the first time.
   at = @position(frame, term)
-  proof @is_stored_at(term, at)
+  proof @is_stored_at(term, @layout.page_of(term), at - term)
   if @memory.cell(at) is not :unknown { return }
   @locations[page].has_unsaved_terms = true
-  @put_at(at, term, cell)
-  @note_filled(frame, term, term + 1, work, computed: 1)
+  @put_at(term, at - term, cell)
+  @note_filled(term, term + 1, work, computed: 1)
 }
 
-// Stores a term's cell at its position in memory, for a caller that then calls `note_filled`.
-pub inline fn Pager.put_at(edit self, at: Int, term: Int, cell: Cell) {
-  proved require @layout.has_term(term) and @is_at(term, at)
+// Readies a page that's in memory for `put_at`, and returns its frame.
+pub fn Pager.open(edit self, page: Int) -> Int {
+  proved require @frame_of(page) is not none
+  claim result == @frame_of(page) and @locations[page].has_unsaved_terms
+
+  @locations[page].has_unsaved_terms = true
+  @touch(page) else never
+}
+
+// Stores a term's cell in a page that's open, for a caller that then calls `note_filled`.
+pub inline fn Pager.put_at(edit self, term: Int, offset: Int, cell: Cell) {
+  proved require @layout.has_term(term) and @has_offset(@layout.page_of(term), offset)
   proved require @locations[@layout.page_of(term)].has_unsaved_terms
+  proved require if cell is :failed(culprit) { @layout.has_term(culprit) }
   claim @stored(term) == cell and @keeps_others_of(old self, term)
 
-  @memory.put(at, cell)
+  proof @is_stored_at(term, @layout.page_of(term), offset)
+  @memory.put(term + offset, cell)
 }
 
-// Notes that the terms from `first` up to `end` are now all known, in a frame, and that it took
+// Notes that the terms from `first` up to `end` are now all known, in memory, and that it took
 // this much work to compute this many of them.
-pub fn Pager.note_filled(edit self, frame: Int, first: Int, end: Int, work: Int, computed: Int) {
+pub fn Pager.note_filled(edit self, first: Int, end: Int, work: Int, computed: Int) {
   require @layout.is_on_page(@layout.page_of(first), first, end)
-  require @frame_of(@layout.page_of(first)) == frame
+  require @frame_of(@layout.page_of(first)) is not none
 
   page = @layout.page_of(first)
+  frame = @frame_of(page) else never
   start = @layout.first_term(page)
   size = @layout.end_term(page) - start
   was_full = @memory.progress[frame].filled == size
   @memory.note_filled(frame, first - start, end - start, work)
   @ledger.note_work(page, @memory.progress[frame].work)
-  @locations[page].has_unsaved_terms = true
   tally.add(edit @stats.terms_computed, computed)
 
   if not was_full and @memory.progress[frame].filled == size {
@@ -281,7 +302,7 @@ pub fn Pager.cell(edit self, term: Int) -> Cell {
 
   frame = @find(@layout.page_of(term)) else return :unknown
   at = @position(frame, term)
-  proof @is_stored_at(term, at)
+  proof @is_stored_at(term, @layout.page_of(term), at - term)
   @memory.cell(at)
 }
 
@@ -300,8 +321,7 @@ pub fn Pager.copy_values(edit self, first: Int, edit out: [Int]) -> Size {
   at = @position(frame, first)
   values = @memory.values_from(at, most)
   prove every k in 0..values.size { (old self).stored(first + k) == :value(values[k]) } by {
-    prove @layout.page_of(first + k) == page
-    @is_stored_at(first + k, at + k)
+    @is_stored_at(first + k, page, at - first)
   }
 
   out[..values.size].copy_from(values)
@@ -326,6 +346,7 @@ fn Pager.reload(edit self, page: Int, slot: Int) -> Int {
   proved require @layout.has_page(page) and @locations[page].frame is none
   proved require @locations[page].slot is some(own) and own == slot
   claim result == @frame_of(page)
+  claim @keeps_newest_page_of(old self)
 
   // The page that's evicted to make room mustn't be saved over this one.
   worth = @disk.slots[slot].worth
@@ -344,6 +365,7 @@ fn Pager.reload(edit self, page: Int, slot: Int) -> Int {
 fn Pager.free_frame(edit self) -> Int {
   claim 0 <= result < @page_in_frame.size and @page_in_frame[result] is none
   claim @keeps_pinned_slots_of(old self)
+  claim if @page_in_frame.size > 1 { @keeps_newest_page_of(old self) }
   claim every page: Int {
     @frame_of(page) is none or @frame_of(page) == (old self).frame_of(page)
   }
@@ -455,6 +477,17 @@ spec fn Pager.keeps_pinned_slots_of(self, before: Pager) -> Bool {
   every slot, entry in before.disk.slots {
     if entry.worth == Int.max_value() {
       @disk.slots.get(slot) is some(now) and now.page == entry.page
+    }
+  }
+}
+
+// Whether the page that was used last is still in its frame, and still marked if it was.
+pub spec fn Pager.keeps_newest_page_of(self, before: Pager) -> Bool {
+  every page, was in before.locations {
+    if was.frame is some(frame) and before.recency.is_newest(frame) {
+      @locations.get(page) is some(now)
+        and now.frame == was.frame
+        and now.has_unsaved_terms == was.has_unsaved_terms
     }
   }
 }

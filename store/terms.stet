@@ -1,9 +1,13 @@
 // The view of a sequence that a formula is given.
 
+must only panic explicitly
+
+import ./bank { Cell }
 import ./layout { Layout }
 import ./options { Options }
 import ./pager { Pager }
 import ./replay { Bookmark, Replay }
+import ./tally
 
 // Ends a formula's attempt at a term. The store catches it, so a formula just lets it pass.
 // The private field keeps a formula from making one.
@@ -18,53 +22,81 @@ internal type Stop = missing(Int) | outside(Int) | failed(FailedRead)
 internal data FailedRead { term: Int, culprit: Int }
 
 // The distance from a term's number to its position in memory.
-internal type Offset = Int where -(1 << 56) <= it <= 1 << 56
+type Offset = Int where -(1 << 56) <= it <= 1 << 56
 
 // Where a page's terms are in memory: term t is at `t + offset`. It holds only during one epoch.
 type View { epoch: Int, offset: Offset }
 
-// Terms that have just been computed, from `first` up to `end`. They're what most formulas read,
-// and they're known to have values, so reading one takes a single test. Term t is at `t + offset`.
-internal data Recent { first: Size = 0, end: Size = 0, offset: Offset = 0 }
+// A run that fills a page in place, up to `limit`, which is 0 if there's no run. Its next term is
+// `end`, and those from `first` up to there have just been computed. They're what most formulas
+// read, and they're known to have values, so reading one takes a single test. Term t is at
+// `t + offset`.
+internal data Run { first: Size = 0, end: Size = 0, limit: Size = 0, offset: Offset = 0 }
 
 pub unique type Terms {
-  internal recent: Recent = Recent {},
-  internal pager: Pager,
+  internal readonly run: Run = Run {},
+  internal readonly pager: Pager,
   views: List<View>,
   epoch: Int = 0,
   internal replay: Replay,
   // Where the reads of the current attempt are logged, if they are.
   log: Bookmark? = none,
   // How many reads have succeeded in an attempt that's logged.
-  internal logged_reads: Int = 0,
+  internal readonly logged_reads: Int = 0,
   // The page whose terms are being attempted, and the work of this run of attempts.
-  page: Int = 0,
+  internal readonly page: Size = 0,
   internal work: Int = 0,
   // It's kept here and not in the Fault, so that a formula can't hide it by catching that.
-  internal stop: Stop? = none,
+  internal readonly stop: Stop? = none,
 }
+  claim @views.size == @pager.layout.page_count and @logged_reads >= 0
+  claim @page == 0 or @pager.layout.has_page(@page)
+  claim if @stop is some(:missing(term)) { @pager.layout.has_term(term) }
+  claim if @stop is some(:failed(bad)) {
+    @pager.layout.has_term(bad.term) and @pager.layout.has_term(bad.culprit)
+  }
+  // A view of this epoch leads to its page's frame, and that page is a recorded dependency.
+  claim every page, view in @views {
+    view.epoch <= @epoch
+      and if view.epoch == @epoch {
+        @pager.has_offset(page, view.offset) and @pager.ledger.has_noted(@page, page)
+      }
+  }
+  // A run's page stays in its frame, and will be saved again if it's on the disk too.
+  claim @run.first <= @run.end <= @run.limit
+  claim if @run.limit > 0 {
+    @pager.layout.is_on_page(@page, @run.first, @run.limit)
+      and @pager.has_offset(@page, @run.offset)
+      and @pager.locations[@page].has_unsaved_terms
+  }
+  claim every term in @run.first..@run.end { @pager.stored(term) is :value(_) }
 
 internal fn Terms.new(layout: Layout, options: Options) -> Terms {
-  pager = Pager(layout, options)
-  views = List.filled(layout.page_count, View { epoch: -1, offset: 0 })
+  claim result.pager.layout == layout
+
+  jobs = Size.of(layout.page_count + options.spare_depth) else out_of_memory()
   Terms {
-    pager,
-    views,
-    replay: Replay(options.replay_size, layout.page_count + options.spare_depth),
+    pager: Pager(layout, options),
+    views: List.filled(layout.page_count, View { epoch: -1, offset: 0 }),
+    replay: Replay(options.replay_size, jobs),
   }
 }
 
 // Returns another term of the sequence. If that has to be computed first, this fails, and the
 // formula is run again once the term is ready.
 pub inline fn Terms.get(edit self, term: Int) -> Int fails Fault {
-  if @recent.first <= term < @recent.end {
-    @work += 1
-    return @pager.memory.value(term + @recent.offset)
+  claim @has_answered(old self, term, if succeeds { some(result) } else { none })
+
+  if @run.first <= term < @run.end {
+    proof @pager.is_stored_at(term, @page, @run.offset)
+    tally.add(edit @work, 1)
+    return @pager.memory.value(term + @run.offset)
   }
 
   if @views.get(@pager.layout.page_of(term)) is some(view) and view.epoch == @epoch {
+    proof @pager.is_stored_at(term, @pager.layout.page_of(term), view.offset)
     if @pager.memory.cell(term + view.offset) is :value(value) {
-      @work += 1
+      tally.add(edit @work, 1)
       return value
     }
   }
@@ -72,44 +104,68 @@ pub inline fn Terms.get(edit self, term: Int) -> Int fails Fault {
   @get_slowly(term) else fail Fault {}
 }
 
+// What a read does, whichever path it takes. A read that's replayed was looked up the first time.
+spec fn Terms.has_answered(self, before: Terms, term: Int, answer: Int?) -> Bool {
+  is_replayed =
+    before.log is some(bookmark) and before.replay.recall(bookmark, before.logged_reads) is not none
+  @work == before.work + (if answer is none { 0 } else { 1 })
+    and if before.stop is none and not is_replayed { @has_looked_up(before, term, answer) }
+}
+
+// The answer is the value that was stored for the term, if there was one, and a term that's known
+// is recorded as a dependency. No stored term has changed.
+spec fn Terms.has_looked_up(self, before: Terms, term: Int, answer: Int?) -> Bool {
+  (layout, cell) = (before.pager.layout, before.pager.stored(term))
+  @pager.keeps_cells_of(before.pager)
+    and (if answer is some(value) { cell == :value(value) } else { @stop is not none })
+    and if layout.has_term(term) and cell is not :unknown {
+      (answer is not none) == (cell is :value(_))
+        and @pager.ledger.has_noted(before.page, layout.page_of(term))
+    }
+}
+
 // Tells the store about work that it can't see, such as the steps of a primality test. The unit is
 // the work of one read. It only affects which pages are saved.
-pub inline fn Terms.add_work(edit self, amount: Size) { @work = min(@work + amount, most_work) }
+pub inline fn Terms.add_work(edit self, amount: Size) {
+  @work = min(@work.saturating_add(amount), most_work)
+}
 
 // An attempt that's logged takes this path for every read. Others take it once for each page.
 fn Terms.get_slowly(edit self, term: Int) -> Int? {
+  claim @has_answered(old self, term, result)
+
   if @stop is not none { return none }
   value = if @log is some(bookmark) {
     found = @replay.recall(bookmark, @logged_reads) else try @look_up(term)
     @replay.record(bookmark, @logged_reads, found)
-    @logged_reads += 1
+    tally.add(edit @logged_reads, 1)
     found
   } else {
     try @look_up(term)
   }
 
-  @work += 1
+  tally.add(edit @work, 1)
   value
 }
 
 fn Terms.look_up(edit self, term: Int) -> Int? {
-  if not 0 <= term < @pager.layout.length {
+  claim @has_looked_up(old self, term, result)
+
+  if not @pager.layout.has_term(term) {
     @stop = :outside(term)
     return none
   }
 
   page = @pager.layout.page_of(term)
-  if @pager.needs_reload(page) {
-    // That evicts a page, which ends every view. It mustn't be the page that's being filled.
-    _ = @pager.touch(@page)
-    @epoch += 1
-  }
-
-  if @pager.find(page) is some(frame) {
+  if @find(page) is some(frame) {
     at = @pager.position(frame, term)
-    if @log is none { @views[page] = View { epoch: @epoch, offset: at - term } }
+    proof @pager.is_stored_at(term, page, at - term)
     cell = @pager.memory.cell(at)
-    if cell is not :unknown { @pager.note_read(@page, page) }
+    if cell is not :unknown {
+      @pager.note_read(@page, page)
+      if @log is none { @views[page] = View { epoch: @epoch, offset: at - term } }
+    }
+
     match cell {
       :value(value) => return value
       :failed(culprit) => {
@@ -124,14 +180,80 @@ fn Terms.look_up(edit self, term: Int) -> Int? {
   none
 }
 
-// Prepares for a run of attempts at the terms of one page. With a `log`, the run is a single
-// attempt, which replays the reads that are logged there and logs the rest.
+// Returns the frame that holds a page, after reloading it if it's only on the disk.
+fn Terms.find(edit self, page: Int) -> Int? {
+  require @pager.layout.has_page(page)
+  claim result == @pager.frame_of(page) and (result is not none) == (old @pager).holds(page)
+  claim @pager.layout == old @pager.layout and @pager.keeps_cells_of(old @pager)
+
+  if @pager.needs_reload(page) {
+    // That evicts a page, which ends every view. It mustn't be the page that's being filled.
+    _ = @pager.touch(@page)
+    tally.add(edit @epoch, 1)
+  }
+
+  @pager.find(page)
+}
+
+// Lends the pager for a change that may move its pages, which ends every view and any run.
+internal fn Terms.changing_pager(edit self) -> edit Pager fails nothing {
+  tally.add(edit @epoch, 1)
+  @run = Run {}
+  @pager
+}
+
+// Prepares for attempts at the terms of one page. With a `log`, that's a single attempt, which
+// replays the reads that are logged there and logs the rest.
 internal fn Terms.begin(edit self, page: Int, log: Bookmark?) {
-  @epoch += 1
-  @recent = Recent {}
+  require @pager.layout.has_page(page)
+
+  tally.add(edit @epoch, 1)
+  @run = Run {}
   @log = log
   @logged_reads = 0
   @page = page
   @work = 0
   @stop = none
 }
+
+// Prepares to fill the terms from `first` up to `limit` in place, on a page that's in memory.
+internal fn Terms.begin_run(edit self, first: Size, limit: Size) {
+  proved require first < limit
+    and @pager.layout.is_on_page(@pager.layout.page_of(first), first, limit)
+  proved require @pager.frame_of(@pager.layout.page_of(first)) is not none
+  claim @run.end == first and @run.limit == limit and @pager.layout == old @pager.layout
+
+  page = @pager.layout.page_of(first)
+  @begin(page, none)
+  frame = @pager.open(page)
+  @run = Run { first, end: first, limit, offset: @pager.position(frame, first) - first }
+}
+
+internal inline fn Terms.is_next_unknown(self) -> Bool {
+  proved require @run.end < @run.limit
+
+  proof @pager.is_stored_at(@run.end, @page, @run.offset)
+  @pager.memory.is_unknown(@run.end + @run.offset)
+}
+
+// Moves past the run's next term, which was known already.
+internal inline fn Terms.skip_next(edit self) {
+  proved require @run.end < @run.limit
+
+  (@run.first, @run.end) = (@run.end + 1, @run.end + 1)
+}
+
+// Stores the cell of the run's next term, and moves past it.
+internal inline fn Terms.put_next(edit self, cell: Cell) {
+  proved require @run.end < @run.limit
+  proved require if cell is :failed(culprit) { @pager.layout.has_term(culprit) }
+  claim @pager.stored(old @run.end) == cell and @pager.keeps_others_of(old @pager, old @run.end)
+  claim @run.end == old @run.end + 1 and @run.limit == old @run.limit
+  claim @pager.layout == old @pager.layout
+
+  @pager.put_at(@run.end, @run.offset, cell)
+  @run.end += 1
+  if cell is not :value(_) { @run.first = @run.end }
+}
+
+internal inline fn Terms.take_stop(edit self) -> Stop? { @stop.take() }
