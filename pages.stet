@@ -3,12 +3,15 @@
 
 pub module
 
+must only panic explicitly
+
 import ./store/filler { Filler }
 import ./store/layout { Layout }
 import ./store/ledger
 import ./store/options as sizes
 import ./store/pager
 import ./store/problem
+import ./store/stack { CircleOnStack }
 import ./store/terms
 
 pub type Circle = problem.Circle
@@ -24,6 +27,7 @@ pub type Terms = terms.Terms
 
 // The terms from 0 up to, but not including, `length`.
 pub unique type Sequence { pub readonly length: Size, filler: Filler }
+  claim @length == @filler.pager().layout.length
 
 // What has been recorded about a page. Work is one unit for each term, one for each read, and
 // whatever the formula adds by `Terms.add_work`.
@@ -55,7 +59,9 @@ pub fn Sequence.get<E>(
   formula: pure fn(Int, edit Terms) -> Int fails Fault | E,
 ) -> Int fails Problem | E {
   if not 0 <= term < @length { fail Problem.no_such_term(term) }
-  @filler.get(term, term + 1, formula)
+  @filler.get(term, term + 1, formula) catch CircleOnStack(_) {
+    fail Problem.circular(@filler.circle())
+  }
 }
 
 // Fills `out` with the terms from `first` on. It's much faster than a `get` for each. If one of
@@ -68,7 +74,9 @@ pub fn Sequence.copy_terms<E>(
 ) fails Problem | E {
   if not 0 <= first <= @length { fail Problem.no_such_term(first) }
   if out.size > @length - first { fail Problem.no_such_term(@length) }
-  @filler.copy_terms(first, edit out, formula)
+  @filler.copy_terms(first, edit out, formula) catch CircleOnStack(_) {
+    fail Problem.circular(@filler.circle())
+  }
 }
 
 pub fn Sequence.stats(self) -> Stats { @filler.pager().stats }

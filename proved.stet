@@ -7,6 +7,7 @@ pub data Overflow {}
 
 fn formula(n: Int, edit terms: Terms) -> Int {
   terms.add_work(1)
+  if n < 1 { return 0 }
   terms.get(terms.get(n - 1)).checked_add(n) else fail Overflow {}
 }
 

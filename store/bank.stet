@@ -1,7 +1,5 @@
 // A fixed number of page-sized sheets, laid end to end so that a term is one index away.
 
-must only panic explicitly
-
 // What's known of one term. A failed term holds its culprit, which is the term where the failure
 // began, or the lowest term of a circle. So a failure is kept and recomputed just as a value is.
 pub type Cell = unknown | value(Int) | failed(Int)
@@ -119,6 +117,22 @@ pub inline fn Bank.put(edit self, at: Int, cell: Cell) {
     :unknown => @marks[at] = :unknown
     :value(value) => (@marks[at], @values[at]) = (:value, value)
     :failed(culprit) => (@marks[at], @values[at]) = (:failed, culprit)
+  }
+}
+
+// Restates what `put` does by sheet and offset, so that its callers' proofs needn't multiply.
+pub proof fn Bank.changed_one_cell(self, before: Bank, sheet: Int, offset: Int) {
+  spec at = sheet * @page_size + offset
+
+  require @page_size == before.page_size and @sheet_count() == before.sheet_count()
+  require 0 <= sheet < @sheet_count(), 0 <= offset < @page_size
+  require every other in 0..@cell_count() {
+    if other != at { @cell_at(other) == before.cell_at(other) }
+  }
+
+  claim @differs_only_in(sheet, before) and @cell_in(sheet, offset) == @cell_at(at)
+  claim every other: Int {
+    if other != offset { @cell_in(sheet, other) == before.cell_in(sheet, other) }
   }
 }
 

@@ -1,8 +1,6 @@
 // Notices when a chain of terms, each waiting for the next, runs in a circle. It takes constant
 // time and space for each term, by Brent's method.
 
-must only panic explicitly
-
 import ./tally
 
 pub type Chain {
@@ -76,4 +74,9 @@ pub fn Chain.circle_closed_by(self, term: Int) -> Int? {
   claim if is_lowest_from(0, @terms, term) { result == term }
 
   if term == @lowest { term } else if term == @anchor { @lowest_since_anchor } else { none }
+}
+
+// Whether any circle that's found now would be named by a term from 0 up to `end`.
+pub spec fn Chain.is_within(self, end: Int) -> Bool {
+  0 <= @lowest < end and 0 <= @lowest_since_anchor < end
 }

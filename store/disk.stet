@@ -1,7 +1,5 @@
 // A simulated disk with a fixed number of slots, which knows whose page is worth the least.
 
-must only panic explicitly
-
 import ./bank { Bank }
 
 // An empty slot is worth 0.

@@ -2,90 +2,138 @@
 //
 // A formula can't be paused. So when it reads a missing term, its attempt is abandoned, a job for
 // that term goes on the stack, and the attempt is made again when that job is done.
+//
+// An importer's release checks the guards of each function that takes a formula again, and without
+// the help of claims. So any step whose guard needs a claim goes in a function that takes none.
 
 import ./bank { Cell }
 import ./layout { Layout }
 import ./options { Options }
 import ./pager { Pager }
-import ./problem { Problem, Reference }
+import ./problem { Circle, Problem, Reference }
 import ./stack { CircleOnStack, Job, OnFailure, Stack, Wait }
 import ./terms { Fault, Stop, Terms }
 
 pub type Filler { terms: Terms, stack: Stack }
+  claim @stack.layout == @terms.pager.layout and @stack.log_room == @terms.replay.capacity()
+  claim every method { @stack.layout == old @stack.layout }
+  claim every method except [copy_terms, get, start, start_filling, start_reporting] {
+    @stack.goal() == (old @stack).goal()
+  }
 
 // How an attempt at a term ended.
 type Outcome = known(Cell) | missing(Int)
 
+// Whether an outcome only names terms of the sequence.
+spec fn Outcome.is_within(self, layout: Layout) -> Bool {
+  match self {
+    :known(:failed(term)) | :missing(term) => layout.has_term(term)
+    :known(:unknown) => false
+    :known(:value(_)) => true
+  }
+}
+
 pub fn Filler.new(layout: Layout, options: Options) -> Filler {
+  claim result.pager().layout == layout
+
   terms = Terms(layout, options)
-  Filler { stack: Stack(layout.page_count + options.spare_depth), terms }
+  Filler { stack: Stack(layout, options.spare_depth, terms.replay), terms }
 }
 
 pub fn Filler.pager(self) -> read Pager { @terms.pager }
 
-// Copies the terms from `first` on, which must all be in the sequence.
+pub spec fn Filler.can_list_circle(self) -> Bool { @stack.has_next_term() }
+
+// Lists the circle that a read has just failed on. It's the only part of a read that allocates.
+pub fn Filler.circle(self) -> Circle {
+  proved require @can_list_circle()
+
+  @stack.circle()
+}
+
+// Copies the terms from `first` on.
 pub fn Filler.copy_terms<E>(
   edit self,
-  first: Int,
+  first: Size,
   edit out: [Int],
   formula: pure fn(Int, edit Terms) -> Int fails Fault | E,
-) fails Problem | E {
+) fails Problem | CircleOnStack | E {
+  proved require first + out.size <= @pager().layout.length
+  claim if fails CircleOnStack(_) { @can_list_circle() }
+
   var done = 0
   while done < out.size {
+    invariant @stack.layout == old @stack.layout
+
     out[done] = @get(first + done, first + out.size, formula)
     done += 1
-    if done < out.size {
-      done += @terms.changing_pager().copy_values(first + done, edit out[done..])
-    }
+    if done < out.size { done += @terms.copy_values(first + done, edit out[done..]) }
   }
 }
 
 // Returns a term of the sequence, or fails with the reason that it has no value.
+//
+// If the term is missing, its page is filled, but not with terms from `end` on that have never been
+// computed.
 pub fn Filler.get<E>(
   edit self,
   term: Int,
   end: Int,
   formula: pure fn(Int, edit Terms) -> Int fails Fault | E,
-) -> Int fails Problem | E {
-  @find_value(term, end, formula) catch CircleOnStack(_) { fail Problem.circular(@stack.circle()) }
-}
-
-// If the term is missing, its page is filled, but not with terms from `end` on that have never been
-// computed.
-fn Filler.find_value<E>(
-  edit self,
-  term: Int,
-  end: Int,
-  formula: pure fn(Int, edit Terms) -> Int fails Fault | E,
 ) -> Int fails Problem | CircleOnStack | E {
+  proved require @pager().layout.has_term(term) and term < end
   claim never allocates
+  claim if fails CircleOnStack(_) { @can_list_circle() }
+  claim if succeeds {
+    @pager().stored(term) == :value(result) and not @pager().is_spoiled
+  }
 
-  var cell = @terms.changing_pager().cell(term)
+  // A term that's stored is given as it is, whatever the formula would say now.
+  claim if (old self).pager().stored(term) is :value(value) and not (old self).pager().is_spoiled {
+    succeeds and result == value
+  }
+
+  var cell = @terms.cell(term)
   if cell is :unknown {
-    page = @pager().layout.page_of(term)
-    page_end = @pager().layout.end_term(page)
-
-    // A page that has been full is filled again in full, so that its checksum is compared.
-    fill_end = if @pager().has_been_full(page) { page_end } else { min(end, page_end) }
-    @start(term, @pager().layout.first_term(page), fill_end, :mark)
+    @start_filling(term, end)
     cell = @run(formula)
   }
 
   if @pager().is_spoiled { fail Problem.formula_changed }
-  match cell {
-    :value(value) => value
-    :failed(culprit) => {
-      // A cell has no room for the failure itself, so the culprit is made to fail again.
-      @start(culprit, culprit, culprit + 1, :report)
-      _ = @run(formula)
-      @terms.changing_pager().spoil()
-      fail Problem.formula_changed
-    }
-    :unknown => panic("a job only ends when its goal is known")
-  }
+  if cell is :value(value) { return value }
+
+  // A cell has no room for the failure itself, so the culprit is made to fail again.
+  @start_reporting(cell)
+  _ = @run(formula)
+  @terms.spoil()
+  fail Problem.formula_changed
+}
+
+fn Filler.start_filling(edit self, term: Int, end: Int) {
+  proved require @pager().layout.has_term(term) and term < end
+  claim @stack.depth == 1 and @stack.goal() == term
+
+  page = @pager().layout.page_of(term)
+  page_end = @pager().layout.end_term(page)
+
+  // A page that has been full is filled again in full, so that its checksum is compared.
+  fill_end = if @pager().has_been_full(page) { page_end } else { min(end, page_end) }
+  @start(term, @pager().layout.first_term(page), fill_end, :mark)
+}
+
+fn Filler.start_reporting(edit self, failure: Cell) {
+  proved require failure is :failed(term) and @pager().layout.has_term(term)
+  claim @stack.depth == 1
+
+  :failed(culprit) = failure else never
+  @start(culprit, culprit, culprit + 1, :report)
 }
 
 fn Filler.start(edit self, goal: Int, first: Int, end: Int, on_failure: OnFailure) {
+  proved require @stack.layout.has_term(goal)
+  proved require @stack.layout.is_on_page(@stack.layout.page_of(goal), first, end)
+  claim @stack.depth == 1 and @stack.goal() == goal
+
   @terms.replay.forget_from(0)
   @stack.start(goal, first, end, @terms.replay.bookmark(0), on_failure)
 }
@@ -93,18 +141,25 @@ fn Filler.start(edit self, goal: Int, first: Int, end: Int, on_failure: OnFailur
 // Works until the stack's only job is done, and returns the cell of its goal.
 fn Filler.run<E>(edit self, formula: pure fn(Int, edit Terms) -> Int fails Fault | E) -> Cell
     fails Problem | CircleOnStack | E {
+  proved require @stack.depth > 0
+  claim if fails CircleOnStack(_) { @can_list_circle() }
+  claim if succeeds {
+    result is not :unknown and @stack.goal() is some(goal) and result == @pager().stored(goal)
+  }
+
   loop {
+    invariant @stack.depth > 0 and @stack.layout == old @stack.layout
+    invariant @stack.goal() == (old @stack).goal()
+
     if @skip_known_terms() {
       @work_on_top_job(formula)
       continue
     }
 
-    goal = @stack.top().goal
-    cell = @terms.changing_pager().cell(goal)
+    cell = @terms.cell(@stack.top().goal)
     if cell is :unknown {
       // The goal was computed, but its page was evicted while the job waited for another.
-      @move_to(goal)
-      @stack.top().end = goal + 1
+      @aim_at_goal()
     } else if @stack.depth == 1 {
       return cell
     } else {
@@ -115,38 +170,59 @@ fn Filler.run<E>(edit self, formula: pure fn(Int, edit Terms) -> Int fails Fault
 
 // Moves the top job to its next unknown term, and returns whether it has one.
 fn Filler.skip_known_terms(edit self) -> Bool {
+  proved require @stack.depth > 0
+  claim @stack.depth > 0 and if result { @stack.has_next_term() }
+
   Job { cursor, end, .. } = @stack.top()
   if cursor >= end { return false }
   if @stack.on_failure() is :report { return true }
 
-  next = @terms.changing_pager().first_unknown(cursor, end)
-  if next != cursor { @move_to(next) }
+  next = @terms.first_unknown(cursor, end)
+  if next != cursor { @aim(next, end) }
   next < end
 }
 
-fn Filler.move_to(edit self, term: Int) {
-  edit job = @stack.top()
-  job.cursor = term
-  job.wait = none
-  @terms.replay.forget_from(job.bookmark.start)
+// Has the top job fill the terms from `cursor` up to `end`, and forgets what it has read.
+fn Filler.aim(edit self, cursor: Int, end: Int) {
+  proved require @stack.depth > 0
+  proved require @stack.layout.is_on_page(@stack.layout.page_of(@stack.top().goal), cursor, end)
+  claim @stack.depth == old @stack.depth and @stack.top().goal == (old @stack).top().goal
+  claim @stack.top().cursor == cursor and @stack.top().end == end
+
+  @stack.aim(cursor, end)
+  @terms.replay.forget_from(@stack.top().bookmark.start)
+}
+
+fn Filler.aim_at_goal(edit self) {
+  proved require @stack.depth > 0
+  claim @stack.depth > 0
+
+  goal = @stack.top().goal
+  @aim(goal, goal + 1)
 }
 
 // Ends the top job, and gives its goal's cell to the term that was waiting for it.
 fn Filler.hand_down(edit self, cell: Cell) {
+  proved require @stack.depth > 1 and Outcome.known(cell).is_within(@stack.layout)
+  claim @stack.depth > 0
+
   done = @stack.top()
   if done.is_after_gap and cell is :value(_) { fail Problem.too_deep }
   @terms.replay.forget_from(done.bookmark.start)
-  @stack.pop()
-
-  @end_wait(@stack.top().wait else panic("a job waits because an attempt faulted"), cell)
+  wait = @stack.pop()
+  @end_wait(wait, cell)
 }
 
 // Gives the top job's next term the cell that it's waiting for. If that has failed, so has the
 // term.
 fn Filler.end_wait(edit self, wait: Wait, cell: Cell) {
+  proved require @stack.has_next_term() and @stack.layout.has_term(wait.term)
+  proved require Outcome.known(cell).is_within(@stack.layout)
+  claim @stack.depth > 0
+
   Job { cursor, bookmark, .. } = @stack.top()
   layout = @pager().layout
-  @terms.changing_pager().note_read(layout.page_of(cursor), layout.page_of(wait.term))
+  @terms.note_read(layout.page_of(cursor), layout.page_of(wait.term))
   if cell is :value(value) {
     @terms.replay.record(bookmark, wait.reads, value)
   } else {
@@ -158,44 +234,64 @@ fn Filler.end_wait(edit self, wait: Wait, cell: Cell) {
 //
 // A page only gets a frame here, so a long chain of waiting jobs evicts nothing.
 fn Filler.settle(edit self, cell: Cell, work: Int) {
-  term = @stack.top().cursor
-  @terms.changing_pager().put(term, cell, work + 1)
-  @move_to(term + 1)
+  proved require @stack.has_next_term() and Outcome.known(cell).is_within(@stack.layout)
+  claim @stack.depth > 0
+  claim if @stack.has_next_term() { can_fill(@pager(), @stack.top().cursor, @stack.top().end) }
+
+  Job { goal, cursor, end, .. } = @stack.top()
+  proof @stack.layout.is_page_of(@stack.layout.page_of(goal), cursor)
+  proof if cursor + 1 < end {
+    @stack.layout.is_page_of(@stack.layout.page_of(goal), cursor + 1)
+  }
+
+  @terms.put(cursor, cell, work.saturating_add(1))
+  @aim(cursor + 1, end)
 }
 
 // Either computes at least the top job's next term, or pushes a job for a term that it needs.
 fn Filler.work_on_top_job<E>(edit self, formula: pure fn(Int, edit Terms) -> Int fails Fault | E)
     fails Problem | CircleOnStack | E {
-  Job { cursor, end, bookmark, .. } = @stack.top()
-  @terms.begin(@pager().layout.page_of(cursor), bookmark)
-  match attempt(edit @terms, cursor, @stack.on_failure(), formula) {
+  proved require @stack.has_next_term()
+  claim @stack.depth > 0
+  claim if fails CircleOnStack(_) { @can_list_circle() }
+
+  term = @begin_attempt()
+  match attempt(edit @terms, term, @stack.on_failure(), formula) {
     :known(cell) => {
       @settle(cell, @terms.work)
-      if cursor + 1 < end { @move_to(fill(edit @terms, cursor + 1, end, formula)) }
+      Job { cursor, end, .. } = @stack.top()
+      if cursor < end { @aim(fill(edit @terms, cursor, end, formula), end) }
     }
-    :missing(term) => @wait_for(term)
+    :missing(other) => @wait_for(other)
   }
+}
+
+// Prepares for a logged attempt at the top job's next term, and returns that term.
+fn Filler.begin_attempt(edit self) -> Int {
+  proved require @stack.has_next_term()
+  claim @pager().layout.has_term(result)
+
+  Job { cursor, bookmark, .. } = @stack.top()
+  @terms.begin(@pager().layout.page_of(cursor), bookmark)
+  cursor
 }
 
 // Makes the top job wait for a term that its attempt found missing.
 fn Filler.wait_for(edit self, term: Int) {
+  proved require @stack.has_next_term() and @stack.layout.has_term(term)
+  claim @stack.depth > 0
+  claim if fails CircleOnStack(_) { @can_list_circle() }
+
   wait = Wait { term, reads: @terms.logged_reads, work: @terms.work }
   if @stack.circle_closed_by(term) is some(lowest) { return @end_wait(wait, :failed(lowest)) }
 
   // Each attempt gets further than the last, unless the log has overflowed.
-  edit job = @stack.top()
+  job = @stack.top()
   if job.wait is some(before) and wait.reads <= before.reads {
     fail Problem.too_many_reads(job.cursor)
   }
 
-  job.wait = wait
-  page = @pager().layout.page_of(term)
-  @stack.push(
-    term,
-    @pager().layout.first_term(page),
-    @pager().layout.end_term(page),
-    edit @terms.replay,
-  )
+  @stack.push(wait, edit @terms.replay)
 }
 
 // Makes one attempt at a term.
@@ -205,10 +301,18 @@ fn attempt<E>(
   on_failure: OnFailure,
   formula: pure fn(Int, edit Terms) -> Int fails Fault | E,
 ) -> Outcome fails Problem | E {
+  proved require terms.pager.layout.has_term(term)
+  claim terms.shape() == (old terms).shape()
+  claim if succeeds { result.is_within(terms.pager.layout) }
+
+  shape = terms.shape()
   answer = (some(formula(term, edit terms)) catch Fault(_) { none }) catch failure {
+    if terms.shape() != shape { terms_were_replaced() }
     if terms.stop is none and on_failure is :report { fail failure }
     none
   }
+
+  if terms.shape() != shape { terms_were_replaced() }
 
   // Whatever the formula did after a read had stopped it doesn't count.
   if terms.stop is none and answer is some(value) { return :known(:value(value)) }
@@ -229,36 +333,54 @@ fn outcome_without_value(term: Int, stop: Stop?) -> Outcome {
   }
 }
 
+spec fn can_fill(pager: Pager, first: Int, end: Int) -> Bool {
+  pager.layout.is_run(first, end) and pager.frame_of(pager.layout.page_of(first)) is not none
+}
+
 // The hot loop. It computes terms of a page that's in memory, from `first` until one needs a
 // missing term or `end` is reached, and returns the term that it stopped at. It logs no reads.
 fn fill<E>(
   edit terms: Terms,
-  first: Size,
-  end: Size,
+  first: Int,
+  end: Int,
   formula: pure fn(Int, edit Terms) -> Int fails Fault | E,
 ) -> Int {
+  proved require can_fill(terms.pager, first, end)
+  claim terms.shape() == (old terms).shape() and first <= result <= end
+
+  shape = terms.shape()
   terms.begin_run(first, end)
   var term = first, skipped = 0
   while term < end {
-    work_before = terms.work
-    if not terms.is_next_unknown() {
+    invariant terms.run.end == term and terms.run.limit == end and 0 <= skipped <= term - first
+
+    if terms.is_next_unknown() {
+      work_before = terms.work
+      answer = some(formula(term, edit terms)) catch _ { none }
+      if terms.run.end != term or terms.run.limit != end { terms_were_replaced() }
+
+      if answer is some(value) and terms.stop is none {
+        terms.put_next(:value(value))
+      } else if outcome_without_value(term, terms.take_stop()) is :known(failure) {
+        terms.put_next(failure)
+      } else {
+        terms.work = work_before  // An attempt that's abandoned isn't part of what the page costs.
+        break
+      }
+    } else {
       skipped += 1
       terms.skip_next()
-    } else if (some(formula(term, edit terms)) catch _ { none }) is some(value)
-        and terms.stop is none {
-      terms.put_next(:value(value))
-    } else if outcome_without_value(term, terms.take_stop()) is :known(failure) {
-      terms.put_next(failure)
-    } else {
-      terms.work = work_before  // An attempt that's abandoned isn't part of what the page costs.
-      break
     }
 
     term += 1
   }
 
-  computed = term - first - skipped
-  work = terms.work.saturating_add(computed)
-  terms.changing_pager().note_filled(first, term, work, computed)
+  if terms.shape() != shape { terms_were_replaced() }
+  terms.end_run(first, computed: term - first - skipped)
   term
+}
+
+// A formula may edit its Terms, so as far as the types say, it could put another sequence's there.
+fn terms_were_replaced() -> never {
+  panic("a formula doesn't swap its Terms for another sequence's")
 }

@@ -1,7 +1,5 @@
 // How a sequence's terms are divided into pages.
 
-must only panic explicitly
-
 import ./options { PageSize }
 
 // A page's number is kept in 32 bits.
@@ -55,4 +53,14 @@ pub fn Layout.end_term(self, page: Int) -> Size {
 // Whether the terms from `first` up to `end` are all on a page. There may be none.
 pub fn Layout.is_on_page(self, page: Int, first: Int, end: Int) -> Bool {
   @has_page(page) and @first_term(page) <= first <= end <= @end_term(page)
+}
+
+// Whether `first` is a term, and those from there up to `end` are on its page.
+pub spec fn Layout.is_run(self, first: Int, end: Int) -> Bool {
+  @has_term(first) and first < end and @is_on_page(@page_of(first), first, end)
+}
+
+pub proof fn Layout.is_page_of(self, page: Int, term: Int) {
+  require @has_term(term), page * @page_size <= term < page * @page_size + @page_size
+  claim @page_of(term) == page
 }

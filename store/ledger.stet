@@ -3,8 +3,6 @@
 // Work is one unit for each term, one for each read, and whatever the formula adds. Sums of work
 // stop at the largest Int, since all such pages are too dear to rebuild.
 
-must only panic explicitly
-
 // The pages from `first` to `last`, including both.
 pub data Span { first: u32, last: u32 }
 

@@ -1,8 +1,6 @@
 // Knows where each page is. It makes room in memory by evicting a page that hasn't been used
 // lately, which it either saves or drops.
 
-must only panic explicitly
-
 import ./bank { Bank, Cell }
 import ./disk { Disk }
 import ./layout { Layout, most_pages }
@@ -255,8 +253,13 @@ pub inline fn Pager.put_at(edit self, term: Int, offset: Int, cell: Cell) {
   proved require if cell is :failed(culprit) { @layout.has_term(culprit) }
   claim @stored(term) == cell and @keeps_others_of(old self, term)
 
-  proof @is_stored_at(term, @layout.page_of(term), offset)
+  spec page = @layout.page_of(term)
+  spec frame = @frame_of(page) else never
+  proof @is_stored_at(term, page, offset)
   @memory.put(term + offset, cell)
+
+  // Importers prove this again, and without the lemma the search is long enough to fail.
+  proof @memory.changed_one_cell(old @memory, frame, term - page * @layout.page_size)
 }
 
 // Notes that the terms from `first` up to `end` are now all known, in memory, and that it took
@@ -381,6 +384,10 @@ fn Pager.occupy(edit self, frame: Int, page: Int) {
   proved require @layout.has_page(page) and @frame_of(page) is none
   proved require every offset: Int { @memory.cell_in(frame, offset) == @stored_in(page, offset) }
   claim @frame_of(page) == frame
+  claim every other, was in old @locations {
+    if other != page { @keeps_frame(other, was) }
+  }
+
   claim every other: Int {
     if other != page { @holds(other) == (old self).holds(other) }
   }
@@ -399,28 +406,36 @@ fn Pager.occupy(edit self, frame: Int, page: Int) {
 //
 // A formula that reads both n - 1 and n / 2 follows many such chains at once, each half as fast as
 // the last. Plain LRU would lose the slow ones' places, and catching one up would evict the rest.
+//
+// It answers for any arguments, since a closure can't rely on the pager's claims.
 fn holds_frontier(
   frame: Int,
   page_in_frame: [Int?],
   ledger: Ledger,
   locations: [Location],
 ) -> Bool {
-  proved require 0 <= frame < page_in_frame.size and ledger.records.size == locations.size
-  proved require if page_in_frame[frame] is some(held) { 0 <= held < locations.size }
-
-  page = page_in_frame[frame] else return false
+  some(some(page)) = page_in_frame.get(frame) else return false
+  record = ledger.records.get(page) else return false
   nearby = page_in_frame.size / 8
   var reach = 1
-  for span in ledger.records[page].dependencies() {
+  for span in record.dependencies() {
     if page - span.first <= nearby { reach = max(reach, page - span.first) }
   }
 
-  locations[page].slot is none and locations.get(page + reach) is some(next) and next.frame is none
+  locations.get(page) is some(here)
+    and here.slot is none
+    and locations.get(page + reach) is some(next)
+    and next.frame is none
 }
 
 fn Pager.evict(edit self, page: Int, frame: Int) {
   proved require @frame_of(page) == frame
-  claim @keeps_pinned_slots_of(old self)
+  claim @keeps_pinned_slots_of(old self) and @page_in_frame[frame] is none
+  claim @frame_of(page) is none
+  claim every other, was in old @locations {
+    if other != page { @keeps_frame(other, was) }
+  }
+
   claim before Disk.save(page: saved) {
     (old @ledger).records[saved].recorded_cost() > old @reload_cost
   }
@@ -446,6 +461,14 @@ fn Pager.evict(edit self, page: Int, frame: Int) {
 fn Pager.save(edit self, page: Int, frame: Int) -> Bool {
   proved require @frame_of(page) == frame
   claim @keeps_pinned_slots_of(old self)
+  claim every other, was in old @locations { @keeps_frame(other, was) }
+  claim if (old self).is_worth_saving(page) { result }
+  claim result == (@locations[page].slot is not none)
+  claim if @locations[page].slot is some(slot) {
+    every offset: Int {
+      @disk.sheets.cell_in(slot, offset) == @memory.cell_in(frame, offset)
+    }
+  }
 
   if @ledger.records[page].rebuild_cost() <= @reload_cost { return false }
 
@@ -481,13 +504,16 @@ spec fn Pager.keeps_pinned_slots_of(self, before: Pager) -> Bool {
   }
 }
 
-// Whether the page that was used last is still in its frame, and still marked if it was.
+// Whether the page that was used last is still in its frame.
 pub spec fn Pager.keeps_newest_page_of(self, before: Pager) -> Bool {
   every page, was in before.locations {
-    if was.frame is some(frame) and before.recency.is_newest(frame) {
-      @locations.get(page) is some(now)
-        and now.frame == was.frame
-        and now.has_unsaved_terms == was.has_unsaved_terms
-    }
+    if was.frame is some(frame) and before.recency.is_newest(frame) { @keeps_frame(page, was) }
   }
+}
+
+// Whether a page is in the frame that it was in, and is still marked to be saved if it was.
+spec fn Pager.keeps_frame(self, page: Int, was: Location) -> Bool {
+  @locations.get(page) is some(now)
+    and now.frame == was.frame
+    and now.has_unsaved_terms == was.has_unsaved_terms
 }

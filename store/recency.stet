@@ -1,7 +1,5 @@
 // Keeps the frames in the order of their last use, as a doubly linked ring.
 
-must only panic explicitly
-
 // A frame that's still wanted is passed over this many times before it's taken anyway. In trials,
 // 8 to 40 did about equally well.
 const most_reprieves = 16
@@ -70,10 +68,9 @@ pub fn Recency.choose(edit self, is_wanted: fn(Int) -> Bool) -> Int {
   claim 0 <= result < @frame_count()
   claim if @frame_count() > 1 { not (old self).is_newest(result) }
 
+  spec newest = @links[@oldest].older
   for passed in 0..(@links.size - 1) / 2 {
-    invariant every frame, place in old @places {
-      if place >= passed { @places[frame] == place - passed }
-    }
+    invariant @links.size == old @links.size and @places[newest] == @links.size - 1 - passed
 
     if @reprieves[@oldest] == 0 or not is_wanted(@oldest) { break }
     @reprieves[@oldest] -= 1

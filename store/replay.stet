@@ -3,8 +3,6 @@
 // Otherwise a term that reads more pages than memory holds would never finish, since fetching its
 // last page would evict its first. A formula is pure, so it repeats its reads in the same order.
 
-must only panic explicitly
-
 // Each job has room for this many reads, however much of the log the jobs below it have used.
 const reads_per_job = 8
 

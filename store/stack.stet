@@ -1,6 +1,7 @@
 // The explicit stack. Each job on it is waiting for a term that the job above it will find.
 
 import ./chain { Chain }
+import ./layout { Layout }
 import ./problem { Circle, Problem }
 import ./replay { Bookmark, Replay }
 
@@ -30,17 +31,59 @@ pub type OnFailure = mark | report
 // Listing a circle takes memory, so that's left until the work has stopped.
 pub data CircleOnStack {}
 
-pub type Stack { jobs: List<Job>, pub readonly depth: Size = 0, mode: OnFailure = :mark }
+pub type Stack {
+  pub readonly layout: Layout,
+  // The capacity of the replay log that the bookmarks are in.
+  pub readonly log_room: ProofOnly<Int>,
+  jobs: List<Job>,
+  pub readonly depth: Size = 0,
+  mode: OnFailure = :mark,
+}
+  claim @depth <= @jobs.size and @layout.page_count <= @jobs.size
+  claim every k in 0..@depth {
+    @jobs[k].is_within(@layout) and @jobs[k].bookmark.start <= @log_room
+  }
+  claim every k in 0..@depth - 1 { @jobs[k].is_waiting() }
+  // The stack never grows.
+  claim every method {
+    @jobs.size == old @jobs.size and @layout == old @layout and @log_room == old @log_room
+  }
+  claim every method except [start] { @goal() == (old self).goal() }
 
-pub fn Stack.new(capacity: Size) -> Stack {
-  Stack { jobs: List.filled(capacity, first_job(0, 0, 0, Bookmark {})) }
+// Whether a job only names terms of the sequence, and only fills its goal's page.
+pub spec fn Job.is_within(self, layout: Layout) -> Bool {
+  layout.has_term(@goal)
+    and layout.is_on_page(layout.page_of(@goal), @cursor, @end)
+    and @chain.is_within(layout.length)
+    and if @wait is some(wait) { layout.has_term(wait.term) }
+}
+
+pub spec fn Job.is_waiting(self) -> Bool { @wait is not none and @cursor < @end }
+
+// The term that all of the jobs are working toward.
+pub spec fn Stack.goal(self) -> Int? { @jobs.first()?.goal }
+
+// Whether the top job has a term left to compute.
+pub spec fn Stack.has_next_term(self) -> Bool { @depth > 0 and @top().cursor < @top().end }
+
+pub fn Stack.new(layout: Layout, spare_depth: Size, replay: Replay) -> Stack {
+  claim result.layout == layout and result.log_room == replay.capacity()
+
+  jobs = List.filled(layout.page_count + spare_depth, first_job(0, 0, 0, Bookmark {}))
+  Stack { layout, log_room: proof_only(replay.capacity()), jobs }
 }
 
 fn first_job(goal: Int, cursor: Int, end: Int, bookmark: Bookmark) -> Job {
   Job { goal, cursor, end, limit: end, bookmark, chain: Chain(0, goal) }
 }
 
-pub fn Stack.top(self) -> edit Job fails nothing { @jobs[@depth - 1] }
+pub fn Stack.top(self) -> read Job {
+  proved require @depth > 0
+  claim result.is_within(@layout) and result.bookmark.start <= @log_room
+  claim if result.cursor < result.end { @layout.is_run(result.cursor, result.end) }
+
+  @jobs[@depth - 1]
+}
 
 // Replaces whatever is on the stack with one job. If it says :report, it must be for a single term.
 pub fn Stack.start(
@@ -51,26 +94,48 @@ pub fn Stack.start(
   bookmark: Bookmark,
   on_failure: OnFailure,
 ) {
+  proved require @layout.has_term(goal) and @layout.is_on_page(@layout.page_of(goal), first, end)
+  proved require bookmark.start <= @log_room
+  claim @depth == 1 and @goal() == goal
+
   @jobs[0] = first_job(goal, first, end, bookmark)
   @depth = 1
   @mode = on_failure
 }
 
+// Has the top job fill the terms from `cursor` up to `end`, and forgets its last attempt.
+pub fn Stack.aim(edit self, cursor: Int, end: Int) {
+  proved require @depth > 0 and @layout.is_on_page(@layout.page_of(@top().goal), cursor, end)
+  claim @depth == old @depth
+    and identical(@top(), Job { ..(old self).top(), cursor, end, wait: none })
+
+  edit job = @jobs[@depth - 1]
+  (job.cursor, job.end, job.wait) = (cursor, end, none)
+}
+
 // Returns the chain that ends at the top job's next term. Nothing is known to depend on a term
 // that's only filled because it shares a page with the goal, so that starts a new chain.
 fn Stack.chain(self) -> Chain {
+  proved require @has_next_term()
+  claim result.is_within(@layout.length)
+
   job = @top()
   if job.cursor == job.goal { job.chain } else { Chain(@depth - 1, job.cursor) }
 }
 
 // Says what should happen if the top job's next term fails.
 pub fn Stack.on_failure(self) -> OnFailure {
+  proved require @has_next_term()
+
   if @mode is :report and @chain().head == 0 { :report } else { :mark }
 }
 
 // If the top job's next term is seen to close a circle by reading `term`, returns the circle's
 // lowest term. If that's the term whose failure is to be reported, it fails instead.
 pub fn Stack.circle_closed_by(self, term: Int) -> Int? fails CircleOnStack {
+  proved require @has_next_term() and @layout.has_term(term)
+  claim if succeeds and result is some(lowest) { @layout.has_term(lowest) }
+
   lowest = try @chain().circle_closed_by(term)
   if @on_failure() is :report and term == @jobs[0].goal { fail CircleOnStack {} }
   lowest
@@ -78,18 +143,30 @@ pub fn Stack.circle_closed_by(self, term: Int) -> Int? fails CircleOnStack {
 
 // Lists the circle that the whole stack forms, after a CircleOnStack.
 pub fn Stack.circle(self) -> Circle {
+  proved require @has_next_term()
+
   listed = @jobs[..@depth].find_where(job => job.is_after_gap) else @depth
   Circle { terms: @jobs[..listed].map(job => job.goal), length: @chain().length }
 }
 
-// Adds a job for a term that the top job has read. Its page runs from `page_start` to `page_end`.
+// Makes the top job wait, and adds a job for the term that it has read.
 //
 // The job fills as much of the page as comes before every waiting term. A later term is computed
 // alone, because its neighbors may need the terms that are waiting, or lead ever further ahead.
-pub fn Stack.push(edit self, goal: Int, page_start: Int, page_end: Int, edit replay: Replay) {
+pub fn Stack.push(edit self, wait: Wait, edit replay: Replay) fails Problem {
+  proved require @has_next_term() and @layout.has_term(wait.term) and replay.capacity() == @log_room
+  claim @depth > 0 and replay.capacity() == @log_room
+
+  (goal, page) = (wait.term, @layout.page_of(wait.term))
   limit = min(@top().limit, @top().cursor)
-  (cursor, end) = if goal < limit { (page_start, min(page_end, limit)) } else { (goal, goal + 1) }
+  (cursor, end) = if goal < limit {
+    (@layout.first_term(page), min(@layout.end_term(page), limit))
+  } else {
+    (goal, goal + 1)
+  }
+
   chain = @chain().followed_by(goal)
+  @jobs[@depth - 1].wait = wait
   if @depth == @jobs.size { @forget_part_of_chain(edit replay) }
   @jobs[@depth] = Job { goal, cursor, end, limit, bookmark: replay.bookmark(@depth), chain }
   @depth += 1
@@ -100,14 +177,24 @@ pub fn Stack.push(edit self, goal: Int, page_start: Int, page_end: Int, edit rep
 // The chain may be a circle that's longer than the stack, as when term 0 reads the last term. If it
 // is, or if it ends in any other failure, the forgotten terms fail too and needn't be returned to.
 fn Stack.forget_part_of_chain(edit self, edit replay: Replay) {
+  proved require @depth > 0 and @top().is_waiting() and replay.capacity() == @log_room
+  claim @depth > 0 and @top().is_waiting() and replay.capacity() == @log_room
+  claim if succeeds { @depth < old @depth }
+
   head = @chain().head
   count = (@depth - head) / 4
-  if count == 0 { fail Problem.too_deep }
+  if count < 1 { fail Problem.too_deep }
 
   // The jobs above the gap move down, and so do their reads, or a long circle would fill the log.
   (gap, logged) = (head + 2 * count, replay.size)
   replay.forget_from(@jobs[gap].bookmark.start)
   for from in gap + count..@depth {
+    invariant replay.capacity() == @log_room and @jobs.size == old @jobs.size
+    invariant @jobs[0].goal == (old @jobs)[0].goal
+    invariant every k in 0..@depth {
+      @jobs[k].is_within(@layout) and @jobs[k].bookmark.start <= @log_room and @jobs[k].is_waiting()
+    }
+
     (job, bookmark) = (@jobs[from], replay.bookmark(from - count))
     end = if from + 1 < @depth { @jobs[from + 1].bookmark.start } else { logged }
     replay.move_down(bookmark, job.bookmark.start, end)
@@ -118,4 +205,11 @@ fn Stack.forget_part_of_chain(edit self, edit replay: Replay) {
   @depth -= count
 }
 
-pub fn Stack.pop(edit self) { @depth -= 1 }
+// Ends the top job, and returns what the one below it was waiting for.
+pub fn Stack.pop(edit self) -> Wait {
+  proved require @depth > 1
+  claim @has_next_term() and @layout.has_term(result.term)
+
+  @depth -= 1
+  @top().wait else never
+}

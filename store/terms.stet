@@ -1,7 +1,5 @@
 // The view of a sequence that a formula is given.
 
-must only panic explicitly
-
 import ./bank { Cell }
 import ./layout { Layout }
 import ./options { Options }
@@ -66,10 +64,19 @@ pub unique type Terms {
   claim @run.first <= @run.end <= @run.limit
   claim if @run.limit > 0 {
     @pager.layout.is_on_page(@page, @run.first, @run.limit)
+      and @pager.layout.page_of(@run.limit - 1) == @page
       and @pager.has_offset(@page, @run.offset)
       and @pager.locations[@page].has_unsaved_terms
   }
   claim every term in @run.first..@run.end { @pager.stored(term) is :value(_) }
+  claim every method { @pager.layout == old @pager.layout }
+
+// The sizes that a Terms was made with.
+internal data Shape { layout: Layout, log_room: Size }
+
+internal fn Terms.shape(self) -> Shape {
+  Shape { layout: @pager.layout, log_room: @replay.capacity() }
+}
 
 internal fn Terms.new(layout: Layout, options: Options) -> Terms {
   claim result.pager.layout == layout
@@ -161,10 +168,7 @@ fn Terms.look_up(edit self, term: Int) -> Int? {
     at = @pager.position(frame, term)
     proof @pager.is_stored_at(term, page, at - term)
     cell = @pager.memory.cell(at)
-    if cell is not :unknown {
-      @pager.note_read(@page, page)
-      if @log is none { @views[page] = View { epoch: @epoch, offset: at - term } }
-    }
+    if cell is not :unknown { @depend_on(page, offset: at - term) }
 
     match cell {
       :value(value) => return value
@@ -180,11 +184,21 @@ fn Terms.look_up(edit self, term: Int) -> Int? {
   none
 }
 
+// Notes that a page in memory has been read. Unless they're logged, more reads of it can use a
+// view.
+fn Terms.depend_on(edit self, page: Int, offset: Int) {
+  proved require @pager.has_offset(page, offset)
+  claim @pager.ledger.has_noted(@page, page) and @pager.keeps_cells_of(old @pager)
+
+  @pager.note_read(@page, page)
+  if @log is none { @views[page] = View { epoch: @epoch, offset } }
+}
+
 // Returns the frame that holds a page, after reloading it if it's only on the disk.
 fn Terms.find(edit self, page: Int) -> Int? {
   require @pager.layout.has_page(page)
   claim result == @pager.frame_of(page) and (result is not none) == (old @pager).holds(page)
-  claim @pager.layout == old @pager.layout and @pager.keeps_cells_of(old @pager)
+  claim @pager.keeps_cells_of(old @pager)
 
   if @pager.needs_reload(page) {
     // That evicts a page, which ends every view. It mustn't be the page that's being filled.
@@ -195,20 +209,62 @@ fn Terms.find(edit self, page: Int) -> Int? {
   @pager.find(page)
 }
 
-// Lends the pager for a change that may move its pages, which ends every view and any run.
-internal fn Terms.changing_pager(edit self) -> edit Pager fails nothing {
+// Ends every view and any run, so that pages may be moved.
+fn Terms.end_views(edit self) {
   tally.add(edit @epoch, 1)
   @run = Run {}
-  @pager
 }
+
+// These are the pager's methods of the same names. A view mustn't outlast one that can evict a
+// page.
+internal fn Terms.cell(edit self, term: Int) -> Cell {
+  proved require @pager.layout.has_term(term)
+  claim result == (old @pager).stored(term) and result == @pager.stored(term)
+  claim if result is :failed(culprit) { @pager.layout.has_term(culprit) }
+
+  @end_views()
+  @pager.cell(term)
+}
+
+internal fn Terms.copy_values(edit self, first: Int, edit out: [Int]) -> Size {
+  proved require @pager.layout.has_term(first)
+  claim result <= out.size
+
+  @end_views()
+  @pager.copy_values(first, edit out)
+}
+
+internal fn Terms.first_unknown(edit self, first: Int, end: Int) -> Int {
+  proved require @pager.layout.is_on_page(@pager.layout.page_of(first), first, end)
+  claim first <= result <= end
+
+  @end_views()
+  @pager.first_unknown(first, end)
+}
+
+internal fn Terms.put(edit self, term: Int, cell: Cell, work: Int) {
+  proved require @pager.layout.has_term(term)
+  proved require if cell is :failed(culprit) { @pager.layout.has_term(culprit) }
+  claim @pager.frame_of(@pager.layout.page_of(term)) is not none
+
+  @end_views()
+  @pager.put(term, cell, work)
+}
+
+internal fn Terms.note_read(edit self, page: Int, other: Int) {
+  require @pager.layout.has_page(page), @pager.layout.has_page(other)
+
+  @pager.note_read(page, other)
+}
+
+internal fn Terms.spoil(edit self) { @pager.spoil() }
 
 // Prepares for attempts at the terms of one page. With a `log`, that's a single attempt, which
 // replays the reads that are logged there and logs the rest.
 internal fn Terms.begin(edit self, page: Int, log: Bookmark?) {
   require @pager.layout.has_page(page)
 
-  tally.add(edit @epoch, 1)
-  @run = Run {}
+  @end_views()
   @log = log
   @logged_reads = 0
   @page = page
@@ -217,11 +273,10 @@ internal fn Terms.begin(edit self, page: Int, log: Bookmark?) {
 }
 
 // Prepares to fill the terms from `first` up to `limit` in place, on a page that's in memory.
-internal fn Terms.begin_run(edit self, first: Size, limit: Size) {
-  proved require first < limit
-    and @pager.layout.is_on_page(@pager.layout.page_of(first), first, limit)
+internal fn Terms.begin_run(edit self, first: Int, limit: Int) {
+  proved require @pager.layout.is_run(first, limit)
   proved require @pager.frame_of(@pager.layout.page_of(first)) is not none
-  claim @run.end == first and @run.limit == limit and @pager.layout == old @pager.layout
+  claim @run.end == first and @run.limit == limit
 
   page = @pager.layout.page_of(first)
   @begin(page, none)
@@ -229,8 +284,9 @@ internal fn Terms.begin_run(edit self, first: Size, limit: Size) {
   @run = Run { first, end: first, limit, offset: @pager.position(frame, first) - first }
 }
 
-internal inline fn Terms.is_next_unknown(self) -> Bool {
+internal fn Terms.is_next_unknown(self) -> Bool {
   proved require @run.end < @run.limit
+  claim result == (@pager.stored(@run.end) is :unknown)
 
   proof @pager.is_stored_at(@run.end, @page, @run.offset)
   @pager.memory.is_unknown(@run.end + @run.offset)
@@ -249,7 +305,6 @@ internal inline fn Terms.put_next(edit self, cell: Cell) {
   proved require if cell is :failed(culprit) { @pager.layout.has_term(culprit) }
   claim @pager.stored(old @run.end) == cell and @pager.keeps_others_of(old @pager, old @run.end)
   claim @run.end == old @run.end + 1 and @run.limit == old @run.limit
-  claim @pager.layout == old @pager.layout
 
   @pager.put_at(@run.end, @run.offset, cell)
   @run.end += 1
@@ -257,3 +312,13 @@ internal inline fn Terms.put_next(edit self, cell: Cell) {
 }
 
 internal inline fn Terms.take_stop(edit self) -> Stop? { @stop.take() }
+
+// Ends a run that began at `first`, and computed this many terms.
+internal fn Terms.end_run(edit self, first: Int, computed: Int) {
+  proved require first <= @run.end and @pager.layout.is_run(first, @run.limit)
+
+  proof @pager.layout.is_page_of(@pager.layout.page_of(first), @run.limit - 1)
+  end = @run.end
+  @end_views()
+  @pager.note_filled(first, end, @work.saturating_add(computed), computed)
+}

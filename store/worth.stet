@@ -6,8 +6,6 @@
 // number. A page is worth the tallest tick that lies between it and a page that it reads. As the
 // disk fills, the shortest ticks go first, and the checkpoints that remain are still evenly spaced.
 
-must only panic explicitly
-
 import ./ledger { Ledger }
 
 // Estimates the work that a slot saves by holding this page. It's never less than the page's own.
@@ -36,5 +34,5 @@ fn share_of_tick(low: Int, high: Int, work: Int) -> Int {
   if high - low < max(work, 1) { return 0 }
 
   tick = 1 << ((low ^ high).bit_width() - 1)
-  Int(i128(tick) * work / (high - low))
+  tick.mul_div(work, high - low, :floor) else never
 }
