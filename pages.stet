@@ -44,7 +44,7 @@ pub data PageReport {
 }
 
 // Allocates all the memory that the sequence will ever use. Apart from the pages in memory and on
-// the disk, that's about 300 bytes for each page of the sequence.
+// the disk, that's about 320 bytes for each page of the sequence, so small pages cost a lot.
 pub fn Sequence.new(length: Size, options: Options = Options {}) -> Sequence {
   require length.ceil_div(options.page_size) <= 1 << 32  // A page's number is kept in 32 bits.
 

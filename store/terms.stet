@@ -307,7 +307,7 @@ internal inline fn Terms.put_next(edit self, cell: Cell) {
   claim @run.end == old @run.end + 1 and @run.limit == old @run.limit
 
   @pager.put_at(@run.end, @run.offset, cell)
-  @run.end += 1
+  @run.end = @run.end + 1  // With `+=`, it would be let off as a count, and not proved.
   if cell is not :value(_) { @run.first = @run.end }
 }
 
