@@ -47,6 +47,8 @@ pub data PageReport {
 // the disk, that's about 320 bytes for each page of the sequence, so small pages cost a lot.
 pub fn Sequence.new(length: Size, options: Options = Options {}) -> Sequence {
   require length.ceil_div(options.page_size) <= 1 << 32  // A page's number is kept in 32 bits.
+  claim result.length == length and result.filler.pager().layout.page_size == options.page_size
+  claim result.filler.pager().follows(options)
 
   Sequence { length, filler: Filler(Layout(length, options.page_size), options) }
 }
@@ -58,6 +60,16 @@ pub fn Sequence.get<E>(
   term: Int,
   formula: pure fn(Int, edit Terms) -> Int fails Fault | E,
 ) -> Int fails Problem | E {
+  spec before = (old @filler).pager()
+
+  claim if succeeds {
+    0 <= term < @length and @filler.pager().stored(term) == :value(result)
+  }
+
+  claim if 0 <= term < @length and before.stored(term) is :value(value) and not before.is_spoiled {
+    succeeds and result == value
+  }
+
   if not 0 <= term < @length { fail Problem.no_such_term(term) }
   @filler.get(term, term + 1, formula) catch CircleOnStack(_) {
     fail Problem.circular(@filler.circle())

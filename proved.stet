@@ -2,6 +2,7 @@
 // for the closures that it's given, so this gives it one that does all that a formula can.
 
 import ./pages { Sequence, Terms }
+import ./store/tally
 
 pub data Overflow {}
 
@@ -12,6 +13,9 @@ fn formula(n: Int, edit terms: Terms) -> Int {
 }
 
 pub fn read_both_ways(edit sequence: Sequence, term: Int, edit out: [Int]) -> Int {
+  // That rules out recursion too, so no chain of faults can overflow the program's stack.
+  claim never panics except [tally.add]
+
   sequence.copy_terms(term, edit out, formula)
   sequence.get(term, formula)
 }

@@ -34,7 +34,7 @@ spec fn Outcome.is_within(self, layout: Layout) -> Bool {
 }
 
 pub fn Filler.new(layout: Layout, options: Options) -> Filler {
-  claim result.pager().layout == layout
+  claim result.pager().layout == layout and result.pager().follows(options)
 
   terms = Terms(layout, options)
   Filler { stack: Stack(layout, options.spare_depth, terms.replay), terms }

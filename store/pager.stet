@@ -135,10 +135,14 @@ pub spec fn Pager.keeps_others_of(self, before: Pager, term: Int) -> Bool {
   }
 }
 
+pub spec fn Pager.follows(self, options: Options) -> Bool {
+  @reload_cost == options.reload_cost
+    and @memory.sheet_count() <= options.memory_pages
+    and @disk.slots.size <= options.disk_pages
+}
+
 pub fn Pager.new(layout: Layout, options: Options) -> Pager {
-  claim result.layout == layout and result.reload_cost == options.reload_cost
-  claim result.memory.sheet_count() <= options.memory_pages
-  claim result.disk.slots.size <= options.disk_pages
+  claim result.layout == layout and result.follows(options)
   claim every page: Int { not result.holds(page) }
 
   pages = layout.page_count

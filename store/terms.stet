@@ -79,7 +79,7 @@ internal fn Terms.shape(self) -> Shape {
 }
 
 internal fn Terms.new(layout: Layout, options: Options) -> Terms {
-  claim result.pager.layout == layout
+  claim result.pager.layout == layout and result.pager.follows(options)
 
   jobs = Size.of(layout.page_count + options.spare_depth) else out_of_memory()
   Terms {
