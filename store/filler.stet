@@ -63,8 +63,6 @@ pub fn Filler.copy_terms<E>(
 
   var done = 0
   while done < out.size {
-    invariant @stack.layout == old @stack.layout
-
     out[done] = @get(first + done, first + out.size, formula)
     done += 1
     if done < out.size { done += @terms.copy_values(first + done, edit out[done..]) }
@@ -148,6 +146,7 @@ fn Filler.run<E>(edit self, formula: pure fn(Int, edit Terms) -> Int fails Fault
   }
 
   loop {
+    // The first job stays on the stack until the end, so the cell that's returned is its goal's.
     invariant @stack.depth > 0 and @stack.layout == old @stack.layout
     invariant @stack.goal() == (old @stack).goal()
 

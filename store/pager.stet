@@ -259,7 +259,6 @@ pub inline fn Pager.put_at(edit self, term: Int, offset: Int, cell: Cell) {
 
   spec page = @layout.page_of(term)
   spec frame = @frame_of(page) else never
-  proof @is_stored_at(term, page, offset)
   @memory.put(term + offset, cell)
 
   // Importers prove this again, and without the lemma the search is long enough to fail.

@@ -189,8 +189,6 @@ fn Stack.forget_part_of_chain(edit self, edit replay: Replay) {
   (gap, logged) = (head + 2 * count, replay.size)
   replay.forget_from(@jobs[gap].bookmark.start)
   for from in gap + count..@depth {
-    invariant replay.capacity() == @log_room and @jobs.size == old @jobs.size
-    invariant @jobs[0].goal == (old @jobs)[0].goal
     invariant every k in 0..@depth {
       @jobs[k].is_within(@layout) and @jobs[k].bookmark.start <= @log_room and @jobs[k].is_waiting()
     }

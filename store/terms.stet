@@ -317,7 +317,6 @@ internal inline fn Terms.take_stop(edit self) -> Stop? { @stop.take() }
 internal fn Terms.end_run(edit self, first: Int, computed: Int) {
   proved require first <= @run.end and @pager.layout.is_run(first, @run.limit)
 
-  proof @pager.layout.is_page_of(@pager.layout.page_of(first), @run.limit - 1)
   end = @run.end
   @end_views()
   @pager.note_filled(first, end, @work.saturating_add(computed), computed)
