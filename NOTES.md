@@ -6,6 +6,8 @@
   Otherwise no page of a long, cheap chain would be saved, and each read would start from term 0.
 - **May a term read a later term?** SPEC.md speaks of earlier ones, but a circular dependency needs a
   later one. Here it may, and it's only an error if the terms really form a circle.
+- **May a circle that's longer than the stack be reported as `too_deep`?** SPEC.md asks for both fixed
+  memory and a report of each circle. Here it occasionally is, as described under Other rules.
 
 ## Rules that must always hold
 1. A term has the same value whether it was kept, reloaded or recomputed.
@@ -31,6 +33,8 @@
 - A formula can't recover from a read that fails. If it catches the fault, its answer is ignored.
 - A circle is listed from its lowest term, in the order that its terms read each other. If it's
   longer than the stack, it has its exact length but only its first terms, about half a stack's worth.
+- A circle that's longer than the stack fails with `too_deep` if, just as the stack fills, it's
+  filling another page that one of its terms reads. A `spare_depth` that holds the circle cures that.
 - A chain of reads of later terms takes a stack entry for each. If it ends in a value and doesn't fit,
   the read fails with `too_deep`.
 - `too_deep` and `too_many_reads` are about the store's room and not about a term. So they end the
