@@ -89,6 +89,20 @@ test "terms with a few reads each never run out of replay, however many are wait
   expect sequence.get(999, three_pages_back) == 11 + 15 * 988
 }
 
+// The first 100 terms are a table. Each of the rest reads one entry ten times, and then the term
+// before it.
+fn table_then_previous(n: Int, edit a: Terms) -> Int {
+  if n < 100 { return 1 }
+  var sum = 0
+  for _ in 0..10 { sum += a.get(n % 100) }
+  sum + a.get(n - 1)
+}
+
+test "a term isn't refused just because a page that it read was evicted while it waited" {
+  var sequence = Sequence(1000, Options { ..tiny, memory_pages: 8, replay_size: 100 })
+  expect sequence.get(999, table_then_previous) == 1 + 10 * 900
+}
+
 test "a term that fits in neither memory nor the replay is reported, and doesn't loop forever" {
   var sequence = Sequence(100, Options { ..tiny, replay_size: 20 })
   expect sequence.get(99, total) fails Problem.too_many_reads(99)
