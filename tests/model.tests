@@ -3,8 +3,8 @@
 import pages { Options, Sequence }
 import random
 import ./recipes {
-  Answer, Recipe, circle_recipes, long_recipes, plain_answers, random_options, short_recipes,
-  stored_answer, stored_run,
+  Answer, Recipe, busy_chain_recipes, circle_recipes, long_recipes, plain_answers, random_options,
+  short_recipes, stored_answer, stored_run,
 }
 
 // A run has the values before its first bad term, leaves the rest alone, and fails as that term
@@ -76,6 +76,13 @@ test "a replay that's too small may refuse a term with many reads, but never lie
       got => expect got == expected
     }
   }
+}
+
+test "a chain of terms that each read a few pages is read, however small the replay" (seed: u64) {
+  var rng = random.new(seed)
+  recipes = busy_chain_recipes(edit rng, 1 + rng.below(200))
+  options = Options { ..random_options(edit rng), memory_pages: 12, replay_size: rng.below(100) }
+  expect_reads_to_match(recipes, options, edit rng)
 }
 
 fn expect_no_lies(recipes: [Recipe], options: Options) {

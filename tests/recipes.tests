@@ -145,6 +145,19 @@ pub fn long_recipes(edit rng: random.Rng, length: Int, rarity: Int) -> List<Reci
   })
 }
 
+// The first half of the terms read nothing. Each of the rest makes up to 30 reads of three of
+// those, and at some point reads the term before it.
+pub fn busy_chain_recipes(edit rng: random.Rng, length: Int) -> List<Recipe> {
+  half = length.ceil_div(2)
+  List.filled_by(length, n => {
+    if n < half { return Recipe { steps: [], is_broken: false } }
+    sources = List.filled_by(3, _ => rng.below(half))
+    var steps = List.filled_by(rng.below(31), _ => Step.fixed(sources[rng.below(3)]))
+    steps.insert(rng.below(steps.size + 1), :fixed(n - 1))
+    Recipe { steps, is_broken: false }
+  })
+}
+
 // The first 16 terms read nothing. Each of the rest makes up to six reads of those, and then reads
 // the next term, and the last leads back to one of the others.
 pub fn circle_recipes(edit rng: random.Rng, length: Int) -> List<Recipe> {
