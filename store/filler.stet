@@ -284,12 +284,8 @@ fn Filler.wait_for(edit self, term: Int) {
   wait = Wait { term, reads: @terms.logged_reads, work: @terms.work }
   if @stack.circle_closed_by(term) is some(lowest) { return @end_wait(wait, :failed(lowest)) }
 
-  // Each attempt gets further than the last, unless the log has overflowed.
-  job = @stack.top()
-  if job.wait is some(before) and wait.reads <= before.reads {
-    fail Problem.too_many_reads(job.cursor)
-  }
-
+  // Pages that are only kept in case a chain goes on mustn't crowd out those that this term reads.
+  if @stack.top().is_set_back(wait) { @terms.end_reprieves() }
   @stack.push(wait, edit @terms.replay)
 }
 

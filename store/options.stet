@@ -19,6 +19,6 @@ pub data Options {
   // them, and this many more. A term that reads a later one takes an entry of its own.
   spare_depth: Size = 65_536,
   // Each waiting term remembers its first eight reads, and they share room for this many more. A
-  // term needs room for all of its reads if their pages don't stay in memory.
+  // term needs room for all of its reads if fetching some of their pages always evicts others.
   replay_size: Size = 1 << 20,
 }

@@ -294,6 +294,9 @@ pub fn Pager.note_read(edit self, page: Int, other: Int) {
   @ledger.note_read(page, other)
 }
 
+// Has the pages that are now in memory evicted strictly by their age, unless they're used again.
+pub fn Pager.end_reprieves(edit self) { @recency.end_reprieves() }
+
 pub fn Pager.spoil(edit self) { @is_spoiled = true }
 
 pub fn Pager.has_been_full(self, page: Int) -> Bool {

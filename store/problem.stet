@@ -9,7 +9,8 @@ pub type Problem =
   | circular(Circle)
   // The terms that were waiting for each other didn't fit on the stack.
   | too_deep
-  // This term reads more pages than memory holds, and more values than can be remembered.
+  // This term reads more values than can be remembered, and fetching its pages keeps evicting
+  // others that it reads.
   | too_many_reads(Int)
   // Terms came out differently when they were computed again, so the formula must have changed.
   // Every later read fails in the same way.

@@ -61,6 +61,9 @@ pub fn Recency.touch(edit self, frame: Int) {
   @make_newest(frame)
 }
 
+// No frame is passed over until it has been used again.
+pub fn Recency.end_reprieves(edit self) { @reprieves.fill(0) }
+
 // Chooses a frame to reuse. It's the oldest, except that those that are still wanted go to the back
 // of the queue. Fewer than half can do so at once, so the frame that was used last is never chosen,
 // unless it's the only one.

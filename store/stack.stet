@@ -19,6 +19,8 @@ pub data Job {
   bookmark: Bookmark,
   // The last attempt at that term, if it has had one.
   wait: Wait? = none,
+  // How many reads that term had made when it was last set back.
+  peak: Int = 0,
   // The terms that are waiting for the goal, and the goal itself.
   chain: Chain,
   // Whether jobs between this one and the one below it have been forgotten.
@@ -59,6 +61,25 @@ pub spec fn Job.is_within(self, layout: Layout) -> Bool {
 }
 
 pub spec fn Job.is_waiting(self) -> Bool { @wait is not none and @cursor < @end }
+
+// Whether an attempt got no further than the one before. That only happens if the log has
+// overflowed, and a page that the term read has been evicted since.
+pub fn Job.is_set_back(self, wait: Wait) -> Bool {
+  @wait is some(last) and wait.reads <= last.reads
+}
+
+// Fetching its pages again is usually all that a term needs after a setback. So it's only refused
+// if it's set back again without having got any further.
+fn Job.begin_wait(edit self, wait: Wait) fails Problem {
+  claim if succeeds { @wait == wait } else { @wait == old @wait }
+
+  if @wait is some(last) and @is_set_back(wait) {
+    if last.reads <= @peak { fail Problem.too_many_reads(@cursor) }
+    @peak = last.reads
+  }
+
+  @wait = wait
+}
 
 // The term that all of the jobs are working toward.
 pub spec fn Stack.goal(self) -> Int? { @jobs.first()?.goal }
@@ -103,14 +124,14 @@ pub fn Stack.start(
   @mode = on_failure
 }
 
-// Has the top job fill the terms from `cursor` up to `end`, and forgets its last attempt.
+// Has the top job fill the terms from `cursor` up to `end`, and forgets its attempts.
 pub fn Stack.aim(edit self, cursor: Int, end: Int) {
   proved require @depth > 0 and @layout.is_on_page(@layout.page_of(@top().goal), cursor, end)
   claim @depth == old @depth
-    and identical(@top(), Job { ..(old self).top(), cursor, end, wait: none })
+    and identical(@top(), Job { ..(old self).top(), cursor, end, wait: none, peak: 0 })
 
   edit job = @jobs[@depth - 1]
-  (job.cursor, job.end, job.wait) = (cursor, end, none)
+  (job.cursor, job.end, job.wait, job.peak) = (cursor, end, none, 0)
 }
 
 // Returns the chain that ends at the top job's next term. Nothing is known to depend on a term
@@ -166,7 +187,7 @@ pub fn Stack.push(edit self, wait: Wait, edit replay: Replay) fails Problem {
   }
 
   chain = @chain().followed_by(goal)
-  @jobs[@depth - 1].wait = wait
+  @jobs[@depth - 1].begin_wait(wait)
   if @depth == @jobs.size { @forget_part_of_chain(edit replay) }
   @jobs[@depth] = Job { goal, cursor, end, limit, bookmark: replay.bookmark(@depth), chain }
   @depth += 1

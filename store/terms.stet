@@ -257,6 +257,7 @@ internal fn Terms.note_read(edit self, page: Int, other: Int) {
   @pager.note_read(page, other)
 }
 
+internal fn Terms.end_reprieves(edit self) { @pager.end_reprieves() }
 internal fn Terms.spoil(edit self) { @pager.spoil() }
 
 // Prepares for attempts at the terms of one page. With a `log`, that's a single attempt, which
