@@ -94,3 +94,18 @@ test "a long circle is found even if its terms have more reads in all than the r
   var sequence = Sequence(200, Options { ..tiny, spare_depth: 0, replay_size: 0 })
   expect sequence.get(12, busy_circle) fails Problem.circular(Circle { length: 188, .. })
 }
+
+// The first 100 terms count up. The rest form a circle, and each reads one of the first 100 too.
+fn circle_over_a_chain(n: Int, edit a: Terms) -> Int {
+  match n {
+    0 => 0
+    1..=99 => a.get(n - 1) + 1
+    100 => a.get(999)
+    else => a.get(n % 100) + a.get(n - 1)
+  }
+}
+
+test "a long circle is found even if the stack fills while a page that it reads is being filled" {
+  var sequence = Sequence(1000, Options { ..tiny, spare_depth: 10 })
+  expect sequence.get(100, circle_over_a_chain) fails Problem.circular(Circle { length: 900, .. })
+}
