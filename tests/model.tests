@@ -4,7 +4,7 @@ import pages { Options, Sequence }
 import random
 import ./recipes {
   Answer, Recipe, busy_chain_recipes, circle_recipes, long_recipes, plain_answers, random_options,
-  short_recipes, stored_answer, stored_run,
+  short_recipes, stored_answer, stored_run, tangled_recipes,
 }
 
 // A run has the values before its first bad term, leaves the rest alone, and fails as that term
@@ -85,17 +85,21 @@ test "a chain of terms that each read a few pages is read, however small the rep
   expect_reads_to_match(recipes, options, edit rng)
 }
 
+// A circle that doesn't fit on the stack has its length, but only its first terms.
+fn expect_same(got: Answer, expected: Answer) {
+  if got is :circle(part) and expected is :circle(whole) {
+    expect part.length == whole.length and part.terms.size > 0
+    expect whole.terms.starts_with(part.terms)
+  } else {
+    expect got == expected
+  }
+}
+
 fn expect_no_lies(recipes: [Recipe], options: Options) {
   var sequence = Sequence(recipes.size, options)
   for term, expected in plain_answers(recipes) {
-    match (stored_answer(edit sequence, recipes, term), expected) {
-      (:too_deep, _) => {}
-      (:circle(got), :circle(whole)) => {
-        expect got.length == whole.length and got.terms.size > 0
-        expect whole.terms.starts_with(got.terms)
-      }
-      (got, _) => expect got == expected
-    }
+    got = stored_answer(edit sequence, recipes, term)
+    if got is not :too_deep { expect_same(got, expected) }
   }
 }
 
@@ -114,4 +118,19 @@ test "a circle that's longer than the stack doesn't run out of replay" (seed: u6
   recipes = circle_recipes(edit rng, 20 + rng.below(60))
   options = Options { ..random_options(edit rng), page_size: 4, spare_depth: 2 + rng.below(8) }
   expect_no_lies(recipes, options)
+}
+
+test "a circle of any length is reported, if the good terms that it reads are before it" (
+  seed: u64,
+) {
+  var rng = random.new(seed)
+  good = 1 + rng.below(12)
+  recipes = tangled_recipes(edit rng, good, good + 1 + rng.below(100))
+  options = Options { ..random_options(edit rng), spare_depth: good + 4 + rng.below(4) }
+  answers = plain_answers(recipes)
+  var sequence = Sequence(recipes.size, options)
+  for _ in 0..3 {
+    term = rng.below(recipes.size)
+    expect_same(stored_answer(edit sequence, recipes, term), answers[term])
+  }
 }

@@ -169,6 +169,27 @@ pub fn circle_recipes(edit rng: random.Rng, length: Int) -> List<Recipe> {
   })
 }
 
+// The first `good` terms only read earlier ones. Each of the rest reads a few of those, and then
+// the next term on a route through them all, which goes up, down or anyhow, and leads back into
+// itself.
+pub fn tangled_recipes(edit rng: random.Rng, good: Int, length: Int) -> List<Recipe> {
+  var recipes = short_recipes(edit rng, good, 1 << 50)
+  var route = List.filled_by(length - good, k => good + k)
+  match rng.below(3) {
+    0 => route.reverse()
+    1 => rng.shuffle(edit route)
+    else => {}
+  }
+
+  recipes.grow_to(length, Recipe { steps: [], is_broken: false })
+  for k, n in route {
+    for _ in 0..rng.below(3) { recipes[n].steps.push(:fixed(rng.below(good))) }
+    recipes[n].steps.push(:fixed(route.get(k + 1) else route[rng.below(route.size)]))
+  }
+
+  recipes
+}
+
 pub fn random_options(edit rng: random.Rng) -> Options {
   Options {
     page_size: 1 << rng.below(4),
