@@ -4,8 +4,6 @@
 import ./tally
 
 pub type Chain {
-  // Where on the stack the chain's first term is.
-  pub readonly head: Size,
   pub readonly length: Int,
   lowest: Int,
   // The anchor moves to the end of the chain whenever the length reaches a power of two, so sooner
@@ -27,11 +25,10 @@ pub spec fn is_lowest_from(first: Int, terms: [Int], lowest: Int) -> Bool {
     and every k in first..terms.size { terms[k] >= lowest }
 }
 
-pub fn Chain.new(head: Size, term: Int) -> Chain {
+pub fn Chain.new(term: Int) -> Chain {
   claim result.terms == [term]
 
   Chain {
-    head,
     length: 1,
     lowest: term,
     anchor: term,
@@ -50,7 +47,6 @@ pub fn Chain.followed_by(self, term: Int) -> Chain {
   terms: ProofOnly<List<Int>> = proof_only(@terms + [term])
   if length.is_power_of_two() {
     Chain {
-      head: @head,
       length,
       lowest,
       anchor: term,

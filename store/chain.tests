@@ -4,7 +4,7 @@ test "a circle is found by its lowest term, and never before it closes" (drawn: 
   circle = terms[Int(cut) % terms.size..]
   walk = copy terms + circle.repeat(2 * terms.size + 1)
 
-  var chain = Chain(0, walk[0])
+  var chain = Chain(walk[0])
   while chain.circle_closed_by(walk[chain.length]) is none {
     chain = chain.followed_by(walk[chain.length])
   }

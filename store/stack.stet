@@ -23,6 +23,8 @@ pub data Job {
   peak: Int = 0,
   // The terms that are waiting for the goal, and the goal itself.
   chain: Chain,
+  // What should happen if the goal fails.
+  on_failure: OnFailure,
   // Whether jobs between this one and the one below it have been forgotten.
   is_after_gap: Bool = false,
 }
@@ -39,7 +41,6 @@ pub type Stack {
   pub readonly log_room: ProofOnly<Int>,
   jobs: List<Job>,
   pub readonly depth: Size = 0,
-  mode: OnFailure = :mark,
 }
   claim @depth <= @jobs.size and @layout.page_count <= @jobs.size
   claim every k in 0..@depth {
@@ -61,6 +62,9 @@ pub spec fn Job.is_within(self, layout: Layout) -> Bool {
 }
 
 pub spec fn Job.is_waiting(self) -> Bool { @wait is not none and @cursor < @end }
+
+// The limit of a job that this one waits for.
+fn Job.limit_above(self) -> Int { min(@limit, @cursor) }
 
 // Whether an attempt got no further than the one before. That only happens if the log has
 // overflowed, and a page that the term read has been evicted since.
@@ -90,12 +94,12 @@ pub spec fn Stack.has_next_term(self) -> Bool { @depth > 0 and @top().cursor < @
 pub fn Stack.new(layout: Layout, spare_depth: Size, replay: Replay) -> Stack {
   claim result.layout == layout and result.log_room == replay.capacity()
 
-  jobs = List.filled(layout.page_count + spare_depth, first_job(0, 0, 0, Bookmark {}))
+  jobs = List.filled(layout.page_count + spare_depth, first_job(0, 0, 0, Bookmark {}, :mark))
   Stack { layout, log_room: proof_only(replay.capacity()), jobs }
 }
 
-fn first_job(goal: Int, cursor: Int, end: Int, bookmark: Bookmark) -> Job {
-  Job { goal, cursor, end, limit: end, bookmark, chain: Chain(0, goal) }
+fn first_job(goal: Int, cursor: Int, end: Int, bookmark: Bookmark, on_failure: OnFailure) -> Job {
+  Job { goal, cursor, end, limit: end, bookmark, chain: Chain(goal), on_failure }
 }
 
 pub fn Stack.top(self) -> read Job {
@@ -119,9 +123,8 @@ pub fn Stack.start(
   proved require bookmark.start <= @log_room
   claim @depth == 1 and @goal() == goal
 
-  @jobs[0] = first_job(goal, first, end, bookmark)
+  @jobs[0] = first_job(goal, first, end, bookmark, on_failure)
   @depth = 1
-  @mode = on_failure
 }
 
 // Has the top job fill the terms from `cursor` up to `end`, and forgets its attempts.
@@ -141,14 +144,15 @@ fn Stack.chain(self) -> Chain {
   claim result.is_within(@layout.length)
 
   job = @top()
-  if job.cursor == job.goal { job.chain } else { Chain(@depth - 1, job.cursor) }
+  if job.cursor == job.goal { job.chain } else { Chain(job.cursor) }
 }
 
 // Says what should happen if the top job's next term fails.
 pub fn Stack.on_failure(self) -> OnFailure {
   proved require @has_next_term()
 
-  if @mode is :report and @chain().head == 0 { :report } else { :mark }
+  job = @top()
+  if job.cursor == job.goal { job.on_failure } else { :mark }
 }
 
 // If the top job's next term is seen to close a circle by reading `term`, returns the circle's
@@ -179,21 +183,22 @@ pub fn Stack.push(edit self, wait: Wait, edit replay: Replay) fails Problem {
   claim @depth > 0 and replay.capacity() == @log_room
 
   (goal, page) = (wait.term, @layout.page_of(wait.term))
-  limit = min(@top().limit, @top().cursor)
+  limit = @top().limit_above()
   (cursor, end) = if goal < limit {
     (@layout.first_term(page), min(@layout.end_term(page), limit))
   } else {
     (goal, goal + 1)
   }
 
-  chain = @chain().followed_by(goal)
+  (chain, on_failure) = (@chain().followed_by(goal), @on_failure())
   @jobs[@depth - 1].begin_wait(wait)
   if @depth == @jobs.size { @forget_part_of_chain(edit replay) }
-  @jobs[@depth] = Job { goal, cursor, end, limit, bookmark: replay.bookmark(@depth), chain }
+  bookmark = replay.bookmark(@depth)
+  @jobs[@depth] = Job { goal, cursor, end, limit, bookmark, chain, on_failure }
   @depth += 1
 }
 
-// Makes room on a full stack, by forgetting the third quarter of the top chain.
+// Makes room on a full stack, by forgetting the third quarter of a chain.
 //
 // The chain may be a circle that's longer than the stack, as when term 0 reads the last term. If it
 // is, or if it ends in any other failure, the forgotten terms fail too and needn't be returned to.
@@ -202,9 +207,8 @@ fn Stack.forget_part_of_chain(edit self, edit replay: Replay) {
   claim @depth > 0 and @top().is_waiting() and replay.capacity() == @log_room
   claim if succeeds { @depth < old @depth }
 
-  head = @chain().head
-  count = (@depth - head) / 4
-  if count < 1 { fail Problem.too_deep }
+  (head, length) = @chain_that_may_circle() else fail Problem.too_deep
+  count = length / 4
 
   // The jobs above the gap move down, and so do their reads, or a long circle would fill the log.
   (gap, logged) = (head + 2 * count, replay.size)
@@ -222,6 +226,28 @@ fn Stack.forget_part_of_chain(edit self, edit replay: Replay) {
 
   @jobs[gap].is_after_gap = true
   @depth -= count
+}
+
+// Returns the first job and the length of the highest chain that has a quarter to spare.
+//
+// A circle has to read a later term, and the jobs above the last such read are likely to be filling
+// ordinary pages that it needs. They have to be returned to, so they aren't counted.
+fn Stack.chain_that_may_circle(self) -> (Size, Size)? {
+  claim if result is some((head, length)) { length >= 4 and head + length <= @depth }
+
+  var length = 0
+  for at in reverse 0..@depth {
+    invariant 0 <= length <= @depth - at
+
+    job = @jobs[at]
+    if length > 0 or job.wait is some(wait) and wait.term >= job.limit_above() { length += 1 }
+    if at == 0 or job.cursor != job.goal {
+      if length >= 4 { return (at, length) }
+      length = 0
+    }
+  }
+
+  none
 }
 
 // Ends the top job, and returns what the one below it was waiting for.
