@@ -1,7 +1,11 @@
 // A read may be refused for want of room, but not because of terms that it doesn't need.
 
 import pages { Options, Problem, Sequence, Terms }
+import random
 import ./formulas { tiny }
+import ./recipes {
+  Answer, Recipe, long_recipes, mix, plain_answers, random_options, short_recipes, stored_answer,
+}
 
 // Term 2 starts a chain through all the terms from 50 on. The others are their own numbers.
 fn one_deep_term(n: Int, edit a: Terms) -> Int {
@@ -33,4 +37,57 @@ test "a term that reads too much doesn't spoil a term that reads its neighbor" {
   var sequence = Sequence(101, Options { ..tiny, replay_size: 0 })
   expect sequence.get(100, one_greedy_term) == 97
   expect sequence.get(96, one_greedy_term) fails Problem.too_many_reads(96)
+}
+
+// Returns the most terms that plain recursion has in hand at once, for a term that doesn't lead to
+// a circle. Returns none if it needs a term that makes more than eight reads.
+fn plain_depth(recipes: [Recipe], answers: [Answer], n: Int, edit known: Map<Int, Int>) -> Int? {
+  if known.get(n) is some(depth) { return depth }
+  if recipes[n].read_count() > 8 { return none }
+
+  var value = n, deepest = 0
+  for step in recipes[n].steps {
+    other = match step {
+      :fixed(term) => term
+      :chosen(choice) => choice.term(value)
+      :labor(_) => continue
+    }
+
+    answer = answers.get(other) else break
+    deepest = max(deepest, try plain_depth(recipes, answers, other, edit known))
+    :value(found) = answer else break
+    value = mix(value, found)
+  }
+
+  known[n] = deepest + 1
+  deepest + 1
+}
+
+fn expect_room_for_small_terms(recipes: [Recipe], edit rng: random.Rng) {
+  options = Options {
+    ..random_options(edit rng),
+    page_size: 4 << rng.below(3),
+    spare_depth: rng.below(6),
+  }
+
+  stack_size = recipes.size.ceil_div(options.page_size) + options.spare_depth
+  answers = plain_answers(recipes)
+  var sequence = Sequence(recipes.size, options), depths = Map<Int, Int>()
+  for _ in 0..20 {
+    term = rng.below(recipes.size)
+    got = stored_answer(edit sequence, recipes, term)
+    if answers[term] is :circle(_) { continue }
+    if plain_depth(recipes, answers, term, edit depths) is some(depth) and depth <= stack_size {
+      expect got == answers[term]
+    }
+  }
+}
+
+test "a term whose own recursion fits is never refused, whatever its neighbors do" (seed: u64) {
+  var rng = random.new(seed)
+  for rarity in [2, 6, 1000] {
+    expect_room_for_small_terms(short_recipes(edit rng, 1 + rng.below(40), rarity), edit rng)
+  }
+
+  expect_room_for_small_terms(long_recipes(edit rng, 1 + rng.below(60), 1000), edit rng)
 }
