@@ -136,6 +136,15 @@ fn Filler.start(edit self, goal: Int, first: Int, end: Int, on_failure: OnFailur
   @stack.start(goal, first, end, @terms.replay.bookmark(0), on_failure)
 }
 
+// Makes a second try after running out of room, or fails if this was the second.
+fn Filler.start_again(edit self, take problem: Problem) {
+  proved require @stack.depth > 0
+  claim @stack.depth > 0
+
+  @terms.replay.forget_from(0)
+  @stack.start_again(problem)
+}
+
 // Works until the stack's only job is done, and returns the cell of its goal.
 fn Filler.run<E>(edit self, formula: pure fn(Int, edit Terms) -> Int fails Fault | E) -> Cell
     fails Problem | CircleOnStack | E {
@@ -206,7 +215,7 @@ fn Filler.hand_down(edit self, cell: Cell) {
   claim @stack.depth > 0
 
   done = @stack.top()
-  if done.is_after_gap and cell is :value(_) { fail Problem.too_deep }
+  if done.is_after_gap and cell is :value(_) { return @start_again(:too_deep) }
   @terms.replay.forget_from(done.bookmark.start)
   wait = @stack.pop()
   @end_wait(wait, cell)
@@ -286,7 +295,7 @@ fn Filler.wait_for(edit self, term: Int) {
 
   // Pages that are only kept in case a chain goes on mustn't crowd out those that this term reads.
   if @stack.top().is_set_back(wait) { @terms.end_reprieves() }
-  @stack.push(wait, edit @terms.replay)
+  @stack.push(wait, edit @terms.replay) catch problem { @start_again(problem) }
 }
 
 // Makes one attempt at a term.

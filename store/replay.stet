@@ -4,7 +4,7 @@
 // last page would evict its first. A formula is pure, so it repeats its reads in the same order.
 
 // Each job has room for this many reads, however much of the log the jobs below it have used.
-const reads_per_job = 8
+pub const reads_per_job = 8
 
 // The part of the log that one job may use, from `start` up to `end`.
 pub data Bookmark { start: Size = 0, end: Size = 0 }

@@ -3,7 +3,7 @@
 import ./chain { Chain }
 import ./layout { Layout }
 import ./problem { Circle, Problem }
-import ./replay { Bookmark, Replay }
+import ./replay { Bookmark, Replay, reads_per_job }
 
 // An attempt that stopped at a missing term, after this many reads and this much work.
 pub data Wait { term: Int, reads: Int, work: Int }
@@ -41,6 +41,8 @@ pub type Stack {
   pub readonly log_room: ProofOnly<Int>,
   jobs: List<Job>,
   pub readonly depth: Size = 0,
+  // How the first try at the goal ran out of room, if this is the second.
+  refusal: Problem? = none,
 }
   claim @depth <= @jobs.size and @layout.page_count <= @jobs.size
   claim every k in 0..@depth {
@@ -65,6 +67,8 @@ pub spec fn Job.is_waiting(self) -> Bool { @wait is not none and @cursor < @end 
 
 // The limit of a job that this one waits for.
 fn Job.limit_above(self) -> Int { min(@limit, @cursor) }
+
+fn Job.waits_for_later_term(self) -> Bool { @wait is some(wait) and wait.term >= @limit_above() }
 
 // Whether an attempt got no further than the one before. That only happens if the log has
 // overflowed, and a page that the term read has been evicted since.
@@ -125,6 +129,20 @@ pub fn Stack.start(
 
   @jobs[0] = first_job(goal, first, end, bookmark, on_failure)
   @depth = 1
+  @refusal = none
+}
+
+// Starts a second try at the goal, after the first has run out of room. A term that the goal
+// doesn't need may have taken that room, so this try doesn't fill pages ahead of need. If it runs
+// out too, the first problem is the one to cure, so this fails with that.
+pub fn Stack.start_again(edit self, take problem: Problem) fails Problem {
+  proved require @depth > 0
+  claim @depth > 0
+
+  if @refusal.take() is some(first) { fail first }
+  Job { goal, bookmark, on_failure, .. } = @jobs[0]
+  @start(goal, goal, goal + 1, bookmark, on_failure)
+  @refusal = problem
 }
 
 // Has the top job fill the terms from `cursor` up to `end`, and forgets its attempts.
@@ -184,7 +202,11 @@ pub fn Stack.push(edit self, wait: Wait, edit replay: Replay) fails Problem {
 
   (goal, page) = (wait.term, @layout.page_of(wait.term))
   limit = @top().limit_above()
-  (cursor, end) = if goal < limit {
+
+  // Even a second try fills pages for a term with many reads. It's run again for each fault, so a
+  // fault on each read would take quadratic time.
+  may_fill_ahead = @refusal is none or wait.reads >= reads_per_job
+  (cursor, end) = if goal < limit and may_fill_ahead {
     (@layout.first_term(page), min(@layout.end_term(page), limit))
   } else {
     (goal, goal + 1)
@@ -231,16 +253,18 @@ fn Stack.forget_part_of_chain(edit self, edit replay: Replay) {
 // Returns the first job and the length of the highest chain that has a quarter to spare.
 //
 // A circle has to read a later term, and the jobs above the last such read are likely to be filling
-// ordinary pages that it needs. They have to be returned to, so they aren't counted.
+// ordinary pages that it needs. They have to be returned to, so they aren't counted. But a
+// second try takes an entry for each term, so it may fill the stack before it gets to that read.
 fn Stack.chain_that_may_circle(self) -> (Size, Size)? {
   claim if result is some((head, length)) { length >= 4 and head + length <= @depth }
 
+  is_last_chance = @refusal is some(:too_deep)
   var length = 0
   for at in reverse 0..@depth {
     invariant 0 <= length <= @depth - at
 
     job = @jobs[at]
-    if length > 0 or job.wait is some(wait) and wait.term >= job.limit_above() { length += 1 }
+    if length > 0 or is_last_chance or job.waits_for_later_term() { length += 1 }
     if at == 0 or job.cursor != job.goal {
       if length >= 4 { return (at, length) }
       length = 0

@@ -120,17 +120,24 @@ test "a circle that's longer than the stack doesn't run out of replay" (seed: u6
   expect_no_lies(recipes, options)
 }
 
-test "a circle of any length is reported, if the good terms that it reads are before it" (
-  seed: u64,
-) {
-  var rng = random.new(seed)
-  good = 1 + rng.below(12)
-  recipes = tangled_recipes(edit rng, good, good + 1 + rng.below(100))
-  options = Options { ..random_options(edit rng), spare_depth: good + 4 + rng.below(4) }
+fn expect_circle_to_be_reported(good: Int, route: Int, options: Options, edit rng: random.Rng) {
+  recipes = tangled_recipes(edit rng, good, good + route)
   answers = plain_answers(recipes)
-  var sequence = Sequence(recipes.size, options)
+  var sequence = Sequence(recipes.size, Options { ..options, spare_depth: good + 4 + rng.below(4) })
   for _ in 0..3 {
     term = rng.below(recipes.size)
     expect_same(stored_answer(edit sequence, recipes, term), answers[term])
   }
+}
+
+test "a circle of any length is reported, if the good terms that it reads are before it" (
+  seed: u64,
+) {
+  var rng = random.new(seed)
+  (good, options) = (1 + rng.below(12), random_options(edit rng))
+  expect_circle_to_be_reported(good, 1 + rng.below(32), options, edit rng)
+
+  // A long route takes exponential time unless memory can hold the good terms too.
+  roomy = Options { ..options, memory_pages: good + 4 }
+  expect_circle_to_be_reported(good, 1 + rng.below(100), roomy, edit rng)
 }

@@ -1,6 +1,6 @@
 // A read may be refused for want of room, but not because of terms that it doesn't need.
 
-import pages { Options, Problem, Sequence, Terms }
+import pages { Circle, Options, Problem, Sequence, Terms }
 import random
 import ./formulas { tiny }
 import ./recipes {
@@ -13,15 +13,31 @@ fn one_deep_term(n: Int, edit a: Terms) -> Int {
 }
 
 test "a term that's too deep doesn't spoil a later term of its page" {
-  var sequence = Sequence(100, Options { ..tiny, spare_depth: 0 })
+  var sequence = Sequence(100, Options { ..tiny, page_size: 16, spare_depth: 0 })
   expect sequence.get(3, one_deep_term) == 3
   expect sequence.get(2, one_deep_term) fails Problem.too_deep
 }
 
 test "a run has the terms before one that's too deep" {
-  var sequence = Sequence(100, Options { ..tiny, spare_depth: 0 }), out = [-1; 4]
+  var sequence = Sequence(100, Options { ..tiny, page_size: 16, spare_depth: 0 }), out = [-1; 4]
   expect sequence.copy_terms(0, edit out, one_deep_term) fails Problem.too_deep
   expect out == [0, 1, -1, -1]
+}
+
+// Terms 0 to 47 and 49 form a circle that runs downward. Term 48 starts a chain of the rest.
+fn circle_beside_deep_term(n: Int, edit a: Terms) -> Int {
+  match n {
+    0 => a.get(49)
+    49 => a.get(47)
+    48 => a.get(50)
+    99 => 0
+    else => a.get(if n < 50 { n - 1 } else { n + 1 })
+  }
+}
+
+test "a term that's too deep doesn't hide a long circle beside it" {
+  var sequence = Sequence(100, Options { ..tiny, page_size: 16, spare_depth: 0 })
+  expect sequence.get(49, circle_beside_deep_term) fails Problem.circular(Circle { length: 49, .. })
 }
 
 // Term 96 adds up those before it. Term 100 reads 97, and the others are their own numbers.
@@ -37,6 +53,21 @@ test "a term that reads too much doesn't spoil a term that reads its neighbor" {
   var sequence = Sequence(101, Options { ..tiny, replay_size: 0 })
   expect sequence.get(100, one_greedy_term) == 97
   expect sequence.get(96, one_greedy_term) fails Problem.too_many_reads(96)
+}
+
+// The last term adds up the others, which are their own numbers.
+fn long_sum(n: Int, edit a: Terms) -> Int {
+  if n < 199_999 { return n }
+  var sum = 0
+  for k in 0..n { sum += a.get(k) }
+  sum
+}
+
+// A fault for each of its reads would take billions of steps.
+test "a term that reads far too much is refused promptly" {
+  options = Options { page_size: 8192, memory_pages: 2, disk_pages: 0, replay_size: 100_000 }
+  var sequence = Sequence(200_000, options)
+  expect sequence.get(199_999, long_sum) fails Problem.too_many_reads(199_999)
 }
 
 // Returns the most terms that plain recursion has in hand at once, for a term that doesn't lead to
