@@ -109,3 +109,19 @@ test "a long circle is found even if the stack fills while a page that it reads 
   var sequence = Sequence(1000, Options { ..tiny, spare_depth: 10 })
   expect sequence.get(100, circle_over_a_chain) fails Problem.circular(Circle { length: 900, .. })
 }
+
+// Terms 400 and up form a circle. Every tenth one also reads a chain through all the pages before
+// 400, and then evicts it.
+fn circle_with_detours(n: Int, edit a: Terms) -> Int {
+  if n < 400 {
+    return if n < 4 { n } else { a.get(n - 4) }
+  }
+
+  detour = if n % 10 == 0 { a.get(396) + a.get(4) } else { 0 }
+  detour + a.get(if n == 599 { 400 } else { n + 1 })
+}
+
+test "a full stack forgets part of a circle, and not of a good chain that the circle reads" {
+  var sequence = Sequence(600, Options { ..tiny, spare_depth: 4 })
+  expect sequence.get(400, circle_with_detours) fails Problem.circular(Circle { length: 200, .. })
+}
