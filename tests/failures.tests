@@ -1,4 +1,4 @@
-import pages { Problem, Reference, Sequence, Terms }
+import pages { Options, Problem, Reference, Sequence, Terms }
 import ./formulas { tiny }
 
 data TooLarge { term: Int }
@@ -66,6 +66,21 @@ test "a page that comes out differently shows that the formula has changed" {
 
   // The wrong terms are in memory by now, so nothing more is given out.
   expect sequence.get(changed, (k, edit _a) => k) fails Problem.formula_changed
+}
+
+test "once the formula has changed, a read says so and computes nothing" {
+  var sequence = Sequence(100, Options { ..tiny, spare_depth: 0 })
+  for n in [3, 7, 11] { _ = sequence.get(n, (k, edit _a) => k) }
+  expect sequence.get(0, (k, edit _a) => -k) fails Problem.formula_changed
+
+  before = sequence.stats()
+  expect sequence.get(20, (k, edit a) => if k == 99 {
+    0
+  } else {
+    a.get(k + 1)
+  }) fails Problem.formula_changed
+
+  expect sequence.stats() == before
 }
 
 // If it's denied the term before, it tries one that's outside the sequence.
