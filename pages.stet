@@ -70,6 +70,10 @@ pub fn Sequence.get<E>(
     succeeds and result == value
   }
 
+  claim if 0 <= term < @length and before.is_spoiled {
+    fails Problem.formula_changed and identical(@filler.pager(), before)
+  }
+
   if not 0 <= term < @length { fail Problem.no_such_term(term) }
   @filler.get(term, term + 1, formula) catch CircleOnStack(_) {
     fail Problem.circular(@filler.circle())

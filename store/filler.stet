@@ -91,6 +91,10 @@ pub fn Filler.get<E>(
     succeeds and result == value
   }
 
+  claim if (old self).pager().is_spoiled {
+    fails Problem.formula_changed and identical(@pager(), (old self).pager())
+  }
+
   var cell = @terms.cell(term)
   if cell is :unknown {
     @start_filling(term, end)
