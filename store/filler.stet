@@ -95,6 +95,8 @@ pub fn Filler.get<E>(
     fails Problem.formula_changed and identical(@pager(), (old self).pager())
   }
 
+  if @pager().is_spoiled { fail Problem.formula_changed }
+
   var cell = @terms.cell(term)
   if cell is :unknown {
     @start_filling(term, end)
