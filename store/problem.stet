@@ -19,8 +19,8 @@ pub type Problem =
 pub data Reference { term: Int, reads: Int }
 
 // A circle of `length` terms, in which each reads the next and the last reads the first. `terms`
-// starts with the lowest. It has all of them if they fit on the stack, and otherwise the first
-// ones.
+// starts with the lowest. It has all of them if they fit on the stack with what they read, and
+// otherwise the first ones.
 pub data Circle { terms: List<Int>, length: Int }
 
 const most_terms_shown = 12

@@ -253,8 +253,8 @@ fn Stack.forget_part_of_chain(edit self, edit replay: Replay) {
 // Returns the first job and the length of the highest chain that has a quarter to spare.
 //
 // A circle has to read a later term, and the jobs above the last such read are likely to be filling
-// ordinary pages that it needs. They have to be returned to, so they aren't counted. But a
-// second try takes an entry for each term, so it may fill the stack before it gets to that read.
+// ordinary pages that it needs. They have to be returned to, so they aren't counted. But a second
+// try takes an entry for each term, so it may fill the stack before it gets to that read.
 fn Stack.chain_that_may_circle(self) -> (Size, Size)? {
   claim if result is some((head, length)) { length >= 4 and head + length <= @depth }
 
