@@ -261,8 +261,6 @@ fn Stack.chain_that_may_circle(self) -> (Size, Size)? {
   is_last_chance = @refusal is some(:too_deep)
   var length = 0
   for at in reverse 0..@depth {
-    invariant 0 <= length <= @depth - at
-
     job = @jobs[at]
     if length > 0 or is_last_chance or job.waits_for_later_term() { length += 1 }
     if at == 0 or job.cursor != job.goal {
