@@ -20,3 +20,15 @@ test "a full stack forgets some jobs' reads, and keeps those of the jobs that re
     }
   }
 }
+
+// A later try may rescue a term that's wrongly refused, so this asks the job itself.
+test "a term is only refused when it's set back without having got any further" (gains: [u8]) {
+  var job = first_job(7, 7, 8, Bookmark {}, :mark), furthest = 8
+  for gain in [0] + gains {
+    furthest += 1 + Int(gain)
+    for reads in [8, furthest] { job.begin_wait(Wait { term: 0, reads, work: 0 }) }
+  }
+
+  for reads in [8, furthest] { job.begin_wait(Wait { term: 0, reads, work: 0 }) }
+  expect job.begin_wait(Wait { term: 0, reads: 8, work: 0 }) fails Problem.too_many_reads(7)
+}

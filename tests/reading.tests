@@ -103,6 +103,29 @@ test "a term isn't refused just because a page that it read was evicted while it
   expect sequence.get(999, table_then_previous) == 1 + 10 * 900
 }
 
+// Term 1000 adds up a table of 16 terms, and then nine that are far apart on a chain.
+fn table_then_far_terms(n: Int, edit a: Terms) -> Int {
+  if n < 16 { return n }
+  if n < 1000 { return a.get(n - 1) + 1 }
+  var sum = 0
+  for k in 0..16 { sum += a.get(k) }
+  for k in 100..1000 by 100 { sum += a.get(k) }
+  sum
+}
+
+test "a term may fetch its evicted pages again many times, if it gets further each time" {
+  options = Options {
+    page_size: 4,
+    memory_pages: 20,
+    disk_pages: 256,
+    reload_cost: 10,
+    replay_size: 0,
+  }
+
+  var sequence = Sequence(1001, options)
+  expect sequence.get(1000, table_then_far_terms) == 4620
+}
+
 test "a term that fits in neither memory nor the replay is reported, and doesn't loop forever" {
   var sequence = Sequence(100, Options { ..tiny, replay_size: 20 })
   expect sequence.get(99, total) fails Problem.too_many_reads(99)
