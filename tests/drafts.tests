@@ -1,0 +1,62 @@
+// First drafts of formulas, in which one term is wrong or out of the way.
+
+import pages { Problem, Sequence, Terms }
+
+const million = 1_000_000
+
+// The test runs once for each order, so each read is made both first and after the others.
+fn in_any_order(terms: [Int]) -> List<Int> {
+  var order = List<Int>()
+  for term in terms { order.insert(each(0..=order.size), term) }
+  order
+}
+
+// Term 0 wraps around to the last term, but no other term needs it.
+fn wraps_at_zero(n: Int, edit a: Terms) -> Int {
+  if n == 1 { 1 } else { a.get((n - 1).floor_mod(million)) + 1 }
+}
+
+test "a long chain is read both beside and through a term that wraps around" {
+  var sequence = Sequence(million), run = [0; 3]
+  for n in in_any_order([500_000, 499_999, 0]) {
+    if n == 499_999 {
+      sequence.copy_terms(n, edit run, wraps_at_zero)
+      expect run == [499_999, 500_000, 500_001]
+    } else {
+      expect sequence.get(n, wraps_at_zero) == if n == 0 { million } else { n }
+    }
+  }
+}
+
+// The chain steps over term 1000, which reads the end of it.
+fn steps_over(n: Int, edit a: Terms) -> Int {
+  match n {
+    0 => 0
+    1000 => a.get(million - 1)
+    1001 => a.get(999) + 2
+    else => a.get(n - 1) + 1
+  }
+}
+
+test "a long chain may run past the term that's waiting for it" {
+  var sequence = Sequence(million)
+  expect sequence.get(1000, steps_over) == 999_999
+}
+
+// The odd terms count up from the start, and the even ones from the end.
+fn interleaved(n: Int, edit a: Terms) -> Int {
+  if n == 1 { return 1 }
+  if n == million - 2 { return 0 }
+  if n % 2 == 1 { a.get(n - 2) + 2 } else { a.get(n + 2) + 1 }
+}
+
+test "a chain is read though every other term on its pages is too deep" {
+  var sequence = Sequence(million)
+  for n in in_any_order([500_001, 0]) {
+    if n == 0 {
+      expect sequence.get(n, interleaved) fails Problem.too_deep
+    } else {
+      expect sequence.get(n, interleaved) == n
+    }
+  }
+}
