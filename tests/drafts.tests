@@ -1,6 +1,6 @@
 // First drafts of formulas, in which one term is wrong or out of the way.
 
-import pages { Problem, Sequence, Terms }
+import pages { Circle, Problem, Sequence, Terms }
 
 const million = 1_000_000
 
@@ -59,4 +59,41 @@ test "a chain is read though every other term on its pages is too deep" {
       expect sequence.get(n, interleaved) == n
     }
   }
+}
+
+// Terms 0 and 1 read each other, but term 1 reads the end of a chain first.
+fn chain_then_circle(n: Int, edit a: Terms) -> Int {
+  match n {
+    0 => a.get(1)
+    1 => a.get(million - 1) + a.get(0)
+    2 => 2
+    else => a.get(n - 1) + 1
+  }
+}
+
+test "a circle is reported though one of its terms reads a long chain first" {
+  var sequence = Sequence(million)
+  for n in in_any_order([500_000, 1, 0]) {
+    if n < 2 {
+      expect sequence.get(n, chain_then_circle) fails Problem.circular(Circle {
+        terms: [0, 1],
+        length: 2,
+      })
+    } else {
+      expect sequence.get(n, chain_then_circle) == n
+    }
+  }
+}
+
+test "a chain that does need the term that wraps around is a circle" {
+  var sequence = Sequence(million)
+  value = sequence.get(
+    500_000,
+    (n, edit a) => a.get((n - 1).floor_mod(million)) + 1,
+  ) catch Problem.circular(circle) {
+    expect circle.length == million and circle.terms.starts_with([0, 999_999, 999_998])
+    return
+  }
+
+  panic("the term is {value}")
 }
