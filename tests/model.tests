@@ -2,6 +2,7 @@
 
 import pages { Options, Sequence }
 import random
+import ./needs { expect_allowed }
 import ./recipes {
   Answer, Recipe, busy_chain_recipes, circle_recipes, long_recipes, plain_answers, random_options,
   short_recipes, stored_answer, stored_run, tangled_recipes,
@@ -96,10 +97,10 @@ fn expect_same(got: Answer, expected: Answer) {
 }
 
 fn expect_no_lies(recipes: [Recipe], options: Options) {
+  answers = plain_answers(recipes)
   var sequence = Sequence(recipes.size, options)
-  for term, expected in plain_answers(recipes) {
-    got = stored_answer(edit sequence, recipes, term)
-    if got is not :too_deep { expect_same(got, expected) }
+  for term in 0..recipes.size {
+    expect_allowed(stored_answer(edit sequence, recipes, term), recipes, answers, options, term)
   }
 }
 

@@ -190,6 +190,34 @@ pub fn tangled_recipes(edit rng: random.Rng, good: Int, length: Int) -> List<Rec
   recipes
 }
 
+// A chain with a few slips in it. A slip reads terms from anywhere, and the chain may run through
+// it, step over it or start again after it. A few other terms read one more earlier term.
+pub fn draft_recipes(edit rng: random.Rng, length: Int) -> List<Recipe> {
+  stride = 1 + rng.below(2)
+  var recipes = List.filled_by(length, n => Recipe {
+    steps: if n < stride { [] } else { [Step.fixed(n - stride)] },
+    is_broken: false,
+  })
+
+  for _ in 0..1 + rng.below(5) {
+    n = rng.below(length)
+    if n + stride < length and rng.below(2) == 0 {
+      recipes[n + stride].steps = if rng.below(2) == 0 { [] } else { copy recipes[n].steps }
+    }
+
+    recipes[n].steps = List.filled_by(rng.below(3), _ => Step.fixed(rng.below(length)))
+  }
+
+  for _ in 0..rng.below(6) {
+    n = rng.below(length)
+    if n > 0 {
+      recipes[n].steps.insert(rng.below(recipes[n].steps.size + 1), :fixed(rng.below(n)))
+    }
+  }
+
+  recipes
+}
+
 pub fn random_options(edit rng: random.Rng) -> Options {
   Options {
     page_size: 1 << rng.below(4),

@@ -3,8 +3,10 @@
 import pages { Circle, Options, Problem, Sequence, Terms }
 import random
 import ./formulas { tiny }
+import ./needs { expect_allowed }
 import ./recipes {
-  Answer, Recipe, long_recipes, mix, plain_answers, random_options, short_recipes, stored_answer,
+  Answer, Recipe, draft_recipes, long_recipes, mix, plain_answers, random_options, short_recipes,
+  stored_answer, stored_run, tangled_recipes,
 }
 
 // Term 2 starts a chain through all the terms from 50 on. The others are their own numbers.
@@ -121,4 +123,47 @@ test "a term whose own recursion fits is never refused, whatever its neighbors d
   }
 
   expect_room_for_small_terms(long_recipes(edit rng, 1 + rng.below(60), 1000), edit rng)
+}
+
+// Reads terms and runs at random. A run is judged by the first term that it doesn't copy.
+fn expect_only_allowed_refusals(recipes: [Recipe], options: Options, edit rng: random.Rng) {
+  answers = plain_answers(recipes)
+  var sequence = Sequence(recipes.size, options)
+  for _ in 0..8 {
+    term = rng.below(recipes.size)
+    expect_allowed(stored_answer(edit sequence, recipes, term), recipes, answers, options, term)
+
+    (first, untouched) = (rng.below(recipes.size), Int.min_value())
+    var out = List.filled(1 + rng.below(min(recipes.size - first, 10)), untouched)
+    failure = stored_run(edit sequence, recipes, first, edit out)
+    copied = out.find(untouched) else out.size
+    expect out[..copied].map(value => Answer.value(value)) == answers[first..first + copied]
+    expect (failure is none) == (copied == out.size)
+    if failure is some(got) {
+      expect_allowed(got, recipes, answers, options, first + copied)
+    }
+  }
+}
+
+// Half of these have enough memory for every page, since then the fewest refusals are allowed.
+fn cramped_options(edit rng: random.Rng) -> Options {
+  options = Options {
+    ..random_options(edit rng),
+    page_size: 2 << rng.below(4),
+    spare_depth: rng.below(6),
+  }
+
+  if rng.below(2) == 0 { options } else { Options { ..options, memory_pages: 100 } }
+}
+
+test "a read is only too deep if what it needs doesn't fit, at an entry for each page" (seed: u64) {
+  var rng = random.new(seed)
+  good = 1 + rng.below(12)
+  for recipes in [
+    draft_recipes(edit rng, 1 + rng.below(100)),
+    short_recipes(edit rng, 1 + rng.below(40), 2 + rng.below(10)),
+    tangled_recipes(edit rng, good, good + 1 + rng.below(32)),
+  ] {
+    expect_only_allowed_refusals(recipes, cramped_options(edit rng), edit rng)
+  }
 }
