@@ -41,10 +41,12 @@ pub type Stack {
   pub readonly log_room: ProofOnly<Int>,
   jobs: List<Job>,
   pub readonly depth: Size = 0,
+  // The first terms of the chain whose failure is to be reported, in case that's a circle.
+  route: List<Int>,
   // How the first try at the goal ran out of room, if this is the second.
   refusal: Problem? = none,
 }
-  claim @depth <= @jobs.size and @layout.page_count <= @jobs.size
+  claim @depth <= @jobs.size and @layout.page_count <= @jobs.size and @route.size == @jobs.size
   claim every k in 0..@depth {
     @jobs[k].is_within(@layout) and @jobs[k].bookmark.start <= @log_room
   }
@@ -99,7 +101,7 @@ pub fn Stack.new(layout: Layout, spare_depth: Size, replay: Replay) -> Stack {
   claim result.layout == layout and result.log_room == replay.capacity()
 
   jobs = List.filled(layout.page_count + spare_depth, first_job(0, 0, 0, Bookmark {}, :mark))
-  Stack { layout, log_room: proof_only(replay.capacity()), jobs }
+  Stack { layout, log_room: proof_only(replay.capacity()), jobs, route: List.filled(jobs.size, 0) }
 }
 
 fn first_job(goal: Int, cursor: Int, end: Int, bookmark: Bookmark, on_failure: OnFailure) -> Job {
@@ -128,6 +130,7 @@ pub fn Stack.start(
   claim @depth == 1 and @goal() == goal
 
   @jobs[0] = first_job(goal, first, end, bookmark, on_failure)
+  @route[0] = goal
   @depth = 1
   @refusal = none
 }
@@ -184,12 +187,14 @@ pub fn Stack.circle_closed_by(self, term: Int) -> Int? fails CircleOnStack {
   lowest
 }
 
-// Lists the circle that the whole stack forms, after a CircleOnStack.
+// Lists the circle that the whole stack forms, after a CircleOnStack. One that's longer than the
+// stack is listed by half a stack's worth of its terms.
 pub fn Stack.circle(self) -> Circle {
   proved require @has_next_term()
 
-  listed = @jobs[..@depth].find_where(job => job.is_after_gap) else @depth
-  Circle { terms: @jobs[..listed].map(job => job.goal), length: @chain().length }
+  length = @chain().length
+  listed = if length <= @route.size { length } else { @route.size.ceil_div(2) }
+  Circle { terms: @route[..listed].list(), length }
 }
 
 // Makes the top job wait, and adds a job for the term that it has read.
@@ -215,6 +220,7 @@ pub fn Stack.push(edit self, wait: Wait, edit replay: Replay) fails Problem {
   (chain, on_failure) = (@chain().followed_by(goal), @on_failure())
   @jobs[@depth - 1].begin_wait(wait)
   if @depth == @jobs.size { @forget_part_of_chain(edit replay) }
+  if on_failure is :report and chain.length <= @route.size { @route[chain.length - 1] = goal }
   bookmark = replay.bookmark(@depth)
   @jobs[@depth] = Job { goal, cursor, end, limit, bookmark, chain, on_failure }
   @depth += 1

@@ -10,7 +10,7 @@ trap 'rm -rf "$copy"' EXIT
 mkdir "$copy/store"
 cp package.stet pages.stet "$copy"
 cp store/*.stet "$copy/store"
-sed 's/terms: @jobs\[..listed\].map(job => job.goal)/terms: []/' store/stack.stet > "$copy/store/stack.stet"
+sed 's/terms: @route\[..listed\].list()/terms: []/' store/stack.stet > "$copy/store/stack.stet"
 sed '/^pub fn read_both_ways/a\
   claim never allocates
 ' proved.stet > "$copy/proved.stet"
