@@ -221,10 +221,16 @@ fn Filler.hand_down(edit self, cell: Cell) {
   claim @stack.depth > 0
 
   done = @stack.top()
-  if done.is_after_gap and cell is :value(_) { return @start_again(:too_deep) }
+  if @stack.is_after_gap() and cell is :value(_) { fail Problem.too_deep }
   @terms.replay.forget_from(done.bookmark.start)
   wait = @stack.pop()
-  @end_wait(wait, cell)
+
+  // If jobs between the two were taken off, a failure is theirs too, but a value isn't.
+  if done.goal != wait.term and cell is :value(_) {
+    @stack.retrace(wait.term, edit @terms.replay) catch problem { @start_again(problem) }
+  } else {
+    @end_wait(wait, cell)
+  }
 }
 
 // Gives the top job's next term the cell that it's waiting for. If that has failed, so has the
@@ -301,6 +307,9 @@ fn Filler.wait_for(edit self, term: Int) {
 
   // Pages that are only kept in case a chain goes on mustn't crowd out those that this term reads.
   if @stack.top().is_set_back(wait) { @terms.end_reprieves() }
+
+  // A job that's retraced relies on the terms that its page already has.
+  if @stack.is_second_try() { @terms.touch(@terms.page) }
   @stack.push(wait, edit @terms.replay) catch problem { @start_again(problem) }
 }
 

@@ -1,4 +1,5 @@
-// The explicit stack. Each job on it is waiting for a term that the job above it will find.
+// The explicit stack. Each job on it is waiting for a term that the job above it will find, unless
+// the stack has been full and the jobs between them were taken off.
 
 import ./chain { Chain }
 import ./layout { Layout }
@@ -21,12 +22,14 @@ pub data Job {
   wait: Wait? = none,
   // How many reads that term had made when it was last set back.
   peak: Int = 0,
+  // How often the way to the term that it's waiting for has been retraced.
+  retraces: Int = 0,
   // The terms that are waiting for the goal, and the goal itself.
   chain: Chain,
   // What should happen if the goal fails.
   on_failure: OnFailure,
-  // Whether jobs between this one and the one below it have been forgotten.
-  is_after_gap: Bool = false,
+  // Whether the first job's goal is known to depend on this one's.
+  is_needed: Bool = true,
 }
 
 // A term that fails is normally just marked, since the reader may not depend on it.
@@ -41,12 +44,16 @@ pub type Stack {
   pub readonly log_room: ProofOnly<Int>,
   jobs: List<Job>,
   pub readonly depth: Size = 0,
+  // None of the jobs below this one can be retraced, so there's no need to look at them again.
+  packed: Size = 0,
+  // Whether jobs that can't be retraced have been forgotten, between the first two.
+  has_gap: Bool = false,
   // The first terms of the chain whose failure is to be reported, in case that's a circle.
   route: List<Int>,
   // How the first try at the goal ran out of room, if this is the second.
   refusal: Problem? = none,
 }
-  claim @depth <= @jobs.size and @layout.page_count <= @jobs.size and @route.size == @jobs.size
+  claim @depth <= @jobs.size and @layout.page_count <= @route.size and @jobs.size == @route.size + 1
   claim every k in 0..@depth {
     @jobs[k].is_within(@layout) and @jobs[k].bookmark.start <= @log_room
   }
@@ -70,7 +77,15 @@ pub spec fn Job.is_waiting(self) -> Bool { @wait is not none and @cursor < @end 
 // The limit of a job that this one waits for.
 fn Job.limit_above(self) -> Int { min(@limit, @cursor) }
 
-fn Job.waits_for_later_term(self) -> Bool { @wait is some(wait) and wait.term >= @limit_above() }
+fn Job.waits_for_later_term(self) -> Bool { @wait is some(wait) and wait.term >= @cursor }
+
+// Whether the goal is waiting for an earlier term of its own page. If so, the job can be taken off
+// the stack. Once that term is stored, the goal can be started again, and will get further.
+fn Job.can_be_retraced(self, layout: Layout) -> Bool {
+  @cursor == @goal
+    and @wait is some(wait)
+    and layout.first_term(layout.page_of(@goal)) <= wait.term < @goal
+}
 
 // Whether an attempt got no further than the one before. That only happens if the log has
 // overflowed, and a page that the term read has been evicted since.
@@ -89,6 +104,7 @@ fn Job.begin_wait(edit self, wait: Wait) fails Problem {
   }
 
   @wait = wait
+  @retraces = 0
 }
 
 // The term that all of the jobs are working toward.
@@ -100,8 +116,10 @@ pub spec fn Stack.has_next_term(self) -> Bool { @depth > 0 and @top().cursor < @
 pub fn Stack.new(layout: Layout, spare_depth: Size, replay: Replay) -> Stack {
   claim result.layout == layout and result.log_room == replay.capacity()
 
-  jobs = List.filled(layout.page_count + spare_depth, first_job(0, 0, 0, Bookmark {}, :mark))
-  Stack { layout, log_room: proof_only(replay.capacity()), jobs, route: List.filled(jobs.size, 0) }
+  // The first job can't be taken off, so it has an entry beyond those that a read is promised.
+  route = List.filled(layout.page_count + spare_depth, 0)
+  jobs = List.filled(route.size + 1, first_job(0, 0, 0, Bookmark {}, :mark))
+  Stack { layout, log_room: proof_only(replay.capacity()), jobs, route }
 }
 
 fn first_job(goal: Int, cursor: Int, end: Int, bookmark: Bookmark, on_failure: OnFailure) -> Job {
@@ -131,7 +149,7 @@ pub fn Stack.start(
 
   @jobs[0] = first_job(goal, first, end, bookmark, on_failure)
   @route[0] = goal
-  @depth = 1
+  (@depth, @packed, @has_gap) = (1, 0, false)
   @refusal = none
 }
 
@@ -168,6 +186,18 @@ fn Stack.chain(self) -> Chain {
   if job.cursor == job.goal { job.chain } else { Chain(job.cursor) }
 }
 
+// Whether the first job's goal is known to depend on the top job's next term.
+pub fn Stack.is_next_needed(self) -> Bool {
+  proved require @depth > 0
+
+  @top().is_needed and @top().cursor == @top().goal
+}
+
+// Whether the jobs that were waiting for the top one have been forgotten for good.
+pub fn Stack.is_after_gap(self) -> Bool { @has_gap and @depth == 2 }
+
+pub fn Stack.is_second_try(self) -> Bool { @refusal is not none }
+
 // Says what should happen if the top job's next term fails.
 pub fn Stack.on_failure(self) -> OnFailure {
   proved require @has_next_term()
@@ -198,91 +228,120 @@ pub fn Stack.circle(self) -> Circle {
 }
 
 // Makes the top job wait, and adds a job for the term that it has read.
-//
-// The job fills as much of the page as comes before every waiting term. A later term is computed
-// alone, because its neighbors may need the terms that are waiting, or lead ever further ahead.
 pub fn Stack.push(edit self, wait: Wait, edit replay: Replay) fails Problem {
   proved require @has_next_term() and @layout.has_term(wait.term) and replay.capacity() == @log_room
   claim @depth > 0 and replay.capacity() == @log_room
 
-  (goal, page) = (wait.term, @layout.page_of(wait.term))
-  limit = @top().limit_above()
-
   // Even a second try fills pages for a term with many reads. It's run again for each fault, so a
   // fault on each read would take quadratic time.
   may_fill_ahead = @refusal is none or wait.reads >= reads_per_job
-  (cursor, end) = if goal < limit and may_fill_ahead {
-    (@layout.first_term(page), min(@layout.end_term(page), limit))
+  first = if may_fill_ahead { @layout.first_term(@layout.page_of(wait.term)) } else { none }
+  @jobs[@depth - 1].begin_wait(wait)
+  @add_job(wait.term, first, edit replay)
+}
+
+// Adds a job again for the goal that the top job is waiting for, after the first one was taken off
+// and an earlier term of its page has been stored.
+//
+// That's one more term of the page each time, unless the page keeps being evicted.
+pub fn Stack.retrace(edit self, goal: Int, edit replay: Replay) fails Problem {
+  proved require @has_next_term() and @top().is_waiting() and @layout.has_term(goal)
+  proved require replay.capacity() == @log_room
+  claim @depth > 0 and replay.capacity() == @log_room
+
+  if @top().retraces >= @layout.page_size { fail Problem.too_deep }
+  @jobs[@depth - 1].retraces += 1
+  @add_job(goal, none, edit replay)
+}
+
+// The job fills its page from `first` on, if that's given, as far as comes before every waiting
+// term. A later term is computed alone, because its neighbors may need the terms that are waiting,
+// or lead ever further ahead.
+fn Stack.add_job(edit self, goal: Int, first: Int?, edit replay: Replay) fails Problem {
+  proved require @has_next_term() and @top().is_waiting() and @layout.has_term(goal)
+  proved require replay.capacity() == @log_room
+  proved require if first is some(term) {
+    @layout.is_on_page(@layout.page_of(goal), term, goal + 1)
+  }
+
+  claim @depth > 0 and replay.capacity() == @log_room
+
+  limit = @top().limit_above()
+  (cursor, end) = if first is some(term) and goal < limit {
+    (term, min(@layout.end_term(@layout.page_of(goal)), limit))
   } else {
     (goal, goal + 1)
   }
 
-  (chain, on_failure) = (@chain().followed_by(goal), @on_failure())
-  @jobs[@depth - 1].begin_wait(wait)
-  if @depth == @jobs.size { @forget_part_of_chain(edit replay) }
+  (chain, on_failure, is_needed) = (@chain().followed_by(goal), @on_failure(), @is_next_needed())
+  if @depth == @jobs.size { @make_room(edit replay) }
   if on_failure is :report and chain.length <= @route.size { @route[chain.length - 1] = goal }
   bookmark = replay.bookmark(@depth)
-  @jobs[@depth] = Job { goal, cursor, end, limit, bookmark, chain, on_failure }
+  @jobs[@depth] = Job { goal, cursor, end, limit, bookmark, chain, on_failure, is_needed }
   @depth += 1
 }
 
-// Makes room on a full stack, by forgetting the third quarter of a chain.
+// Makes room on a full stack. A first try just gives up, since it may be following terms that
+// nobody needs.
 //
-// The chain may be a circle that's longer than the stack, as when term 0 reads the last term. If it
-// is, or if it ends in any other failure, the forgotten terms fail too and needn't be returned to.
-fn Stack.forget_part_of_chain(edit self, edit replay: Replay) {
-  proved require @depth > 0 and @top().is_waiting() and replay.capacity() == @log_room
+// Once the jobs that can be retraced are off, a chain of earlier terms has one entry for each page.
+// If that frees nothing, the chain may be a circle that's longer than the stack. If it is, or if it
+// ends in any other failure, its terms all fail and needn't be returned to. So this forgets some,
+// but spares those after its last read of a later term, which may be an ordinary chain.
+fn Stack.make_room(edit self, edit replay: Replay) fails Problem {
+  proved require @depth > 1 and @top().is_waiting() and replay.capacity() == @log_room
   claim @depth > 0 and @top().is_waiting() and replay.capacity() == @log_room
-  claim if succeeds { @depth < old @depth }
+  claim if succeeds { @depth < @jobs.size }
 
-  (head, length) = @chain_that_may_circle() else fail Problem.too_deep
-  count = length / 4
+  if @refusal is none { fail Problem.too_deep }
 
-  // The jobs above the gap move down, and so do their reads, or a long circle would fill the log.
-  (gap, logged) = (head + 2 * count, replay.size)
-  replay.forget_from(@jobs[gap].bookmark.start)
-  for from in gap + count..@depth {
+  // The job after a gap has to stay, since no job is waiting for it that could retrace it.
+  is_needed = @is_next_needed()
+  @take_off(max(@packed, if @has_gap { 2 } else { 1 }), 0, edit replay)
+  if @depth < @jobs.size { return }
+  if not is_needed { fail Problem.too_deep }
+
+  last = @jobs[..@depth].find_last_where(job => job.waits_for_later_term()) else 0
+  @take_off(1, max(1, (last + 1) / 2), edit replay)
+  @has_gap = true
+}
+
+// Takes off `count` jobs from `first` on, and any above them that can be retraced. The rest move
+// down, and so do their reads, or a long circle would fill the log.
+fn Stack.take_off(edit self, first: Size, count: Size, edit replay: Replay) {
+  proved require first > 0 and @depth > 0 and @top().is_waiting() and replay.capacity() == @log_room
+  claim @depth > 0 and @top().is_waiting() and replay.capacity() == @log_room
+  claim if first + count <= old @depth { @depth <= old @depth - count }
+
+  if first >= @depth { return }
+
+  logged = replay.size
+  replay.forget_from(@jobs[first].bookmark.start)
+  var to = first
+  for from in first + count..@depth {
+    invariant first <= to <= from - count
     invariant every k in 0..@depth {
       @jobs[k].is_within(@layout) and @jobs[k].bookmark.start <= @log_room and @jobs[k].is_waiting()
     }
 
-    (job, bookmark) = (@jobs[from], replay.bookmark(from - count))
+    if @jobs[from].can_be_retraced(@layout) { continue }
+    (job, bookmark) = (@jobs[from], replay.bookmark(to))
     end = if from + 1 < @depth { @jobs[from + 1].bookmark.start } else { logged }
     replay.move_down(bookmark, job.bookmark.start, end)
-    @jobs[from - count] = Job { ..job, bookmark }
+    @jobs[to] = Job { ..job, bookmark }
+    to += 1
   }
 
-  @jobs[gap].is_after_gap = true
-  @depth -= count
-}
-
-// Returns the first job and the length of the highest chain that has a quarter to spare.
-//
-// A circle has to read a later term, and the jobs above the last such read are likely to be filling
-// ordinary pages that it needs. They have to be returned to, so they aren't counted. But a second
-// try takes an entry for each term, so it may fill the stack before it gets to that read.
-fn Stack.chain_that_may_circle(self) -> (Size, Size)? {
-  claim if result is some((head, length)) { length >= 4 and head + length <= @depth }
-
-  is_last_chance = @refusal is some(:too_deep)
-  var length = 0
-  for at in reverse 0..@depth {
-    job = @jobs[at]
-    if length > 0 or is_last_chance or job.waits_for_later_term() { length += 1 }
-    if at == 0 or job.cursor != job.goal {
-      if length >= 4 { return (at, length) }
-      length = 0
-    }
-  }
-
-  none
+  (@depth, @packed) = (to, to)
 }
 
 // Ends the top job, and returns what the one below it was waiting for.
 pub fn Stack.pop(edit self) -> Wait {
   proved require @depth > 1
-  claim @has_next_term() and @layout.has_term(result.term)
+  claim @has_next_term() and @top().is_waiting() and @layout.has_term(result.term)
 
+  if @is_after_gap() { @has_gap = false }
   @depth -= 1
+  @packed = min(@packed, @depth - 1)
   @top().wait else never
 }

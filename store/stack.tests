@@ -1,24 +1,34 @@
-test "a full stack forgets some jobs' reads, and keeps those of the jobs that remain" {
+// Each of the terms makes two reads, and then waits for the next, on a stack of eight entries.
+// Returns the goals that are left on it, having checked that their reads are too.
+fn goals_left(terms: [Int]) -> List<Int> {
   var replay = Replay(0, 8)
-  var stack = Stack(Layout(64, 64), spare_depth: 7, replay: replay)
-  stack.start(0, 0, 1, replay.bookmark(0), :mark)
-
-  // Each term makes two reads, and then waits for the next term.
-  for term in 0..8 {
+  var stack = Stack(Layout(64, 16), spare_depth: 3, replay: replay)
+  stack.start(terms[0], terms[0], terms[0] + 1, replay.bookmark(0), :mark)
+  stack.start_again(:too_deep)
+  for term in terms[1..] {
     for number in 0..2 {
-      replay.record(stack.top().bookmark, number, 10 * term + number)
+      replay.record(stack.top().bookmark, number, 10 * stack.top().goal + number)
     }
 
-    stack.push(Wait { term: term + 1, reads: 2, work: 2 }, edit replay)
+    stack.push(Wait { term, reads: 2, work: 2 }, edit replay)
   }
 
-  expect stack.jobs[..stack.depth].map(job => job.goal) == [0, 1, 2, 3, 6, 7, 8]
-  expect replay.size == 12
+  expect replay.size == 2 * (stack.depth - 1)
   for job in stack.jobs[..stack.depth - 1] {
     for number in 0..2 {
       expect replay.recall(job.bookmark, number) == 10 * job.goal + number
     }
   }
+
+  stack.jobs[..stack.depth].map(job => job.goal)
+}
+
+test "a full stack forgets some jobs' reads, and keeps those of the jobs that remain" {
+  expect goals_left([0, 1, 2, 3, 4, 5, 6, 7, 8]) == [0, 5, 6, 7, 8]
+}
+
+test "a full stack keeps one job for each page of a chain of earlier terms" {
+  expect goals_left([0, 34, 33, 32, 17, 16, 15, 14, 13]) == [0, 32, 16, 13]
 }
 
 // A later try may rescue a term that's wrongly refused, so this asks the job itself.

@@ -81,7 +81,7 @@ internal fn Terms.shape(self) -> Shape {
 internal fn Terms.new(layout: Layout, options: Options) -> Terms {
   claim result.pager.layout == layout and result.pager.follows(options)
 
-  jobs = Size.of(layout.page_count + options.spare_depth) else out_of_memory()
+  jobs = Size.of(layout.page_count + options.spare_depth + 1) else out_of_memory()
   Terms {
     pager: Pager(layout, options),
     views: List.filled(layout.page_count, View { epoch: -1, offset: 0 }),
@@ -255,6 +255,12 @@ internal fn Terms.note_read(edit self, page: Int, other: Int) {
   require @pager.layout.has_page(page), @pager.layout.has_page(other)
 
   @pager.note_read(page, other)
+}
+
+internal fn Terms.touch(edit self, page: Int) {
+  require @pager.layout.has_page(page)
+
+  _ = @pager.touch(page)
 }
 
 internal fn Terms.end_reprieves(edit self) { @pager.end_reprieves() }

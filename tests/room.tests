@@ -145,25 +145,23 @@ fn expect_only_allowed_refusals(recipes: [Recipe], options: Options, edit rng: r
   }
 }
 
-// Half of these have enough memory for every page, since then the fewest refusals are allowed.
 fn cramped_options(edit rng: random.Rng) -> Options {
-  options = Options {
-    ..random_options(edit rng),
-    page_size: 2 << rng.below(4),
-    spare_depth: rng.below(6),
-  }
-
-  if rng.below(2) == 0 { options } else { Options { ..options, memory_pages: 100 } }
+  Options { ..random_options(edit rng), page_size: 2 << rng.below(4), spare_depth: rng.below(6) }
 }
 
 test "a read is only too deep if what it needs doesn't fit, at an entry for each page" (seed: u64) {
   var rng = random.new(seed)
-  good = 1 + rng.below(12)
-  for recipes in [
-    draft_recipes(edit rng, 1 + rng.below(100)),
-    short_recipes(edit rng, 1 + rng.below(40), 2 + rng.below(10)),
-    tangled_recipes(edit rng, good, good + 1 + rng.below(32)),
-  ] {
-    expect_only_allowed_refusals(recipes, cramped_options(edit rng), edit rng)
+
+  // A long draft takes exponential time unless memory can hold its pages.
+  roomy = Options { ..cramped_options(edit rng), memory_pages: 50 }
+  for (options, longest) in [(roomy, 100), (cramped_options(edit rng), 32)] {
+    good = 1 + rng.below(12)
+    for recipes in [
+      draft_recipes(edit rng, 1 + rng.below(longest)),
+      short_recipes(edit rng, 1 + rng.below(32), 2 + rng.below(10)),
+      tangled_recipes(edit rng, good, good + 1 + rng.below(32)),
+    ] {
+      expect_only_allowed_refusals(recipes, options, edit rng)
+    }
   }
 }
