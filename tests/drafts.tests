@@ -1,6 +1,6 @@
 // First drafts of formulas, in which one term is wrong or out of the way.
 
-import pages { Circle, Problem, Sequence, Terms }
+import pages { Circle, Options, Problem, Sequence, Terms }
 
 const million = 1_000_000
 
@@ -96,4 +96,37 @@ test "a chain that does need the term that wraps around is a circle" {
   }
 
   panic("the term is {value}")
+}
+
+// The chain steps over term 500, which adds up all the terms before it.
+fn steps_over_a_sum(n: Int, edit a: Terms) -> Int {
+  match n {
+    0 => 0
+    500 => {
+      var sum = 0
+      for k in 0..n { sum += a.get(k) }
+      sum
+    }
+    501 => a.get(499) + 2
+    else => a.get(n - 1) + 1
+  }
+}
+
+test "a chain is read though it steps over a term that reads too much" {
+  options = Options {
+    page_size: 16,
+    memory_pages: 4,
+    disk_pages: 0,
+    spare_depth: 8,
+    replay_size: 0,
+  }
+
+  var sequence = Sequence(1000, options)
+  for n in in_any_order([500, 999]) {
+    if n == 500 {
+      expect sequence.get(n, steps_over_a_sum) fails Problem.too_many_reads(500)
+    } else {
+      expect sequence.get(n, steps_over_a_sum) == n
+    }
+  }
 }

@@ -57,6 +57,20 @@ test "a term that reads too much doesn't spoil a term that reads its neighbor" {
   expect sequence.get(96, one_greedy_term) fails Problem.too_many_reads(96)
 }
 
+// Term 100 reads term 0 many times, and then a neighbor of the greedy term.
+fn busy_beside_greedy_term(n: Int, edit a: Terms) -> Int {
+  if n == 100 {
+    for _ in 0..8 { _ = a.get(0) }
+  }
+
+  one_greedy_term(n, edit a)
+}
+
+test "a term with many reads isn't refused because of the neighbors of those that it reads" {
+  var sequence = Sequence(101, Options { ..tiny, memory_pages: 3, replay_size: 0 })
+  expect sequence.get(100, busy_beside_greedy_term) == 97
+}
+
 // The last term adds up the others, which are their own numbers.
 fn long_sum(n: Int, edit a: Terms) -> Int {
   if n < 199_999 { return n }
