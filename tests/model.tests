@@ -70,10 +70,12 @@ test "a replay that's too small may refuse a term with many reads, but never lie
   var rng = random.new(seed)
   recipes = long_recipes(edit rng, 1 + rng.below(60), 1000)
   options = Options { ..random_options(edit rng), replay_size: rng.below(100) }
+  answers = plain_answers(recipes)
   var sequence = Sequence(recipes.size, options)
-  for term, expected in reverse plain_answers(recipes) {
+  for term, expected in reverse answers {
     match stored_answer(edit sequence, recipes, term) {
-      :too_many_reads(greedy) => expect recipes[greedy].read_count() > 8
+      :too_many_reads(greedy) =>
+        expect_allowed(:too_many_reads(greedy), recipes, answers, options, term)
       got => expect got == expected
     }
   }

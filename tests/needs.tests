@@ -64,6 +64,19 @@ fn may_be_too_deep(answers: [Answer], options: Options, term: Int, needs: Map<In
   entries > room
 }
 
+// Each term can remember eight reads, and they share the replay for the rest.
+fn may_read_too_much(
+  recipes: [Recipe],
+  options: Options,
+  greedy: Int,
+  needs: Map<Int, Need>,
+) -> Bool {
+  needs.has(greedy)
+    and recipes[greedy].read_count() > 8
+    and needs.keys().sum(n => max(recipes[n].read_count() - 8, 0)) > options.replay_size
+    and not pages_fit_in_memory(needs, options)
+}
+
 fn stack_size(answers: [Answer], options: Options) -> Int {
   answers.size.ceil_div(options.page_size) + options.spare_depth
 }
@@ -80,6 +93,7 @@ pub fn expect_allowed(
   _ = need_of(recipes, answers, options.page_size, term, edit needs)
   match (got, answers[term]) {
     (:too_deep, _) => expect may_be_too_deep(answers, options, term, needs)
+    (:too_many_reads(greedy), _) => expect may_read_too_much(recipes, options, greedy, needs)
 
     // A circle that doesn't fit on the stack has its length, but only its first terms.
     (:circle(part), :circle(whole)) if whole.length > stack_size(answers, options) => {

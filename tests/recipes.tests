@@ -218,6 +218,18 @@ pub fn draft_recipes(edit rng: random.Rng, length: Int) -> List<Recipe> {
   recipes
 }
 
+// About one term in four makes up to 40 reads of a few others, one in eight of which may be later.
+// The rest read nothing.
+pub fn greedy_recipes(edit rng: random.Rng, length: Int) -> List<Recipe> {
+  List.filled_by(length, n => {
+    if n == 0 or rng.below(4) > 0 { return Recipe { steps: [], is_broken: false } }
+    sources =
+      List.filled_by(1 + rng.below(5), _ => rng.below(if rng.below(8) == 0 { length } else { n }))
+    steps = List.filled_by(1 + rng.below(40), _ => Step.fixed(sources[rng.below(sources.size)]))
+    Recipe { steps, is_broken: false }
+  })
+}
+
 pub fn random_options(edit rng: random.Rng) -> Options {
   Options {
     page_size: 1 << rng.below(4),

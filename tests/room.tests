@@ -5,8 +5,8 @@ import random
 import ./formulas { tiny }
 import ./needs { expect_allowed }
 import ./recipes {
-  Answer, Recipe, draft_recipes, long_recipes, mix, plain_answers, random_options, short_recipes,
-  stored_answer, stored_run, tangled_recipes,
+  Answer, Recipe, draft_recipes, greedy_recipes, long_recipes, mix, plain_answers, random_options,
+  short_recipes, stored_answer, stored_run, tangled_recipes,
 }
 
 // Term 2 starts a chain through all the terms from 50 on. The others are their own numbers.
@@ -176,6 +176,22 @@ test "a read is only too deep if what it needs doesn't fit, at an entry for each
       tangled_recipes(edit rng, good, good + 1 + rng.below(32)),
     ] {
       expect_only_allowed_refusals(recipes, options, edit rng)
+    }
+  }
+}
+
+test "a read is only refused for the many reads of a term that it needs" (seed: u64) {
+  var rng = random.new(seed)
+  for replay_size in [0, rng.below(100)] {
+    for recipes in [
+      greedy_recipes(edit rng, 1 + rng.below(32)),
+      long_recipes(edit rng, 1 + rng.below(32), 100),
+    ] {
+      expect_only_allowed_refusals(
+        recipes,
+        Options { ..cramped_options(edit rng), replay_size },
+        edit rng,
+      )
     }
   }
 }
