@@ -142,13 +142,16 @@ fn Filler.start(edit self, goal: Int, first: Int, end: Int, on_failure: OnFailur
   @stack.start(goal, first, end, @terms.replay.bookmark(0), on_failure)
 }
 
-// Makes a second try after running out of room, or fails if this was the second.
+// Makes another try after running out of room, or fails if this was the last.
 fn Filler.start_again(edit self, take problem: Problem) {
   proved require @stack.depth > 0
   claim @stack.depth > 0
 
   @terms.replay.forget_from(0)
   @stack.start_again(problem)
+
+  // The pages that the last try left behind mustn't crowd out those that are needed.
+  @terms.end_reprieves()
 }
 
 // Works until the stack's only job is done, and returns the cell of its goal.
@@ -268,7 +271,18 @@ fn Filler.settle(edit self, cell: Cell, work: Int) {
   @aim(cursor + 1, end)
 }
 
-// Either computes at least the top job's next term, or pushes a job for a term that it needs.
+// Moves past the top job's next term, and leaves it unknown. If the goal does turn out to need it,
+// it will get a job of its own.
+fn Filler.skip(edit self) {
+  proved require @stack.has_next_term()
+  claim @stack.depth > 0
+
+  Job { cursor, end, .. } = @stack.top()
+  @aim(cursor + 1, end)
+}
+
+// Either computes or skips at least the top job's next term, or pushes a job for a term that it
+// needs.
 fn Filler.work_on_top_job<E>(edit self, formula: pure fn(Int, edit Terms) -> Int fails Fault | E)
     fails Problem | CircleOnStack | E {
   proved require @stack.has_next_term()
@@ -280,6 +294,7 @@ fn Filler.work_on_top_job<E>(edit self, formula: pure fn(Int, edit Terms) -> Int
     :known(cell) => {
       @settle(cell, @terms.work)
       Job { cursor, end, .. } = @stack.top()
+      @terms.is_peeking = @stack.current_try is :strict
       if cursor < end { @aim(fill(edit @terms, cursor, end, formula), end) }
     }
     :missing(other) => @wait_for(other)
@@ -293,6 +308,7 @@ fn Filler.begin_attempt(edit self) -> Int {
 
   Job { cursor, bookmark, .. } = @stack.top()
   @terms.begin(@pager().layout.page_of(cursor), bookmark)
+  @terms.is_peeking = @stack.current_try is :strict and not @stack.is_next_needed()
   cursor
 }
 
@@ -305,12 +321,35 @@ fn Filler.wait_for(edit self, term: Int) {
   wait = Wait { term, reads: @terms.logged_reads, work: @terms.work }
   if @stack.circle_closed_by(term) is some(lowest) { return @end_wait(wait, :failed(lowest)) }
 
+  first = @first_to_fill(term)
+  if first is none and not @stack.is_next_needed() { return @skip() }
+
   // Pages that are only kept in case a chain goes on mustn't crowd out those that this term reads.
   if @stack.top().is_set_back(wait) { @terms.end_reprieves() }
 
   // A job that's retraced relies on the terms that its page already has.
-  if @stack.is_second_try() { @terms.touch(@terms.page) }
-  @stack.push(wait, edit @terms.replay) catch problem { @start_again(problem) }
+  if @stack.current_try is :strict { @terms.touch(@terms.page) }
+  @stack.push(wait, first, edit @terms.replay) catch problem { @start_again(problem) }
+}
+
+// Says where to start filling the page of a term that the top job's next term has read. If there's
+// nowhere, the term is either computed alone or not at all, depending on whether it's needed.
+fn Filler.first_to_fill(self, term: Int) -> Int? {
+  proved require @stack.has_next_term() and @stack.layout.has_term(term)
+  claim if result is some(first) {
+    @stack.layout.is_on_page(@stack.layout.page_of(term), first, term + 1)
+  }
+
+  layout = @stack.layout
+  (page, reader) = (layout.page_of(term), @stack.top().cursor)
+  match @stack.current_try {
+    :eager => layout.first_term(page)
+
+    // A term is run again for each fault, so a fault on each of many reads takes quadratic time.
+    // But so does filling a page again for each term of a chain that runs through it.
+    :strict if @stack.is_next_needed() and page != layout.page_of(reader) => layout.first_term(page)
+    :strict => none
+  }
 }
 
 // Makes one attempt at a term.

@@ -4,7 +4,7 @@
 import ./chain { Chain }
 import ./layout { Layout }
 import ./problem { Circle, Problem }
-import ./replay { Bookmark, Replay, reads_per_job }
+import ./replay { Bookmark, Replay }
 
 // An attempt that stopped at a missing term, after this many reads and this much work.
 pub data Wait { term: Int, reads: Int, work: Int }
@@ -35,6 +35,14 @@ pub data Job {
 // A term that fails is normally just marked, since the reader may not depend on it.
 pub type OnFailure = mark | report
 
+// A page is filled with terms that a read may not need, and those may run out of room. So the read
+// then gets another try, which does less for them.
+pub type Try =
+  // Every term gets whatever it reads.
+  | eager
+  // A term that isn't known to be needed gets only what's in memory, and is otherwise skipped.
+  | strict
+
 // Listing a circle takes memory, so that's left until the work has stopped.
 pub data CircleOnStack {}
 
@@ -50,8 +58,7 @@ pub type Stack {
   has_gap: Bool = false,
   // The first terms of the chain whose failure is to be reported, in case that's a circle.
   route: List<Int>,
-  // How the first try at the goal ran out of room, if this is the second.
-  refusal: Problem? = none,
+  pub readonly current_try: Try = :eager,
 }
   claim @depth <= @jobs.size and @layout.page_count <= @route.size and @jobs.size == @route.size + 1
   claim every k in 0..@depth {
@@ -150,20 +157,18 @@ pub fn Stack.start(
   @jobs[0] = first_job(goal, first, end, bookmark, on_failure)
   @route[0] = goal
   (@depth, @packed, @has_gap) = (1, 0, false)
-  @refusal = none
+  @current_try = :eager
 }
 
-// Starts a second try at the goal, after the first has run out of room. A term that the goal
-// doesn't need may have taken that room, so this try doesn't fill pages ahead of need. If it runs
-// out too, the first problem is the one to cure, so this fails with that.
+// Starts the next try at the goal, after one has run out of room, or fails if that was the last.
 pub fn Stack.start_again(edit self, take problem: Problem) fails Problem {
   proved require @depth > 0
   claim @depth > 0
 
-  if @refusal.take() is some(first) { fail first }
+  if @current_try is :strict { fail problem }
   Job { goal, bookmark, on_failure, .. } = @jobs[0]
   @start(goal, goal, goal + 1, bookmark, on_failure)
-  @refusal = problem
+  @current_try = :strict
 }
 
 // Has the top job fill the terms from `cursor` up to `end`, and forgets its attempts.
@@ -196,8 +201,6 @@ pub fn Stack.is_next_needed(self) -> Bool {
 // Whether the jobs that were waiting for the top one have been forgotten for good.
 pub fn Stack.is_after_gap(self) -> Bool { @has_gap and @depth == 2 }
 
-pub fn Stack.is_second_try(self) -> Bool { @refusal is not none }
-
 // Says what should happen if the top job's next term fails.
 pub fn Stack.on_failure(self) -> OnFailure {
   proved require @has_next_term()
@@ -227,15 +230,16 @@ pub fn Stack.circle(self) -> Circle {
   Circle { terms: @route[..listed].list(), length }
 }
 
-// Makes the top job wait, and adds a job for the term that it has read.
-pub fn Stack.push(edit self, wait: Wait, edit replay: Replay) fails Problem {
+// Makes the top job wait, and adds a job for the term that it has read. If `first` is given, that
+// job may fill its page from there on.
+pub fn Stack.push(edit self, wait: Wait, first: Int?, edit replay: Replay) fails Problem {
   proved require @has_next_term() and @layout.has_term(wait.term) and replay.capacity() == @log_room
+  proved require if first is some(term) {
+    @layout.is_on_page(@layout.page_of(wait.term), term, wait.term + 1)
+  }
+
   claim @depth > 0 and replay.capacity() == @log_room
 
-  // Even a second try fills pages for a term with many reads. It's run again for each fault, so a
-  // fault on each read would take quadratic time.
-  may_fill_ahead = @refusal is none or wait.reads >= reads_per_job
-  first = if may_fill_ahead { @layout.first_term(@layout.page_of(wait.term)) } else { none }
   @jobs[@depth - 1].begin_wait(wait)
   @add_job(wait.term, first, edit replay)
 }
@@ -254,9 +258,8 @@ pub fn Stack.retrace(edit self, goal: Int, edit replay: Replay) fails Problem {
   @add_job(goal, none, edit replay)
 }
 
-// The job fills its page from `first` on, if that's given, as far as comes before every waiting
-// term. A later term is computed alone, because its neighbors may need the terms that are waiting,
-// or lead ever further ahead.
+// The job fills no further than comes before every waiting term. A later term is computed alone,
+// because its neighbors may need the terms that are waiting, or lead ever further ahead.
 fn Stack.add_job(edit self, goal: Int, first: Int?, edit replay: Replay) fails Problem {
   proved require @has_next_term() and @top().is_waiting() and @layout.has_term(goal)
   proved require replay.capacity() == @log_room
@@ -293,7 +296,7 @@ fn Stack.make_room(edit self, edit replay: Replay) fails Problem {
   claim @depth > 0 and @top().is_waiting() and replay.capacity() == @log_room
   claim if succeeds { @depth < @jobs.size }
 
-  if @refusal is none { fail Problem.too_deep }
+  if @current_try is :eager { fail Problem.too_deep }
 
   // The job after a gap has to stay, since no job is waiting for it that could retrace it.
   is_needed = @is_next_needed()

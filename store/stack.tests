@@ -10,7 +10,7 @@ fn goals_left(terms: [Int]) -> List<Int> {
       replay.record(stack.top().bookmark, number, 10 * stack.top().goal + number)
     }
 
-    stack.push(Wait { term, reads: 2, work: 2 }, edit replay)
+    stack.push(Wait { term, reads: 2, work: 2 }, none, edit replay)
   }
 
   expect replay.size == 2 * (stack.depth - 1)

@@ -44,6 +44,8 @@ pub unique type Terms {
   // The page whose terms are being attempted, and the work of this run of attempts.
   internal readonly page: Size = 0,
   internal work: Int = 0,
+  // Whether reads only see what's in memory, and have no say in which page is evicted.
+  internal is_peeking: Bool = false,
   // It's kept here and not in the Fault, so that a formula can't hide it by catching that.
   internal readonly stop: Stop? = none,
 }
@@ -120,12 +122,14 @@ spec fn Terms.has_answered(self, before: Terms, term: Int, answer: Int?) -> Bool
 }
 
 // The answer is the value that was stored for the term, if there was one, and a term that's known
-// is recorded as a dependency. No stored term has changed.
+// is recorded as a dependency. No stored term has changed. A read that peeks misses what's only on
+// the disk.
 spec fn Terms.has_looked_up(self, before: Terms, term: Int, answer: Int?) -> Bool {
   (layout, cell) = (before.pager.layout, before.pager.stored(term))
+  is_hidden = before.is_peeking and before.pager.frame_of(layout.page_of(term)) is none
   @pager.keeps_cells_of(before.pager)
     and (if answer is some(value) { cell == :value(value) } else { @stop is not none })
-    and if layout.has_term(term) and cell is not :unknown {
+    and if layout.has_term(term) and cell is not :unknown and not is_hidden {
       (answer is not none) == (cell is :value(_))
         and @pager.ledger.has_noted(before.page, layout.page_of(term))
     }
@@ -164,7 +168,8 @@ fn Terms.look_up(edit self, term: Int) -> Int? {
   }
 
   page = @pager.layout.page_of(term)
-  if @find(page) is some(frame) {
+  found = if @is_peeking { @pager.frame_of(page) } else { @find(page) }
+  if found is some(frame) {
     at = @pager.position(frame, term)
     proof @pager.is_stored_at(term, page, at - term)
     cell = @pager.memory.cell(at)
