@@ -11,10 +11,12 @@ import ./layout { Layout }
 import ./options { Options }
 import ./pager { Pager }
 import ./problem { Circle, Problem, Reference }
+import ./skips { Skips }
 import ./stack { CircleOnStack, Job, OnFailure, Stack, Wait }
 import ./terms { Fault, Stop, Terms }
 
-pub type Filler { terms: Terms, stack: Stack }
+pub type Filler { terms: Terms, stack: Stack, skips: Skips }
+  claim @skips.layout == @stack.layout
   claim @stack.layout == @terms.pager.layout and @stack.log_room == @terms.replay.capacity()
   claim every method { @stack.layout == old @stack.layout }
   claim every method except [copy_terms, get, start, start_filling, start_reporting] {
@@ -37,7 +39,7 @@ pub fn Filler.new(layout: Layout, options: Options) -> Filler {
   claim result.pager().layout == layout and result.pager().follows(options)
 
   terms = Terms(layout, options)
-  Filler { stack: Stack(layout, options.spare_depth, terms.replay), terms }
+  Filler { stack: Stack(layout, options.spare_depth, terms.replay), terms, skips: Skips(layout) }
 }
 
 pub fn Filler.pager(self) -> read Pager { @terms.pager }
@@ -142,13 +144,17 @@ fn Filler.start(edit self, goal: Int, first: Int, end: Int, on_failure: OnFailur
   @stack.start(goal, first, end, @terms.replay.bookmark(0), on_failure)
 }
 
-// Makes another try after running out of room, or fails if this was the last.
-fn Filler.start_again(edit self, take problem: Problem) {
-  proved require @stack.depth > 0
+// Skips the top job's next term, which has run out of room, if this try may. Otherwise it makes
+// another try, or fails if this was the last.
+fn Filler.give_way(edit self, take problem: Problem) {
+  proved require @stack.has_next_term()
   claim @stack.depth > 0
+
+  if @stack.current_try is not :eager and not @stack.is_next_needed() { return @skip() }
 
   @terms.replay.forget_from(0)
   @stack.start_again(problem)
+  @skips.clear()
 
   // The pages that the last try left behind mustn't crowd out those that are needed.
   @terms.end_reprieves()
@@ -174,7 +180,10 @@ fn Filler.run<E>(edit self, formula: pure fn(Int, edit Terms) -> Int fails Fault
     }
 
     cell = @terms.cell(@stack.top().goal)
-    if cell is :unknown {
+    if cell is :unknown and @has_skipped_goal() {
+      _ = @stack.pop()
+      @skip()
+    } else if cell is :unknown {
       // The goal was computed, but its page was evicted while the job waited for another.
       @aim_at_goal()
     } else if @stack.depth == 1 {
@@ -183,6 +192,16 @@ fn Filler.run<E>(edit self, formula: pure fn(Int, edit Terms) -> Int fails Fault
       @hand_down(cell)
     }
   }
+}
+
+// Whether the top job's goal has been skipped. The term that's waiting for it has to be too.
+fn Filler.has_skipped_goal(self) -> Bool {
+  proved require @stack.depth > 0
+  claim if result { @stack.depth > 1 }
+
+  if @stack.depth == 1 or @stack.current_try is :eager { return false }
+  Job { goal, is_needed, .. } = @stack.top()
+  not is_needed and goal < @skips.first_untried(@stack.layout.page_of(goal))
 }
 
 // Moves the top job to its next unknown term, and returns whether it has one.
@@ -230,7 +249,7 @@ fn Filler.hand_down(edit self, cell: Cell) {
 
   // If jobs between the two were taken off, a failure is theirs too, but a value isn't.
   if done.goal != wait.term and cell is :value(_) {
-    @stack.retrace(wait.term, edit @terms.replay) catch problem { @start_again(problem) }
+    @stack.retrace(wait.term, edit @terms.replay) catch problem { @give_way(problem) }
   } else {
     @end_wait(wait, cell)
   }
@@ -268,6 +287,7 @@ fn Filler.settle(edit self, cell: Cell, work: Int) {
   }
 
   @terms.put(cursor, cell, work.saturating_add(1))
+  @skips.note_stored(@stack.layout.page_of(cursor))
   @aim(cursor + 1, end)
 }
 
@@ -278,6 +298,7 @@ fn Filler.skip(edit self) {
   claim @stack.depth > 0
 
   Job { cursor, end, .. } = @stack.top()
+  @skips.note_skip(cursor, is_stored: @pager().holds(@stack.layout.page_of(cursor)))
   @aim(cursor + 1, end)
 }
 
@@ -329,7 +350,7 @@ fn Filler.wait_for(edit self, term: Int) {
 
   // A job that's retraced relies on the terms that its page already has.
   if @stack.current_try is :strict { @terms.touch(@terms.page) }
-  @stack.push(wait, first, edit @terms.replay) catch problem { @start_again(problem) }
+  @stack.push(wait, first, edit @terms.replay) catch problem { @give_way(problem) }
 }
 
 // Says where to start filling the page of a term that the top job's next term has read. If there's
@@ -341,13 +362,20 @@ fn Filler.first_to_fill(self, term: Int) -> Int? {
   }
 
   layout = @stack.layout
-  (page, reader) = (layout.page_of(term), @stack.top().cursor)
+  (page, reader, is_needed) = (layout.page_of(term), @stack.top().cursor, @stack.is_next_needed())
   match @stack.current_try {
     :eager => layout.first_term(page)
+    :wary if not is_needed and term >= reader => none
+
+    // A page that has been dropped has lost its good terms too. A needed term can get those one by
+    // one, and doing so keeps a long circle from filling each page below it over and over.
+    :wary if not is_needed and @skips.was_stored(page) and not @pager().holds(page) =>
+      layout.first_term(page)
+    :wary => if @skips.first_untried(page) <= term { @skips.first_untried(page) } else { none }
 
     // A term is run again for each fault, so a fault on each of many reads takes quadratic time.
     // But so does filling a page again for each term of a chain that runs through it.
-    :strict if @stack.is_next_needed() and page != layout.page_of(reader) => layout.first_term(page)
+    :strict if is_needed and page != layout.page_of(reader) => layout.first_term(page)
     :strict => none
   }
 }

@@ -112,7 +112,7 @@ pub spec fn Pager.stored(self, term: Int) -> Cell {
   @stored_in(page, term - page * @layout.page_size)
 }
 
-pub spec fn Pager.holds(self, page: Int) -> Bool {
+pub fn Pager.holds(self, page: Int) -> Bool {
   @locations.get(page) is some(location)
     and (location.frame is not none or location.slot is not none)
 }

@@ -40,7 +40,10 @@ pub type OnFailure = mark | report
 pub type Try =
   // Every term gets whatever it reads.
   | eager
-  // A term that isn't known to be needed gets only what's in memory, and is otherwise skipped.
+  // A term that isn't known to be needed is skipped if it has to wait for a later term or one that
+  // was skipped, or if it runs out of room. So one bad term costs the others next to nothing.
+  | wary
+  // Such a term gets only what's in memory, so it can't evict a page that's needed.
   | strict
 
 // Listing a circle takes memory, so that's left until the work has stopped.
@@ -165,10 +168,15 @@ pub fn Stack.start_again(edit self, take problem: Problem) fails Problem {
   proved require @depth > 0
   claim @depth > 0
 
-  if @current_try is :strict { fail problem }
+  next: Try = match @current_try {
+    :eager => :wary
+    :wary => :strict
+    :strict => fail problem
+  }
+
   Job { goal, bookmark, on_failure, .. } = @jobs[0]
   @start(goal, goal, goal + 1, bookmark, on_failure)
-  @current_try = :strict
+  @current_try = next
 }
 
 // Has the top job fill the terms from `cursor` up to `end`, and forgets its attempts.
@@ -239,6 +247,7 @@ pub fn Stack.push(edit self, wait: Wait, first: Int?, edit replay: Replay) fails
   }
 
   claim @depth > 0 and replay.capacity() == @log_room
+  claim if fails { @has_next_term() }
 
   @jobs[@depth - 1].begin_wait(wait)
   @add_job(wait.term, first, edit replay)
@@ -252,6 +261,7 @@ pub fn Stack.retrace(edit self, goal: Int, edit replay: Replay) fails Problem {
   proved require @has_next_term() and @top().is_waiting() and @layout.has_term(goal)
   proved require replay.capacity() == @log_room
   claim @depth > 0 and replay.capacity() == @log_room
+  claim if fails { @has_next_term() }
 
   if @top().retraces >= @layout.page_size { fail Problem.too_deep }
   @jobs[@depth - 1].retraces += 1
@@ -268,6 +278,7 @@ fn Stack.add_job(edit self, goal: Int, first: Int?, edit replay: Replay) fails P
   }
 
   claim @depth > 0 and replay.capacity() == @log_room
+  claim if fails { @has_next_term() }
 
   limit = @top().limit_above()
   (cursor, end) = if first is some(term) and goal < limit {
