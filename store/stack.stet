@@ -6,6 +6,11 @@ import ./layout { Layout }
 import ./problem { Circle, Problem }
 import ./replay { Bookmark, Replay }
 
+// Reads beyond a waiting term are made one by one, until there have been this many.
+const most_lone_reads = 1024
+
+type LoneReads = u16 where it <= most_lone_reads
+
 // An attempt that stopped at a missing term, after this many reads and this much work.
 pub data Wait { term: Int, reads: Int, work: Int }
 
@@ -14,8 +19,10 @@ pub data Job {
   goal: Int,
   cursor: Int,
   end: Int,
-  // No job above this one fills ahead of need at or after this term.
+  // This job doesn't fill ahead of need at or after this term.
   limit: Int,
+  // How many reads of earlier terms in a row have led to the goal, as far as that matters.
+  earlier_reads: LoneReads = 0,
   // What the term at the cursor has read so far.
   bookmark: Bookmark,
   // The last attempt at that term, if it has had one.
@@ -84,7 +91,7 @@ pub spec fn Job.is_within(self, layout: Layout) -> Bool {
 
 pub spec fn Job.is_waiting(self) -> Bool { @wait is not none and @cursor < @end }
 
-// The limit of a job that this one waits for.
+// The usual limit of a job that this one waits for.
 fn Job.limit_above(self) -> Int { min(@limit, @cursor) }
 
 fn Job.waits_for_later_term(self) -> Bool { @wait is some(wait) and wait.term >= @cursor }
@@ -270,6 +277,9 @@ pub fn Stack.retrace(edit self, goal: Int, edit replay: Replay) fails Problem {
 
 // The job fills no further than comes before every waiting term. A later term is computed alone,
 // because its neighbors may need the terms that are waiting, or lead ever further ahead.
+//
+// But if that leads to a long chain of earlier terms, filling pages is far faster, so it starts
+// again. A chain that's to be reported stays as it is, since a circle is followed term by term.
 fn Stack.add_job(edit self, goal: Int, first: Int?, edit replay: Replay) fails Problem {
   proved require @has_next_term() and @top().is_waiting() and @layout.has_term(goal)
   proved require replay.capacity() == @log_room
@@ -280,7 +290,10 @@ fn Stack.add_job(edit self, goal: Int, first: Int?, edit replay: Replay) fails P
   claim @depth > 0 and replay.capacity() == @log_room
   claim if fails { @has_next_term() }
 
-  limit = @top().limit_above()
+  reader = @top().cursor
+  earlier_reads = if goal < reader { min(@top().earlier_reads + 1, most_lone_reads) } else { 0 }
+  is_long_chain = earlier_reads >= @long_chain() and @on_failure() is :mark
+  limit = if is_long_chain { reader } else { @top().limit_above() }
   (cursor, end) = if first is some(term) and goal < limit {
     (term, min(@layout.end_term(@layout.page_of(goal)), limit))
   } else {
@@ -291,9 +304,23 @@ fn Stack.add_job(edit self, goal: Int, first: Int?, edit replay: Replay) fails P
   if @depth == @jobs.size { @make_room(edit replay) }
   if on_failure is :report and chain.length <= @route.size { @route[chain.length - 1] = goal }
   bookmark = replay.bookmark(@depth)
-  @jobs[@depth] = Job { goal, cursor, end, limit, bookmark, chain, on_failure, is_needed }
+  @jobs[@depth] = Job {
+    goal,
+    cursor,
+    end,
+    limit,
+    earlier_reads,
+    bookmark,
+    chain,
+    on_failure,
+    is_needed,
+  }
+
   @depth += 1
 }
+
+// On a small stack, a chain has to count as long before it runs out of room.
+fn Stack.long_chain(self) -> Int { min(most_lone_reads, @jobs.size.ceil_div(2)) }
 
 // Makes room on a full stack. A first try just gives up, since it may be following terms that
 // nobody needs.

@@ -44,6 +44,16 @@ test "a term may read a later one" {
   expect sequence.get(27, collatz) == 111
 }
 
+// Term 0 reads term 92, which is the last that doesn't panic.
+test "the formula isn't run past the highest term that has been read" {
+  var sequence = Sequence(1000, Options { page_size: each(4, 64), spare_depth: each(0, 1000) })
+  expect sequence.get(0, (n, edit a) => match n {
+    0 => a.get(92)
+    2 => 1
+    else => fibonacci(n, edit a)
+  }) == 7_540_113_804_746_346_429
+}
+
 test "a chain of later terms that doesn't fit on the stack is reported" {
   var sequence = Sequence(100, Options { ..tiny, spare_depth: 5 })
   expect sequence.get(0, (n, edit a) => if n == 99 {
