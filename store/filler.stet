@@ -124,7 +124,11 @@ fn Filler.start_filling(edit self, term: Int, end: Int) {
 
   // A page that has been full is filled again in full, so that its checksum is compared.
   fill_end = if @pager().has_been_full(page) { page_end } else { min(end, page_end) }
-  @start(term, @pager().layout.first_term(page), fill_end, :mark)
+
+  // If terms of the page have been skipped lately, they'd only run out of room again.
+  first = @pager().layout.first_term(page)
+  has_skips = @pager().holds(page) and @skips.first_untried(page) > first
+  @start(term, if has_skips { term } else { first }, fill_end, :mark)
 }
 
 fn Filler.start_reporting(edit self, failure: Cell) {

@@ -182,7 +182,8 @@ pub fn Stack.start_again(edit self, take problem: Problem) fails Problem {
   }
 
   Job { goal, bookmark, on_failure, .. } = @jobs[0]
-  @start(goal, goal, goal + 1, bookmark, on_failure)
+  first = if on_failure is :report { goal } else { @layout.first_term(@layout.page_of(goal)) }
+  @start(goal, first, goal + 1, bookmark, on_failure)
   @current_try = next
 }
 

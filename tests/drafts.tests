@@ -61,6 +61,22 @@ test "a chain is read though every other term on its pages is too deep" {
   }
 }
 
+// Filling the stack in vain for each of these reads would take billions of steps.
+test "the terms beside a bad one don't each pay for it" {
+  var sequence = Sequence(million), run = [0; 20_000]
+  for n in 1..20_000 by 2 { expect sequence.get(n, interleaved) == n }
+
+  // Term 0 leads to a long circle, and the other terms of its page read nothing.
+  var other = Sequence(2 * million, Options { page_size: 1 << 15 })
+  other.copy_terms(1, edit run, (n, edit a) => if n == 0 or n >= million {
+    a.get(million + (n + 1) % million)
+  } else {
+    n
+  })
+
+  expect run[19_999] == 20_000
+}
+
 // Terms 0 and 1 read each other, but term 1 reads the end of a chain first.
 fn chain_then_circle(n: Int, edit a: Terms) -> Int {
   match n {
