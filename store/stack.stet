@@ -257,6 +257,12 @@ pub fn Stack.push(edit self, wait: Wait, first: Int?, edit replay: Replay) fails
   claim @depth > 0 and replay.capacity() == @log_room
   claim if fails { @has_next_term() }
 
+  // A term that reads later ones is run again for each of them, which takes quadratic time. That's
+  // only worth it if the term is needed.
+  if wait.reads >= most_lone_reads and wait.term >= @top().limit_above() and not @is_next_needed() {
+    fail Problem.too_many_reads(@top().cursor)
+  }
+
   @jobs[@depth - 1].begin_wait(wait)
   @add_job(wait.term, first, edit replay)
 }

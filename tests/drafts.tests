@@ -77,6 +77,20 @@ test "the terms beside a bad one don't each pay for it" {
   expect run[19_999] == 20_000
 }
 
+// Term 0 adds up the others, which are their own numbers.
+fn total_first(n: Int, edit a: Terms) -> Int {
+  if n > 0 { return n }
+  var sum = 0
+  for k in 1..million { sum += a.get(k) }
+  sum
+}
+
+// Term 0 faults on each of its reads, so finishing it would take hundreds of billions of steps.
+test "a read doesn't wait for a neighbor that reads all the later terms" {
+  var sequence = Sequence(million)
+  expect sequence.get(5, total_first) == 5
+}
+
 // Terms 0 and 1 read each other, but term 1 reads the end of a chain first.
 fn chain_then_circle(n: Int, edit a: Terms) -> Int {
   match n {
