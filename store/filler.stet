@@ -153,6 +153,7 @@ fn Filler.start(edit self, goal: Int, first: Int, end: Int, on_failure: OnFailur
 fn Filler.give_way(edit self, take problem: Problem) {
   proved require @stack.has_next_term()
   claim @stack.depth > 0
+  claim fails == (old @stack.current_try is :strict and (old @stack).is_next_needed())
 
   if @stack.current_try is not :eager and not @stack.is_next_needed() { return @skip() }
 

@@ -99,9 +99,8 @@ fn Job.waits_for_later_term(self) -> Bool { @wait is some(wait) and wait.term >=
 // Whether the goal is waiting for an earlier term of its own page. If so, the job can be taken off
 // the stack. Once that term is stored, the goal can be started again, and will get further.
 fn Job.can_be_retraced(self, layout: Layout) -> Bool {
-  @cursor == @goal
-    and @wait is some(wait)
-    and layout.first_term(layout.page_of(@goal)) <= wait.term < @goal
+  wait = @wait else return false
+  @cursor == @goal and wait.term < @goal and layout.page_of(wait.term) == layout.page_of(@goal)
 }
 
 // Whether an attempt got no further than the one before. That only happens if the log has
@@ -114,6 +113,13 @@ pub fn Job.is_set_back(self, wait: Wait) -> Bool {
 // if it's set back again without having got any further.
 fn Job.begin_wait(edit self, wait: Wait) fails Problem {
   claim if succeeds { @wait == wait } else { @wait == old @wait }
+
+  // A term is only refused if it has got no further than at an earlier setback.
+  claim if fails {
+    old @wait is some(last) and wait.reads <= last.reads <= old @peak
+  }
+
+  claim @peak == old @peak or old @wait is some(last) and @peak == last.reads
 
   if @wait is some(last) and @is_set_back(wait) {
     if last.reads <= @peak { fail Problem.too_many_reads(@cursor) }
@@ -173,7 +179,7 @@ pub fn Stack.start(
 // Starts the next try at the goal, after one has run out of room, or fails if that was the last.
 pub fn Stack.start_again(edit self, take problem: Problem) fails Problem {
   proved require @depth > 0
-  claim @depth > 0
+  claim @depth > 0 and fails == (old @current_try is :strict)
 
   next: Try = match @current_try {
     :eager => :wary
