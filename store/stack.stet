@@ -62,7 +62,8 @@ pub type Stack {
   pub readonly log_room: ProofOnly<Int>,
   jobs: List<Job>,
   pub readonly depth: Size = 0,
-  // None of the jobs below this one can be retraced, so there's no need to look at them again.
+  // The jobs below this one have been found not to be retraceable. That never covers the top job,
+  // which is the only one that changes.
   packed: Size = 0,
   // Whether jobs that can't be retraced have been forgotten, between the first two.
   has_gap: Bool = false,
@@ -350,10 +351,13 @@ fn Stack.make_room(edit self, edit replay: Replay) fails Problem {
   if @current_try is :eager { fail Problem.too_deep }
 
   // The job after a gap has to stay, since no job is waiting for it that could retrace it.
-  is_needed = @is_next_needed()
-  @take_off(max(@packed, if @has_gap { 2 } else { 1 }), 0, edit replay)
-  if @depth < @jobs.size { return }
-  if not is_needed { fail Problem.too_deep }
+  first = max(@packed, if @has_gap { 2 } else { 1 })
+  @packed = @depth - 1
+  for at in first..@depth {
+    if @jobs[at].can_be_retraced(@layout) { return @take_off(at, 1, edit replay) }
+  }
+
+  if not @is_next_needed() { fail Problem.too_deep }
 
   last = @jobs[..@depth].find_last_where(job => job.waits_for_later_term()) else 0
   @take_off(1, max(1, (last + 1) / 2), edit replay)
@@ -363,11 +367,9 @@ fn Stack.make_room(edit self, edit replay: Replay) fails Problem {
 // Takes off `count` jobs from `first` on, and any above them that can be retraced. The rest move
 // down, and so do their reads, or a long circle would fill the log.
 fn Stack.take_off(edit self, first: Size, count: Size, edit replay: Replay) {
-  proved require first > 0 and @depth > 0 and @top().is_waiting() and replay.capacity() == @log_room
-  claim @depth > 0 and @top().is_waiting() and replay.capacity() == @log_room
-  claim if first + count <= old @depth { @depth <= old @depth - count }
-
-  if first >= @depth { return }
+  proved require 0 < first < @depth and first + count <= @depth
+  proved require @top().is_waiting() and replay.capacity() == @log_room
+  claim 0 < @depth <= old @depth - count and @top().is_waiting() and replay.capacity() == @log_room
 
   logged = replay.size
   replay.forget_from(@jobs[first].bookmark.start)
@@ -386,7 +388,7 @@ fn Stack.take_off(edit self, first: Size, count: Size, edit replay: Replay) {
     to += 1
   }
 
-  (@depth, @packed) = (to, to)
+  (@depth, @packed) = (to, to - 1)
 }
 
 // Ends the top job, and returns what the one below it was waiting for.
