@@ -48,14 +48,21 @@ fn pages_fit_in_memory(needs: Map<Int, Need>, options: Options) -> Bool {
   Set.of(needs.keys().map(n => n / options.page_size)).size <= options.memory_pages
 }
 
-fn may_be_too_deep(answers: [Answer], options: Options, term: Int, needs: Map<Int, Need>) -> Bool {
+fn may_be_too_deep(
+  recipes: [Recipe],
+  answers: [Answer],
+  options: Options,
+  term: Int,
+  needs: Map<Int, Need>,
+) -> Bool {
   room = stack_size(answers, options)
   Need { entries, depth, .. } = needs[term]
   is_circle = answers[term] is :circle(_)
 
-  // A page that can't stay in memory may take an entry for each term, and it may take three laps to
-  // notice a circle.
-  if not pages_fit_in_memory(needs, options) {
+  // A term's other reads may evict its page, which can then take an entry for each term. And it may
+  // take three laps to notice a circle.
+  has_other_reads = needs.any((n, _) => recipes[n].read_count() > 1)
+  if has_other_reads and not pages_fit_in_memory(needs, options) {
     return depth * (if is_circle { 3 } else { 1 }) > room
   }
 
@@ -92,7 +99,7 @@ pub fn expect_allowed(
   var needs = Map<Int, Need>()
   _ = need_of(recipes, answers, options.page_size, term, edit needs)
   match (got, answers[term]) {
-    (:too_deep, _) => expect may_be_too_deep(answers, options, term, needs)
+    (:too_deep, _) => expect may_be_too_deep(recipes, answers, options, term, needs)
     (:too_many_reads(greedy), _) => expect may_read_too_much(recipes, options, greedy, needs)
 
     // A circle that doesn't fit on the stack has its length, but only its first terms.
