@@ -15,7 +15,17 @@ import ./skips { Skips }
 import ./stack { CircleOnStack, Job, OnFailure, Stack, Wait }
 import ./terms { Fault, Stop, Terms }
 
-pub type Filler { terms: Terms, stack: Stack, skips: Skips }
+// A few terms that run out of room are just skipped. But if it keeps happening, then filling ahead
+// is probably evicting the pages that it needs, which takes exponential time.
+const most_overruns = 16
+
+pub type Filler {
+  terms: Terms,
+  stack: Stack,
+  skips: Skips,
+  // How many terms this try has skipped for running out of room.
+  overruns: Size = 0,
+}
   claim @skips.layout == @stack.layout
   claim @stack.layout == @terms.pager.layout and @stack.log_room == @terms.replay.capacity()
   claim every method { @stack.layout == old @stack.layout }
@@ -155,11 +165,21 @@ fn Filler.give_way(edit self, take problem: Problem) {
   claim @stack.depth > 0
   claim fails == (old @stack.current_try is :strict and (old @stack).is_next_needed())
 
-  if @stack.current_try is not :eager and not @stack.is_next_needed() { return @skip() }
+  if not @stack.is_next_needed() {
+    match @stack.current_try {
+      :wary if @overruns < most_overruns => {
+        @overruns += 1
+        return @skip()
+      }
+      :strict => return @skip()
+      :eager | :wary => {}
+    }
+  }
 
   @terms.replay.forget_from(0)
   @stack.start_again(problem)
   @skips.clear()
+  @overruns = 0
 
   // The pages that the last try left behind mustn't crowd out those that are needed.
   @terms.end_reprieves()

@@ -86,6 +86,27 @@ test "a term that reads far too much is refused promptly" {
   expect sequence.get(199_999, long_sum) fails Problem.too_many_reads(199_999)
 }
 
+// The first 32 terms are a table. Each of the rest reads both its pages, and then the term before.
+fn table_in_two_pages(n: Int, edit a: Terms) -> Int {
+  if n < 32 { n } else { a.get(0) + a.get(16) + a.get(1) + a.get(n - 1) }
+}
+
+test "a chain's page stays in memory while its terms fetch others" {
+  var sequence = Sequence(96, Options { ..tiny, page_size: 16, spare_depth: 0 })
+  expect sequence.get(95, table_in_two_pages) == 31 + 17 * 64
+  expect sequence.stats().terms_computed < 100_000
+}
+
+// Each term from 32 on needs both frames for its first read, and then reads the term before.
+fn evicts_its_page(n: Int, edit a: Terms) -> Int {
+  if n < 16 { n } else if n <= 32 { a.get(n - 16) } else { a.get(16) + a.get(0) + a.get(n - 1) }
+}
+
+test "a chain whose page can't stay in memory is refused, and doesn't loop forever" {
+  var sequence = Sequence(48, Options { ..tiny, page_size: 16, spare_depth: 2 })
+  expect sequence.get(47, evicts_its_page) fails Problem.too_deep
+}
+
 // Returns the most terms that plain recursion has in hand at once, for a term that doesn't lead to
 // a circle. Returns none if it needs a term that makes more than eight reads.
 fn plain_depth(recipes: [Recipe], answers: [Answer], n: Int, edit known: Map<Int, Int>) -> Int? {
