@@ -160,3 +160,21 @@ test "a chain is read though it steps over a term that reads too much" {
     }
   }
 }
+
+// Term 0 wraps around, and the chain begins with a read of a later term.
+fn two_slips(n: Int, edit a: Terms) -> Int {
+  match n {
+    0 => a.get(255)
+    1 => a.get(2)
+    2 => 2
+    3 => a.get(1) + 1
+    else => a.get(n - 1) + 1
+  }
+}
+
+// That's four entries for the pages, and one for each read of a later term.
+test "a chain that can't be filled ahead needs no more room than one that can" {
+  var sequence =
+    Sequence(256, Options { page_size: 64, memory_pages: 2, disk_pages: 0, spare_depth: 2 })
+  expect sequence.get(0, two_slips) == 255
+}
