@@ -134,11 +134,16 @@ fn Filler.start_filling(edit self, term: Int, end: Int) {
 
   // A page that has been full is filled again in full, so that its checksum is compared.
   fill_end = if @pager().has_been_full(page) { page_end } else { min(end, page_end) }
+  first = if @has_skips(page) { term } else { @pager().layout.first_term(page) }
+  @start(term, first, fill_end, :mark)
+}
 
-  // If terms of the page have been skipped lately, they'd only run out of room again.
-  first = @pager().layout.first_term(page)
-  has_skips = @pager().holds(page) and @skips.first_untried(page) > first
-  @start(term, if has_skips { term } else { first }, fill_end, :mark)
+// Whether a page is stored without some terms that were skipped lately. A read of it leaves those
+// alone, since they'd probably run out of room again.
+fn Filler.has_skips(self, page: Int) -> Bool {
+  proved require @stack.layout.has_page(page)
+
+  @skips.first_untried(page) > @stack.layout.first_term(page) and @pager().holds(page)
 }
 
 fn Filler.start_reporting(edit self, failure: Cell) {
@@ -389,6 +394,7 @@ fn Filler.first_to_fill(self, term: Int) -> Int? {
   layout = @stack.layout
   (page, reader, is_needed) = (layout.page_of(term), @stack.top().cursor, @stack.is_next_needed())
   match @stack.current_try {
+    :eager if is_needed and page == layout.page_of(reader) and @has_skips(page) => none
     :eager => layout.first_term(page)
     :wary if not is_needed and term >= reader => none
 

@@ -64,7 +64,7 @@ test "a chain is read though every other term on its pages is too deep" {
 // Filling the stack in vain for each of these reads would take billions of steps.
 test "the terms beside a bad one don't each pay for it" {
   var sequence = Sequence(million), run = [0; 20_000]
-  for n in 1..20_000 by 2 { expect sequence.get(n, interleaved) == n }
+  for n in 1..20_000 by each(2, 4) { expect sequence.get(n, interleaved) == n }
 
   // Term 0 leads to a long circle, and the other terms of its page read nothing.
   var other = Sequence(2 * million, Options { page_size: 1 << 15 })
