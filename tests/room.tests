@@ -144,6 +144,7 @@ fn expect_room_for_small_terms(recipes: [Recipe], edit rng: random.Rng) {
   for _ in 0..20 {
     term = rng.below(recipes.size)
     got = stored_answer(edit sequence, recipes, term)
+    expect_allowed(got, recipes, answers, options, term)
     if answers[term] is :circle(_) { continue }
     if plain_depth(recipes, answers, term, edit depths) is some(depth) and depth <= stack_size {
       expect got == answers[term]
