@@ -44,7 +44,7 @@ pub data PageReport {
 }
 
 // Allocates all the memory that the sequence will ever use. Apart from the pages in memory and on
-// the disk, that's about 320 bytes for each page of the sequence, so small pages cost a lot.
+// the disk, that's about 340 bytes for each page of the sequence, so small pages cost a lot.
 pub fn Sequence.new(length: Size, options: Options = Options {}) -> Sequence {
   require length.ceil_div(options.page_size) <= 1 << 32  // A page's number is kept in 32 bits.
   claim result.length == length and result.filler.pager().layout.page_size == options.page_size
@@ -54,7 +54,8 @@ pub fn Sequence.new(length: Size, options: Options = Options {}) -> Sequence {
 }
 
 // Returns a term. `formula(n, terms)` computes term n, and reads others by `terms.get`. Pass the
-// same formula with every read of one sequence. It may be run many times, and for any earlier term.
+// same formula with every read of one sequence. It may be run many times, and for any term up to
+// the highest that has been asked for or read.
 pub fn Sequence.get<E>(
   edit self,
   term: Int,

@@ -14,6 +14,7 @@ fn triangular(n: Int, edit a: Terms) -> Int {
   a.get(n - 1) + n
 }
 
+// That leaves out 20 bytes a page, which are only touched to skip a term or to list a circle.
 fn promised_bytes() -> Int {
   (9 * options.page_size + 64) * (options.memory_pages + options.disk_pages)
     + 320 * length.ceil_div(options.page_size)

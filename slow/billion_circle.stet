@@ -1,4 +1,4 @@
-// Finds a circle that runs through a billion terms. It takes about two minutes.
+// Finds a circle that runs through a billion terms. It takes a few minutes.
 
 import pages { Problem, Sequence }
 

@@ -16,8 +16,8 @@ pub data Options {
   // nanoseconds, so the default is like an SSD.
   reload_cost: Size = 50_000,
   // The stack has an entry for each page, which is enough for a chain that runs through all of
-  // them, and this many more. A term that comes after a waiting one takes an entry of its own, and
-  // a page may take more if it's evicted while it's being filled.
+  // them, and this many more. A read of a later term takes an entry of its own, and a page may take
+  // more if it's evicted while it's being filled.
   spare_depth: Size = 65_536,
   // Each waiting term remembers its first eight reads, and they share room for this many more. A
   // term needs room for all of its reads if fetching some of their pages always evicts others.

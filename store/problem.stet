@@ -7,10 +7,10 @@ pub type Problem =
   | bad_reference(Reference)
   // The term depends on terms that depend on each other.
   | circular(Circle)
-  // The terms that were waiting for each other didn't fit on the stack.
+  // The terms that the read needs didn't fit on the stack.
   | too_deep
-  // This term reads more values than can be remembered, and fetching its pages keeps evicting
-  // others that it reads.
+  // The read needs this term, which reads more values than can be remembered, and fetching its
+  // pages keeps evicting others that it reads.
   | too_many_reads(Int)
   // Terms came out differently when they were computed again, so the formula must have changed.
   // Every later read fails in the same way.
@@ -19,8 +19,8 @@ pub type Problem =
 pub data Reference { term: Int, reads: Int }
 
 // A circle of `length` terms, in which each reads the next and the last reads the first. `terms`
-// starts with the lowest. It has all of them if they fit on the stack with what they read, and
-// otherwise the first ones.
+// starts with the lowest. It has all of them if the stack has that many entries, and otherwise the
+// first ones.
 pub data Circle { terms: List<Int>, length: Int }
 
 const most_terms_shown = 12
