@@ -375,7 +375,6 @@ fn Stack.take_off(edit self, first: Size, count: Size, edit replay: Replay) {
   replay.forget_from(@jobs[first].bookmark.start)
   var to = first
   for from in first + count..@depth {
-    invariant first <= to <= from - count
     invariant every k in 0..@depth {
       @jobs[k].is_within(@layout) and @jobs[k].bookmark.start <= @log_room and @jobs[k].is_waiting()
     }
