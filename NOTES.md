@@ -1,14 +1,11 @@
 # Notes
 
 ## Open questions
-- **May a chain take more than an entry for each page, if one of its pages can't stay in memory?**
-  Here it may. If a page's terms read each other, and their other reads keep evicting that page, it
-  can take an entry for each term, and so be `too_deep` on a small stack. No fixed memory can follow
-  every such formula, so rule 4 wins. With the default options, the stack has room for 16 such pages.
-- **May a read that doesn't fit succeed anyway?** Here it may, if enough of what it needs is stored,
-  or was filled along with another term. So a term that it doesn't need can decide whether it gets
-  its value or a refusal that it was due, though never anything else. The alternative is to refuse it
-  every time, which means following each read term by term.
+- **While a read is paused on its last try, may other reads leave a disk page on the disk?** Here they
+  do. Bringing it into memory could evict a page that the paused read needs, and get it a refusal that
+  it wasn't due, against rule 10. So until that read ends or is replaced, each read of such a page
+  pays `reload_cost` again. Only a read that has run out of room twice gets to its last try. The
+  alternative is to excuse its setbacks, and then a read that doesn't fit might never end.
 
 ## Rules that must always hold
 1. A term has the same value whether it was kept, reloaded or recomputed.
@@ -21,9 +18,15 @@
    `too_many_reads` never names another term. That goes for `copy_terms` too.
 8. A chain of earlier terms needs an entry on the stack for each page that it runs through, however
    it's reached. A circle is reported whatever such chain one of its terms reads first.
+9. Once its budget is spent, a read begins no further attempt.
+10. However a read is cut up by pauses, and whatever I read in between, it ends with the answer that it
+    would have had with no budget. The only difference may be a refusal that these rules allow.
+11. Pausing adds nothing to a page's recorded work.
+12. A formula's read only misses a term that's on the disk during a read's last try. If it gets a
+    value, it records the page that it came from, on any try.
 
 Rules 1 and 3 give way only to a refusal that rule 7 allows, when what a read needs doesn't fit.
-No read gives a wrong value. Rule 8 gives way to rule 4, as the first open question says.
+No read gives a wrong value. Rule 8 gives way to rule 4, for a page that can't stay in memory.
 
 ## Other rules
 - Terms are 64-bit integers. A sequence has at most 2^32 pages.
@@ -52,5 +55,26 @@ No read gives a wrong value. Rule 8 gives way to rule 4, as the first open quest
   happen if all the pages that the read needs fit in memory.
 - `too_deep` and `too_many_reads` are about the store's room and not about a term. The sequence stays
   usable, and the same read may succeed later.
+- A page whose terms read each other, and whose other reads keep evicting it, may take an entry on the
+  stack for each term, and so be `too_deep` on a small stack.
+- A read that doesn't fit may succeed anyway, if enough of what it needs is stored, or was filled along
+  with another term. So a term that it doesn't need can decide whether it gets its value or a refusal
+  that it was due, though never anything else.
 - A read that runs out of room gets up to two more tries, which do less for the terms that it may not
   need, and it pays for each. They leave such terms unknown, so their pages aren't full.
+
+## Budgets
+- A read spends a unit for each attempt, a unit for each value that the attempt reads, the work that the
+  formula adds, and `reload_cost` for each reload. That includes abandoned attempts, replayed reads,
+  terms that are recomputed or aren't needed, and the attempts that find out why a term fails.
+- A value that's in memory or on the disk is given whatever the budget. So a read whose term has been
+  computed doesn't pause, even if it was going to fill the rest of that page and compare its checksum.
+- A term's failure isn't stored as a value is, so reporting it takes a budget of 1 or more.
+- A call carries on the paused read if it asks for just the terms that are left. Any other call is a new
+  read, even one for the whole run again.
+- A sequence has one paused read at most. Another read replaces it by making an attempt. One that pauses
+  before that is only remembered if no read is waiting.
+- A term counts as recomputed if its page had been full before that term was computed. A term that's
+  found to fail counts as computed.
+- A budget, and a page's own work, count as 2^62 at most. Counts of what has been spent are exact up to
+  there, and never overflow.
