@@ -28,6 +28,8 @@ pub type Filler {
 }
   claim @skips.layout == @stack.layout
   claim @stack.layout == @terms.pager.layout and @stack.log_room == @terms.replay.capacity()
+  // A formula's reads only peek, and so miss what's on the disk, during a read's last try.
+  claim if @terms.is_peeking { @stack.current_try is :strict }
   claim every method { @stack.layout == old @stack.layout }
   claim every method except [copy_terms, get, start, start_filling, start_reporting] {
     @stack.goal() == (old @stack).goal()
@@ -159,6 +161,7 @@ fn Filler.start(edit self, goal: Int, first: Int, end: Int, on_failure: OnFailur
   proved require @stack.layout.is_on_page(@stack.layout.page_of(goal), first, end)
   claim @stack.depth == 1 and @stack.goal() == goal
 
+  @terms.set_peeking(false)
   @terms.replay.forget_from(0)
   @stack.start(goal, first, end, @terms.replay.bookmark(0), on_failure)
 }
@@ -340,12 +343,21 @@ fn Filler.work_on_top_job<E>(edit self, formula: pure fn(Int, edit Terms) -> Int
   claim @stack.depth > 0
   claim if fails CircleOnStack(_) { @can_list_circle() }
 
+  // These are the only functions that run the formula.
+  claim before attempt(terms) {
+    if terms.is_peeking { old @stack.current_try is :strict }
+  }
+
+  claim before fill(terms) {
+    if terms.is_peeking { old @stack.current_try is :strict }
+  }
+
   term = @begin_attempt()
   match attempt(edit @terms, term, @stack.on_failure(), formula) {
     :known(cell) => {
       @settle(cell, @terms.work)
       Job { cursor, end, .. } = @stack.top()
-      @terms.is_peeking = @stack.current_try is :strict
+      @terms.set_peeking(@stack.current_try is :strict)
       if cursor < end { @aim(fill(edit @terms, cursor, end, formula), end) }
     }
     :missing(other) => @wait_for(other)
@@ -359,7 +371,7 @@ fn Filler.begin_attempt(edit self) -> Int {
 
   Job { cursor, bookmark, .. } = @stack.top()
   @terms.begin(@pager().layout.page_of(cursor), bookmark)
-  @terms.is_peeking = @stack.current_try is :strict and not @stack.is_next_needed()
+  @terms.set_peeking(@stack.current_try is :strict and not @stack.is_next_needed())
   cursor
 }
 
@@ -419,7 +431,7 @@ fn attempt<E>(
   formula: pure fn(Int, edit Terms) -> Int fails Fault | E,
 ) -> Outcome fails Problem | E {
   proved require terms.pager.layout.has_term(term)
-  claim terms.shape() == (old terms).shape()
+  claim terms.shape() == (old terms).shape() and terms.is_peeking == old terms.is_peeking
   claim if succeeds { result.is_within(terms.pager.layout) }
 
   shape = terms.shape()
@@ -464,6 +476,7 @@ fn fill<E>(
 ) -> Int {
   proved require can_fill(terms.pager, first, end)
   claim terms.shape() == (old terms).shape() and first <= result <= end
+  claim terms.is_peeking == old terms.is_peeking
 
   shape = terms.shape()
   terms.begin_run(first, end)

@@ -45,7 +45,7 @@ pub unique type Terms {
   internal readonly page: Size = 0,
   internal work: Int = 0,
   // Whether reads only see what's in memory, and have no say in which page is evicted.
-  internal is_peeking: Bool = false,
+  internal readonly is_peeking: Bool = false,
   // It's kept here and not in the Fault, so that a formula can't hide it by catching that.
   internal readonly stop: Stop? = none,
 }
@@ -72,6 +72,8 @@ pub unique type Terms {
   }
   claim every term in @run.first..@run.end { @pager.stored(term) is :value(_) }
   claim every method { @pager.layout == old @pager.layout }
+  // So nothing that a formula calls can make its reads peek.
+  claim every method except [set_peeking] { @is_peeking == old @is_peeking }
 
 // The sizes that a Terms was made with.
 internal data Shape { layout: Layout, log_room: Size }
@@ -122,16 +124,16 @@ spec fn Terms.has_answered(self, before: Terms, term: Int, answer: Int?) -> Bool
 }
 
 // The answer is the value that was stored for the term, if there was one, and a term that's known
-// is recorded as a dependency. No stored term has changed. A read that peeks misses what's only on
-// the disk.
+// is recorded as a dependency. No stored term has changed. A read that peeks may miss what's only
+// on the disk, but it records the page of any value that it does get.
 spec fn Terms.has_looked_up(self, before: Terms, term: Int, answer: Int?) -> Bool {
   (layout, cell) = (before.pager.layout, before.pager.stored(term))
   is_hidden = before.is_peeking and before.pager.frame_of(layout.page_of(term)) is none
+  is_noted = @pager.ledger.has_noted(before.page, layout.page_of(term))
   @pager.keeps_cells_of(before.pager)
-    and (if answer is some(value) { cell == :value(value) } else { @stop is not none })
+    and (if answer is some(value) { cell == :value(value) and is_noted } else { @stop is not none })
     and if layout.has_term(term) and cell is not :unknown and not is_hidden {
-      (answer is not none) == (cell is :value(_))
-        and @pager.ledger.has_noted(before.page, layout.page_of(term))
+      (answer is not none) == (cell is :value(_)) and is_noted
     }
 }
 
@@ -268,6 +270,7 @@ internal fn Terms.touch(edit self, page: Int) {
   _ = @pager.touch(page)
 }
 
+internal fn Terms.set_peeking(edit self, is_peeking: Bool) { @is_peeking = is_peeking }
 internal fn Terms.end_reprieves(edit self) { @pager.end_reprieves() }
 internal fn Terms.spoil(edit self) { @pager.spoil() }
 
