@@ -437,11 +437,16 @@ fn attempt<E>(
   shape = terms.shape()
   answer = (some(formula(term, edit terms)) catch Fault(_) { none }) catch failure {
     if terms.shape() != shape { terms_were_replaced() }
-    if terms.stop is none and on_failure is :report { fail failure }
+    if terms.stop is none and on_failure is :report {
+      terms.end_attempt()
+      fail failure
+    }
+
     none
   }
 
   if terms.shape() != shape { terms_were_replaced() }
+  terms.end_attempt()
 
   // Whatever the formula did after a read had stopped it doesn't count.
   if terms.stop is none and answer is some(value) { return :known(:value(value)) }
@@ -494,7 +499,7 @@ fn fill<E>(
       } else if outcome_without_value(term, terms.take_stop()) is :known(failure) {
         terms.put_next(failure)
       } else {
-        terms.work = work_before  // An attempt that's abandoned isn't part of what the page costs.
+        terms.abandon_next(work_before)
         break
       }
     } else {

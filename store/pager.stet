@@ -19,6 +19,9 @@ pub data Stats {
   // Evicted pages that were written to the disk. One that's there already isn't counted.
   saves: Int = 0,
   reloads: Int = 0,
+  // What all reads have spent: a unit for each attempt at a term and for each value that it read,
+  // the work that the formula added, and the reload cost of each page that was reloaded.
+  work_spent: Int = 0,
 }
 
 pub data Location {
@@ -287,6 +290,10 @@ pub fn Pager.note_filled(edit self, first: Int, end: Int, work: Int, computed: I
   }
 }
 
+pub fn Pager.spend(edit self, work: Int) {
+  @stats.work_spent = @stats.work_spent.saturating_add(work)
+}
+
 // Notes that a term of `page` has read a term of `other`.
 pub fn Pager.note_read(edit self, page: Int, other: Int) {
   require @layout.has_page(page), @layout.has_page(other)
@@ -367,6 +374,7 @@ fn Pager.reload(edit self, page: Int, slot: Int) -> Int {
   @disk.load(slot, edit @memory, frame)
   @occupy(frame, page)
   tally.add(edit @stats.reloads, 1)
+  @spend(@reload_cost)
   frame
 }
 

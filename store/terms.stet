@@ -43,7 +43,7 @@ pub unique type Terms {
   internal readonly logged_reads: Int = 0,
   // The page whose terms are being attempted, and the work of this run of attempts.
   internal readonly page: Size = 0,
-  internal work: Int = 0,
+  internal readonly work: Int = 0,
   // Whether reads only see what's in memory, and have no say in which page is evicted.
   internal readonly is_peeking: Bool = false,
   // It's kept here and not in the Fault, so that a formula can't hide it by catching that.
@@ -138,7 +138,7 @@ spec fn Terms.has_looked_up(self, before: Terms, term: Int, answer: Int?) -> Boo
 }
 
 // Tells the store about work that it can't see, such as the steps of a primality test. The unit is
-// the work of one read. It only affects which pages are saved.
+// the work of one read. It counts as spent, and affects which pages are saved.
 pub inline fn Terms.add_work(edit self, amount: Size) {
   @work = min(@work.saturating_add(amount), most_work)
 }
@@ -287,6 +287,9 @@ internal fn Terms.begin(edit self, page: Int, log: Bookmark?) {
   @stop = none
 }
 
+// Pays for a single attempt, however it ended.
+internal fn Terms.end_attempt(edit self) { @pager.spend(@work.saturating_add(1)) }
+
 // Prepares to fill the terms from `first` up to `limit` in place, on a page that's in memory.
 internal fn Terms.begin_run(edit self, first: Int, limit: Int) {
   proved require @pager.layout.is_run(first, limit)
@@ -328,11 +331,19 @@ internal inline fn Terms.put_next(edit self, cell: Cell) {
 
 internal inline fn Terms.take_stop(edit self) -> Stop? { @stop.take() }
 
+// Pays for an attempt of the run that found a term missing. That isn't part of what the page costs.
+internal fn Terms.abandon_next(edit self, work_before: Int) {
+  @pager.spend(@work.saturating_sub(work_before).saturating_add(1))
+  @work = work_before
+}
+
 // Ends a run that began at `first`, and computed this many terms.
 internal fn Terms.end_run(edit self, first: Int, computed: Int) {
   proved require first <= @run.end and @pager.layout.is_run(first, @run.limit)
 
   end = @run.end
   @end_views()
-  @pager.note_filled(first, end, @work.saturating_add(computed), computed)
+  work = @work.saturating_add(computed)
+  @pager.note_filled(first, end, work, computed)
+  @pager.spend(work)
 }

@@ -39,6 +39,7 @@ test "no amount of work overflows the counts" {
   var sequence = Sequence(100, tiny)
   expect sequence.get(99, endless_labor) == 4950
   expect sequence.page_holding(99)?.rebuild_cost == Int.max_value()
+  expect sequence.stats().work_spent == Int.max_value()
 }
 
 // Term 0 reads outside the sequence, and term 4 does its work before it finds that out.
