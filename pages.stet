@@ -5,21 +5,25 @@ pub module
 
 must only panic explicitly
 
-import ./store/filler { Filler }
+import ./store/filler as filling { Filler }
 import ./store/layout { Layout }
 import ./store/ledger
+import ./store/meter
 import ./store/options as sizes
 import ./store/pager
 import ./store/problem
 import ./store/stack { CircleOnStack }
 import ./store/terms
 
+pub type Budget = meter.Budget
 pub type Circle = problem.Circle
+pub type Effort = meter.Effort
 pub type Fault = terms.Fault
 pub type FrameCount = sizes.FrameCount
 pub type Options = sizes.Options
 pub type PageSize = sizes.PageSize
 pub type Problem = problem.Problem
+pub type Reading = filling.Reading
 pub type Reference = problem.Reference
 pub type Span = ledger.Span
 pub type Stats = pager.Stats
@@ -76,7 +80,40 @@ pub fn Sequence.get<E>(
   }
 
   if not 0 <= term < @length { fail Problem.no_such_term(term) }
-  @filler.get(term, term + 1, formula) catch CircleOnStack(_) {
+  reading = @filler.get(term, none, formula) catch CircleOnStack(_) {
+    fail Problem.circular(@filler.circle())
+  }
+
+  reading.without_pause()
+}
+
+// Like `get`, but once this call has spent its budget, it pauses instead of beginning another
+// attempt. To carry on, ask for the same term again, with a new budget or by `get`.
+pub fn Sequence.get_with_budget<E>(
+  edit self,
+  term: Int,
+  budget: Budget,
+  formula: pure fn(Int, edit Terms) -> Int fails Fault | E,
+) -> Reading fails Problem | E {
+  spec before = (old @filler).pager()
+
+  claim if succeeds {
+    0 <= term < @length and match result {
+      :value(value) => @filler.pager().stored(term) == :value(value)
+      :paused(_) => @filler.pager().meter.spent >= min(budget, meter.most_work)
+    }
+  }
+
+  claim if 0 <= term < @length and before.stored(term) is :value(value) and not before.is_spoiled {
+    succeeds and result == :value(value)
+  }
+
+  claim if 0 <= term < @length and before.is_spoiled {
+    fails Problem.formula_changed and identical(@filler.pager(), before)
+  }
+
+  if not 0 <= term < @length { fail Problem.no_such_term(term) }
+  @filler.get(term, budget, formula) catch CircleOnStack(_) {
     fail Problem.circular(@filler.circle())
   }
 }

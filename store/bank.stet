@@ -83,6 +83,13 @@ pub inline fn Bank.cell(self, at: Int) -> Cell {
   }
 }
 
+pub fn Bank.cell_of(self, sheet: Int, offset: Int) -> Cell {
+  require 0 <= sheet < @sheet_count(), 0 <= offset < @page_size
+  claim result == @cell_in(sheet, offset)
+
+  @cell(@start(sheet) + offset)
+}
+
 pub inline fn Bank.is_unknown(self, at: Int) -> Bool {
   require 0 <= at < @cell_count()
 

@@ -3,11 +3,14 @@
 // A formula can't be paused. So when it reads a missing term, its attempt is abandoned, a job for
 // that term goes on the stack, and the attempt is made again when that job is done.
 //
+// A read can be paused between attempts, though, since all that it has to do is on the stack.
+//
 // An importer's release checks the guards of each function that takes a formula again, and without
 // the help of claims. So any step whose guard needs a claim goes in a function that takes none.
 
 import ./bank { Cell }
 import ./layout { Layout }
+import ./meter { Budget, Effort }
 import ./options { Options }
 import ./pager { Pager }
 import ./problem { Circle, Problem, Reference }
@@ -19,19 +22,28 @@ import ./terms { Fault, Stop, Terms }
 // is probably evicting the pages that it needs, which takes exponential time.
 const most_overruns = 16
 
+// How a call with a budget ended, if it didn't fail.
+pub type Reading = value(Int) | paused(Effort)
+
+// A read that's waiting to be asked for the terms from `first` up to `end`.
+data PausedRead { first: Int, end: Int, effort: Effort, has_jobs: Bool }
+
 pub type Filler {
   terms: Terms,
   stack: Stack,
   skips: Skips,
   // How many terms this try has skipped for running out of room.
   overruns: Size = 0,
+  // Whether the read in hand has unfinished jobs on the stack.
+  has_jobs: Bool = false,
+  paused: PausedRead? = none,
 }
   claim @skips.layout == @stack.layout
   claim @stack.layout == @terms.pager.layout and @stack.log_room == @terms.replay.capacity()
   // A formula's reads only peek, and so miss what's on the disk, during a read's last try.
   claim if @terms.is_peeking { @stack.current_try is :strict }
   claim every method { @stack.layout == old @stack.layout }
-  claim every method except [copy_terms, get, start, start_filling, start_reporting] {
+  claim every method except [copy_terms, get, fetch, start, start_filling, start_reporting] {
     @stack.goal() == (old @stack).goal()
   }
 
@@ -45,6 +57,13 @@ spec fn Outcome.is_within(self, layout: Layout) -> Bool {
     :known(:unknown) => false
     :known(:value(_)) => true
   }
+}
+
+pub fn Reading.without_pause(self) -> Int {
+  proved require self is :value(_)
+
+  :value(value) = self else never
+  value
 }
 
 pub fn Filler.new(layout: Layout, options: Options) -> Filler {
@@ -75,34 +94,36 @@ pub fn Filler.copy_terms<E>(
   proved require first + out.size <= @pager().layout.length
   claim if fails CircleOnStack(_) { @can_list_circle() }
 
+  end = first + out.size
+  @begin_call(first, end)
   var done = 0
   while done < out.size {
-    out[done] = @get(first + done, first + out.size, formula)
+    out[done] = @fetch(first + done, end, none, formula) else return
     done += 1
     if done < out.size { done += @terms.copy_values(first + done, edit out[done..]) }
   }
 }
 
-// Returns a term of the sequence, or fails with the reason that it has no value.
-//
-// If the term is missing, its page is filled, but not with terms from `end` on that have never been
-// computed.
+// Reads a term of the sequence, or fails with the reason that it has no value.
 pub fn Filler.get<E>(
   edit self,
   term: Int,
-  end: Int,
+  budget: Budget?,
   formula: pure fn(Int, edit Terms) -> Int fails Fault | E,
-) -> Int fails Problem | CircleOnStack | E {
-  proved require @pager().layout.has_term(term) and term < end
+) -> Reading fails Problem | CircleOnStack | E {
+  proved require @pager().layout.has_term(term)
   claim never allocates
   claim if fails CircleOnStack(_) { @can_list_circle() }
   claim if succeeds {
-    @pager().stored(term) == :value(result) and not @pager().is_spoiled
+    match result {
+      :value(value) => @pager().stored(term) == :value(value)
+      :paused(_) => @pager().meter.has_spent(budget)
+    }
   }
 
   // A term that's stored is given as it is, whatever the formula would say now.
   claim if (old self).pager().stored(term) is :value(value) and not (old self).pager().is_spoiled {
-    succeeds and result == value
+    succeeds and result == :value(value)
   }
 
   claim if (old self).pager().is_spoiled {
@@ -111,20 +132,97 @@ pub fn Filler.get<E>(
 
   if @pager().is_spoiled { fail Problem.formula_changed }
 
-  var cell = @terms.cell(term)
-  if cell is :unknown {
-    @start_filling(term, end)
-    cell = @run(formula)
+  @begin_call(term, term + 1)
+  value = @fetch(term, term + 1, budget, formula) else return :paused(@pause(term, term + 1))
+  :value(value)
+}
+
+// Carries on the paused read if it's waiting for just these terms, or else begins a new one.
+fn Filler.begin_call(edit self, first: Int, end: Int) {
+  if @paused is some(waiting) and waiting.first == first and waiting.end == end {
+    @terms.start_meter(waiting.effort)
+    (@has_jobs, @paused) = (waiting.has_jobs, none)
+  } else {
+    @terms.start_meter(Effort {})
+    @has_jobs = false
+  }
+}
+
+// Ends a call that has these terms left to read. If another read is still waiting, then this one
+// has made no attempt, and isn't remembered.
+fn Filler.pause(edit self, first: Int, end: Int) -> Effort {
+  effort = @pager().meter.effort
+  if @paused is none {
+    @paused = PausedRead { first, end, effort, has_jobs: @has_jobs }
+  }
+
+  effort
+}
+
+// Returns a term's value, or none if the budget is spent first.
+//
+// If the term is missing, its page is filled, but not with terms from `end` on that have never been
+// computed.
+fn Filler.fetch<E>(
+  edit self,
+  term: Int,
+  end: Int,
+  budget: Budget?,
+  formula: pure fn(Int, edit Terms) -> Int fails Fault | E,
+) -> Int? fails Problem | CircleOnStack | E {
+  proved require @pager().layout.has_term(term) and term < end
+  claim if fails CircleOnStack(_) { @can_list_circle() }
+  claim if succeeds {
+    if result is some(value) {
+      @pager().stored(term) == :value(value) and not @pager().is_spoiled
+    } else {
+      @pager().meter.has_spent(budget)
+    }
+  }
+
+  claim if (old self).pager().stored(term) is :value(value) and not (old self).pager().is_spoiled {
+    succeeds and result == value
   }
 
   if @pager().is_spoiled { fail Problem.formula_changed }
-  if cell is :value(value) { return value }
 
-  // A cell has no room for the failure itself, so the culprit is made to fail again.
-  @start_reporting(cell)
-  _ = @run(formula)
+  if not @has_jobs_for(term) {
+    stored = @terms.cell(term)
+    if stored is :value(value) { return value }
+    if @pager().meter.has_spent(budget) { return none }
+    if stored is :unknown { @start_filling(term, end) } else { @start_reporting(stored) }
+  }
+
+  if not @stack.is_reporting() {
+    cell = @run(budget, formula) else @stored_value(term)
+    if @pager().is_spoiled { fail Problem.formula_changed }
+    match cell {
+      :value(value) => return value
+      :unknown => return none
+
+      // A cell has no room for the failure itself, so the culprit is made to fail again.
+      :failed(_) => @start_reporting(cell)
+    }
+  }
+
+  _ = try @run(budget, formula)
   @terms.spoil()
   fail Problem.formula_changed
+}
+
+// Whether this read paused in the work for a term that still has no value. It goes straight back to
+// that, since reloading the term's page first could use up each budget.
+fn Filler.has_jobs_for(self, term: Int) -> Bool {
+  proved require @pager().layout.has_term(term)
+
+  @has_jobs and @pager().peek(term) is not :value(_) and @stack.is_working_for(term)
+}
+
+// A term may get its value before its job is done, and then the read needn't pause.
+fn Filler.stored_value(edit self, term: Int) -> Cell {
+  proved require @pager().layout.has_term(term)
+
+  if @pager().peek(term) is :value(_) { @terms.cell(term) } else { :unknown }
 }
 
 fn Filler.start_filling(edit self, term: Int, end: Int) {
@@ -156,11 +254,13 @@ fn Filler.start_reporting(edit self, failure: Cell) {
   @start(culprit, culprit, culprit + 1, :report)
 }
 
+// An attempt always follows, so this replaces any read that's paused.
 fn Filler.start(edit self, goal: Int, first: Int, end: Int, on_failure: OnFailure) {
   proved require @stack.layout.has_term(goal)
   proved require @stack.layout.is_on_page(@stack.layout.page_of(goal), first, end)
   claim @stack.depth == 1 and @stack.goal() == goal
 
+  (@has_jobs, @paused) = (true, none)
   @terms.set_peeking(false)
   @terms.replay.forget_from(0)
   @stack.start(goal, first, end, @terms.replay.bookmark(0), on_failure)
@@ -193,13 +293,21 @@ fn Filler.give_way(edit self, take problem: Problem) {
   @terms.end_reprieves()
 }
 
-// Works until the stack's only job is done, and returns the cell of its goal.
-fn Filler.run<E>(edit self, formula: pure fn(Int, edit Terms) -> Int fails Fault | E) -> Cell
-    fails Problem | CircleOnStack | E {
+// Works until the stack's only job is done, and returns the cell of its goal. Returns none if the
+// budget is spent first, and can then be called again.
+fn Filler.run<E>(
+  edit self,
+  budget: Budget?,
+  formula: pure fn(Int, edit Terms) -> Int fails Fault | E,
+) -> Cell? fails Problem | CircleOnStack | E {
   proved require @stack.depth > 0
   claim if fails CircleOnStack(_) { @can_list_circle() }
   claim if succeeds {
-    result is not :unknown and @stack.goal() is some(goal) and result == @pager().stored(goal)
+    if result is some(cell) {
+      cell is not :unknown and @stack.goal() is some(goal) and cell == @pager().stored(goal)
+    } else {
+      @pager().meter.has_spent(budget)
+    }
   }
 
   loop {
@@ -208,7 +316,8 @@ fn Filler.run<E>(edit self, formula: pure fn(Int, edit Terms) -> Int fails Fault
     invariant @stack.goal() == (old @stack).goal()
 
     if @skip_known_terms() {
-      @work_on_top_job(formula)
+      if @pager().meter.has_spent(budget) { return none }
+      @work_on_top_job(budget, formula)
       continue
     }
 
@@ -220,6 +329,7 @@ fn Filler.run<E>(edit self, formula: pure fn(Int, edit Terms) -> Int fails Fault
       // The goal was computed, but its page was evicted while the job waited for another.
       @aim_at_goal()
     } else if @stack.depth == 1 {
+      @has_jobs = false
       return cell
     } else {
       @hand_down(cell)
@@ -337,8 +447,11 @@ fn Filler.skip(edit self) {
 
 // Either computes or skips at least the top job's next term, or pushes a job for a term that it
 // needs.
-fn Filler.work_on_top_job<E>(edit self, formula: pure fn(Int, edit Terms) -> Int fails Fault | E)
-    fails Problem | CircleOnStack | E {
+fn Filler.work_on_top_job<E>(
+  edit self,
+  budget: Budget?,
+  formula: pure fn(Int, edit Terms) -> Int fails Fault | E,
+) fails Problem | CircleOnStack | E {
   proved require @stack.has_next_term()
   claim @stack.depth > 0
   claim if fails CircleOnStack(_) { @can_list_circle() }
@@ -358,7 +471,7 @@ fn Filler.work_on_top_job<E>(edit self, formula: pure fn(Int, edit Terms) -> Int
       @settle(cell, @terms.work)
       Job { cursor, end, .. } = @stack.top()
       @terms.set_peeking(@stack.current_try is :strict)
-      if cursor < end { @aim(fill(edit @terms, cursor, end, formula), end) }
+      if cursor < end { @aim(fill(edit @terms, cursor, end, budget, formula), end) }
     }
     :missing(other) => @wait_for(other)
   }
@@ -472,11 +585,13 @@ spec fn can_fill(pager: Pager, first: Int, end: Int) -> Bool {
 }
 
 // The hot loop. It computes terms of a page that's in memory, from `first` until one needs a
-// missing term or `end` is reached, and returns the term that it stopped at. It logs no reads.
+// missing term, the budget is spent or `end` is reached, and returns the term that it stopped at.
+// It logs no reads.
 fn fill<E>(
   edit terms: Terms,
   first: Int,
   end: Int,
+  budget: Budget?,
   formula: pure fn(Int, edit Terms) -> Int fails Fault | E,
 ) -> Int {
   proved require can_fill(terms.pager, first, end)
@@ -485,11 +600,18 @@ fn fill<E>(
 
   shape = terms.shape()
   terms.begin_run(first, end)
-  var term = first, skipped = 0
+
+  // The terms from `uncounted` on have been computed, but not yet counted.
+  var term = first, uncounted = first
   while term < end {
-    invariant terms.run.end == term and terms.run.limit == end and 0 <= skipped <= term - first
+    invariant terms.run.end == term and terms.run.limit == end and first <= uncounted <= term
 
     if terms.is_next_unknown() {
+      if budget is some(units)
+          and terms.work >= terms.pager.meter.left_of(units) - (term - uncounted) {
+        break
+      }
+
       work_before = terms.work
       answer = some(formula(term, edit terms)) catch _ { none }
       if terms.run.end != term or terms.run.limit != end { terms_were_replaced() }
@@ -503,15 +625,17 @@ fn fill<E>(
         break
       }
     } else {
-      skipped += 1
+      terms.count_from(uncounted)
       terms.skip_next()
+      uncounted = term + 1
     }
 
     term += 1
   }
 
   if terms.shape() != shape { terms_were_replaced() }
-  terms.end_run(first, computed: term - first - skipped)
+  terms.count_from(uncounted)
+  terms.end_run(first)
   term
 }
 

@@ -18,17 +18,18 @@ fn reads_page_0(n: Int, edit a: Terms) -> Int {
 
 test "the last try reloads nothing for a term that isn't needed" {
   var filler = Filler(Layout(16, 4), Options { memory_pages: 2, reload_cost: 0 })
-  for n in [3, 7, 11] { _ = filler.get(n, n + 1, reads_page_0) }
+  for n in [3, 7, 11] { _ = filler.get(n, none, reads_page_0) }
   filler.start_try(15, :strict)
-  expect filler.run(reads_page_0) == :value(15)
+  expect filler.run(none, reads_page_0) == :value(15)
   expect filler.pager().stats.reloads == 0 and filler.pager().needs_reload(0)
 }
 
 test "the last try evicts what earlier ones left behind before anything that it needs" {
   var filler = Filler(Layout(64, 4), Options { memory_pages: 3, disk_pages: 0 })
-  for n in [3, 11, 19] { _ = filler.get(n, n + 1, (k, edit _a) => k) }
+  for n in [3, 11, 19] { _ = filler.get(n, none, (k, edit _a) => k) }
   filler.start_try(63, :strict)
-  expect filler.run((k, edit a) => if k == 63 { a.get(40) + a.get(44) } else { k }) == :value(84)
+  expect filler.run(none, (k, edit a) => if k == 63 { a.get(40) + a.get(44) } else { k })
+    == :value(84)
   expect [10, 11, 15].all(page => filler.pager().holds(page))
 }
 

@@ -5,6 +5,7 @@ import ./bank { Bank, Cell }
 import ./disk { Disk }
 import ./layout { Layout, most_pages }
 import ./ledger { Ledger }
+import ./meter { Effort, Meter }
 import ./options { Options }
 import ./recency { Recency }
 import ./tally
@@ -46,6 +47,7 @@ pub type Pager {
   // Whether terms have been seen to come out differently. None of them can be trusted after that.
   pub readonly is_spoiled: Bool = false,
   pub readonly stats: Stats = Stats {},
+  pub readonly meter: Meter = Meter(Effort {}),
 }
   claim @locations.size == @layout.page_count
   claim @ledger.records.size == @layout.page_count and @checksums.size == @layout.page_count
@@ -241,7 +243,8 @@ pub fn Pager.put(edit self, term: Int, cell: Cell, work: Int) {
   if @memory.cell(at) is not :unknown { return }
   @locations[page].has_unsaved_terms = true
   @put_at(term, at - term, cell)
-  @note_filled(term, term + 1, work, computed: 1)
+  @note_computed(term, term + 1)
+  @note_filled(term, term + 1, work)
 }
 
 // Readies a page that's in memory for `put_at`, and returns its frame.
@@ -268,9 +271,17 @@ pub inline fn Pager.put_at(edit self, term: Int, offset: Int, cell: Cell) {
   proof @memory.changed_one_cell(old @memory, frame, term - page * @layout.page_size)
 }
 
-// Notes that the terms from `first` up to `end` are now all known, in memory, and that it took
-// this much work to compute this many of them.
-pub fn Pager.note_filled(edit self, first: Int, end: Int, work: Int, computed: Int) {
+// Counts the terms from `first` up to `end` as computed. It comes before `note_filled`, which may
+// find that their page is full.
+pub fn Pager.note_computed(edit self, first: Int, end: Int) {
+  require @layout.is_on_page(@layout.page_of(first), first, end) and first < end
+
+  tally.add(edit @stats.terms_computed, end - first)
+  @meter.note_computed(first, end, @has_been_full(@layout.page_of(first)))
+}
+
+// Notes that the terms from `first` up to `end` are now all known, in memory, for this much work.
+pub fn Pager.note_filled(edit self, first: Int, end: Int, work: Int) {
   require @layout.is_on_page(@layout.page_of(first), first, end)
   require @frame_of(@layout.page_of(first)) is not none
 
@@ -281,7 +292,6 @@ pub fn Pager.note_filled(edit self, first: Int, end: Int, work: Int, computed: I
   was_full = @memory.progress[frame].filled == size
   @memory.note_filled(frame, first - start, end - start, work)
   @ledger.note_work(page, @memory.progress[frame].work)
-  tally.add(edit @stats.terms_computed, computed)
 
   if not was_full and @memory.progress[frame].filled == size {
     checksum = @memory.checksum(frame, size)
@@ -290,7 +300,12 @@ pub fn Pager.note_filled(edit self, first: Int, end: Int, work: Int, computed: I
   }
 }
 
+pub fn Pager.start_meter(edit self, effort: Effort) { @meter = Meter(effort) }
+
 pub fn Pager.spend(edit self, work: Int) {
+  require work >= 0
+
+  @meter.spend(work)
   @stats.work_spent = @stats.work_spent.saturating_add(work)
 }
 
@@ -320,6 +335,18 @@ pub fn Pager.cell(edit self, term: Int) -> Cell {
   at = @position(frame, term)
   proof @is_stored_at(term, @layout.page_of(term), at - term)
   @memory.cell(at)
+}
+
+// Returns what's stored for a term, without reloading its page or counting that as a use.
+pub fn Pager.peek(self, term: Int) -> Cell {
+  require @layout.has_term(term)
+  claim result == @stored(term)
+
+  page = @layout.page_of(term)
+  offset = term - @layout.first_term(page)
+  if @locations[page].frame is some(frame) { return @memory.cell_of(frame, offset) }
+  if @locations[page].slot is some(slot) { return @disk.sheets.cell_of(slot, offset) }
+  :unknown
 }
 
 // Copies the values from `first` on, until its page ends, `out` is full or a term has no value.

@@ -221,6 +221,14 @@ pub fn Stack.is_next_needed(self) -> Bool {
   @top().is_needed and @top().cursor == @top().goal
 }
 
+// Whether the first job's goal is known to fail, and the jobs are finding out how.
+pub fn Stack.is_reporting(self) -> Bool { @depth > 0 and @jobs[0].on_failure is :report }
+
+// Whether the jobs can go on for a read of this term. A failure is reported by way of its culprit.
+pub fn Stack.is_working_for(self, term: Int) -> Bool {
+  @depth > 0 and (@is_reporting() or @jobs[0].goal == term)
+}
+
 // Whether the jobs that were waiting for the top one have been forgotten for good.
 pub fn Stack.is_after_gap(self) -> Bool { @has_gap and @depth == 2 }
 

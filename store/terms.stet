@@ -2,6 +2,7 @@
 
 import ./bank { Cell }
 import ./layout { Layout }
+import ./meter { Effort, most_work }
 import ./options { Options }
 import ./pager { Pager }
 import ./replay { Bookmark, Replay }
@@ -10,9 +11,6 @@ import ./tally
 // Ends a formula's attempt at a term. The store catches it, so a formula just lets it pass.
 // The private field keeps a formula from making one.
 pub type Fault { seal: Bool = true }
-
-// Added work stops here, which leaves room to count any number of reads on top of it.
-const most_work = 1 << 62
 
 // Why an attempt couldn't go on.
 internal type Stop = missing(Int) | outside(Int) | failed(FailedRead)
@@ -271,6 +269,7 @@ internal fn Terms.touch(edit self, page: Int) {
 }
 
 internal fn Terms.set_peeking(edit self, is_peeking: Bool) { @is_peeking = is_peeking }
+internal fn Terms.start_meter(edit self, effort: Effort) { @pager.start_meter(effort) }
 internal fn Terms.end_reprieves(edit self) { @pager.end_reprieves() }
 internal fn Terms.spoil(edit self) { @pager.spoil() }
 
@@ -337,13 +336,23 @@ internal fn Terms.abandon_next(edit self, work_before: Int) {
   @work = work_before
 }
 
-// Ends a run that began at `first`, and computed this many terms.
-internal fn Terms.end_run(edit self, first: Int, computed: Int) {
+// Counts the terms that the run has computed in a row, from `first` up to its next term. Each adds
+// a unit to the work in hand.
+internal fn Terms.count_from(edit self, first: Int) {
+  proved require first <= @run.end
+    and (first == @run.end or @pager.layout.is_run(first, @run.limit))
+
+  if first == @run.end { return }
+  @pager.note_computed(first, @run.end)
+  @work = @work.saturating_add(@run.end - first)
+}
+
+// Ends a run that began at `first`.
+internal fn Terms.end_run(edit self, first: Int) {
   proved require first <= @run.end and @pager.layout.is_run(first, @run.limit)
 
   end = @run.end
   @end_views()
-  work = @work.saturating_add(computed)
-  @pager.note_filled(first, end, work, computed)
-  @pager.spend(work)
+  @pager.note_filled(first, end, @work)
+  @pager.spend(@work)
 }
