@@ -17,11 +17,13 @@ import ./store/terms
 
 pub type Budget = meter.Budget
 pub type Circle = problem.Circle
+pub type Copying = filling.Copying
 pub type Effort = meter.Effort
 pub type Fault = terms.Fault
 pub type FrameCount = sizes.FrameCount
 pub type Options = sizes.Options
 pub type PageSize = sizes.PageSize
+pub type PausedRun = filling.PausedRun
 pub type Problem = problem.Problem
 pub type Reading = filling.Reading
 pub type Reference = problem.Reference
@@ -126,9 +128,37 @@ pub fn Sequence.copy_terms<E>(
   edit out: [Int],
   formula: pure fn(Int, edit Terms) -> Int fails Fault | E,
 ) fails Problem | E {
+  _ = @copy_run(first, edit out, none, formula)
+}
+
+// Like `copy_terms`, but it may pause as `get_with_budget` does. It has then filled in some of the
+// first terms, and left the rest of `out` alone. To carry on, ask for just the rest of the run.
+pub fn Sequence.copy_terms_with_budget<E>(
+  edit self,
+  first: Int,
+  edit out: [Int],
+  budget: Budget,
+  formula: pure fn(Int, edit Terms) -> Int fails Fault | E,
+) -> Copying fails Problem | E {
+  claim if succeeds and result is :paused(run) {
+    @filler.pager().meter.spent >= min(budget, meter.most_work)
+      and run.filled < out.size
+      and out[run.filled..] == (old out)[run.filled..]
+  }
+
+  @copy_run(first, edit out, budget, formula)
+}
+
+fn Sequence.copy_run<E>(
+  edit self,
+  first: Int,
+  edit out: [Int],
+  budget: Budget?,
+  formula: pure fn(Int, edit Terms) -> Int fails Fault | E,
+) -> Copying fails Problem | E {
   if not 0 <= first <= @length { fail Problem.no_such_term(first) }
   if out.size > @length - first { fail Problem.no_such_term(@length) }
-  @filler.copy_terms(first, edit out, formula) catch CircleOnStack(_) {
+  @filler.copy_terms(first, edit out, budget, formula) catch CircleOnStack(_) {
     fail Problem.circular(@filler.circle())
   }
 }

@@ -24,6 +24,10 @@ const most_overruns = 16
 
 // How a call with a budget ended, if it didn't fail.
 pub type Reading = value(Int) | paused(Effort)
+pub type Copying = done | paused(PausedRun)
+
+// `filled` is how many of the run's first terms this call filled in.
+pub data PausedRun { filled: Size, effort: Effort }
 
 // A read that's waiting to be asked for the terms from `first` up to `end`.
 data PausedRead { first: Int, end: Int, effort: Effort, has_jobs: Bool }
@@ -43,9 +47,15 @@ pub type Filler {
   // A formula's reads only peek, and so miss what's on the disk, during a read's last try.
   claim if @terms.is_peeking { @stack.current_try is :strict }
   claim every method { @stack.layout == old @stack.layout }
-  claim every method except [copy_terms, get, fetch, start, start_filling, start_reporting] {
-    @stack.goal() == (old @stack).goal()
-  }
+  claim every method except [
+    copy_terms,
+    get,
+    fetch,
+    resume_for,
+    start,
+    start_filling,
+    start_reporting,
+  ] { @stack.goal() == (old @stack).goal() }
 
 // How an attempt at a term ended.
 type Outcome = known(Cell) | missing(Int)
@@ -84,24 +94,34 @@ pub fn Filler.circle(self) -> Circle {
   @stack.circle()
 }
 
-// Copies the terms from `first` on.
+// Copies the terms from `first` on, or as many as the budget allows.
 pub fn Filler.copy_terms<E>(
   edit self,
   first: Size,
   edit out: [Int],
+  budget: Budget?,
   formula: pure fn(Int, edit Terms) -> Int fails Fault | E,
-) fails Problem | CircleOnStack | E {
+) -> Copying fails Problem | CircleOnStack | E {
   proved require first + out.size <= @pager().layout.length
   claim if fails CircleOnStack(_) { @can_list_circle() }
+  claim if succeeds and result is :paused(run) {
+    @pager().meter.has_spent(budget)
+      and run.filled < out.size
+      and out[run.filled..] == (old out)[run.filled..]
+  }
 
   end = first + out.size
   @begin_call(first, end)
   var done = 0
   while done < out.size {
-    out[done] = @fetch(first + done, end, none, formula) else return
+    out[done] = @fetch(first + done, end, budget, formula)
+      else return :paused(PausedRun { filled: done, effort: @pause(first + done, end) })
+
     done += 1
     if done < out.size { done += @terms.copy_values(first + done, edit out[done..]) }
   }
+
+  :done
 }
 
 // Reads a term of the sequence, or fails with the reason that it has no value.
@@ -186,7 +206,7 @@ fn Filler.fetch<E>(
 
   if @pager().is_spoiled { fail Problem.formula_changed }
 
-  if not @has_jobs_for(term) {
+  if not @resume_for(term) {
     stored = @terms.cell(term)
     if stored is :value(value) { return value }
     if @pager().meter.has_spent(budget) { return none }
@@ -210,12 +230,14 @@ fn Filler.fetch<E>(
   fail Problem.formula_changed
 }
 
-// Whether this read paused in the work for a term that still has no value. It goes straight back to
-// that, since reloading the term's page first could use up each budget.
-fn Filler.has_jobs_for(self, term: Int) -> Bool {
+// Returns whether this read has unfinished jobs that can go on for a term that has no value yet. It
+// goes straight back to those, since reloading the term's page first could use up each budget.
+fn Filler.resume_for(edit self, term: Int) -> Bool {
   proved require @pager().layout.has_term(term)
 
-  @has_jobs and @pager().peek(term) is not :value(_) and @stack.is_working_for(term)
+  if not @has_jobs or @pager().peek(term) is :value(_) { return false }
+  @has_jobs = @stack.is_reporting() or @stack.move_goal(term)
+  @has_jobs
 }
 
 // A term may get its value before its job is done, and then the read needn't pause.

@@ -80,7 +80,7 @@ pub type Stack {
   claim every method {
     @jobs.size == old @jobs.size and @layout == old @layout and @log_room == old @log_room
   }
-  claim every method except [start] { @goal() == (old self).goal() }
+  claim every method except [start, move_goal] { @goal() == (old self).goal() }
 
 // Whether a job only names terms of the sequence, and only fills its goal's page.
 pub spec fn Job.is_within(self, layout: Layout) -> Bool {
@@ -194,6 +194,20 @@ pub fn Stack.start_again(edit self, take problem: Problem) fails Problem {
   @current_try = next
 }
 
+// Makes a term the goal, if the first job was going to fill it anyway, and returns whether it's the
+// goal now. That lets a run hand over its first terms at a pause, and keep its work on the next.
+//
+// The other jobs may then be wrong about being needed. But that only decides refusals on the later
+// tries, and those fill nothing past the goal.
+pub fn Stack.move_goal(edit self, term: Int) -> Bool {
+  claim if result { @depth > 0 and @goal() == term }
+
+  if @depth == 0 { return false }
+  edit job = @jobs[0]
+  if job.goal < term < job.end { (job.goal, job.chain) = (term, Chain(term)) }
+  job.goal == term
+}
+
 // Has the top job fill the terms from `cursor` up to `end`, and forgets its attempts.
 pub fn Stack.aim(edit self, cursor: Int, end: Int) {
   proved require @depth > 0 and @layout.is_on_page(@layout.page_of(@top().goal), cursor, end)
@@ -223,11 +237,6 @@ pub fn Stack.is_next_needed(self) -> Bool {
 
 // Whether the first job's goal is known to fail, and the jobs are finding out how.
 pub fn Stack.is_reporting(self) -> Bool { @depth > 0 and @jobs[0].on_failure is :report }
-
-// Whether the jobs can go on for a read of this term. A failure is reported by way of its culprit.
-pub fn Stack.is_working_for(self, term: Int) -> Bool {
-  @depth > 0 and (@is_reporting() or @jobs[0].goal == term)
-}
 
 // Whether the jobs that were waiting for the top one have been forgotten for good.
 pub fn Stack.is_after_gap(self) -> Bool { @has_gap and @depth == 2 }

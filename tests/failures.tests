@@ -1,12 +1,5 @@
 import pages { Options, Problem, Reference, Sequence, Terms }
-import ./formulas { tiny }
-
-data TooLarge { term: Int }
-
-fn checked_fibonacci(n: Int, edit a: Terms) -> Int {
-  if n < 2 { return n }
-  a.get(n - 1).checked_add(a.get(n - 2)) else fail TooLarge { term: n }
-}
+import ./formulas { TooLarge, checked_fibonacci, tiny }
 
 test "a formula's own failure reaches a reader who's far down the chain" {
   var sequence = Sequence(10_000, tiny)

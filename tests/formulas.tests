@@ -18,3 +18,10 @@ pub fn triangular(n: Int, edit a: Terms) -> Int {
 pub fn fibonacci(n: Int, edit a: Terms) -> Int {
   if n < 2 { n } else { a.get(n - 1) + a.get(n - 2) }
 }
+
+pub data TooLarge { term: Int }
+
+pub fn checked_fibonacci(n: Int, edit a: Terms) -> Int {
+  if n < 2 { return n }
+  a.get(n - 1).checked_add(a.get(n - 2)) else fail TooLarge { term: n }
+}
