@@ -26,7 +26,7 @@ pub fn Choice.term(self, value: Int) -> Int { @first + value.floor_mod(@count) }
 
 pub fn mix(value: Int, other: Int) -> Int { value *% 31 +% other }
 
-fn follow(recipes: [Recipe], n: Int, edit a: Terms) -> Int {
+pub fn follow(recipes: [Recipe], n: Int, edit a: Terms) -> Int {
   var value = n
   for step in recipes[n].steps {
     match step {
@@ -40,7 +40,7 @@ fn follow(recipes: [Recipe], n: Int, edit a: Terms) -> Int {
   value
 }
 
-fn answer_of(problem: Problem) -> Answer {
+pub fn answer_of(problem: Problem) -> Answer {
   match problem {
     :bad_reference(bad) => :outside((bad.term, bad.reads))
     :circular(circle) => :circle(circle)
