@@ -105,11 +105,12 @@ pub inline fn Bank.value(self, at: Int) -> Int {
 }
 
 // Returns up to `most` values in a row, and stops short at a cell that has none.
-pub fn Bank.values_from(self, at: Size, most: Size) -> [Int] {
-  require at + most <= @cell_count()
+pub fn Bank.values_from(self, sheet: Int, offset: Size, most: Size) -> [Int] {
+  require 0 <= sheet < @sheet_count(), offset + most <= @page_size
   claim result.size <= most
-  claim every k, value in result { @cell_at(at + k) == :value(value) }
+  claim every k, value in result { @cell_in(sheet, offset + k) == :value(value) }
 
+  at = @start(sheet) + offset
   count = @marks[at..at + most].find_where(mark => mark is not :value) else most
   @values[at..at + count]
 }

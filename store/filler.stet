@@ -114,11 +114,10 @@ pub fn Filler.copy_terms<E>(
   @begin_call(first, end)
   var done = 0
   while done < out.size {
-    out[done] = @fetch(first + done, end, budget, formula)
+    _ = @fetch(first + done, end, budget, formula)
       else return :paused(PausedRun { filled: done, effort: @pause(first + done, end) })
 
-    done += 1
-    if done < out.size { done += @terms.copy_values(first + done, edit out[done..]) }
+    done += @pager().copy_values(first + done, edit out[done..])
   }
 
   :done
@@ -207,10 +206,18 @@ fn Filler.fetch<E>(
   if @pager().is_spoiled { fail Problem.formula_changed }
 
   if not @resume_for(term) {
-    stored = @terms.cell(term)
+    stored = if @must_leave_pages() { @terms.cell_in_place(term) } else { @terms.cell(term) }
     if stored is :value(value) { return value }
     if @pager().meter.has_spent(budget) { return none }
-    if stored is :unknown { @start_filling(term, end) } else { @start_reporting(stored) }
+    if stored is :unknown {
+      @start_filling(term, end)
+
+      // If the page was left on the disk, reloading it first could use up the budget. A paused read
+      // would then have been replaced by one that made no attempt.
+      if @is_left_on_disk(term) { @work_on_top_job(budget, formula) }
+    } else {
+      @start_reporting(stored)
+    }
   }
 
   if not @stack.is_reporting() {
@@ -228,6 +235,18 @@ fn Filler.fetch<E>(
   _ = try @run(budget, formula)
   @terms.spoil()
   fail Problem.formula_changed
+}
+
+// Whether another read is paused on its last try. That's refused if the pages that it needs keep
+// being evicted, so this one mustn't evict them, or make its own pages seem more recent.
+fn Filler.must_leave_pages(self) -> Bool {
+  @paused is some(waiting) and waiting.has_jobs and @stack.current_try is :strict
+}
+
+fn Filler.is_left_on_disk(self, term: Int) -> Bool {
+  proved require @pager().layout.has_term(term)
+
+  @pager().needs_reload(@pager().layout.page_of(term))
 }
 
 // Returns whether this read has unfinished jobs that can go on for a term that has no value yet. It
@@ -249,14 +268,19 @@ fn Filler.stored_value(edit self, term: Int) -> Cell {
 
 fn Filler.start_filling(edit self, term: Int, end: Int) {
   proved require @pager().layout.has_term(term) and term < end
-  claim @stack.depth == 1 and @stack.goal() == term
+  claim @stack.depth == 1 and @stack.goal() == term and @stack.has_next_term()
 
   page = @pager().layout.page_of(term)
   page_end = @pager().layout.end_term(page)
 
   // A page that has been full is filled again in full, so that its checksum is compared.
   fill_end = if @pager().has_been_full(page) { page_end } else { min(end, page_end) }
-  first = if @has_skips(page) { term } else { @pager().layout.first_term(page) }
+  first = if @has_skips(page) or @is_left_on_disk(term) {
+    term
+  } else {
+    @pager().layout.first_term(page)
+  }
+
   @start(term, first, fill_end, :mark)
 }
 

@@ -349,22 +349,36 @@ pub fn Pager.peek(self, term: Int) -> Cell {
   :unknown
 }
 
+// Like `cell`, but it leaves every page where it is. A value from the disk still costs a reload.
+pub fn Pager.cell_in_place(edit self, term: Int) -> Cell {
+  require @layout.has_term(term)
+  claim result == (old self).stored(term) and result == @stored(term)
+  claim @locations == old @locations and identical(@recency, old @recency)
+
+  cell = @peek(term)
+  if cell is :value(_) and @needs_reload(@layout.page_of(term)) { @count_reload() }
+  cell
+}
+
 // Copies the values from `first` on, until its page ends, `out` is full or a term has no value.
-// Returns how many it copied.
-pub fn Pager.copy_values(edit self, first: Int, edit out: [Int]) -> Size {
+// Returns how many it copied. The caller has just read the first, and so paid for any reload.
+pub fn Pager.copy_values(self, first: Int, edit out: [Int]) -> Size {
   require @layout.has_term(first)
   claim never allocates
   claim result <= out.size
-  claim every k in 0..result { (old self).stored(first + k) == :value(out[k]) }
+  claim every k in 0..result { @stored(first + k) == :value(out[k]) }
   claim out[result..] == (old out)[result..]
 
   page = @layout.page_of(first)
-  frame = @find(page) else return 0
-  most = min(out.size, @layout.end_term(page) - first)
-  at = @position(frame, first)
-  values = @memory.values_from(at, most)
-  prove every k in 0..values.size { (old self).stored(first + k) == :value(values[k]) } by {
-    @is_stored_at(first + k, page, at - first)
+  (offset, most) = (first - @layout.first_term(page), min(out.size, @layout.end_term(page) - first))
+  values = if @locations[page].frame is some(frame) {
+    @memory.values_from(frame, offset, most)
+  } else {
+    @disk.sheets.values_from(@locations[page].slot else return 0, offset, most)
+  }
+
+  prove every k in 0..values.size { @stored(first + k) == :value(values[k]) } by {
+    @layout.is_page_of(page, first + k)
   }
 
   out[..values.size].copy_from(values)
@@ -400,9 +414,13 @@ fn Pager.reload(edit self, page: Int, slot: Int) -> Int {
   prove @locations[page].slot == u32(slot)
   @disk.load(slot, edit @memory, frame)
   @occupy(frame, page)
+  @count_reload()
+  frame
+}
+
+fn Pager.count_reload(edit self) {
   tally.add(edit @stats.reloads, 1)
   @spend(@reload_cost)
-  frame
 }
 
 // Returns a frame that holds no page, after evicting the one that was there.

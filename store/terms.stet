@@ -231,12 +231,12 @@ internal fn Terms.cell(edit self, term: Int) -> Cell {
   @pager.cell(term)
 }
 
-internal fn Terms.copy_values(edit self, first: Int, edit out: [Int]) -> Size {
-  proved require @pager.layout.has_term(first)
-  claim result <= out.size
+internal fn Terms.cell_in_place(edit self, term: Int) -> Cell {
+  proved require @pager.layout.has_term(term)
+  claim result == (old @pager).stored(term) and result == @pager.stored(term)
+  claim if result is :failed(culprit) { @pager.layout.has_term(culprit) }
 
-  @end_views()
-  @pager.copy_values(first, edit out)
+  @pager.cell_in_place(term)
 }
 
 internal fn Terms.first_unknown(edit self, first: Int, end: Int) -> Int {
