@@ -1,5 +1,7 @@
 // A fixed number of page-sized sheets, laid end to end so that a term is one index away.
 
+import ./meter { most_work }
+
 // What's known of one term. A failed term holds its culprit, which is the term where the failure
 // began, or the lowest term of a circle. So a failure is kept and recomputed just as a value is.
 pub type Cell = unknown | value(Int) | failed(Int)
@@ -154,7 +156,9 @@ pub fn Bank.note_filled(edit self, sheet: Int, first: Size, end: Size, work: Int
   start = @start(sheet)
   marks = @marks[start..start + @page_size]
   edit progress = @progress[sheet]
-  progress.work = progress.work.saturating_add(work)
+
+  // One run's work stops at the same limit, so it doesn't matter how many runs fill the sheet.
+  progress.work = min(progress.work.saturating_add(work), most_work)
   if first <= progress.filled { progress.filled = max(progress.filled, end) }
   while progress.filled < marks.size and marks[progress.filled] is not :unknown {
     progress.filled += 1

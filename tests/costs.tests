@@ -1,5 +1,5 @@
-import pages { Options, Problem, Sequence, Span, Terms }
-import ./formulas { tiny, triangular }
+import pages { Effort, Options, Problem, Sequence, Span, Terms }
+import ./formulas { read_by_budgets, tiny, triangular }
 
 test "a page's work and dependencies are recorded, and don't grow when it's recomputed" {
   var sequence = Sequence(100, tiny)
@@ -40,6 +40,15 @@ test "no amount of work overflows the counts" {
   expect sequence.get(99, endless_labor) == 4950
   expect sequence.page_holding(99)?.rebuild_cost == Int.max_value()
   expect sequence.stats().work_spent == Int.max_value()
+}
+
+test "no amount of work keeps a read from pausing or from ending, or lets pauses add to a page's" {
+  var whole = Sequence(100, tiny), cut = Sequence(100, tiny)
+  _ = whole.get(99, endless_labor)
+  expect cut.get_with_budget(3, Int.max_value(), endless_labor)
+    is :paused(Effort { terms_computed: 1, .. })
+  expect read_by_budgets(edit cut, 99, 1, endless_labor) == 4950
+  expect cut.page_holding(99)?.work == whole.page_holding(99)?.work
 }
 
 // Term 0 reads outside the sequence, and term 4 does its work before it finds that out.

@@ -2,8 +2,10 @@
 
 import pages { Options, PageReport, Sequence }
 import random
+import ./formulas { read_by_budgets }
 import ./recipes {
-  Answer, Recipe, long_recipes, mix, plain_answers, random_options, short_recipes, stored_answer,
+  Answer, Recipe, follow, long_recipes, mix, plain_answers, random_options, short_recipes,
+  stored_answer,
 }
 
 data Count { work: Int = 0, dependencies: Set<Int> = Set(), rebuild_cost: Int = 0 }
@@ -88,6 +90,33 @@ test "a page's work is that of its terms, whichever way they were computed" (see
   for rarity in [2, 6, 1000] {
     (recipes, options) = (random_recipes(edit rng, rarity), lossless_options(edit rng))
     expect read_all(recipes, options, edit rng).map(report => report.work)
+      == plain_counts(recipes, options.page_size).map(count => count.work)
+  }
+}
+
+test "pausing adds nothing to a page's work, and nor does giving up on a read" (seed: u64) {
+  var rng = random.new(seed)
+  for rarity in [2, 6, 1000] {
+    (recipes, options) = (random_recipes(edit rng, rarity), lossless_options(edit rng))
+    var sequence = Sequence(recipes.size, options), order = List.filled_by(recipes.size, n => n)
+    rng.shuffle(edit order)
+    for term in order {
+      (other, budget) = (rng.below(recipes.size), 1 + rng.below(40))
+      {
+        _ = sequence.get_with_budget(other, budget, (n, edit a) => follow(recipes, n, edit a))
+      } catch _ {}
+
+      _ = read_by_budgets(
+        edit sequence,
+        term,
+        budget,
+        (n, edit a) => follow(recipes, n, edit a),
+      ) catch _ {
+        0
+      }
+    }
+
+    expect reports(sequence, options).map(report => report.work)
       == plain_counts(recipes, options.page_size).map(count => count.work)
   }
 }

@@ -1,6 +1,7 @@
 // First drafts of formulas, in which one term is wrong or out of the way.
 
 import pages { Circle, Options, Problem, Sequence, Terms }
+import ./formulas { read_by_budgets }
 
 const million = 1_000_000
 
@@ -177,4 +178,35 @@ test "a chain that can't be filled ahead needs no more room than one that can" {
   var sequence =
     Sequence(256, Options { page_size: 64, memory_pages: 2, disk_pages: 0, spare_depth: 2 })
   expect sequence.get(0, two_slips) == 255
+}
+
+fn wraps_around(n: Int, edit a: Terms) -> Int { a.get((n - 1).floor_mod(million)) + 1 }
+
+test "a long circle is reported by a read that pauses many times" {
+  var sequence = Sequence(million), pauses = 0
+  loop {
+    reading = sequence.get_with_budget(500_000, 1000, wraps_around) catch Problem.circular(circle) {
+      expect circle.length == million and circle.terms.starts_with([0, 999_999, 999_998])
+      break
+    }
+
+    expect reading is :paused(_)
+    pauses += 1
+  }
+
+  expect pauses > 1000
+}
+
+test "a long chain is read by budgets, both beside and through a term that wraps around" {
+  var sequence = Sequence(million)
+  for n in in_any_order([500_000, 0]) {
+    expect read_by_budgets(edit sequence, n, 1000, wraps_at_zero)
+      == if n == 0 { million } else { n }
+  }
+}
+
+test "a read by budgets ends, whether or not it has the room" {
+  var sequence = Sequence(million)
+  expect read_by_budgets(edit sequence, 500_001, 1000, interleaved) == 500_001
+  expect read_by_budgets(edit sequence, 0, 1000, interleaved) fails Problem.too_deep
 }

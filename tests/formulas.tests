@@ -1,6 +1,6 @@
-// Formulas and settings that several tests share.
+// Formulas, settings and helpers that several tests share.
 
-import pages { Options, Terms }
+import pages { Fault, Options, Problem, Sequence, Terms }
 
 pub const tiny = Options {
   page_size: 4,
@@ -24,4 +24,16 @@ pub data TooLarge { term: Int }
 pub fn checked_fibonacci(n: Int, edit a: Terms) -> Int {
   if n < 2 { return n }
   a.get(n - 1).checked_add(a.get(n - 2)) else fail TooLarge { term: n }
+}
+
+// Carries a read on with the same budget each time, until it ends.
+pub fn read_by_budgets<E>(
+  edit sequence: Sequence,
+  term: Int,
+  budget: Size,
+  formula: pure fn(Int, edit Terms) -> Int fails Fault | E,
+) -> Int fails Problem | E {
+  loop {
+    if sequence.get_with_budget(term, budget, formula) is :value(value) { return value }
+  }
 }
