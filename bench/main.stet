@@ -54,6 +54,13 @@ fn measure(length: Size, formula: pure fn(Int, edit Terms) -> Int fails Fault) {
     sum
   })
 
+  var cut = Sequence(length)
+  timed("last, by budgets", edit cut, (edit sequence) => {
+    loop {
+      if sequence.get_with_budget(length - 1, 10_000_000, formula) is :value(value) { return value }
+    }
+  })
+
   var fresh = Sequence(length)
   timed("all terms", edit fresh, (edit sequence) => {
     var buffer = [0; 4096], sum = 0

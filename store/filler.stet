@@ -41,6 +41,8 @@ pub type Filler {
   // Whether the read in hand has unfinished jobs on the stack.
   has_jobs: Bool = false,
   paused: PausedRead? = none,
+  // Whether the job that has just started makes its first attempt without looking at its page.
+  attempts_at_once: Bool = false,
 }
   claim @skips.layout == @stack.layout
   claim @stack.layout == @terms.pager.layout and @stack.log_room == @terms.replay.capacity()
@@ -209,15 +211,7 @@ fn Filler.fetch<E>(
     stored = if @must_leave_pages() { @terms.cell_in_place(term) } else { @terms.cell(term) }
     if stored is :value(value) { return value }
     if @pager().meter.has_spent(budget) { return none }
-    if stored is :unknown {
-      @start_filling(term, end)
-
-      // If the page was left on the disk, reloading it first could use up the budget. A paused read
-      // would then have been replaced by one that made no attempt.
-      if @is_left_on_disk(term) { @work_on_top_job(budget, formula) }
-    } else {
-      @start_reporting(stored)
-    }
+    if stored is :unknown { @start_filling(term, end) } else { @start_reporting(stored) }
   }
 
   if not @stack.is_reporting() {
@@ -243,12 +237,6 @@ fn Filler.must_leave_pages(self) -> Bool {
   @paused is some(waiting) and waiting.has_jobs and @stack.current_try is :strict
 }
 
-fn Filler.is_left_on_disk(self, term: Int) -> Bool {
-  proved require @pager().layout.has_term(term)
-
-  @pager().needs_reload(@pager().layout.page_of(term))
-}
-
 // Returns whether this read has unfinished jobs that can go on for a term that has no value yet. It
 // goes straight back to those, since reloading the term's page first could use up each budget.
 fn Filler.resume_for(edit self, term: Int) -> Bool {
@@ -268,14 +256,18 @@ fn Filler.stored_value(edit self, term: Int) -> Cell {
 
 fn Filler.start_filling(edit self, term: Int, end: Int) {
   proved require @pager().layout.has_term(term) and term < end
-  claim @stack.depth == 1 and @stack.goal() == term and @stack.has_next_term()
+  claim @stack.depth == 1 and @stack.goal() == term
 
   page = @pager().layout.page_of(term)
   page_end = @pager().layout.end_term(page)
 
   // A page that has been full is filled again in full, so that its checksum is compared.
   fill_end = if @pager().has_been_full(page) { page_end } else { min(end, page_end) }
-  first = if @has_skips(page) or @is_left_on_disk(term) {
+
+  // If the page was left on the disk, reloading it first could use up the budget. A paused read
+  // would then have been replaced by one that made no attempt.
+  @attempts_at_once = @pager().needs_reload(page)
+  first = if @has_skips(page) or @attempts_at_once {
     term
   } else {
     @pager().layout.first_term(page)
@@ -400,7 +392,7 @@ fn Filler.skip_known_terms(edit self) -> Bool {
 
   Job { cursor, end, .. } = @stack.top()
   if cursor >= end { return false }
-  if @stack.on_failure() is :report { return true }
+  if @stack.on_failure() is :report or replace(edit @attempts_at_once, false) { return true }
 
   next = @terms.first_unknown(cursor, end)
   if next != cursor { @aim(next, end) }
@@ -630,10 +622,28 @@ spec fn can_fill(pager: Pager, first: Int, end: Int) -> Bool {
   pager.layout.is_run(first, end) and pager.frame_of(pager.layout.page_of(first)) is not none
 }
 
-// The hot loop. It computes terms of a page that's in memory, from `first` until one needs a
-// missing term, the budget is spent or `end` is reached, and returns the term that it stopped at.
-// It logs no reads.
+// Computes terms of a page that's in memory, from `first` until one needs a missing term, the
+// budget is spent or `end` is reached, and returns the term that it stopped at. It logs no reads.
 fn fill<E>(
+  edit terms: Terms,
+  first: Int,
+  end: Int,
+  budget: Budget?,
+  formula: pure fn(Int, edit Terms) -> Int fails Fault | E,
+) -> Int {
+  proved require can_fill(terms.pager, first, end)
+  claim terms.shape() == (old terms).shape() and first <= result <= end
+  claim terms.is_peeking == old terms.is_peeking
+
+  // Each branch gets its own copy of the loop, so a read with no budget doesn't test for one.
+  if budget is none {
+    hot_loop(edit terms, first, end, none, formula)
+  } else {
+    hot_loop(edit terms, first, end, budget, formula)
+  }
+}
+
+inline fn hot_loop<E>(
   edit terms: Terms,
   first: Int,
   end: Int,

@@ -191,7 +191,7 @@ pub fn Pager.position(self, frame: Int, term: Int) -> Size {
 
 // Returns the frame that holds a page, after reloading it if it's only on the disk. Returns none if
 // its terms have to be computed.
-pub fn Pager.find(edit self, page: Int) -> Int? {
+pub inline fn Pager.find(edit self, page: Int) -> Int? {
   require @layout.has_page(page)
   claim result == @frame_of(page) and (result is not none) == (old self).holds(page)
   claim if not (old self).needs_reload(page) { @locations == old @locations }

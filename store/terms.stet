@@ -200,7 +200,7 @@ fn Terms.depend_on(edit self, page: Int, offset: Int) {
 }
 
 // Returns the frame that holds a page, after reloading it if it's only on the disk.
-fn Terms.find(edit self, page: Int) -> Int? {
+inline fn Terms.find(edit self, page: Int) -> Int? {
   require @pager.layout.has_page(page)
   claim result == @pager.frame_of(page) and (result is not none) == (old @pager).holds(page)
   claim @pager.keeps_cells_of(old @pager)
@@ -239,7 +239,7 @@ internal fn Terms.cell_in_place(edit self, term: Int) -> Cell {
   @pager.cell_in_place(term)
 }
 
-internal fn Terms.first_unknown(edit self, first: Int, end: Int) -> Int {
+internal inline fn Terms.first_unknown(edit self, first: Int, end: Int) -> Int {
   proved require @pager.layout.is_on_page(@pager.layout.page_of(first), first, end)
   claim first <= result <= end
 
