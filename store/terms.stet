@@ -47,7 +47,7 @@ pub unique type Terms {
   // It's kept here and not in the Fault, so that a formula can't hide it by catching that.
   internal readonly stop: Stop? = none,
 }
-  claim @views.size == @pager.layout.page_count and @logged_reads >= 0
+  claim @views.size == @pager.layout.page_count and @logged_reads >= 0 and @work >= 0
   claim @page == 0 or @pager.layout.has_page(@page)
   claim if @stop is some(:missing(term)) { @pager.layout.has_term(term) }
   claim if @stop is some(:failed(bad)) {
@@ -332,7 +332,10 @@ internal inline fn Terms.take_stop(edit self) -> Stop? { @stop.take() }
 
 // Pays for an attempt of the run that found a term missing. That isn't part of what the page costs.
 internal fn Terms.abandon_next(edit self, work_before: Int) {
-  @pager.spend(@work.saturating_sub(work_before).saturating_add(1))
+  proved require work_before >= 0
+
+  // The work in hand can fall, if reads had taken it past `most_work` and the formula added more.
+  @pager.spend(max(@work - work_before, 0).saturating_add(1))
   @work = work_before
 }
 

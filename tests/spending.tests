@@ -53,3 +53,17 @@ test "a read pays for each page that it or its formula reloads" {
   _ = sequence.get(19, last_reads_first)
   expect sequence.stats().work_spent == before + 3 + (4 + 1 + 3)
 }
+
+// Term 1 adds the most work that's counted, and then makes some reads. Term 2 faults.
+fn faults_after_endless_labor(n: Int, edit a: Terms) -> Int {
+  if n is 1 | 2 {
+    for _ in 0..100 { a.add_work(1 << 56) }
+  }
+
+  if n == 1 { a.get(0) + a.get(0) + a.get(0) } else if n == 2 { a.get(7) } else { n }
+}
+
+test "an attempt may be abandoned after more work than is counted" {
+  var sequence = Sequence(8, tiny)
+  expect sequence.get(2, faults_after_endless_labor) == 7
+}
