@@ -1,7 +1,7 @@
 // This file is only here for its proofs. The claims of a function that takes a closure are checked
 // for the closures that it's given, so this gives it one that does all that a formula can.
 
-import ./pages { Sequence, Terms }
+import ./pages { Budget, Sequence, Terms }
 import ./store/tally
 
 pub data Overflow {}
@@ -12,10 +12,12 @@ fn formula(n: Int, edit terms: Terms) -> Int {
   terms.get(terms.get(n - 1)).checked_add(n) else fail Overflow {}
 }
 
-pub fn read_both_ways(edit sequence: Sequence, term: Int, edit out: [Int]) -> Int {
+pub fn read_both_ways(edit sequence: Sequence, term: Int, edit out: [Int], budget: Budget) -> Int {
   // That rules out recursion too, so no chain of faults can overflow the program's stack.
   claim never panics except [tally.add]
 
   sequence.copy_terms(term, edit out, formula)
+  _ = sequence.copy_terms_with_budget(term, edit out, budget, formula)
+  _ = sequence.get_with_budget(term, budget, formula)
   sequence.get(term, formula)
 }

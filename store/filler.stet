@@ -128,7 +128,7 @@ pub fn Filler.copy_terms<E>(
 // Reads a term of the sequence, or fails with the reason that it has no value.
 pub fn Filler.get<E>(
   edit self,
-  term: Int,
+  term: Size,
   budget: Budget?,
   formula: pure fn(Int, edit Terms) -> Int fails Fault | E,
 ) -> Reading fails Problem | CircleOnStack | E {
@@ -241,6 +241,11 @@ fn Filler.must_leave_pages(self) -> Bool {
 // goes straight back to those, since reloading the term's page first could use up each budget.
 fn Filler.resume_for(edit self, term: Int) -> Bool {
   proved require @pager().layout.has_term(term)
+  claim if result {
+    @pager().stored(term) is not :value(_)
+      and @stack.depth > 0
+      and (@stack.is_reporting() or @stack.goal() == term)
+  }
 
   if not @has_jobs or @pager().peek(term) is :value(_) { return false }
   @has_jobs = @stack.is_reporting() or @stack.move_goal(term)
@@ -250,6 +255,11 @@ fn Filler.resume_for(edit self, term: Int) -> Bool {
 // A term may get its value before its job is done, and then the read needn't pause.
 fn Filler.stored_value(edit self, term: Int) -> Cell {
   proved require @pager().layout.has_term(term)
+  claim if result is :value(_) {
+    result == @pager().stored(term)
+  } else {
+    result is :unknown and identical(self, old self)
+  }
 
   if @pager().peek(term) is :value(_) { @terms.cell(term) } else { :unknown }
 }
@@ -286,7 +296,7 @@ fn Filler.has_skips(self, page: Int) -> Bool {
 
 fn Filler.start_reporting(edit self, failure: Cell) {
   proved require failure is :failed(term) and @pager().layout.has_term(term)
-  claim @stack.depth == 1
+  claim @stack.depth == 1 and @stack.is_reporting()
 
   :failed(culprit) = failure else never
   @start(culprit, culprit, culprit + 1, :report)
@@ -296,7 +306,9 @@ fn Filler.start_reporting(edit self, failure: Cell) {
 fn Filler.start(edit self, goal: Int, first: Int, end: Int, on_failure: OnFailure) {
   proved require @stack.layout.has_term(goal)
   proved require @stack.layout.is_on_page(@stack.layout.page_of(goal), first, end)
-  claim @stack.depth == 1 and @stack.goal() == goal
+  claim @stack.depth == 1
+    and @stack.goal() == goal
+    and @stack.is_reporting() == (on_failure is :report)
 
   (@has_jobs, @paused) = (true, none)
   @terms.set_peeking(false)
@@ -490,11 +502,13 @@ fn Filler.work_on_top_job<E>(
   budget: Budget?,
   formula: pure fn(Int, edit Terms) -> Int fails Fault | E,
 ) fails Problem | CircleOnStack | E {
-  proved require @stack.has_next_term()
+  proved require @stack.has_next_term() and @pager().meter.is_under(budget, in_hand: 0)
   claim @stack.depth > 0
   claim if fails CircleOnStack(_) { @can_list_circle() }
 
-  // These are the only functions that run the formula.
+  // These are the only functions that run the formula. `fill` tests the budget for each term.
+  claim before attempt(terms) { terms.pager.meter.is_under(budget, in_hand: 0) }
+  claim before fill(budget: passed) { passed == budget }
   claim before attempt(terms) {
     if terms.is_peeking { old @stack.current_try is :strict }
   }
@@ -582,7 +596,7 @@ fn attempt<E>(
   formula: pure fn(Int, edit Terms) -> Int fails Fault | E,
 ) -> Outcome fails Problem | E {
   proved require terms.pager.layout.has_term(term)
-  claim terms.shape() == (old terms).shape() and terms.is_peeking == old terms.is_peeking
+  claim terms.shape() == (old terms).shape()
   claim if succeeds { result.is_within(terms.pager.layout) }
 
   shape = terms.shape()
@@ -633,7 +647,6 @@ fn fill<E>(
 ) -> Int {
   proved require can_fill(terms.pager, first, end)
   claim terms.shape() == (old terms).shape() and first <= result <= end
-  claim terms.is_peeking == old terms.is_peeking
 
   // Each branch gets its own copy of the loop, so a read with no budget doesn't test for one.
   if budget is none {
@@ -652,23 +665,17 @@ inline fn hot_loop<E>(
 ) -> Int {
   proved require can_fill(terms.pager, first, end)
   claim terms.shape() == (old terms).shape() and first <= result <= end
-  claim terms.is_peeking == old terms.is_peeking
 
   shape = terms.shape()
   terms.begin_run(first, end)
-
-  // The terms from `uncounted` on have been computed, but not yet counted.
-  var term = first, uncounted = first
+  var term = first
   while term < end {
-    invariant terms.run.end == term and terms.run.limit == end and first <= uncounted <= term
+    invariant terms.run.end == term and terms.run.limit == end and first <= term
 
     if terms.is_next_unknown() {
-      if budget is some(units)
-          and terms.work >= terms.pager.meter.left_of(units) - (term - uncounted) {
-        break
-      }
+      if terms.has_run_spent(budget) { break }
 
-      work_before = terms.work
+      work_before = terms.begin_next(budget)
       answer = some(formula(term, edit terms)) catch _ { none }
       if terms.run.end != term or terms.run.limit != end { terms_were_replaced() }
 
@@ -681,16 +688,13 @@ inline fn hot_loop<E>(
         break
       }
     } else {
-      terms.count_from(uncounted)
       terms.skip_next()
-      uncounted = term + 1
     }
 
     term += 1
   }
 
   if terms.shape() != shape { terms_were_replaced() }
-  terms.count_from(uncounted)
   terms.end_run(first)
   term
 }

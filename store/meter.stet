@@ -41,6 +41,11 @@ pub fn Meter.has_spent(self, budget: Budget?) -> Bool {
   budget is some(units) and @left_of(units) <= 0
 }
 
+// The rule that `has_spent` has to keep, counting work that's still to be added to the meter.
+pub spec fn Meter.is_under(self, budget: Budget?, in_hand: Int) -> Bool {
+  if budget is some(units) { @spent + in_hand < units }
+}
+
 // Notes that the terms of one page from `first` up to `end` have been computed.
 pub fn Meter.note_computed(edit self, first: Size, end: Size, has_been_full: Bool) {
   tally.add(edit @effort.terms_computed, end - first)

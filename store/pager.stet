@@ -243,7 +243,7 @@ pub fn Pager.put(edit self, term: Int, cell: Cell, work: Int) {
   if @memory.cell(at) is not :unknown { return }
   @locations[page].has_unsaved_terms = true
   @put_at(term, at - term, cell)
-  @note_computed(term, term + 1)
+  @note_computed(page, term, term + 1)
   @note_filled(term, term + 1, work)
 }
 
@@ -271,13 +271,13 @@ pub inline fn Pager.put_at(edit self, term: Int, offset: Int, cell: Cell) {
   proof @memory.changed_one_cell(old @memory, frame, term - page * @layout.page_size)
 }
 
-// Counts the terms from `first` up to `end` as computed. It comes before `note_filled`, which may
-// find that their page is full.
-pub fn Pager.note_computed(edit self, first: Int, end: Int) {
-  require @layout.is_on_page(@layout.page_of(first), first, end) and first < end
+// Counts a page's terms from `first` up to `end` as computed. It comes before `note_filled`, which
+// may find that the page is full.
+pub fn Pager.note_computed(edit self, page: Int, first: Int, end: Int) {
+  require @layout.is_on_page(page, first, end) and first < end
 
   tally.add(edit @stats.terms_computed, end - first)
-  @meter.note_computed(first, end, @has_been_full(@layout.page_of(first)))
+  @meter.note_computed(first, end, @has_been_full(page))
 }
 
 // Notes that the terms from `first` up to `end` are now all known, in memory, for this much work.
@@ -363,7 +363,7 @@ pub fn Pager.cell_in_place(edit self, term: Int) -> Cell {
 // Copies the values from `first` on, until its page ends, `out` is full or a term has no value.
 // Returns how many it copied. The caller has just read the first, and so paid for any reload.
 pub fn Pager.copy_values(self, first: Int, edit out: [Int]) -> Size {
-  require @layout.has_term(first)
+  proved require @layout.has_term(first)
   claim never allocates
   claim result <= out.size
   claim every k in 0..result { @stored(first + k) == :value(out[k]) }

@@ -169,7 +169,7 @@ pub fn Stack.start(
 ) {
   proved require @layout.has_term(goal) and @layout.is_on_page(@layout.page_of(goal), first, end)
   proved require bookmark.start <= @log_room
-  claim @depth == 1 and @goal() == goal
+  claim @depth == 1 and @goal() == goal and @is_reporting() == (on_failure is :report)
 
   @jobs[0] = first_job(goal, first, end, bookmark, on_failure)
   @route[0] = goal

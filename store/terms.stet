@@ -2,7 +2,7 @@
 
 import ./bank { Cell }
 import ./layout { Layout }
-import ./meter { Effort, most_work }
+import ./meter { Budget, Effort, most_work }
 import ./options { Options }
 import ./pager { Pager }
 import ./replay { Bookmark, Replay }
@@ -26,8 +26,14 @@ type View { epoch: Int, offset: Offset }
 // A run that fills a page in place, up to `limit`, which is 0 if there's no run. Its next term is
 // `end`, and those from `first` up to there have just been computed. They're what most formulas
 // read, and they're known to have values, so reading one takes a single test. Term t is at
-// `t + offset`.
-internal data Run { first: Size = 0, end: Size = 0, limit: Size = 0, offset: Offset = 0 }
+// `t + offset`. The terms from `uncounted` up to `end` have been computed, but not yet counted.
+internal data Run {
+  first: Size = 0,
+  end: Size = 0,
+  limit: Size = 0,
+  offset: Offset = 0,
+  uncounted: Size = 0,
+}
 
 pub unique type Terms {
   internal readonly run: Run = Run {},
@@ -61,9 +67,9 @@ pub unique type Terms {
       }
   }
   // A run's page stays in its frame, and will be saved again if it's on the disk too.
-  claim @run.first <= @run.end <= @run.limit
+  claim @run.first <= @run.end <= @run.limit and @run.uncounted <= @run.end
   claim if @run.limit > 0 {
-    @pager.layout.is_on_page(@page, @run.first, @run.limit)
+    @pager.layout.is_on_page(@page, min(@run.first, @run.uncounted), @run.limit)
       and @pager.layout.page_of(@run.limit - 1) == @page
       and @pager.has_offset(@page, @run.offset)
       and @pager.locations[@page].has_unsaved_terms
@@ -73,11 +79,11 @@ pub unique type Terms {
   // So nothing that a formula calls can make its reads peek.
   claim every method except [set_peeking] { @is_peeking == old @is_peeking }
 
-// The sizes that a Terms was made with.
-internal data Shape { layout: Layout, log_room: Size }
+// What a formula can't change: the sizes that a Terms was made with, and whether its reads peek.
+internal data Shape { layout: Layout, log_room: Size, is_peeking: Bool }
 
 internal fn Terms.shape(self) -> Shape {
-  Shape { layout: @pager.layout, log_room: @replay.capacity() }
+  Shape { layout: @pager.layout, log_room: @replay.capacity(), is_peeking: @is_peeking }
 }
 
 internal fn Terms.new(layout: Layout, options: Options) -> Terms {
@@ -298,7 +304,13 @@ internal fn Terms.begin_run(edit self, first: Int, limit: Int) {
   page = @pager.layout.page_of(first)
   @begin(page, none)
   frame = @pager.open(page)
-  @run = Run { first, end: first, limit, offset: @pager.position(frame, first) - first }
+  @run = Run {
+    first,
+    end: first,
+    limit,
+    offset: @pager.position(frame, first) - first,
+    uncounted: first,
+  }
 }
 
 internal fn Terms.is_next_unknown(self) -> Bool {
@@ -313,7 +325,8 @@ internal fn Terms.is_next_unknown(self) -> Bool {
 internal inline fn Terms.skip_next(edit self) {
   proved require @run.end < @run.limit
 
-  (@run.first, @run.end) = (@run.end + 1, @run.end + 1)
+  @count_computed()
+  (@run.first, @run.uncounted, @run.end) = (@run.end + 1, @run.end + 1, @run.end + 1)
 }
 
 // Stores the cell of the run's next term, and moves past it.
@@ -330,6 +343,14 @@ internal inline fn Terms.put_next(edit self, cell: Cell) {
 
 internal inline fn Terms.take_stop(edit self) -> Stop? { @stop.take() }
 
+// Begins an attempt at the run's next term, and returns the work in hand.
+internal inline fn Terms.begin_next(self, budget: Budget?) -> Int {
+  proved require @pager.meter.is_under(budget, in_hand: @work + (@run.end - @run.uncounted))
+  claim result >= 0
+
+  @work
+}
+
 // Pays for an attempt of the run that found a term missing. That isn't part of what the page costs.
 internal fn Terms.abandon_next(edit self, work_before: Int) {
   proved require work_before >= 0
@@ -339,21 +360,27 @@ internal fn Terms.abandon_next(edit self, work_before: Int) {
   @work = work_before
 }
 
-// Counts the terms that the run has computed in a row, from `first` up to its next term. Each adds
-// a unit to the work in hand.
-internal fn Terms.count_from(edit self, first: Int) {
-  proved require first <= @run.end
-    and (first == @run.end or @pager.layout.is_run(first, @run.limit))
+// Counts the terms that the run has computed since it last did so. Each adds a unit to the work in
+// hand.
+inline fn Terms.count_computed(edit self) {
+  claim @run == Run { ..old @run, uncounted: old @run.end }
 
-  if first == @run.end { return }
-  @pager.note_computed(first, @run.end)
-  @work = @work.saturating_add(@run.end - first)
+  if @run.uncounted == @run.end { return }
+  @pager.note_computed(@page, @run.uncounted, @run.end)
+  @work = @work.saturating_add(@run.end - @run.uncounted)
+  @run.uncounted = @run.end
+}
+
+// Whether the budget is spent, counting what the run has done so far.
+internal inline fn Terms.has_run_spent(self, budget: Budget?) -> Bool {
+  budget is some(units) and @work >= @pager.meter.left_of(units) - (@run.end - @run.uncounted)
 }
 
 // Ends a run that began at `first`.
 internal fn Terms.end_run(edit self, first: Int) {
   proved require first <= @run.end and @pager.layout.is_run(first, @run.limit)
 
+  @count_computed()
   end = @run.end
   @end_views()
   @pager.note_filled(first, end, @work)
