@@ -1,6 +1,6 @@
-// An editor checks three submitted sequences, each of which is said to have a billion terms.
+// An editor checks four submitted sequences, each of which is said to have a billion terms.
 
-import pages { Options, Sequence, Terms }
+import pages { Effort, Options, Sequence, Terms }
 
 const billion = 1_000_000_000
 
@@ -14,6 +14,11 @@ fn conway(n: Int, edit a: Terms) -> Int {
   if n < 3 { return 1 }
   previous = a.get(n - 1)
   a.get(previous) + a.get(n - previous)
+}
+
+// Hofstadter's Q sequence, whose reads jump about more and more widely.
+fn hofstadter_q(n: Int, edit a: Terms) -> Int {
+  if n < 3 { 1 } else { a.get(n - a.get(n - 1)) + a.get(n - a.get(n - 2)) }
 }
 
 // The author left out the base case for term 1, and 1 leads to 4, 2 and back to 1.
@@ -48,6 +53,32 @@ fn check_conway() {
   }
 }
 
+// Reads a term of Q a budget at a time, and gives up once the read is mostly recomputing.
+fn watch(edit sequence: Sequence, term: Int, budget: Size) -> Int? {
+  var before = Effort {}
+  loop {
+    effort = match sequence.get_with_budget(term, budget, hofstadter_q) {
+      :value(value) => return value
+      :paused(so_far) => so_far
+    }
+
+    computed = effort.terms_computed - before.terms_computed
+    again = effort.terms_recomputed - before.terms_recomputed
+    Console.print("  up to term {effort.highest_term else 0}: {again} of {computed} recomputed")
+    if again > computed / 2 { return none }
+    before = effort
+  }
+}
+
+fn check_q() {
+  var sequence = Sequence(billion, Options { memory_pages: 16, disk_pages: 16 })
+  Console.print("Q is read by budgets")
+  match watch(edit sequence, 1_000_000, 500_000) {
+    some(value) => Console.print("  a(1,000,000) = {value}")
+    none => Console.print("  Q needs more memory, but a(1000) = {sequence.get(1000, hofstadter_q)}")
+  }
+}
+
 fn check_collatz() {
   var sequence = Sequence(billion)
   steps = sequence.get(27, collatz_steps) catch problem {
@@ -61,5 +92,6 @@ fn check_collatz() {
 fn main() {
   check_stern()
   check_conway()
+  check_q()
   check_collatz()
 }

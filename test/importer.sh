@@ -39,6 +39,8 @@ fn untidy(n: Int, edit a: Terms) -> Int {
 fn main() {
   var long = Sequence(1_000_000_000), short = Sequence(100), run = [0; 4]
   short.copy_terms(1, edit run, (n, edit a) => untidy(n, edit a))
+  _ = short.copy_terms_with_budget(50, edit run, 0, (n, edit a) => untidy(n, edit a))
+  _ = long.get_with_budget(1 << 24, 1000, conway)
   Console.print("{long.get(1 << 24, conway)} {run}")
 }
 END

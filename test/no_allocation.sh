@@ -2,7 +2,7 @@
 # Has the compiler check that a user's reads allocate nothing, apart from a circle's list of terms.
 #
 # `claim never allocates` allows no exception, so it can't stand on `Sequence.get` itself. This
-# copies the package, leaves that one list empty, and puts the claim on a caller of both reads.
+# copies the package, leaves that one list empty, and puts the claim on a caller of every read.
 set -eu
 
 copy=$(mktemp -d)
