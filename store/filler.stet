@@ -361,8 +361,9 @@ fn Filler.run<E>(
   }
 
   loop {
-    // The first job stays on the stack until the end, so the cell that's returned is its goal's.
     invariant @stack.depth > 0 and @stack.layout == old @stack.layout
+
+    // The first job stays on the stack until the end, so the cell that's returned is its goal's.
     invariant @stack.goal() == (old @stack).goal()
 
     if @skip_known_terms() {

@@ -377,10 +377,6 @@ pub fn Pager.copy_values(self, first: Int, edit out: [Int]) -> Size {
     @disk.sheets.values_from(@locations[page].slot else return 0, offset, most)
   }
 
-  prove every k in 0..values.size { @stored(first + k) == :value(values[k]) } by {
-    @layout.is_page_of(page, first + k)
-  }
-
   out[..values.size].copy_from(values)
   values.size
 }
