@@ -99,6 +99,9 @@ pub fn Sequence.get_with_budget<E>(
 ) -> Reading fails Problem | E {
   spec before = (old @filler).pager()
 
+  // Claims like this one follow the budget all the way to where each attempt begins.
+  claim before Filler.get(budget: passed) { passed == budget }
+
   claim if succeeds {
     0 <= term < @length and match result {
       :value(value) => @filler.pager().stored(term) == :value(value)
@@ -146,6 +149,8 @@ pub fn Sequence.copy_terms_with_budget<E>(
       and out[run.filled..] == (old out)[run.filled..]
   }
 
+  claim before Sequence.copy_run(budget: passed) { passed == budget }
+
   @copy_run(first, edit out, budget, formula)
 }
 
@@ -156,6 +161,8 @@ fn Sequence.copy_run<E>(
   budget: Budget?,
   formula: pure fn(Int, edit Terms) -> Int fails Fault | E,
 ) -> Copying fails Problem | E {
+  claim before Filler.copy_terms(budget: passed) { passed == budget }
+
   if not 0 <= first <= @length { fail Problem.no_such_term(first) }
   if out.size > @length - first { fail Problem.no_such_term(@length) }
   @filler.copy_terms(first, edit out, budget, formula) catch CircleOnStack(_) {

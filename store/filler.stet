@@ -112,6 +112,8 @@ pub fn Filler.copy_terms<E>(
       and out[run.filled..] == (old out)[run.filled..]
   }
 
+  claim before Filler.fetch(budget: passed) { passed == budget }
+
   end = first + out.size
   @begin_call(first, end)
   var done = 0
@@ -141,6 +143,8 @@ pub fn Filler.get<E>(
       :paused(_) => @pager().meter.has_spent(budget)
     }
   }
+
+  claim before Filler.fetch(budget: passed) { passed == budget }
 
   // A term that's stored is given as it is, whatever the formula would say now.
   claim if (old self).pager().stored(term) is :value(value) and not (old self).pager().is_spoiled {
@@ -200,6 +204,8 @@ fn Filler.fetch<E>(
       @pager().meter.has_spent(budget)
     }
   }
+
+  claim before Filler.run(budget: passed) { passed == budget }
 
   claim if (old self).pager().stored(term) is :value(value) and not (old self).pager().is_spoiled {
     succeeds and result == value
@@ -359,6 +365,8 @@ fn Filler.run<E>(
       @pager().meter.has_spent(budget)
     }
   }
+
+  claim before Filler.work_on_top_job(budget: passed) { passed == budget }
 
   loop {
     invariant @stack.depth > 0 and @stack.layout == old @stack.layout
@@ -648,6 +656,7 @@ fn fill<E>(
 ) -> Int {
   proved require can_fill(terms.pager, first, end)
   claim terms.shape() == (old terms).shape() and first <= result <= end
+  claim before hot_loop(budget: passed) { passed == budget }
 
   // Each branch gets its own copy of the loop, so a read with no budget doesn't test for one.
   if budget is none {
@@ -666,6 +675,7 @@ inline fn hot_loop<E>(
 ) -> Int {
   proved require can_fill(terms.pager, first, end)
   claim terms.shape() == (old terms).shape() and first <= result <= end
+  claim before Terms.begin_next(budget: passed) { passed == budget }
 
   shape = terms.shape()
   terms.begin_run(first, end)
