@@ -139,7 +139,7 @@ pub fn Filler.get<E>(
   claim if fails CircleOnStack(_) { @can_list_circle() }
   claim if succeeds {
     match result {
-      :value(value) => @pager().stored(term) == :value(value)
+      :value(value) => @pager().stored(term) == :value(value) and not @pager().is_spoiled
       :paused(_) => @pager().meter.has_spent(budget)
     }
   }

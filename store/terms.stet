@@ -362,7 +362,7 @@ internal fn Terms.abandon_next(edit self, work_before: Int) {
 
 // Counts the terms that the run has computed since it last did so. Each adds a unit to the work in
 // hand.
-inline fn Terms.count_computed(edit self) {
+fn Terms.count_computed(edit self) {
   claim @run == Run { ..old @run, uncounted: old @run.end }
 
   if @run.uncounted == @run.end { return }
