@@ -1,5 +1,5 @@
 // Checks that cutting a read into budgets of 10,000,000 makes it a quarter slower at most. Timing
-// that closely takes a quiet machine and about a minute.
+// that closely takes a quiet machine and about two minutes.
 
 import pages { Fault, Sequence, Terms }
 
@@ -17,7 +17,7 @@ fn conway(n: Int, edit a: Terms) -> Int {
 
 fn compare(name: Str, length: Size, formula: pure fn(Int, edit Terms) -> Int fails Fault) {
   var whole = 24h, cut = 24h
-  for _ in 0..5 {
+  for _ in 0..12 {
     var plain = Sequence(length), paused = Sequence(length)
     start = Clock.monotonic()
     _ = plain.get(length - 1, formula) catch _ { 0 }
