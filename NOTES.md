@@ -1,11 +1,10 @@
 # Notes
 
 ## Open questions
-- **While a read is paused on its last try, may other reads leave a disk page on the disk?** Here they
-  do. Bringing it into memory could evict a page that the paused read needs, and get it a refusal that
-  it wasn't due, against rule 10. So until that read ends or is replaced, each read of such a page
-  pays `reload_cost` again. Only a read that has run out of room twice gets to its last try. The
-  alternative is to excuse its setbacks, and then a read that doesn't fit might never end.
+- **May a correction forget a page before the corrected term?** Here it does, if that page may rest on
+  a forgotten one, since a term can read a later term. Keeping it would leave the old formula's value
+  or failure there, against rule 1. The store only knows this by whole pages, so it may forget good
+  terms too. If no earlier page has tried to read the corrected term's page or a later one, all are kept.
 
 ## Rules that must always hold
 1. A term has the same value whether it was kept, reloaded or recomputed.
@@ -24,6 +23,8 @@
 11. Pausing adds nothing to a page's recorded work.
 12. A formula's read only misses a term that's on the disk during a read's last try. If it gets a
     value, it records the page that it came from, on any try.
+13. After a correction, no value or failure is left over from the old formula, from the given term on.
+14. A correction computes no terms, and takes no more memory.
 
 Rules 1 and 3 give way only to a refusal that rule 7 allows, when what a read needs doesn't fit.
 No read gives a wrong value. Rule 8 gives way to rule 4, for a page that can't stay in memory.
@@ -74,7 +75,24 @@ No read gives a wrong value. Rule 8 gives way to rule 4, for a page that can't s
   read, even one for the whole run again.
 - A sequence has one paused read at most. Another read replaces it by making an attempt. One that pauses
   before that is only remembered if no read is waiting.
+- While a read is paused on its last try, other reads leave a disk page on the disk, and pay
+  `reload_cost` each time that they read it. Bringing it into memory could get the paused read a
+  refusal that it wasn't due, against rule 10.
 - A term counts as recomputed if its page had been full before that term was computed. A term that's
   found to fail counts as computed.
 - A budget, and a page's own work, count as 2^62 at most. Counts of what has been spent are exact up to
   there, and never overflow.
+
+## Corrections
+- A correction forgets the page that holds its term, and each later page. They leave memory and the
+  disk, have no recorded work or dependencies, and count as never having been full.
+- An earlier page is forgotten in the same way if it got a value from one of those pages, or from a page
+  that had by then, however indirectly. So is one that has read a failed term, if reads of later pages
+  could have led from it to one of those pages.
+- A page that's kept keeps its record, even if that lists an earlier page that was forgotten.
+- The room that's freed is used before any page is evicted from memory or replaced on the disk.
+- A corrected formula isn't reported as a changed one, but a change that wasn't announced still is. A
+  sequence that has noticed one accepts a correction, and its reads go on failing.
+- A correction gives up any paused read, even one for an earlier term.
+- The sequence's counts stay as they are. Forgetting a page isn't a drop.
+- Correcting from a term that isn't in the sequence fails with `no_such_term`, and changes nothing.
