@@ -69,6 +69,16 @@ pub fn Disk.load(self, slot: Int, edit memory: Bank, frame: Int) {
   memory.copy_sheet(frame, @sheets, slot)
 }
 
+pub fn Disk.release(edit self, slot: Int) {
+  require 0 <= slot < @slots.size
+  claim every other, entry in @slots {
+    entry == if other == slot { Slot {} } else { (old @slots)[other] }
+  }
+
+  @slots[slot].page = none
+  @set_worth(slot, 0)
+}
+
 pub fn Disk.set_worth(edit self, slot: Int, worth: Int) {
   require 0 <= slot < @slots.size
   claim every other, entry in @slots {

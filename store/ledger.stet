@@ -71,8 +71,8 @@ fn Record.list(edit self, page: u32) -> Bool {
 }
 
 pub type Ledger { pub readonly records: List<Record> } where records.size <= 1 << 32
-  // Nothing that has been recorded is lost, and no page ever gets cheaper.
-  claim every method {
+  // Until a page is forgotten, nothing that has been recorded is lost, and it never gets cheaper.
+  claim every method except [forget] {
     @records.size == old @records.size and every page, record in old @records {
       @records[page].recorded_cost() >= record.recorded_cost() and every other: Int {
         if (old self).has_noted(page, other) { @has_noted(page, other) }
@@ -127,4 +127,14 @@ pub fn Ledger.note_read(edit self, page: Int, other: Int) {
   }
 
   record.dearest_dependency = max(record.dearest_dependency, other_cost)
+}
+
+pub fn Ledger.forget(edit self, page: Int) {
+  require 0 <= page < @records.size
+  claim @records.size == old @records.size
+  claim every other, record in @records {
+    record == if other == page { Record {} } else { (old @records)[other] }
+  }
+
+  @records[page] = Record {}
 }

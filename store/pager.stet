@@ -321,6 +321,22 @@ pub fn Pager.end_reprieves(edit self) { @recency.end_reprieves() }
 
 pub fn Pager.spoil(edit self) { @is_spoiled = true }
 
+// Leaves a page as if it had never been read, and frees its frame and its slot.
+pub fn Pager.forget(edit self, page: Int) {
+  require @layout.has_page(page)
+
+  Location { frame, slot, .. } = @locations[page]
+  if frame is some(freed) {
+    @page_in_frame[freed] = none
+    @recency.release(freed)
+  }
+
+  if slot is some(freed) { @disk.release(freed) }
+  @locations[page] = Location {}
+  @ledger.forget(page)
+  @checksums[page] = none
+}
+
 pub fn Pager.has_been_full(self, page: Int) -> Bool {
   require @layout.has_page(page)
 

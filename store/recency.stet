@@ -61,6 +61,17 @@ pub fn Recency.touch(edit self, frame: Int) {
   @make_newest(frame)
 }
 
+// Notes that a frame is free, which makes it the next to be chosen.
+pub fn Recency.release(edit self, frame: Int) {
+  require 0 <= frame < @frame_count()
+
+  // Turning the ring by one place makes the newest frame the oldest.
+  @make_newest(frame)
+  @places = proof_only(@places.map(place => if place == @links.size - 1 { 0 } else { place + 1 }))
+  @oldest = frame
+  @reprieves[frame] = 0
+}
+
 // No frame is passed over until it has been used again.
 pub fn Recency.end_reprieves(edit self) { @reprieves.fill(0) }
 

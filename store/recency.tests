@@ -11,6 +11,23 @@ test "the oldest frame is the one at the front of a plain queue" (frames: Frames
   }
 }
 
+test "a released frame goes to the front of the queue" (frames: Frames, picks: [(u8, Bool)]) {
+  var recency = Recency(frames), queue = List.filled_by(frames, frame => frame)
+  for (pick, is_released) in picks {
+    frame = Int(pick) % frames
+    queue.retain(other => other != frame)
+    if is_released {
+      recency.release(frame)
+      queue.insert(0, frame)
+    } else {
+      recency.touch(frame)
+      queue.push(frame)
+    }
+
+    expect recency.choose(_ => is_released) == queue[0]
+  }
+}
+
 test "the frame that was used last is never chosen" (frames: Frames, picks: [(u8, u8)]) {
   var recency = Recency(frames + 1)
   for (pick, wanted) in picks {
