@@ -60,8 +60,8 @@ pub fn Sequence.new(length: Size, options: Options = Options {}) -> Sequence {
 }
 
 // Returns a term. `formula(n, terms)` computes term n, and reads others by `terms.get`. Pass the
-// same formula with every read of one sequence. It may be run many times, and for any term up to
-// the highest that has been asked for or read.
+// same formula with every read of one sequence, until you call `correct_from`. It may be run many
+// times, and for any term up to the highest that has been asked for or read.
 pub fn Sequence.get<E>(
   edit self,
   term: Int,
@@ -168,6 +168,15 @@ fn Sequence.copy_run<E>(
   @filler.copy_terms(first, edit out, budget, formula) catch CircleOnStack(_) {
     fail Problem.circular(@filler.circle())
   }
+}
+
+// Announces that the formula has been corrected from a term on, and that its steps for earlier
+// terms are unchanged. Pass the corrected formula with every read afterward.
+//
+// It forgets that term's page and each later one, and gives up any paused read.
+pub fn Sequence.correct_from(edit self, term: Int) fails Problem {
+  if not 0 <= term < @length { fail Problem.no_such_term(term) }
+  @filler.correct_from(term)
 }
 
 pub fn Sequence.stats(self) -> Stats { @filler.pager().stats }

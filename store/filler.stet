@@ -162,6 +162,17 @@ pub fn Filler.get<E>(
   :value(value)
 }
 
+// Forgets what may have come from the old formula, for this term or a later one.
+pub fn Filler.correct_from(edit self, term: Int) {
+  proved require @pager().layout.has_term(term)
+
+  @paused = none
+  @terms.forget_from(@pager().layout.page_of(term))
+
+  // A term that ran out of room may fit now, even on a page that's kept.
+  @skips.clear()
+}
+
 // Carries on the paused read if it's waiting for just these terms, or else begins a new one.
 fn Filler.begin_call(edit self, first: Int, end: Int) {
   if @paused is some(waiting) and waiting.first == first and waiting.end == end {

@@ -279,6 +279,14 @@ internal fn Terms.start_meter(edit self, effort: Effort) { @pager.start_meter(ef
 internal fn Terms.end_reprieves(edit self) { @pager.end_reprieves() }
 internal fn Terms.spoil(edit self) { @pager.spoil() }
 
+// Forgets the pages from `first` on.
+internal fn Terms.forget_from(edit self, first: Int) {
+  require @pager.layout.has_page(first)
+
+  @end_views()
+  for page in first..@pager.layout.page_count { @pager.forget(page) }
+}
+
 // Prepares for attempts at the terms of one page. With a `log`, that's a single attempt, which
 // replays the reads that are logged there and logs the rest.
 internal fn Terms.begin(edit self, page: Int, log: Bookmark?) {

@@ -14,6 +14,11 @@ pub fn triangular(n: Int, edit a: Terms) -> Int {
   if n == 0 { 0 } else { a.get(n - 1) + n }
 }
 
+// The triangular numbers, until they start to go up by 1 at term `from`.
+pub fn flat_from(from: Int, n: Int, edit a: Terms) -> Int {
+  if n < from { triangular(n, edit a) } else { a.get(n - 1) + 1 }
+}
+
 // It panics at term 93, which doesn't fit in an Int.
 pub fn fibonacci(n: Int, edit a: Terms) -> Int {
   if n < 2 { n } else { a.get(n - 1) + a.get(n - 2) }
