@@ -173,7 +173,8 @@ fn Sequence.copy_run<E>(
 // Announces that the formula has been corrected from a term on, and that its steps for earlier
 // terms are unchanged. Pass the corrected formula with every read afterward.
 //
-// It forgets that term's page and each later one, and gives up any paused read.
+// It forgets that term's page and each later one, along with any earlier page that may rest on
+// those. It also gives up any paused read.
 pub fn Sequence.correct_from(edit self, term: Int) fails Problem {
   if not 0 <= term < @length { fail Problem.no_such_term(term) }
   @filler.correct_from(term)

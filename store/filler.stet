@@ -477,7 +477,7 @@ fn Filler.end_wait(edit self, wait: Wait, cell: Cell) {
 
   Job { cursor, bookmark, .. } = @stack.top()
   layout = @pager().layout
-  @terms.note_read(layout.page_of(cursor), layout.page_of(wait.term))
+  @terms.note_read(layout.page_of(cursor), layout.page_of(wait.term), cell)
   if cell is :value(value) {
     @terms.replay.record(bookmark, wait.reads, value)
   } else {

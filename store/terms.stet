@@ -5,6 +5,7 @@ import ./layout { Layout }
 import ./meter { Budget, Effort, most_work }
 import ./options { Options }
 import ./pager { Pager }
+import ./reaches { Reaches }
 import ./replay { Bookmark, Replay }
 import ./tally
 
@@ -52,7 +53,9 @@ pub unique type Terms {
   internal readonly is_peeking: Bool = false,
   // It's kept here and not in the Fault, so that a formula can't hide it by catching that.
   internal readonly stop: Stop? = none,
+  reaches: Reaches,
 }
+  claim @reaches.pages.size == @pager.layout.page_count
   claim @views.size == @pager.layout.page_count and @logged_reads >= 0 and @work >= 0
   claim @page == 0 or @pager.layout.has_page(@page)
   claim if @stop is some(:missing(term)) { @pager.layout.has_term(term) }
@@ -94,6 +97,7 @@ internal fn Terms.new(layout: Layout, options: Options) -> Terms {
     pager: Pager(layout, options),
     views: List.filled(layout.page_count, View { epoch: -1, offset: 0 }),
     replay: Replay(options.replay_size, jobs),
+    reaches: Reaches(layout.page_count),
   }
 }
 
@@ -179,7 +183,7 @@ fn Terms.look_up(edit self, term: Int) -> Int? {
     at = @pager.position(frame, term)
     proof @pager.is_stored_at(term, page, at - term)
     cell = @pager.memory.cell(at)
-    if cell is not :unknown { @depend_on(page, offset: at - term) }
+    if cell is not :unknown { @depend_on(page, cell, offset: at - term) }
 
     match cell {
       :value(value) => return value
@@ -191,18 +195,27 @@ fn Terms.look_up(edit self, term: Int) -> Int? {
     }
   }
 
+  @note_reach(@page, page, :unknown)
   @stop = :missing(term)
   none
 }
 
 // Notes that a page in memory has been read. Unless they're logged, more reads of it can use a
 // view.
-fn Terms.depend_on(edit self, page: Int, offset: Int) {
+fn Terms.depend_on(edit self, page: Int, cell: Cell, offset: Int) {
   proved require @pager.has_offset(page, offset)
   claim @pager.ledger.has_noted(@page, page) and @pager.keeps_cells_of(old @pager)
 
-  @pager.note_read(@page, page)
+  @note_read(@page, page, cell)
   if @log is none { @views[page] = View { epoch: @epoch, offset } }
+}
+
+// A page that has been full only repeats its reads. The pages that they're of may have read further
+// ahead since, but only for other terms.
+fn Terms.note_reach(edit self, page: Int, other: Int, cell: Cell) {
+  require @pager.layout.has_page(page), @pager.layout.has_page(other)
+
+  if not @pager.has_been_full(page) { @reaches.note_read(page, other, cell) }
 }
 
 // Returns the frame that holds a page, after reloading it if it's only on the disk.
@@ -262,10 +275,11 @@ internal fn Terms.put(edit self, term: Int, cell: Cell, work: Int) {
   @pager.put(term, cell, work)
 }
 
-internal fn Terms.note_read(edit self, page: Int, other: Int) {
+internal fn Terms.note_read(edit self, page: Int, other: Int, cell: Cell) {
   require @pager.layout.has_page(page), @pager.layout.has_page(other)
 
   @pager.note_read(page, other)
+  @note_reach(page, other, cell)
 }
 
 internal fn Terms.touch(edit self, page: Int) {
@@ -279,12 +293,16 @@ internal fn Terms.start_meter(edit self, effort: Effort) { @pager.start_meter(ef
 internal fn Terms.end_reprieves(edit self) { @pager.end_reprieves() }
 internal fn Terms.spoil(edit self) { @pager.spoil() }
 
-// Forgets the pages from `first` on.
-internal fn Terms.forget_from(edit self, first: Int) {
-  require @pager.layout.has_page(first)
+// Forgets the pages from `corrected` on, and any earlier ones that may rest on them.
+internal fn Terms.forget_from(edit self, corrected: Int) {
+  require @pager.layout.has_page(corrected)
 
   @end_views()
-  for page in first..@pager.layout.page_count { @pager.forget(page) }
+  for page in @reaches.first_exposed(corrected)..@pager.layout.page_count {
+    if not @reaches.may_change(page, corrected) { continue }
+    @pager.forget(page)
+    @reaches.forget(page)
+  }
 }
 
 // Prepares for attempts at the terms of one page. With a `log`, that's a single attempt, which

@@ -1,0 +1,106 @@
+// Corrections of terms that earlier ones have read.
+
+import pages { Options, Problem, Sequence, Terms }
+import ./formulas { TooLarge, tiny }
+
+const roomy = Options { ..tiny, memory_pages: 25 }
+const on_disk = Options { ..tiny, disk_pages: 25, reload_cost: 0 }
+
+// Each term of the route reads the next, and the last is `ending`, or fails if there's none.
+fn along(route: [Int], ending: Int?, n: Int, edit a: Terms) -> Int {
+  at = route.find(n) else return n
+  if route.get(at + 1) is some(next) { return a.get(next) }
+  ending else fail TooLarge { term: n }
+}
+
+fn read_along(edit sequence: Sequence, term: Int, route: [Int], ending: Int?) -> Int {
+  sequence.get(term, (n, edit a) => along(route, ending, n, edit a))
+}
+
+test "an earlier term follows the corrected one, whether it was kept, saved or dropped" {
+  route = [40, 2, 60, 20, 90]
+  var sequence = Sequence(100, each(roomy, on_disk, tiny))
+  draft: Int? = each(none, some(-1))
+  for n in 0..100 {
+    _ = read_along(edit sequence, n, route, draft) catch _ { 0 }
+  }
+
+  sequence.correct_from(90)
+  for n in 0..100 {
+    expect read_along(edit sequence, n, route, -2) == if route.has(n) { -2 } else { n }
+  }
+}
+
+test "a failure goes if the way to it has been corrected, though its culprit is earlier" {
+  var sequence = Sequence(100, roomy)
+  expect read_along(edit sequence, 20, [20, 90, 2], none) fails TooLarge { term: 2 }
+  sequence.correct_from(90)
+  expect sequence.get(20, (n, edit a) => match n {
+    2 => fail TooLarge { term: n }
+    20 => a.get(90)
+    else => n
+  }) == 90
+}
+
+test "a circle that was too long for the stack is gone once it's broken" {
+  route = List.filled_by(100, n => n)
+  var sequence = Sequence(100, Options { ..roomy, spare_depth: 2 })
+  expect read_along(edit sequence, 0, route + [0], none) fails Problem.circular(_)
+
+  // That leaves a chain which doesn't fit, so it has to be read from its far end.
+  sequence.correct_from(50)
+  for n in reverse 0..=50 { expect read_along(edit sequence, n, route[..51], 7) == 7 }
+}
+
+test "a circle is gone once it's broken, wherever the read that was following it had paused" {
+  circle = [2, 90, 40, 20, 2]
+  var sequence = Sequence(100, roomy)
+  budget = each(1..30)
+  {
+    _ = sequence.get_with_budget(2, budget, (n, edit a) => along(circle, none, n, edit a))
+  } catch _ {}
+
+  sequence.correct_from(90)
+  for n in [20, 40, 2] { expect read_along(edit sequence, n, [40, 20, 2, 90], 7) == 7 }
+}
+
+// Each of these is a chain through the even terms, which goes up by `step` from term 9990 on.
+type Draft = wraps_around | looks_ahead | half_fails
+
+fn chain(draft: Draft, step: Int, n: Int, edit a: Terms) -> Int {
+  if n == 0 { return 0 }
+  if n % 2 == 0 {
+    return a.get(n - 2) + if n < 9990 { 2 } else { step }
+  }
+
+  match draft {
+    :wraps_around => if n == 1 { a.get(10_000) } else { n }
+    :looks_ahead => a.get(n + 1)
+    :half_fails => if n == 9985 { a.get(9999) } else { a.get(n - 2) }
+  }
+}
+
+test "a long chain keeps its work, though terms on its pages read later ones" {
+  draft = each(Draft.all)
+  var sequence = Sequence(10_001, Options { page_size: 4, memory_pages: 16, reload_cost: 10 })
+  expect sequence.get(10_000, (n, edit a) => chain(draft, 2, n, edit a)) == 10_000
+  _ = sequence.get(1, (n, edit a) => chain(draft, 2, n, edit a)) catch _ { 0 }
+
+  before = sequence.stats().terms_computed
+  sequence.correct_from(9990)
+  expect sequence.get(10_000, (n, edit a) => chain(draft, 0, n, edit a)) == 9988
+  expect sequence.stats().terms_computed - before <= 17
+  if draft is :wraps_around {
+    expect sequence.get(1, (n, edit a) => chain(draft, 0, n, edit a)) == 9988
+  }
+}
+
+test "recomputing a page doesn't make it seem to rest on later ones than it did" {
+  var sequence = Sequence(101, tiny)
+  for n in reverse 0..101 {
+    _ = sequence.get(n, (k, edit a) => chain(:looks_ahead, 2, k, edit a))
+  }
+
+  sequence.correct_from(96)
+  expect sequence.page_holding(92)?.work == 0 and sequence.page_holding(91)?.work == 8
+}
