@@ -158,3 +158,25 @@ test "a page that reads whole, earlier pages costs exactly what they add up to" 
     if report.work > 0 { expect report.rebuild_cost == counts[page].rebuild_cost }
   }
 }
+
+test "no work or dependency is left over from a formula that's been corrected" (seed: u64) {
+  var rng = random.new(seed)
+  for rarity in [2, 6, 1000] {
+    (draft, options) = (random_recipes(edit rng, rarity), lossless_options(edit rng))
+    var sequence = Sequence(draft.size, options)
+    for _ in 0..draft.size {
+      _ = stored_answer(edit sequence, draft, rng.below(draft.size))
+    }
+
+    term = rng.below(draft.size)
+    recipes = draft[..term] + short_recipes(edit rng, draft.size, rarity)[term..]
+    sequence.correct_from(term)
+    for n in 0..recipes.size { _ = stored_answer(edit sequence, recipes, n) }
+
+    counts = plain_counts(recipes, options.page_size)
+    for page, report in reports(sequence, options) {
+      expect report.work == counts[page].work
+      expect report.has_more_dependencies or listed_pages(report) == counts[page].dependencies
+    }
+  }
+}

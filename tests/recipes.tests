@@ -22,6 +22,14 @@ pub type Answer =
 
 pub fn Recipe.read_count(self) -> Size { @steps.count(step => step is not :labor(_)) }
 
+pub fn Recipe.may_read_from(self, term: Int) -> Bool {
+  @steps.any(step => match step {
+    :fixed(other) => other >= term
+    :chosen(choice) => choice.first + choice.count > term
+    :labor(_) => false
+  })
+}
+
 pub fn Choice.term(self, value: Int) -> Int { @first + value.floor_mod(@count) }
 
 pub fn mix(value: Int, other: Int) -> Int { value *% 31 +% other }
