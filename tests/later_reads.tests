@@ -31,6 +31,34 @@ test "an earlier term follows the corrected one, whether it was kept, saved or d
   }
 }
 
+// Terms 20 and 21 share a page, and lead to different later ones.
+fn two_routes(ending: Int, n: Int, edit a: Terms) -> Int {
+  if n == 21 { a.get(90) } else { along([2, 20, 60], ending, n, edit a) }
+}
+
+test "a term follows a second correction, though the first forgot the page that led there" {
+  var sequence = Sequence(100, roomy)
+  for n in [2, 21] {
+    _ = sequence.get(n, (k, edit a) => two_routes(-1, k, edit a))
+  }
+
+  sequence.correct_from(90)
+  expect sequence.page_holding(20)?.work == 0 and sequence.page_holding(2)?.work == 4
+
+  sequence.correct_from(60)
+  expect sequence.get(2, (n, edit a) => two_routes(-2, n, edit a)) == -2
+}
+
+test "a term that was skipped for lack of room is filled with its page, once it's corrected" {
+  runaway = [5] + List.filled_by(80, k => 20 + k)
+  var sequence = Sequence(100, Options { page_size: 16, spare_depth: 0 })
+  expect read_along(edit sequence, 6, runaway, 7) == 6
+
+  sequence.correct_from(20)
+  expect read_along(edit sequence, 10, [5, 20], 7) == 10
+  expect sequence.get_with_budget(5, 0, (n, edit a) => along([5, 20], 7, n, edit a)) == :value(7)
+}
+
 test "a failure goes if the way to it has been corrected, though its culprit is earlier" {
   var sequence = Sequence(100, roomy)
   expect read_along(edit sequence, 20, [20, 90, 2], none) fails TooLarge { term: 2 }
