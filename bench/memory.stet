@@ -14,7 +14,8 @@ fn triangular(n: Int, edit a: Terms) -> Int {
   a.get(n - 1) + n
 }
 
-// That leaves out 20 bytes a page, which are only touched to skip a term or to list a circle.
+// That leaves out 32 bytes a page, which are only touched to skip a term, to list a circle, or to
+// note a read of a later term or a failed one.
 fn promised_bytes() -> Int {
   (9 * options.page_size + 64) * (options.memory_pages + options.disk_pages)
     + 320 * length.ceil_div(options.page_size)
@@ -29,11 +30,19 @@ fn peak_bytes() -> Int {
   1024 * (line.words().get(1)?.to_int() else panic("VmHWM has no number"))
 }
 
+fn check_correction(edit sequence: Sequence) {
+  before = peak_bytes()
+  sequence.correct_from(100)
+  growth = peak_bytes() - before
+  if growth > 1 << 20 { panic("a correction took {growth} more bytes") }
+}
+
 fn main() {
   at_start = peak_bytes()
+  var sequence = Sequence(length, options), rng = random.new(1)
+  check_correction(edit sequence)
 
   // The first read is a chain of faults through every page, so it fills the stack.
-  var sequence = Sequence(length, options), rng = random.new(1)
   _ = sequence.get(length - 1, triangular)
   first = peak_bytes() - at_start
   if first > promised_bytes() { panic("the first read took {first} bytes") }
@@ -41,4 +50,5 @@ fn main() {
   for _ in 0..10_000 { _ = sequence.get(rng.below(length), triangular) }
   growth = peak_bytes() - at_start - first
   if growth > 1 << 20 { panic("later reads took {growth} more bytes") }
+  check_correction(edit sequence)
 }

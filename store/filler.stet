@@ -169,8 +169,9 @@ pub fn Filler.correct_from(edit self, term: Int) {
   @paused = none
   @terms.forget_from(@pager().layout.page_of(term))
 
-  // A term that ran out of room may fit now, even on a page that's kept.
-  @skips.clear()
+  // A term that ran out of room may fit now, even on a page that's kept. If there's none, the list
+  // may never have been written to, and clearing it would take memory.
+  if not @skips.is_empty() { @skips.clear() }
 }
 
 // Carries on the paused read if it's waiting for just these terms, or else begins a new one.

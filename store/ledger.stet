@@ -136,5 +136,6 @@ pub fn Ledger.forget(edit self, page: Int) {
     record == if other == page { Record {} } else { (old @records)[other] }
   }
 
-  @records[page] = Record {}
+  // Writing to memory that's never been used would make the program take more.
+  if @records[page] != (Record {}) { @records[page] = Record {} }
 }

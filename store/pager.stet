@@ -332,9 +332,11 @@ pub fn Pager.forget(edit self, page: Int) {
   }
 
   if slot is some(freed) { @disk.release(freed) }
-  @locations[page] = Location {}
+
+  // Writing to memory that's never been used would make the program take more.
+  if @locations[page] != (Location {}) { @locations[page] = Location {} }
+  if @checksums[page] is not none { @checksums[page] = none }
   @ledger.forget(page)
-  @checksums[page] = none
 }
 
 pub fn Pager.has_been_full(self, page: Int) -> Bool {

@@ -58,5 +58,6 @@ pub fn Reaches.may_change(self, page: Int, corrected: Int) -> Bool {
 pub fn Reaches.forget(edit self, page: Int) {
   require 0 <= page < @pages.size
 
-  @pages[page] = Reach {}
+  // Writing to memory that's never been used would make the program take more.
+  if @pages[page] != (Reach {}) { @pages[page] = Reach {} }
 }

@@ -22,6 +22,7 @@ pub fn Skips.new(layout: Layout) -> Skips {
   Skips { layout, ends: List<Size>.filled(pages, 0), were_stored: List.filled(pages, false) }
 }
 
+pub fn Skips.is_empty(self) -> Bool { @ends.all(end => end == 0) }
 pub fn Skips.clear(edit self) { @ends.fill(0) }
 
 pub fn Skips.note_skip(edit self, term: Int, is_stored: Bool) {
