@@ -176,6 +176,26 @@ fn Sequence.copy_run<E>(
 // It forgets that term's page and each later one, along with any earlier page that may rest on
 // those. It also gives up any paused read.
 pub fn Sequence.correct_from(edit self, term: Int) fails Problem {
+  spec before = (old @filler).pager()
+  spec corrected = before.layout.page_of(term)
+
+  claim never allocates
+  claim if 0 <= term < @length {
+    succeeds and @filler.pager().has_forgotten_from(before, corrected)
+  } else {
+    fails Problem.no_such_term(named) and named == term and identical(self, old self)
+  }
+
+  // Nothing from the old formula is left for a read of this term or a later one to find.
+  claim if succeeds {
+    every later in term..@length { @filler.pager().stored(later) is :unknown }
+  }
+
+  // So that forgetting everything wouldn't pass, pages that only read each other are all kept.
+  claim if succeeds and (old @filler).reads_stay_before(corrected) {
+    every page in 0..corrected { @filler.pager().keeps_page_of(before, page) }
+  }
+
   if not 0 <= term < @length { fail Problem.no_such_term(term) }
   @filler.correct_from(term)
 }

@@ -19,5 +19,6 @@ pub fn read_both_ways(edit sequence: Sequence, term: Int, edit out: [Int], budge
   sequence.copy_terms(term, edit out, formula)
   _ = sequence.copy_terms_with_budget(term, edit out, budget, formula)
   _ = sequence.get_with_budget(term, budget, formula)
+  sequence.correct_from(term)
   sequence.get(term, formula)
 }

@@ -87,6 +87,7 @@ pub fn Filler.new(layout: Layout, options: Options) -> Filler {
 
 pub fn Filler.pager(self) -> read Pager { @terms.pager }
 
+pub spec fn Filler.reads_stay_before(self, page: Int) -> Bool { @terms.reaches.stay_before(page) }
 pub spec fn Filler.can_list_circle(self) -> Bool { @stack.has_next_term() }
 
 // Lists the circle that a read has just failed on. It's the only part of a read that allocates.

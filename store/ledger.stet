@@ -43,6 +43,10 @@ pub fn Record.rebuild_cost(self) -> Int {
 // The same cost in exact arithmetic, for claims.
 pub spec fn Record.recorded_cost(self) -> Int { @work + max(@dearest_dependency, @listed_work) }
 
+pub spec fn Record.is_blank(self) -> Bool {
+  @recorded_cost() == 0 and @span_count == 0 and not @has_unlisted
+}
+
 // Adds a page to the dependencies, and returns false if it's there already or there's no room.
 fn Record.list(edit self, page: u32) -> Bool {
   claim @lists(page) or @has_unlisted

@@ -140,6 +140,31 @@ pub spec fn Pager.keeps_others_of(self, before: Pager, term: Int) -> Bool {
   }
 }
 
+// Whether a page is nowhere, has no recorded work or dependencies, and counts as never full.
+pub spec fn Pager.is_blank(self, page: Int) -> Bool {
+  not @holds(page)
+    and @ledger.records.get(page) is some(record)
+    and record.is_blank()
+    and @checksums.get(page) is some(none)
+}
+
+// Whether a page is where it was, with the same record and checksum.
+pub spec fn Pager.keeps_page_of(self, before: Pager, page: Int) -> Bool {
+  @locations.get(page) == before.locations.get(page)
+    and identical(@ledger.records.get(page), before.ledger.records.get(page))
+    and @checksums.get(page) == before.checksums.get(page)
+}
+
+// Whether the pages from `first` on are blank, and each other one is either blank or as it was.
+pub spec fn Pager.has_forgotten_from(self, before: Pager, first: Int) -> Bool {
+  @stats == before.stats
+    and @is_spoiled == before.is_spoiled
+    and @keeps_cells_of(before)
+    and every page in 0..@layout.page_count {
+      @is_blank(page) or page < first and @keeps_page_of(before, page)
+    }
+}
+
 pub spec fn Pager.follows(self, options: Options) -> Bool {
   @reload_cost == options.reload_cost
     and @memory.sheet_count() <= options.memory_pages
@@ -324,6 +349,9 @@ pub fn Pager.spoil(edit self) { @is_spoiled = true }
 // Leaves a page as if it had never been read, and frees its frame and its slot.
 pub fn Pager.forget(edit self, page: Int) {
   require @layout.has_page(page)
+  claim @is_blank(page) and every other in 0..@layout.page_count {
+    if other != page { @keeps_page_of(old self, other) }
+  }
 
   Location { frame, slot, .. } = @locations[page]
   if frame is some(freed) {

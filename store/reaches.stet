@@ -36,9 +36,18 @@ pub fn Reaches.note_read(edit self, page: Int, other: Int, cell: Cell) {
   if cell is :failed(_) { reach.has_read_failure = true }
 }
 
+// Whether no page before `end` has been noted as reading that page or a later one.
+pub spec fn Reaches.stay_before(self, end: Int) -> Bool {
+  every page, reach in @pages {
+    if page < end { reach.last_source < end and reach.last_sought < end }
+  }
+}
+
 // Returns the first page from which reads may have led to `corrected` or beyond.
 pub fn Reaches.first_exposed(self, corrected: Int) -> Int {
   require 0 <= corrected < @pages.size
+  claim 0 <= result <= corrected and @stay_before(result)
+  claim if @stay_before(corrected) { result == corrected }
 
   var first = corrected
   for page, reach in reverse @pages[..corrected] {

@@ -53,7 +53,7 @@ pub unique type Terms {
   internal readonly is_peeking: Bool = false,
   // It's kept here and not in the Fault, so that a formula can't hide it by catching that.
   internal readonly stop: Stop? = none,
-  reaches: Reaches,
+  internal readonly reaches: Reaches,
 }
   claim @reaches.pages.size == @pager.layout.page_count
   claim @views.size == @pager.layout.page_count and @logged_reads >= 0 and @work >= 0
@@ -296,9 +296,20 @@ internal fn Terms.spoil(edit self) { @pager.spoil() }
 // Forgets the pages from `corrected` on, and any earlier ones that may rest on them.
 internal fn Terms.forget_from(edit self, corrected: Int) {
   require @pager.layout.has_page(corrected)
+  claim @pager.has_forgotten_from(old @pager, corrected)
+  claim if (old @reaches).stay_before(corrected) {
+    every page in 0..corrected { @pager.keeps_page_of(old @pager, page) }
+  }
 
   @end_views()
-  for page in @reaches.first_exposed(corrected)..@pager.layout.page_count {
+  first = @reaches.first_exposed(corrected)
+  for page in first..@pager.layout.page_count {
+    invariant @pager.layout == old @pager.layout and @pager.keeps_cells_of(old @pager)
+    invariant every other in 0..@pager.layout.page_count {
+      first <= other < page and @pager.is_blank(other)
+        or not corrected <= other < page and @pager.keeps_page_of(old @pager, other)
+    }
+
     if not @reaches.may_change(page, corrected) { continue }
     @pager.forget(page)
     @reaches.forget(page)

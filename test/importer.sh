@@ -41,6 +41,7 @@ fn main() {
   short.copy_terms(1, edit run, (n, edit a) => untidy(n, edit a))
   _ = short.copy_terms_with_budget(50, edit run, 0, (n, edit a) => untidy(n, edit a))
   _ = long.get_with_budget(1 << 24, 1000, conway)
+  long.correct_from(100)
   Console.print("{long.get(1 << 24, conway)} {run}")
 }
 END
