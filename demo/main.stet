@@ -26,6 +26,10 @@ fn collatz_steps(n: Int, edit a: Terms) -> Int {
   if n == 0 { 0 } else if n % 2 == 0 { 1 + a.get(n / 2) } else { 1 + a.get(3 * n + 1) }
 }
 
+fn corrected_collatz_steps(n: Int, edit a: Terms) -> Int {
+  if n == 1 { 0 } else { collatz_steps(n, edit a) }
+}
+
 fn print_stats(sequence: Sequence) {
   stats = sequence.stats()
   Console.print("  {stats.terms_computed.with_commas()} terms computed")
@@ -83,7 +87,8 @@ fn check_collatz() {
   var sequence = Sequence(billion)
   steps = sequence.get(27, collatz_steps) catch problem {
     Console.print("Collatz is sent back to its author, for a {problem}")
-    return
+    sequence.correct_from(1)
+    sequence.get(27, corrected_collatz_steps)
   }
 
   Console.print("Collatz takes {steps} steps from 27")
