@@ -304,7 +304,6 @@ internal fn Terms.forget_from(edit self, corrected: Int) {
   @end_views()
   first = @reaches.first_exposed(corrected)
   for page in first..@pager.layout.page_count {
-    invariant @pager.layout == old @pager.layout and @pager.keeps_cells_of(old @pager)
     invariant every other in 0..@pager.layout.page_count {
       first <= other < page and @pager.is_blank(other)
         or not corrected <= other < page and @pager.keeps_page_of(old @pager, other)
