@@ -87,8 +87,9 @@ No read gives a wrong value. Rule 8 gives way to rule 4, for a page that can't s
 - A correction forgets the page that holds its term, and each later page. They leave memory and the
   disk, have no recorded work or dependencies, and count as never having been full.
 - An earlier page is forgotten in the same way if it got a value from one of those pages, or from a page
-  that had done so by then, however indirectly. So is one that has read a failed term, if an unbroken
-  stretch of pages that read later ones, or that such reads pass over, leads from it to those pages.
+  that had done so by then, however indirectly. So is one that has read a failed term, if the way to that
+  failure could run through those pages. That goes by the reads of later pages that terms have tried,
+  and supposes that a page may read any earlier one.
 - A page that's kept keeps its record, even if that lists an earlier page that was forgotten.
 - The room that's freed is used before any page is evicted from memory or replaced on the disk.
 - A corrected formula isn't reported as a changed one, but a change that wasn't announced still is. A
