@@ -75,3 +75,60 @@ README.md or NOTES.md names each of these, but they could hurt.
   Conway's, Golomb's and Stern's, one that overflows late, and slips that make circles. The first read took
   38 s at most, and the second 0.4 s. Collatz, partitions and divisor sums were timed at smaller sizes.
 - Sequences of no terms and of one, empty runs, and the extreme Ints as terms, values and budgets.
+
+## 2027-01-07, a second review, at a5bf93d
+The code hasn't changed since the review above, so its two bugs are still open.
+
+### One more bug
+**3. A recurrence with two long lags can take over 20 minutes in place of 6 s, though it only looks back
+over a fifth of memory.** This is a lagged Fibonacci sequence, in `Sequence(1_000_000_000)`:
+```stet
+fn far_first(n: Int, edit a: Terms) -> Int {
+  if n < 756_839 { n } else { a.get(n - 756_839) +% a.get(n - 279_695) }
+}
+
+fn near_first(n: Int, edit a: Terms) -> Int {
+  if n < 756_839 { n } else { a.get(n - 279_695) +% a.get(n - 756_839) }
+}
+```
+
+| Formula | Read beforehand | Then `get` | Seen |
+|-|-|-|-|
+| `far_first` | nothing | 999,999,999 | **no answer in 20 minutes** |
+| `far_first` | every 100,000th term, rising | 999,999,999 | 9 s in all |
+| `near_first` | nothing | 999,999,999 | 6 s |
+| `near_first` | term 999,999,999 | 700,000,000 | **no answer in nearly 10 minutes** |
+| `near_first` | nothing, and the sequence ends there | 700,000,000 | 6 s |
+
+- Right: -2623478987872303377 for term 999,999,999, and -1907111151447978270 for term 700,000,000, in
+  seconds. The fast rows give those, and so does a plain loop. README.md says that it's fast when
+  neighboring terms read from the same few places, unless memory is too small for those. Here there are
+  two places, and everything back to the farther one takes 185 of memory's 1,024 pages.
+- The first row stalls soon after term 100 million. By budgets, it had computed 2.95 billion terms to
+  reach term 133 million. Four times the disk gave no answer in 2 minutes, but twice the memory took 13 s.
+- The fourth row isn't rare. After term 999,999,999, I tried each of the 19 multiples of 50 million, on a
+  sequence of its own. Six gave no answer in a minute (250, 350, 450, 650, 700 and 750 million), and the
+  rest took under a second. So a term can be far slower to read again than to compute from nothing.
+- The last term of a(n - 500,000) + a(n - 1,000,000) gave no answer in 90 s even with the rising reads.
+  With its two reads swapped, it takes 6 s from nothing.
+
+### For the owner to decide
+- **If terms read later ones, a term that was read once can be refused the next time, while the disk
+  stays empty.** NOTES.md says that later pages add nothing to a page's cost. Of 10,000,000 terms, let the
+  last be 0, and the rest a(n + 1) + 1. Reading each of them from the last one down works, with 1,418
+  drops and no saves. Term 7,000,000 then fails with `too_deep`, though the disk could hold every page.
+
+### What else was tried
+- About 17 million random sequences on tiny stacks and replays, with runs, small budgets, and looks at
+  other terms during pauses. They were judged by the recursion in tests/recipes.tests and the refusal rules
+  in tests/needs.tests. None gave a wrong answer or a refusal that wasn't due. Those that spent over 2
+  million units were cut short. I ran 15 slow ones to the end, and they were right.
+- About 8 million sparse ones, with failures, later reads and repeated corrections, also checking that a
+  page records no work or dependency that it doesn't have. Three went wrong: two values, and one page's
+  work. All three seem to be bug 1, since the same seeds passed in a scratch copy with that mended.
+- Two dozen recurrences at a billion terms, including long lags, Hofstadter's G and H, Pascal's triangle
+  and a grid. Twenty took 25 s at most, and 0.4 s at most after their last 1% was corrected. I gave up the
+  others after 45 s: the last one under bug 3, and a(n - 1) plus a(n - 3,000,000), a(n - 5,000,000) or a(9n / 10).
+- Good chains through the even terms of 50 million, beside odd terms that run off the end, form circles or
+  read far ahead. All 160 reads gave the chain's value, within 7 s.
+- README.md's three programs print what it says, in under 300 MB.
