@@ -132,3 +132,35 @@ test "recomputing a page doesn't make it seem to rest on later ones than it did"
   sequence.correct_from(96)
   expect sequence.page_holding(92)?.work == 0 and sequence.page_holding(91)?.work == 8
 }
+
+// Terms 1 and 2 read the same later page. Term 1 finds a failure there, until that's corrected.
+fn beside_a_failure(is_corrected: Bool, n: Int, edit a: Terms) -> Int {
+  match n {
+    1 => a.get(10_000)
+    2 => a.get(10_001)
+    5000 => a.get(2)
+    10_000 | 10_001 if is_corrected => 222
+    10_000 => fail TooLarge { term: n }
+    10_001 => 111
+    11_000 => a.get(5000)
+    else => 0
+  }
+}
+
+fn read_each(edit sequence: Sequence, terms: [Int], is_corrected: Bool) -> List<Int> {
+  terms.map(term => sequence.get(term, (n, edit a) => beside_a_failure(is_corrected, n, edit a)))
+}
+
+test "a term follows a corrected value that was read just after a failure on its page" {
+  var sequence = Sequence(12_000)
+  expect read_each(edit sequence, [10_001, 5000], is_corrected: false) == [111, 111]
+  sequence.correct_from(10_000)
+  expect read_each(edit sequence, [10_001, 2, 5000, 11_000], is_corrected: true) == [222; 4]
+}
+
+test "that correction isn't taken for a change that wasn't announced" {
+  var sequence = Sequence(12_000, Options { memory_pages: 2 })
+  expect read_each(edit sequence, [10_001, 2, 8191], is_corrected: false) == [111, 111, 0]
+  sequence.correct_from(10_000)
+  expect read_each(edit sequence, [10_001, 2, 5000, 11_000, 1], is_corrected: true) == [222; 5]
+}
