@@ -25,6 +25,13 @@ pub fn Reaches.new(pages: Size) -> Reaches {
   Reaches { pages: List.filled(pages, Reach {}) }
 }
 
+// Whether a page is noted as resting on another, and on each page that the other rests on.
+pub spec fn Reaches.has_traced(self, page: Int, other: Int) -> Bool {
+  @pages.get(page) is some(reader)
+    and @pages.get(other) is some(source)
+    and max(other, source.last_source) <= max(page, reader.last_source)
+}
+
 // Notes that a term of `page` has read a term of `other`, and found this cell.
 pub fn Reaches.note_read(edit self, page: Int, other: Int, cell: Cell) {
   require 0 <= page < @pages.size, 0 <= other < @pages.size

@@ -62,11 +62,14 @@ pub unique type Terms {
   claim if @stop is some(:failed(bad)) {
     @pager.layout.has_term(bad.term) and @pager.layout.has_term(bad.culprit)
   }
-  // A view of this epoch leads to its page's frame, and that page is a recorded dependency.
+  // A view of this epoch leads to its page's frame, and that page is recorded as a source of
+  // values.
   claim every page, view in @views {
     view.epoch <= @epoch
       and if view.epoch == @epoch {
-        @pager.has_offset(page, view.offset) and @pager.ledger.has_noted(@page, page)
+        @pager.has_offset(page, view.offset)
+          and @pager.ledger.has_noted(@page, page)
+          and is_traced(@pager, @reaches, @page, page)
       }
   }
   // A run's page stays in its frame, and will be saved again if it's on the disk too.
@@ -133,16 +136,27 @@ spec fn Terms.has_answered(self, before: Terms, term: Int, answer: Int?) -> Bool
 
 // The answer is the value that was stored for the term, if there was one, and a term that's known
 // is recorded as a dependency. No stored term has changed. A read that peeks may miss what's only
-// on the disk, but it records the page of any value that it does get.
+// on the disk, but it records and traces the page of any value that it does get.
 spec fn Terms.has_looked_up(self, before: Terms, term: Int, answer: Int?) -> Bool {
   (layout, cell) = (before.pager.layout, before.pager.stored(term))
   is_hidden = before.is_peeking and before.pager.frame_of(layout.page_of(term)) is none
   is_noted = @pager.ledger.has_noted(before.page, layout.page_of(term))
+  is_source = is_noted and is_traced(@pager, @reaches, before.page, layout.page_of(term))
   @pager.keeps_cells_of(before.pager)
-    and (if answer is some(value) { cell == :value(value) and is_noted } else { @stop is not none })
+    and (if answer is some(value) {
+      cell == :value(value) and is_source
+    } else {
+      @stop is not none
+    })
     and if layout.has_term(term) and cell is not :unknown and not is_hidden {
       (answer is not none) == (cell is :value(_)) and is_noted
     }
+}
+
+// Whether a correction can tell that a page has got a value from another. One that has been full
+// only repeats the reads that were traced before.
+spec fn is_traced(pager: Pager, reaches: Reaches, page: Int, other: Int) -> Bool {
+  pager.layout.has_page(page) and (pager.has_been_full(page) or reaches.has_traced(page, other))
 }
 
 // Tells the store about work that it can't see, such as the steps of a primality test. The unit is
@@ -206,7 +220,8 @@ fn Terms.depend_on(edit self, page: Int, cell: Cell, offset: Int) {
   proved require @pager.has_offset(page, offset)
   claim @pager.ledger.has_noted(@page, page) and @pager.keeps_cells_of(old @pager)
 
-  @note_read(@page, page, cell)
+  @pager.note_read(@page, page)
+  @note_reach(@page, page, cell)
   if @log is none { @views[page] = View { epoch: @epoch, offset } }
 }
 
@@ -214,6 +229,7 @@ fn Terms.depend_on(edit self, page: Int, cell: Cell, offset: Int) {
 // ahead since, but only for other terms.
 fn Terms.note_reach(edit self, page: Int, other: Int, cell: Cell) {
   require @pager.layout.has_page(page), @pager.layout.has_page(other)
+  proved require page == @page or every view in @views { view.epoch < @epoch }
 
   if not @pager.has_been_full(page) { @reaches.note_read(page, other, cell) }
 }
@@ -278,6 +294,7 @@ internal fn Terms.put(edit self, term: Int, cell: Cell, work: Int) {
 internal fn Terms.note_read(edit self, page: Int, other: Int, cell: Cell) {
   require @pager.layout.has_page(page), @pager.layout.has_page(other)
 
+  @end_views()
   @pager.note_read(page, other)
   @note_reach(page, other, cell)
 }
