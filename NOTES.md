@@ -1,11 +1,5 @@
 # Notes
 
-## Open questions
-- **May a correction forget a page before the corrected term?** Here it does, if that page may rest on
-  a forgotten one, since a term can read a later term. Keeping it would leave the old formula's value
-  or failure there, against rule 1. The store only knows this by whole pages, so it may forget good
-  terms too. If no earlier page has tried to read the corrected term's page or a later one, all are kept.
-
 ## Rules that must always hold
 1. A term has the same value whether it was kept, reloaded or recomputed.
 2. A page that costs less to rebuild than to reload, by the recorded counts, is never saved.
@@ -23,7 +17,8 @@
 11. Pausing adds nothing to a page's recorded work.
 12. A formula's read only misses a term that's on the disk during a read's last try. If it gets a
     value, it records the page that it came from, on any try.
-13. After a correction, no value or failure is left over from the old formula, from the given term on.
+13. After a correction, no term gives a value or a failure that's left over from the old formula. Each
+    reads as it would on a new sequence with the corrected formula, whatever I read before.
 14. A correction computes no terms, and takes no more memory.
 
 Rules 1 and 3 give way only to a refusal that rule 7 allows, when what a read needs doesn't fit.
@@ -86,6 +81,9 @@ No read gives a wrong value. Rule 8 gives way to rule 4, for a page that can't s
 ## Corrections
 - A correction forgets the page that holds its term, and each later page. They leave memory and the
   disk, have no recorded work or dependencies, and count as never having been full.
+- A correction may forget an earlier page that may rest on a forgotten one. That goes by whole pages, so
+  it may forget good terms too. If no earlier page has tried to read the corrected term's page or a
+  later one, all are kept.
 - An earlier page is forgotten in the same way if it got a value from one of those pages, or from a page
   that had done so by then, however indirectly. So is one that has read a failed term, if the way to that
   failure could run through those pages. That goes by the reads of later pages that terms have tried,

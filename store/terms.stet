@@ -215,14 +215,14 @@ fn Terms.look_up(edit self, term: Int) -> Int? {
 }
 
 // Notes that a page in memory has been read. Unless they're logged, more reads of it can use a
-// view.
+// view. Those note nothing, so there's only a view once a value has been traced to the page.
 fn Terms.depend_on(edit self, page: Int, cell: Cell, offset: Int) {
   proved require @pager.has_offset(page, offset)
   claim @pager.ledger.has_noted(@page, page) and @pager.keeps_cells_of(old @pager)
 
   @pager.note_read(@page, page)
   @note_reach(@page, page, cell)
-  if @log is none { @views[page] = View { epoch: @epoch, offset } }
+  if @log is none and cell is :value(_) { @views[page] = View { epoch: @epoch, offset } }
 }
 
 // A page that has been full only repeats its reads. The pages that they're of may have read further
