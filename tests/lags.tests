@@ -1,6 +1,8 @@
 // Recurrences that look back no further than a quarter of memory.
 
-import pages { Options, Sequence }
+import pages { Options, Problem, Sequence, Terms }
+import random
+import ./recipes { Answer, Broken, mix }
 
 test "two long lags take a few passes at most, whichever is read first" {
   (first, second) = each((1000, 500), (500, 1000), (757, 280), (280, 757))
@@ -21,4 +23,111 @@ test "a read that needs few pages doesn't make a pass over the others" {
   var sequence = Sequence(1_000_000_000)
   expect sequence.get(999_999_999, (n, edit a) => if n == 0 { 0 } else { a.get(n / 2) + 1 }) == 30
   expect sequence.stats().terms_computed <= 100_000
+}
+
+// A term takes each lag in turn. If they vary, it goes back any distance up to that, depending on
+// what it has read so far. It fails if it's the broken term, which may be outside the sequence.
+data Recurrence { lags: List<Int>, do_lags_vary: Bool, broken: Int }
+
+fn Recurrence.distance(self, lag: Int, value: Int) -> Int {
+  if @do_lags_vary { 1 + value.floor_mod(lag) } else { lag }
+}
+
+fn Recurrence.term(self, n: Int, edit a: Terms) -> Int {
+  var value = n
+  for lag in @lags {
+    if n >= lag { value = mix(value, a.get(n - @distance(lag, value))) }
+  }
+
+  if n == @broken { fail Broken { term: n } }
+  value
+}
+
+fn Recurrence.plain_answer(self, earlier: [Answer]) -> Answer {
+  n = earlier.size
+  var value = n
+  for lag in @lags {
+    if n < lag { continue }
+    :value(found) = earlier[n - @distance(lag, value)] else return :broken(@broken)
+    value = mix(value, found)
+  }
+
+  if n == @broken { :broken(n) } else { :value(value) }
+}
+
+// Reads a run by budgets, and looks at other terms at each pause. It checks the count at each one,
+// so a read that stalls fails the test and doesn't hang it.
+fn expect_few_passes(
+  edit sequence: Sequence,
+  recurrence: Recurrence,
+  answers: [Answer],
+  page_size: Int,
+  edit rng: random.Rng,
+) {
+  first = rng.below(answers.size)
+  end = first + 1 + if rng.below(3) == 0 { rng.below(answers.size - first) } else { 0 }
+  most = sequence.stats().terms_computed + 4 * min(end.round_up(page_size), answers.size)
+  (budget, looks) = (1 << rng.below(16), rng.below(4))
+
+  var out = List.filled(end - first, 0), done = 0
+  loop {
+    copying = sequence.copy_terms_with_budget(
+      first + done,
+      edit out[done..],
+      budget,
+      (n, edit a) => recurrence.term(n, edit a),
+    ) catch failure {
+      expect sequence.stats().terms_computed <= most
+      match failure {
+        Broken(broken) => expect answers[first..end].has(:broken(broken.term))
+
+        // Each term can remember eight reads, however small the replay is.
+        Problem(problem) => expect problem is :too_many_reads(_) and recurrence.lags.size > 8
+      }
+
+      return
+    }
+
+    expect sequence.stats().terms_computed <= most
+    :paused(run) = copying else break
+    done += run.filled
+    for _ in 0..looks {
+      _ = sequence.get_with_budget(
+        rng.below(answers.size),
+        0,
+        (n, edit a) => recurrence.term(n, edit a),
+      )
+    }
+  }
+
+  expect out.map(value => Answer.value(value)) == answers[first..end]
+}
+
+test "a read computes at most four times as many terms as there are up to its page's end" (
+  seed: u64,
+) {
+  var rng = random.new(seed)
+  options = Options {
+    page_size: 2 << rng.below(3),
+    memory_pages: 2 + rng.below(4 << rng.below(5)),
+    disk_pages: rng.below(1 << rng.below(8)),
+    reload_cost: rng.below(100),
+    spare_depth: rng.below(3),
+    replay_size: rng.below(2) * 10_000,
+  }
+
+  memory = options.page_size * options.memory_pages
+  length = 1 + rng.below(30 * memory)
+  lag_count = 1 + rng.below(if rng.below(8) == 0 { 12 } else { 3 })
+  recurrence = Recurrence {
+    lags: List.filled_by(lag_count, _ => 1 + rng.below(memory / 4)),
+    do_lags_vary: rng.below(4) == 0,
+    broken: rng.below(4 * length),
+  }
+
+  var sequence = Sequence(length, options), answers = List<Answer>()
+  for _ in 0..length { answers.push(recurrence.plain_answer(answers)) }
+  for _ in 0..6 {
+    expect_few_passes(edit sequence, recurrence, answers, options.page_size, edit rng)
+  }
 }
