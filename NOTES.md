@@ -20,6 +20,8 @@
 13. After a correction, no term gives a value or a failure that's left over from the old formula. Each
     reads as it would on a new sequence with the corrected formula, whatever I read before.
 14. A correction computes no terms, and takes no more memory.
+15. If terms only read earlier ones, within a quarter of memory, a read computes at most four times as
+    many terms as there are up to the end of its page. For a run, that's its last page.
 
 Rules 1 and 3 give way only to a refusal that rule 7 allows, when what a read needs doesn't fit.
 No read gives a wrong value. Rule 8 gives way to rule 4, for a page that can't stay in memory.
@@ -28,6 +30,7 @@ No read gives a wrong value. Rule 8 gives way to rule 4, for a page that can't s
 - Terms are 64-bit integers. A sequence has at most 2^32 pages.
 - A term may read a later one. That's only an error if the terms really form a circle.
 - A formula that reads from all over the sequence may be slow, since pages are filled whole.
+- So may one that looks further back than a quarter of memory, or that also reads a later term.
 - A page's cost to rebuild includes the earlier pages that it reads, even if they're in memory.
 - A page that costs exactly as much to rebuild as to reload is dropped.
 - A page lists up to eight spans of pages that it reads, and says if there were more. Those that
@@ -72,7 +75,8 @@ No read gives a wrong value. Rule 8 gives way to rule 4, for a page that can't s
   before that is only remembered if no read is waiting.
 - While a read is paused on its last try, other reads leave a disk page on the disk, and pay
   `reload_cost` each time that they read it. Bringing it into memory could get the paused read a
-  refusal that it wasn't due, against rule 10.
+  refusal that it wasn't due, against rule 10. The same goes for a paused read that has begun to fill
+  its pages in rising order, because of rule 15.
 - A term counts as recomputed if its page had been full before that term was computed. A term that's
   found to fail counts as computed.
 - A budget, and a page's own work, count as 2^62 at most. Counts of what has been spent are exact up to

@@ -16,6 +16,7 @@ import ./pager { Pager }
 import ./problem { Circle, Problem, Reference }
 import ./skips { Skips }
 import ./stack { CircleOnStack, Job, OnFailure, Stack, Wait }
+import ./sweep { Sweep }
 import ./terms { Fault, Stop, Terms }
 
 // A few terms that run out of room are just skipped. But if it keeps happening, then filling ahead
@@ -36,6 +37,7 @@ pub type Filler {
   terms: Terms,
   stack: Stack,
   skips: Skips,
+  sweep: Sweep,
   // How many terms this try has skipped for running out of room.
   overruns: Size = 0,
   // Whether the read in hand has unfinished jobs on the stack.
@@ -44,7 +46,7 @@ pub type Filler {
   // Whether the job that has just started makes its first attempt without looking at its page.
   attempts_at_once: Bool = false,
 }
-  claim @skips.layout == @stack.layout
+  claim @skips.layout == @stack.layout and @sweep.layout == @stack.layout
   claim @stack.layout == @terms.pager.layout and @stack.log_room == @terms.replay.capacity()
   // A formula's reads only peek, and so miss what's on the disk, during a read's last try.
   claim if @terms.is_peeking { @stack.current_try is :strict }
@@ -82,7 +84,8 @@ pub fn Filler.new(layout: Layout, options: Options) -> Filler {
   claim result.pager().layout == layout and result.pager().follows(options)
 
   terms = Terms(layout, options)
-  Filler { stack: Stack(layout, options.spare_depth, terms.replay), terms, skips: Skips(layout) }
+  stack = Stack(layout, options.spare_depth, terms.replay)
+  Filler { stack, terms, skips: Skips(layout), sweep: Sweep(layout) }
 }
 
 pub fn Filler.pager(self) -> read Pager { @terms.pager }
@@ -250,10 +253,13 @@ fn Filler.fetch<E>(
   fail Problem.formula_changed
 }
 
-// Whether another read is paused on its last try. That's refused if the pages that it needs keep
-// being evicted, so this one mustn't evict them, or make its own pages seem more recent.
+// Whether another read is paused on its last try, or after a sweep has begun. If its pages were
+// evicted, it would be refused or have to sweep again. So this one mustn't evict them, or make its
+// own pages seem more recent.
 fn Filler.must_leave_pages(self) -> Bool {
-  @paused is some(waiting) and waiting.has_jobs and @stack.current_try is :strict
+  waiting = @paused else return false
+  waiting.has_jobs and @stack.current_try is :strict
+    or waiting.effort.terms_computed > 0 and @sweep.needs_recent_pages()
 }
 
 // Returns whether this read has unfinished jobs that can go on for a term that has no value yet. It
@@ -330,6 +336,9 @@ fn Filler.start(edit self, goal: Int, first: Int, end: Int, on_failure: OnFailur
     and @stack.is_reporting() == (on_failure is :report)
 
   (@has_jobs, @paused) = (true, none)
+
+  // A run starts again for each page, and so does the report of a failure, but those are one read.
+  if @pager().meter.effort.terms_computed == 0 { @sweep.begin_read() }
   @terms.set_peeking(false)
   @terms.replay.forget_from(0)
   @stack.start(goal, first, end, @terms.replay.bookmark(0), on_failure)
@@ -380,12 +389,19 @@ fn Filler.run<E>(
   }
 
   claim before Filler.work_on_top_job(budget: passed) { passed == budget }
+  claim before Filler.sweep_on(budget: passed) { passed == budget }
 
   loop {
     invariant @stack.depth > 0 and @stack.layout == old @stack.layout
 
     // The first job stays on the stack until the end, so the cell that's returned is its goal's.
     invariant @stack.goal() == (old @stack).goal()
+
+    if @is_sweeping() {
+      if @pager().meter.has_spent(budget) { return none }
+      @sweep_on(budget, formula)
+      continue
+    }
 
     if @skip_known_terms() {
       if @pager().meter.has_spent(budget) { return none }
@@ -407,6 +423,76 @@ fn Filler.run<E>(
       @hand_down(cell)
     }
   }
+}
+
+// Whether a sweep comes before the jobs. One that's due begins here, and the try then starts
+// afresh.
+fn Filler.is_sweeping(edit self) -> Bool {
+  proved require @stack.depth > 0
+  claim @stack.depth > 0 and result == (@sweep.page is not none)
+
+  if @sweep.page is none and @sweep.begin_if_due(@terms.pager, @stack.first_goal()) {
+    @terms.replay.forget_from(0)
+    @stack.unwind()
+    @terms.end_reprieves()
+  }
+
+  @terms.allow_reprieves(not @sweep.needs_recent_pages())
+  @sweep.page is not none
+}
+
+// Either computes more of the sweep's page, moves on to the next, or ends the sweep at a fault. It
+// may also just reload the page, if that spends the budget.
+fn Filler.sweep_on<E>(
+  edit self,
+  budget: Budget?,
+  formula: pure fn(Int, edit Terms) -> Int fails Fault | E,
+) fails Problem | E {
+  proved require @stack.depth > 0 and @sweep.page is not none
+  claim @stack.depth > 0
+  claim before attempt(terms) {
+    terms.pager.meter.is_under(budget, in_hand: 0) and not terms.is_peeking
+  }
+
+  claim before fill(terms, _, _, passed) { passed == budget and not terms.is_peeking }
+
+  (term, end) = @begin_sweep_attempt() else return
+  if @pager().meter.has_spent(budget) { return }
+  match attempt(edit @terms, term, :mark, formula) {
+    :known(cell) => {
+      @store(term, cell, @terms.work)
+      if term + 1 < end { _ = fill(edit @terms, term + 1, end, budget, formula) }
+    }
+    :missing(other) => @note_fault(term, other)
+  }
+}
+
+// Prepares for an attempt at the first unknown term of the sweep's page, and returns that term and
+// the page's end. If the page is full, the sweep moves on instead.
+fn Filler.begin_sweep_attempt(edit self) -> (Int, Int)? {
+  proved require @stack.depth > 0 and @sweep.page is not none
+  claim @stack.depth > 0
+  claim if result is some((term, end)) {
+    @pager().layout.is_run(term, end) and not @terms.is_peeking
+  }
+
+  page = @sweep.page else never
+  end = @pager().layout.end_term(page)
+  term = @terms.first_unknown(@pager().layout.first_term(page), end)
+  if term == end {
+    @sweep.move_to(page + 1, @stack.first_goal())
+    return none
+  }
+
+  @terms.begin(page, none)
+  @terms.set_peeking(false)
+  (term, end)
+}
+
+fn Filler.note_fault(edit self, reader: Int, term: Int) {
+  proved require @stack.layout.has_term(reader) and @stack.layout.has_term(term)
+
+  @sweep.note_fault(reader, term, @pager().memory.sheet_count())
 }
 
 // Whether the top job's goal has been skipped. The term that's waiting for it has to be too.
@@ -501,9 +587,17 @@ fn Filler.settle(edit self, cell: Cell, work: Int) {
     @stack.layout.is_page_of(@stack.layout.page_of(goal), cursor + 1)
   }
 
-  @terms.put(cursor, cell, work.saturating_add(1))
-  @skips.note_stored(@stack.layout.page_of(cursor))
+  @store(cursor, cell, work)
   @aim(cursor + 1, end)
+}
+
+fn Filler.store(edit self, term: Int, cell: Cell, work: Int) {
+  proved require @stack.layout.has_term(term) and Outcome.known(cell).is_within(@stack.layout)
+  claim @pager().frame_of(@pager().layout.page_of(term)) is not none
+
+  @terms.put(term, cell, work.saturating_add(1))
+  @skips.note_stored(@stack.layout.page_of(term))
+  @sweep.note_stored(@stack.layout.page_of(term))
 }
 
 // Moves past the top job's next term, and leaves it unknown. If the goal does turn out to need it,
@@ -528,7 +622,8 @@ fn Filler.work_on_top_job<E>(
   claim @stack.depth > 0
   claim if fails CircleOnStack(_) { @can_list_circle() }
 
-  // These are the only functions that run the formula. `fill` tests the budget for each term.
+  // These are the only functions that run the formula, here or in a sweep. `fill` tests the budget
+  // for each term.
   claim before attempt(terms) { terms.pager.meter.is_under(budget, in_hand: 0) }
   claim before fill(budget: passed) { passed == budget }
   claim before attempt(terms) {
@@ -568,6 +663,7 @@ fn Filler.wait_for(edit self, term: Int) {
   claim @stack.depth > 0
   claim if fails CircleOnStack(_) { @can_list_circle() }
 
+  @note_fault(@stack.top().cursor, term)
   wait = Wait { term, reads: @terms.logged_reads, work: @terms.work }
   if @stack.circle_closed_by(term) is some(lowest) { return @end_wait(wait, :failed(lowest)) }
 

@@ -343,6 +343,7 @@ pub fn Pager.note_read(edit self, page: Int, other: Int) {
 
 // Has the pages that are now in memory evicted strictly by their age, unless they're used again.
 pub fn Pager.end_reprieves(edit self) { @recency.end_reprieves() }
+pub fn Pager.allow_reprieves(edit self, is_allowed: Bool) { @recency.allow_reprieves(is_allowed) }
 
 pub fn Pager.spoil(edit self) { @is_spoiled = true }
 
@@ -365,6 +366,19 @@ pub fn Pager.forget(edit self, page: Int) {
   if @locations[page] != (Location {}) { @locations[page] = Location {} }
   if @checksums[page] is not none { @checksums[page] = none }
   @ledger.forget(page)
+}
+
+// Whether all of a page's terms are stored, in memory or on the disk.
+pub fn Pager.is_full(self, page: Int) -> Bool {
+  require @layout.has_page(page)
+
+  progress = if @locations[page].frame is some(frame) {
+    @memory.progress[frame]
+  } else {
+    @disk.sheets.progress[@locations[page].slot else return false]
+  }
+
+  progress.filled == @layout.end_term(page) - @layout.first_term(page)
 }
 
 pub fn Pager.has_been_full(self, page: Int) -> Bool {

@@ -11,6 +11,8 @@ pub type Recency {
   links: List<Link>,
   oldest: Int,
   reprieves: List<Size>,
+  // Whether a frame gets any when it's used.
+  allows_reprieves: Bool = true,
   // Each frame's place in the queue, where the oldest is at 0.
   places: ProofOnly<List<Int>>,
 }
@@ -57,7 +59,7 @@ pub fn Recency.touch(edit self, frame: Int) {
   require 0 <= frame < @frame_count()
   claim @is_newest(frame)
 
-  @reprieves[frame] = most_reprieves
+  @reprieves[frame] = if @allows_reprieves { most_reprieves } else { 0 }
   @make_newest(frame)
 }
 
@@ -74,6 +76,7 @@ pub fn Recency.release(edit self, frame: Int) {
 
 // No frame is passed over until it has been used again.
 pub fn Recency.end_reprieves(edit self) { @reprieves.fill(0) }
+pub fn Recency.allow_reprieves(edit self, is_allowed: Bool) { @allows_reprieves = is_allowed }
 
 // Chooses a frame to reuse. It's the oldest, except that those that are still wanted go to the back
 // of the queue. Fewer than half can do so at once, so the frame that was used last is never chosen,

@@ -158,6 +158,13 @@ pub fn Stack.top(self) -> read Job {
   @jobs[@depth - 1]
 }
 
+pub fn Stack.first_goal(self) -> Int {
+  proved require @depth > 0
+  claim @layout.has_term(result)
+
+  @jobs[0].goal
+}
+
 // Replaces whatever is on the stack with one job. If it says :report, it must be for a single term.
 pub fn Stack.start(
   edit self,
@@ -188,9 +195,26 @@ pub fn Stack.start_again(edit self, take problem: Problem) fails Problem {
     :strict => fail problem
   }
 
+  @start_try(next, end: @first_goal() + 1)
+}
+
+// Starts the present try afresh.
+pub fn Stack.unwind(edit self) {
+  proved require @depth > 0
+  claim @depth > 0 and @current_try == old @current_try
+
+  @start_try(@current_try, end: max(@jobs[0].end, @first_goal() + 1))
+}
+
+// Leaves just the first job, which fills its page again up to `end`.
+fn Stack.start_try(edit self, next: Try, end: Int) {
+  proved require @depth > 0
+    and @first_goal() < end <= @layout.end_term(@layout.page_of(@first_goal()))
+  claim @depth == 1 and @current_try == next
+
   Job { goal, bookmark, on_failure, .. } = @jobs[0]
   first = if on_failure is :report { goal } else { @layout.first_term(@layout.page_of(goal)) }
-  @start(goal, first, goal + 1, bookmark, on_failure)
+  @start(goal, first, end, bookmark, on_failure)
   @current_try = next
 }
 

@@ -308,6 +308,11 @@ internal fn Terms.touch(edit self, page: Int) {
 internal fn Terms.set_peeking(edit self, is_peeking: Bool) { @is_peeking = is_peeking }
 internal fn Terms.start_meter(edit self, effort: Effort) { @pager.start_meter(effort) }
 internal fn Terms.end_reprieves(edit self) { @pager.end_reprieves() }
+
+internal fn Terms.allow_reprieves(edit self, is_allowed: Bool) {
+  @pager.allow_reprieves(is_allowed)
+}
+
 internal fn Terms.spoil(edit self) { @pager.spoil() }
 
 // Forgets the pages from `corrected` on, and any earlier ones that may rest on them.

@@ -2,6 +2,7 @@
 
 import pages { Options, Problem, Sequence, Terms }
 import random
+import ./formulas { triangular }
 import ./recipes { Answer, Broken, mix }
 
 test "two long lags take a few passes at most, whichever is read first" {
@@ -23,6 +24,22 @@ test "a read that needs few pages doesn't make a pass over the others" {
   var sequence = Sequence(1_000_000_000)
   expect sequence.get(999_999_999, (n, edit a) => if n == 0 { 0 } else { a.get(n / 2) + 1 }) == 30
   expect sequence.stats().terms_computed <= 100_000
+}
+
+// The first page is a chain that's cheap enough to drop. The other pages are saved.
+fn dear_after_a_chain(n: Int, edit a: Terms) -> Int {
+  if n < 16 { return triangular(n, edit a) }
+  a.add_work(100)
+  n
+}
+
+test "looking at other terms can't make a paused read fill its own page over and over" {
+  var sequence = Sequence(64, Options { page_size: 16, memory_pages: 2, reload_cost: 100 })
+  for n in [31, 47, 63] { _ = sequence.get(n, dear_after_a_chain) }
+  while sequence.get_with_budget(15, 1, dear_after_a_chain) is :paused(effort) {
+    expect effort.terms_computed <= 4 * 16
+    for n in [31, 47, 63] { _ = sequence.get_with_budget(n, 0, dear_after_a_chain) }
+  }
 }
 
 // A term takes each lag in turn. If they vary, it goes back any distance up to that, depending on
@@ -130,4 +147,23 @@ test "a read computes at most four times as many terms as there are up to its pa
   for _ in 0..6 {
     expect_few_passes(edit sequence, recurrence, answers, options.page_size, edit rng)
   }
+}
+
+test "finding out why a term fails takes one more pass at most" {
+  recurrence = Recurrence { lags: [21, 19, 23], do_lags_vary: true, broken: 2839 }
+  var sequence = Sequence(2952, Options { page_size: 8, memory_pages: 12, disk_pages: 0 })
+  expect sequence.get(2945, (n, edit a) => recurrence.term(n, edit a)) fails Broken { term: 2839 }
+  expect sequence.stats().terms_computed <= 4 * 2952
+}
+
+// Term 2000 is a slip that the other terms don't need, since they only read the odd ones.
+fn lags_beside_a_slip(n: Int, edit a: Terms) -> Int {
+  if n == 2000 { return a.get(2000) }
+  if n < 64 { n } else { a.get((n - 64) | 1) +% a.get((n - 23) | 1) }
+}
+
+test "a pass that comes to a term that it can't fill leaves the read to go on without it" {
+  var sequence = Sequence(2400, Options { page_size: 4, memory_pages: 64, disk_pages: 0 })
+  var roomy = Sequence(2400)
+  expect sequence.get(2399, lags_beside_a_slip) == roomy.get(2399, lags_beside_a_slip)
 }
