@@ -1,6 +1,8 @@
 // Formulas in which one term adds up many others.
 
-import pages { Sequence, Terms }
+import pages { Options, Sequence, Terms }
+import random
+import ./recipes { Broken, mix }
 
 fn total_first(is_rising: Bool, n: Int, edit a: Terms) -> Int {
   if n > 0 { return n }
@@ -18,4 +20,134 @@ test "a term that adds up the later ones spends a hundred units for each at most
   expect sequence.get_with_budget(0, 30_000_000, (n, edit a) => total_first(is_rising, n, edit a))
     == :value(44_999_850_000)
   expect sequence.stats().work_spent <= 30_000_000
+}
+
+type Order = rising | falling | from_both_ends
+
+// What the terms in a sum's stretch read, and what all the other terms do.
+type Inside = nothing | previous | half_way_back | next_if_even
+type Outside = nothing | failure | the_sum | all_later_terms
+
+// Term `at` reads `count` terms from `first` on, `stride` apart. The term after it copies it.
+data Sum {
+  at: Int,
+  first: Int,
+  count: Int,
+  stride: Int,
+  order: Order,
+  inside: Inside,
+  outside: Outside,
+}
+
+fn Sum.end(self) -> Int { @first + (@count - 1) * @stride + 1 }
+fn Sum.length(self) -> Int { 3 * max(@at + 2, @end()) }
+
+fn Sum.term_read(self, k: Int) -> Int {
+  @first
+    + @stride * match @order {
+      :rising => k
+      :falling => @count - 1 - k
+      :from_both_ends => if k % 2 == 0 { k / 2 } else { @count - 1 - k / 2 }
+    }
+}
+
+fn Sum.source_of(self, n: Int) -> Int? {
+  match @inside {
+    :previous if n > @first => n - 1
+    :half_way_back if n > @first => (@first + n) / 2
+    :next_if_even if n % 2 == 0 and n + 1 < @end() => n + 1
+    else => none
+  }
+}
+
+// The highest term that README.md lets the formula be run for.
+fn Sum.horizon(self) -> Int {
+  highest = max(@at + 1, @end() - 1)
+  if @outside is :all_later_terms { return @length() }
+  if @first > @at and @count > 1000 { 2 * highest } else { highest }
+}
+
+fn Sum.term(self, n: Int, edit a: Terms) -> Int {
+  if n > @horizon() { panic("the formula was run for term {n}") }
+  if n == @at + 1 { return a.get(@at) }
+  if n == @at {
+    var total = 0
+    for k in 0..@count { total = mix(total, a.get(@term_read(k))) }
+    return total
+  }
+
+  if @first <= n < @end() { return a.get(@source_of(n) else return n) + 1 }
+  match @outside {
+    :nothing => n
+    :failure => fail Broken { term: n }
+    :the_sum => a.get(@at)
+    :all_later_terms => if n < @end() { n } else { a.get(n + 1) }
+  }
+}
+
+fn Sum.plain_total(self) -> Int {
+  var values = List.filled_by(@end(), n => n), total = 0
+  for n in @first..@end() {
+    if @source_of(n) is some(source) { values[n] = values[source] + 1 }
+  }
+
+  for k in 0..@count { total = mix(total, values[@term_read(k)]) }
+  total
+}
+
+fn random_sum(edit rng: random.Rng, count: Int) -> Sum {
+  (stride, low, gap) = (1 + rng.below(3), rng.below(500), rng.below(500))
+  reads_later = rng.below(2) == 0
+  Sum {
+    at: if reads_later { low } else { low + count * stride + gap },
+    first: if reads_later { low + 2 + gap } else { low },
+    count,
+    stride,
+    order: Order.all[rng.below(3)],
+    inside: Inside.all[rng.below(4)],
+    outside: Outside.all[rng.below(4)],
+  }
+}
+
+// Reads the sum, or the term that copies it, by budgets and after a few other terms. It checks the
+// work at each pause, so a read that stalls fails the test and doesn't hang it.
+fn expect_total(sum: Sum, options: Options, most_work: Int, edit rng: random.Rng) {
+  var sequence = Sequence(sum.length(), options)
+  for _ in 0..rng.below(3) {
+    {
+      term = sum.term_read(rng.below(sum.count))
+      _ = sequence.get_with_budget(term, 10_000, (n, edit a) => sum.term(n, edit a))
+    } catch _ {}
+  }
+
+  (term, budget) = (sum.at + rng.below(2), 1 << rng.below(22))
+  loop {
+    match sequence.get_with_budget(term, budget, (n, edit a) => sum.term(n, edit a)) {
+      :paused(effort) => expect effort.work_spent <= most_work
+      :value(total) => {
+        expect total == sum.plain_total()
+        return
+      }
+    }
+  }
+}
+
+test "a long sum spends a hundred units for each term that it passes over at most" (seed: u64) {
+  var rng = random.new(seed)
+  sum = random_sum(edit rng, 20_000)
+  options = Options { page_size: 8 << rng.below(4), memory_pages: 1 << 16, spare_depth: 200 }
+  expect_total(sum, options, 100 * sum.count * sum.stride, edit rng)
+}
+
+test "the formula is only run past the highest term that's read after a thousand later ones" (
+  seed: u64,
+) {
+  var rng = random.new(seed)
+  sum = random_sum(edit rng, if rng.below(2) == 0 { 1000 } else { 1000 + rng.below(300) })
+  expect_total(
+    sum,
+    Options { page_size: 1 << rng.below(13), spare_depth: 10_000 },
+    10_000_000,
+    edit rng,
+  )
 }
