@@ -41,8 +41,11 @@ No read gives a wrong value. Rule 8 gives way to rule 4, for a page that can't s
   isn't work.
 - A page goes by what the pages that it reads had cost when it read them. If they grow later, its
   cost may be too low.
-- A formula may be run for any term up to the highest that has been asked for or read, and no further.
-  Its failure on a term that isn't needed does no harm.
+- A formula may be run for any term up to the highest that has been asked for or read. Once a term has
+  read over a thousand later terms, it may be run up to twice as far as the highest that has been read,
+  and otherwise no further. Its failure on a term that isn't needed does no harm.
+- A term that adds up many others takes time in step with its reads, whether they rise or fall, and
+  whether they're of earlier terms or later ones. Terms that it steps over count as reads here.
 - A formula can't recover from a read that fails. If it catches the fault, its answer is ignored.
 - A circle is listed from its lowest term, in the order that its terms read each other. If it has more
   terms than the stack has entries, it has its exact length but only half a stack's worth of them.

@@ -61,7 +61,8 @@ pub fn Sequence.new(length: Size, options: Options = Options {}) -> Sequence {
 
 // Returns a term. `formula(n, terms)` computes term n, and reads others by `terms.get`. Pass the
 // same formula with every read of one sequence, until you call `correct_from`. It may be run many
-// times, and for any term up to the highest that has been asked for or read.
+// times, and for any term up to the highest that has been asked for or read. Once a term has read
+// over a thousand later terms, it may be run up to twice as far as the highest that has been read.
 pub fn Sequence.get<E>(
   edit self,
   term: Int,

@@ -14,8 +14,9 @@ import ./meter { Budget, Effort }
 import ./options { Options }
 import ./pager { Pager }
 import ./problem { Circle, Problem, Reference }
+import ./read_ahead { Extent, ReadAhead }
 import ./skips { Skips }
-import ./stack { CircleOnStack, Job, OnFailure, Stack, Wait }
+import ./stack { CircleOnStack, Job, OnFailure, Stack, Try, Wait }
 import ./sweep { Sweep }
 import ./terms { Fault, Stop, Terms }
 
@@ -38,6 +39,10 @@ pub type Filler {
   stack: Stack,
   skips: Skips,
   sweep: Sweep,
+  // What to read ahead once the term that was missing is ready.
+  ahead: ReadAhead? = none,
+  // While that's being done, the depth of the reader's job. The jobs above it are reading ahead.
+  ahead_from: Size = 0,
   // How many terms this try has skipped for running out of room.
   overruns: Size = 0,
   // Whether the read in hand has unfinished jobs on the stack.
@@ -340,8 +345,14 @@ fn Filler.start(edit self, goal: Int, first: Int, end: Int, on_failure: OnFailur
   // A run starts again for each page, and so does the report of a failure, but those are one read.
   if @pager().meter.effort.terms_computed == 0 { @sweep.begin_read() }
   @terms.set_peeking(false)
-  @terms.replay.forget_from(0)
+  @forget_reads()
   @stack.start(goal, first, end, @terms.replay.bookmark(0), on_failure)
+}
+
+// Forgets what all the jobs have read, and what they were going to read ahead.
+fn Filler.forget_reads(edit self) {
+  @terms.replay.forget_from(0)
+  (@ahead, @ahead_from) = (none, 0)
 }
 
 // Skips the top job's next term, which has run out of room, if this try may. Otherwise it makes
@@ -352,6 +363,7 @@ fn Filler.give_way(edit self, take problem: Problem) {
   claim fails == (old @stack.current_try is :strict and (old @stack).is_next_needed())
 
   if not @stack.is_next_needed() {
+    if @is_reading_ahead() { return @skip_ahead() }
     match @stack.current_try {
       :wary if @overruns < most_overruns => {
         @overruns += 1
@@ -362,7 +374,7 @@ fn Filler.give_way(edit self, take problem: Problem) {
     }
   }
 
-  @terms.replay.forget_from(0)
+  @forget_reads()
   @stack.start_again(problem)
   @skips.clear()
   @overruns = 0
@@ -397,15 +409,22 @@ fn Filler.run<E>(
     // The first job stays on the stack until the end, so the cell that's returned is its goal's.
     invariant @stack.goal() == (old @stack).goal()
 
-    if @is_sweeping() {
+    is_sweeping = @is_sweeping()
+    @terms.allow_reprieves(not @sweep.needs_recent_pages() and not @is_reading_ahead())
+    if is_sweeping or @stack.depth == @ahead_from {
       if @pager().meter.has_spent(budget) { return none }
-      @sweep_on(budget, formula)
+      if is_sweeping { @sweep_on(budget, formula) } else { @read_ahead() }
       continue
     }
 
     if @skip_known_terms() {
       if @pager().meter.has_spent(budget) { return none }
       @work_on_top_job(budget, formula)
+      continue
+    }
+
+    if @has_finished_run_ahead() {
+      @drop_jobs_above(@ahead_from)
       continue
     }
 
@@ -432,12 +451,11 @@ fn Filler.is_sweeping(edit self) -> Bool {
   claim @stack.depth > 0 and result == (@sweep.page is not none)
 
   if @sweep.page is none and @sweep.begin_if_due(@terms.pager, @stack.first_goal()) {
-    @terms.replay.forget_from(0)
+    @forget_reads()
     @stack.unwind()
     @terms.end_reprieves()
   }
 
-  @terms.allow_reprieves(not @sweep.needs_recent_pages())
   @sweep.page is not none
 }
 
@@ -495,12 +513,75 @@ fn Filler.note_fault(edit self, reader: Int, term: Int) {
   @sweep.note_fault(reader, term, @pager().memory.sheet_count())
 }
 
+fn Filler.is_reading_ahead(self) -> Bool { @ahead_from > 0 }
+
+// Begins to read ahead, if that was planned for the wait that the top job has just ended.
+fn Filler.begin_reading_ahead(edit self, wait: Wait) {
+  proved require @stack.depth > 0
+
+  if @is_reading_ahead() { return }
+  edit ahead = @ahead else return
+  if ahead.wait != wait or not @stack.allows_reading_ahead() { return }
+  ahead.begin(@terms.pager)
+  @ahead_from = @stack.depth
+
+  // A reprieve would have one of the reader's pages evicted in place of an older one.
+  if @stack.current_try is :strict { @terms.end_reprieves() }
+}
+
+// Adds a job for the next run of terms to read ahead, or else goes back to the reader.
+fn Filler.read_ahead(edit self) {
+  proved require @stack.depth > 0
+  claim @stack.depth > 0
+
+  if edit @ahead is some(ahead) and ahead.next_run(@terms.pager) is some((first, end)) {
+    if @stack.add_run(first, end, @terms.replay) { return }
+  }
+
+  (@ahead, @ahead_from) = (none, 0)
+}
+
+// Whether the job that has just ended was for a run that's read ahead, or is as far as that can go.
+fn Filler.has_finished_run_ahead(self) -> Bool {
+  claim if result { @is_reading_ahead() }
+
+  ahead = @ahead else return false
+  @is_reading_ahead() and (@stack.depth - 1 == @ahead_from or ahead.has_spent_its_share(@pager()))
+}
+
+// Skips the term that's being read ahead, along with whatever it was waiting for.
+fn Filler.skip_ahead(edit self) {
+  proved require @stack.has_next_term()
+  claim @stack.depth > 0
+
+  if edit @ahead is some(ahead) { ahead.note_bad_term(@terms.pager) }
+  @drop_jobs_above(@ahead_from + 1)
+  @skip()
+}
+
+fn Filler.drop_jobs_above(edit self, depth: Int) {
+  proved require depth > 0 and @stack.depth > 0
+  claim @stack.depth > 0 and if (old @stack).has_next_term() { @stack.has_next_term() }
+
+  while @stack.depth > depth {
+    @terms.replay.forget_from(@stack.top().bookmark.start)
+    _ = @stack.pop()
+  }
+}
+
+// How much is done for terms that may not be needed. Reading ahead has tries of its own, so that a
+// bad term that it comes across doesn't cost the read one.
+fn Filler.manner(self) -> Try {
+  if @stack.current_try is :strict or not @is_reading_ahead() { return @stack.current_try }
+  if @ahead?.is_wary == true { :wary } else { :eager }
+}
+
 // Whether the top job's goal has been skipped. The term that's waiting for it has to be too.
 fn Filler.has_skipped_goal(self) -> Bool {
   proved require @stack.depth > 0
   claim if result { @stack.depth > 1 }
 
-  if @stack.depth == 1 or @stack.current_try is :eager { return false }
+  if @stack.depth == 1 or @manner() is :eager { return false }
   Job { goal, is_needed, .. } = @stack.top()
   not is_needed and goal < @skips.first_untried(@stack.layout.page_of(goal))
 }
@@ -568,6 +649,7 @@ fn Filler.end_wait(edit self, wait: Wait, cell: Cell) {
   @terms.note_read(layout.page_of(cursor), layout.page_of(wait.term), cell)
   if cell is :value(value) {
     @terms.replay.record(bookmark, wait.reads, value)
+    @begin_reading_ahead(wait)
   } else {
     @settle(cell, wait.work)
   }
@@ -653,6 +735,7 @@ fn Filler.begin_attempt(edit self) -> Int {
 
   Job { cursor, bookmark, .. } = @stack.top()
   @terms.begin(@pager().layout.page_of(cursor), bookmark)
+  @terms.extent = Extent { reader: cursor, began: @pager().clock() }
   @terms.set_peeking(@stack.current_try is :strict and not @stack.is_next_needed())
   cursor
 }
@@ -669,6 +752,12 @@ fn Filler.wait_for(edit self, term: Int) {
 
   first = @first_to_fill(term)
   if first is none and not @stack.is_next_needed() { return @skip() }
+
+  if @is_reading_ahead() {
+    if @stack.is_full() or @ahead?.reader == term { return @skip_ahead() }
+  } else if @stack.top().keeps_faulting_late(wait) {
+    @ahead = ReadAhead(@terms.pager, wait, @terms.extent)
+  }
 
   // Pages that are only kept in case a chain goes on mustn't crowd out those that this term reads.
   if @stack.top().is_set_back(wait) { @terms.end_reprieves() }
@@ -688,7 +777,7 @@ fn Filler.first_to_fill(self, term: Int) -> Int? {
 
   layout = @stack.layout
   (page, reader, is_needed) = (layout.page_of(term), @stack.top().cursor, @stack.is_next_needed())
-  match @stack.current_try {
+  match @manner() {
     :eager if is_needed and page == layout.page_of(reader) and @has_skips(page) => none
     :eager => layout.first_term(page)
     :wary if not is_needed and term >= reader => none

@@ -237,6 +237,13 @@ pub fn Pager.touch(edit self, page: Int) -> Int? {
   frame
 }
 
+pub fn Pager.clock(self) -> Int { @recency.clock }
+
+// Whether the frame that's next in line for eviction hasn't been used since a time on that clock.
+pub fn Pager.has_frame_unused_since(self, time: Int) -> Bool {
+  @recency.is_oldest_unused_since(time)
+}
+
 pub fn Pager.needs_reload(self, page: Int) -> Bool {
   require @layout.has_page(page)
 

@@ -1,5 +1,7 @@
 // Keeps the frames in the order of their last use, as a doubly linked ring.
 
+import ./tally
+
 // A frame that's still wanted is passed over this many times before it's taken anyway. In trials,
 // 8 to 40 did about equally well.
 const most_reprieves = 16
@@ -13,10 +15,14 @@ pub type Recency {
   reprieves: List<Size>,
   // Whether a frame gets any when it's used.
   allows_reprieves: Bool = true,
+  // The clock ticks for each use of a frame, and each frame has the time of its last one.
+  pub readonly clock: Int = 0,
+  last_uses: List<Int>,
   // Each frame's place in the queue, where the oldest is at 0.
   places: ProofOnly<List<Int>>,
 }
   claim @reprieves.size == @links.size and @places.size == @links.size
+  claim @last_uses.size == @links.size
   claim 0 <= @oldest < @links.size and @places[@oldest] == 0
   // No two frames have one place, and the links lead to the places on either side.
   claim every frame in 0..@links.size, other in 0..@links.size {
@@ -50,6 +56,7 @@ pub fn Recency.new(frames: Size) -> Recency {
     links,
     oldest: 0,
     reprieves: List<Size>.filled(frames, 0),
+    last_uses: List.filled(frames, 0),
     places: proof_only(range_list(0, frames)),
   }
 }
@@ -60,8 +67,12 @@ pub fn Recency.touch(edit self, frame: Int) {
   claim @is_newest(frame)
 
   @reprieves[frame] = if @allows_reprieves { most_reprieves } else { 0 }
+  tally.add(edit @clock, 1)
+  @last_uses[frame] = @clock
   @make_newest(frame)
 }
+
+pub fn Recency.is_oldest_unused_since(self, time: Int) -> Bool { @last_uses[@oldest] <= time }
 
 // Notes that a frame is free, which makes it the next to be chosen.
 pub fn Recency.release(edit self, frame: Int) {

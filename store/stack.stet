@@ -6,7 +6,8 @@ import ./layout { Layout }
 import ./problem { Circle, Problem }
 import ./replay { Bookmark, Replay }
 
-// Reads beyond a waiting term are made one by one, until there have been this many.
+// Reads beyond a waiting term are made one by one, until there have been this many. A term that
+// has made more has its faults read ahead.
 const most_lone_reads = 1024
 
 type LoneReads = u16 where it <= most_lone_reads
@@ -67,6 +68,7 @@ pub type Stack {
   packed: Size = 0,
   // Whether jobs that can't be retraced have been forgotten, between the first two.
   has_gap: Bool = false,
+  has_been_full: Bool = false,
   // The first terms of the chain whose failure is to be reported, in case that's a circle.
   route: List<Int>,
   pub readonly current_try: Try = :eager,
@@ -95,6 +97,11 @@ pub spec fn Job.is_waiting(self) -> Bool { @wait is not none and @cursor < @end 
 // The usual limit of a job that this one waits for.
 fn Job.limit_above(self) -> Int { min(@limit, @cursor) }
 
+// Whether the log has room for each read so far, and for the one that's waiting.
+fn Job.has_logged_all_reads(self) -> Bool {
+  @wait is some(wait) and wait.reads < @bookmark.end - @bookmark.start
+}
+
 fn Job.waits_for_later_term(self) -> Bool { @wait is some(wait) and wait.term >= @cursor }
 
 // Whether the goal is waiting for an earlier term of its own page. If so, the job can be taken off
@@ -108,6 +115,11 @@ fn Job.can_be_retraced(self, layout: Layout) -> Bool {
 // overflowed, and a page that the term read has been evicted since.
 pub fn Job.is_set_back(self, wait: Wait) -> Bool {
   @wait is some(last) and wait.reads <= last.reads
+}
+
+// Whether this is the second fault in a row to come after many reads.
+pub fn Job.keeps_faulting_late(self, wait: Wait) -> Bool {
+  @wait is some(last) and min(last.reads, wait.reads) >= most_lone_reads
 }
 
 // Fetching its pages again is usually all that a term needs after a setback. So it's only refused
@@ -180,7 +192,7 @@ pub fn Stack.start(
 
   @jobs[0] = first_job(goal, first, end, bookmark, on_failure)
   @route[0] = goal
-  (@depth, @packed, @has_gap) = (1, 0, false)
+  (@depth, @packed, @has_gap, @has_been_full) = (1, 0, false, false)
   @current_try = :eager
 }
 
@@ -315,6 +327,30 @@ pub fn Stack.push(edit self, wait: Wait, first: Int?, edit replay: Replay) fails
   @add_job(wait.term, first, edit replay)
 }
 
+pub fn Stack.is_full(self) -> Bool { @depth == @jobs.size }
+
+// Whether reading ahead for the top job can't get the read refused. It takes frames, so the last
+// try only allows it if no job below could miss a page as a result.
+pub fn Stack.allows_reading_ahead(self) -> Bool {
+  proved require @depth > 0
+
+  @current_try is not :strict
+    or not @has_been_full and @jobs[..@depth - 1].all(job => job.has_logged_all_reads())
+}
+
+// Adds a job that fills the terms from `first` up to `end`, though none is waiting for them.
+// Returns false if there's no room.
+pub fn Stack.add_run(edit self, first: Int, end: Int, replay: Replay) -> Bool {
+  proved require @depth > 0 and @layout.is_run(first, end) and replay.capacity() == @log_room
+  claim @depth > 0
+
+  if @is_full() or @top().wait is none or @top().cursor >= @top().end { return false }
+  job = first_job(first, first, end, replay.bookmark(@depth), :mark)
+  @jobs[@depth] = Job { ..job, limit: @top().limit_above(), is_needed: false }
+  @depth += 1
+  true
+}
+
 // Adds a job again for the goal that the top job is waiting for, after the first one was taken off
 // and an earlier term of its page has been stored.
 //
@@ -356,7 +392,7 @@ fn Stack.add_job(edit self, goal: Int, first: Int?, edit replay: Replay) fails P
   }
 
   (chain, on_failure, is_needed) = (@chain().followed_by(goal), @on_failure(), @is_next_needed())
-  if @depth == @jobs.size { @make_room(edit replay) }
+  if @is_full() { @make_room(edit replay) }
   if on_failure is :report and chain.length <= @route.size { @route[chain.length - 1] = goal }
   bookmark = replay.bookmark(@depth)
   @jobs[@depth] = Job {
@@ -390,6 +426,7 @@ fn Stack.make_room(edit self, edit replay: Replay) fails Problem {
   claim if succeeds { @depth < @jobs.size }
 
   if @current_try is :eager { fail Problem.too_deep }
+  @has_been_full = true
 
   // The job after a gap has to stay, since no job is waiting for it that could retrace it.
   first = max(@packed, if @has_gap { 2 } else { 1 })

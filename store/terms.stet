@@ -6,6 +6,7 @@ import ./meter { Budget, Effort, most_work }
 import ./options { Options }
 import ./pager { Pager }
 import ./reaches { Reaches }
+import ./read_ahead { Extent }
 import ./replay { Bookmark, Replay }
 import ./tally
 
@@ -44,8 +45,9 @@ pub unique type Terms {
   internal replay: Replay,
   // Where the reads of the current attempt are logged, if they are.
   log: Bookmark? = none,
-  // How many reads have succeeded in an attempt that's logged.
+  // How many reads have succeeded in an attempt that's logged, and what they were of.
   internal readonly logged_reads: Int = 0,
+  internal extent: Extent = Extent { reader: 0, began: 0 },
   // The page whose terms are being attempted, and the work of this run of attempts.
   internal readonly page: Size = 0,
   internal readonly work: Int = 0,
@@ -174,6 +176,7 @@ fn Terms.get_slowly(edit self, term: Int) -> Int? {
     found = @replay.recall(bookmark, @logged_reads) else try @look_up(term)
     @replay.record(bookmark, @logged_reads, found)
     tally.add(edit @logged_reads, 1)
+    @extent.note_read(term)
     found
   } else {
     try @look_up(term)

@@ -1,6 +1,6 @@
 // Formulas in which one term adds up many others.
 
-import pages { Options, Sequence, Terms }
+import pages { Options, Problem, Sequence, Terms }
 import random
 import ./recipes { Broken, mix }
 
@@ -20,6 +20,62 @@ test "a term that adds up the later ones spends a hundred units for each at most
   expect sequence.get_with_budget(0, 30_000_000, (n, edit a) => total_first(is_rising, n, edit a))
     == :value(44_999_850_000)
   expect sequence.stats().work_spent <= 30_000_000
+}
+
+// Term 0 adds up the odd terms. The even ones either read it, or start a chain that's too deep.
+fn odd_total(is_read_back: Bool, n: Int, edit a: Terms) -> Int {
+  if n % 2 == 1 { return n }
+  if n > 0 {
+    return a.get(if is_read_back { 0 } else { n + 2 })
+  }
+
+  var sum = 0
+  for k in 1..100_000 by 2 { sum += a.get(k) }
+  sum
+}
+
+test "bad terms between those that a sum reads don't keep it from reading ahead" {
+  is_read_back = each(true, false)
+  var sequence = Sequence(1_000_000)
+  expect sequence.get_with_budget(0, 5_000_000, (n, edit a) => odd_total(is_read_back, n, edit a))
+    == :value(2_500_000_000)
+}
+
+// Term 0 adds up the next 2000. The terms after those all read the end of a long chain.
+fn total_before_a_chain(n: Int, edit a: Terms) -> Int {
+  match n {
+    0 => {
+      var sum = 0
+      for k in 1..=2000 { sum += a.get(k) }
+      sum
+    }
+    1..=2000 | 10_000 => n
+    2001..=9999 => a.get(99_999_999)
+    else => a.get(n - 1)
+  }
+}
+
+test "reading ahead gives up on a term that's far dearer than the sum" {
+  var sequence = Sequence(100_000_000)
+  expect sequence.get_with_budget(0, 2_000_000, total_before_a_chain) == :value(2_001_000)
+}
+
+// The last two terms are on different pages. One adds up the terms before it, and one copies that.
+fn copied_total(n: Int, edit a: Terms) -> Int {
+  if n < 99_999 { return n }
+  if n == 100_000 { return a.get(n - 1) }
+  var sum = 0
+  for k in 0..n { sum += a.get(k) }
+  sum
+}
+
+test "a sum that doesn't fit is refused promptly, however it's reached" {
+  var sequence = Sequence(100_001, Options { page_size: 16, memory_pages: 2000, replay_size: 0 })
+  expect sequence.get_with_budget(
+    each(99_999, 100_000),
+    10_000_000,
+    copied_total,
+  ) fails Problem.too_many_reads(99_999)
 }
 
 type Order = rising | falling | from_both_ends
@@ -150,4 +206,22 @@ test "the formula is only run past the highest term that's read after a thousand
     10_000_000,
     edit rng,
   )
+}
+
+test "reading ahead doesn't get a sum refused whose pages just fit in memory" (seed: u64) {
+  var rng = random.new(seed)
+  (sum, page_size) = (random_sum(edit rng, 1500 + rng.below(3000)), 8 << rng.below(5))
+
+  // That's the pages of its stretch, its own page and that of the term that copies it.
+  pages = (sum.end() - 1) / page_size - sum.first / page_size + 3
+  options = Options {
+    page_size,
+    memory_pages: pages,
+    disk_pages: rng.below(2) * rng.below(pages),
+    reload_cost: rng.below(100),
+    spare_depth: 2000,
+    replay_size: rng.below(2) * rng.below(sum.count),
+  }
+
+  expect_total(sum, options, 100_000_000, edit rng)
 }
