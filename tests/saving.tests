@@ -108,3 +108,16 @@ test "a reload in the middle of a page disturbs neither that page nor a later re
   stats = sequence.stats()
   expect stats.terms_computed == 12 and stats.reloads == 6
 }
+
+fn countdown(n: Int, edit a: Terms) -> Int {
+  if n == 9999 { 0 } else { a.get(n + 1) + 1 }
+}
+
+test "a chain of later terms is saved, so a term that has been read isn't refused" {
+  var sequence =
+    Sequence(10_000, Options { page_size: 16, memory_pages: 8, reload_cost: 200, spare_depth: 0 })
+  for n in reverse 0..10_000 { _ = sequence.get(n, countdown) }
+  expect sequence.get(7000, countdown) == 2999
+  expect sequence.page_holding(7000)?.is_on_disk == true
+  expect sequence.page_holding(9999)?.is_on_disk == false
+}
