@@ -51,3 +51,20 @@ test "just the pages that were read are listed, each once" (reads: [Page]) {
   expect record.has_unlisted or listed.size == Set.of(reads).size
   expect record.listed_work == listed.size
 }
+
+type FewPages = Int where 0 <= it < 6
+type Event = reads((FewPages, FewPages)) | forget(FewPages)
+
+// Each page's work is a hex digit of its own, so a cost shows how often each one has been counted.
+test "no page's work counts twice in one cost, whatever is read or forgotten" (events: [Event]) {
+  var ledger = Ledger(6)
+  for event in events {
+    for page in 0..6 { ledger.note_work(page, 1 << (4 * page)) }
+    match event {
+      :reads((page, other)) => ledger.note_read(page, other)
+      :forget(page) => ledger.forget(page)
+    }
+
+    expect ledger.records.all(record => (record.rebuild_cost() & ~0x11_1111) == 0)
+  }
+}
