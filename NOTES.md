@@ -31,10 +31,13 @@ No read gives a wrong value. Rule 8 gives way to rule 4, for a page that can't s
 - A term may read a later one. That's only an error if the terms really form a circle.
 - A formula that reads from all over the sequence may be slow, since pages are filled whole.
 - So may one that looks further back than a quarter of memory, or that also reads a later term.
-- A page's cost to rebuild includes the earlier pages that it reads, even if they're in memory.
+- A page's cost to rebuild includes the pages that it reads, earlier or later, even if they're in memory.
+  No page's work counts twice in one cost.
+- So once another page has counted a page, that page only adds the routes that lead straight away from
+  it, through ever earlier pages or ever later ones. Until then it adds any route.
 - A page that costs exactly as much to rebuild as to reload is dropped.
 - A page lists up to eight spans of pages that it reads, and says if there were more. Those that
-  aren't listed still count toward the dearest route. Later pages add nothing to its cost.
+  aren't listed still count toward the dearest route.
 - A page's recorded work is the most that it has held. Recomputing it, or an attempt that faults,
   adds nothing.
 - A term that fails counts the work that it did up to then. A read that fails is a dependency, but
@@ -95,7 +98,7 @@ No read gives a wrong value. Rule 8 gives way to rule 4, for a page that can't s
   that had done so by then, however indirectly. So is one that has read a failed term, if the way to that
   failure could run through those pages. That goes by the reads of later pages that terms have tried,
   and supposes that a page may read any earlier one.
-- A page that's kept keeps its record, even if that lists an earlier page that was forgotten.
+- A page that's kept keeps its record, even if that lists or counts a page that was forgotten.
 - The room that's freed is used before any page is evicted from memory or replaced on the disk.
 - A corrected formula isn't reported as a changed one, but a change that wasn't announced still is. A
   sequence that has noticed one accepts a correction, and its reads go on failing.

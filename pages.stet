@@ -50,7 +50,7 @@ pub data PageReport {
 }
 
 // Allocates all the memory that the sequence will ever use. Apart from the pages in memory and on
-// the disk, that's about 350 bytes for each page of the sequence, so small pages cost a lot.
+// the disk, that's about 390 bytes for each page of the sequence, so small pages cost a lot.
 pub fn Sequence.new(length: Size, options: Options = Options {}) -> Sequence {
   require length.ceil_div(options.page_size) <= 1 << 32  // A page's number is kept in 32 bits.
   claim result.length == length and result.filler.pager().layout.page_size == options.page_size

@@ -14,7 +14,7 @@ fn triangular(n: Int, edit a: Terms) -> Int {
   a.get(n - 1) + n
 }
 
-// That leaves out 32 bytes a page, which are only touched to skip a term, to list a circle, or to
+// That leaves out 64 bytes a page, which are only touched to skip a term, to list a circle, or to
 // note a read of a later term or a failed one.
 fn promised_bytes() -> Int {
   (9 * options.page_size + 64) * (options.memory_pages + options.disk_pages)

@@ -26,7 +26,7 @@ test "many cheap dependencies add up, however often they're read" {
 test "pages that read each other don't get dearer each time" {
   var ledger = ledger_of(2, 10)
   for round in 0..50 { ledger.note_read(round % 2, 1 - round % 2) }
-  expect ledger.records.map(record => record.rebuild_cost()) == [10, 20]
+  expect ledger.records.map(record => record.rebuild_cost()) == [20, 20]
 }
 
 test "a dependency that there's no room to list still counts if it's the dearest" {
@@ -49,7 +49,7 @@ test "just the pages that were read are listed, each once" (reads: [Page]) {
   expect Set.of(listed).size == listed.size
     and listed.all(page => reads.any(other => other == page))
   expect record.has_unlisted or listed.size == Set.of(reads).size
-  expect record.listed_work == listed.size
+  expect record.burden.listed_work == listed.size
 }
 
 type FewPages = Int where 0 <= it < 6
@@ -62,9 +62,24 @@ test "no page's work counts twice in one cost, whatever is read or forgotten" (e
     for page in 0..6 { ledger.note_work(page, 1 << (4 * page)) }
     match event {
       :reads((page, other)) => ledger.note_read(page, other)
-      :forget(page) => ledger.forget(page)
+      :forget(page) => {
+        ledger.forget(page)
+        ledger.recount()
+      }
     }
 
     expect ledger.records.all(record => (record.rebuild_cost() & ~0x11_1111) == 0)
   }
+}
+
+test "a chain counts in full either way, though each of its pages also reads the next one back" {
+  step = each(1, -1)
+  var ledger = ledger_of(100, 10), page = if step == 1 { 0 } else { 99 }
+  for _ in 0..99 {
+    ledger.note_read(page, page + step)
+    ledger.note_read(page + step, page)
+    page += step
+  }
+
+  expect ledger.records[page].rebuild_cost() == 1000
 }

@@ -375,6 +375,8 @@ pub fn Pager.forget(edit self, page: Int) {
   @ledger.forget(page)
 }
 
+pub fn Pager.recount(edit self) { @ledger.recount() }
+
 // Whether all of a page's terms are stored, in memory or on the disk.
 pub fn Pager.is_full(self, page: Int) -> Bool {
   require @layout.has_page(page)

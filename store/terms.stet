@@ -338,6 +338,8 @@ internal fn Terms.forget_from(edit self, corrected: Int) {
     @pager.forget(page)
     @reaches.forget(page)
   }
+
+  @pager.recount()
 }
 
 // Prepares for attempts at the terms of one page. With a `log`, that's a single attempt, which

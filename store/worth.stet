@@ -15,16 +15,16 @@ pub fn worth_of(ledger: Ledger, page: Int) -> Int {
 
   record = ledger.records[page]
   cost = record.rebuild_cost()
-  var worth = max(record.work, share_of_tick(record.dearest_dependency, cost, record.work))
+  var worth = max(record.work, share_of_tick(record.burden.dearest, cost, record.work))
   for span in record.dependencies() {
-    if span.first > page { continue }
-    worth = max(worth, share_of_tick(ledger.records[span.first].rebuild_cost(), cost, record.work))
+    farthest = ledger.records[if span.first < page { span.first } else { span.last }]
+    worth = max(worth, share_of_tick(farthest.rebuild_cost(), cost, record.work))
   }
 
   worth
 }
 
-// A page that reads from k pages back only helps as one of k saved pages in a row, so each of them
+// A page that reads from k pages away only helps as one of k saved pages in a row, so each of them
 // gets a kth of the tick. `low` and `high` are the rebuild costs of the page that's read and of the
 // reader, and `work` is the reader's own.
 fn share_of_tick(low: Int, high: Int, work: Int) -> Int {

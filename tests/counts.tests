@@ -8,6 +8,7 @@ import ./recipes {
   stored_answer,
 }
 
+// `rebuild_cost` only goes by earlier pages.
 data Count { work: Int = 0, dependencies: Set<Int> = Set(), rebuild_cost: Int = 0 }
 
 // Counts a term up to its first read that fails. That read is a dependency, but isn't work.
@@ -48,6 +49,22 @@ fn plain_counts(recipes: [Recipe], page_size: Int) -> List<Count> {
   }
 
   counts
+}
+
+// The most that a page may cost. If it leads to a read of a later page, then that's the work of all
+// the pages that it leads to, once each.
+fn highest_cost(counts: [Count], page: Int) -> Int {
+  var reached = Set.of([page])
+  for _ in counts {
+    for other in reached.keys() { reached.add_all(counts[other].dependencies) }
+  }
+
+  looks_ahead = reached.any(reader => counts[reader].dependencies.any(other => other > reader))
+  if looks_ahead {
+    reached.keys().sum(other => counts[other].work)
+  } else {
+    counts[page].rebuild_cost
+  }
 }
 
 fn listed_pages(report: PageReport) -> Set<Int> {
@@ -137,7 +154,7 @@ test "a page lists just the pages that it reads, and is never counted too dear" 
       }
 
       expect 0 < report.work <= count.work
-        and report.work <= report.rebuild_cost <= count.rebuild_cost
+        and report.work <= report.rebuild_cost <= highest_cost(counts, page)
     }
   }
 }

@@ -121,3 +121,22 @@ test "a chain of later terms is saved, so a term that has been read isn't refuse
   expect sequence.page_holding(7000)?.is_on_disk == true
   expect sequence.page_holding(9999)?.is_on_disk == false
 }
+
+test "a small disk spreads its checkpoints along a chain of later terms too" {
+  lag = each(1, 7)
+  var sequence =
+    Sequence(4000, Options { ..tiny, memory_pages: 4, disk_pages: 40, reload_cost: 10 })
+  for term in reverse 0..4000 {
+    _ = sequence.get(term, (n, edit a) => if n + lag >= 4000 {
+      n
+    } else {
+      a.get(n + lag) +% a.get(n + 1)
+    })
+  }
+
+  // A checkpoint is as many pages as the lag reaches over.
+  saved = [0] + pages_on_disk(sequence) + [1000]
+  for k in 1..saved.size {
+    expect saved[k] - saved[k - 1] <= 2 * 1000 * lag.ceil_div(4) / 40
+  }
+}
