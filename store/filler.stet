@@ -409,7 +409,8 @@ fn Filler.run<E>(
     // The first job stays on the stack until the end, so the cell that's returned is its goal's.
     invariant @stack.goal() == (old @stack).goal()
 
-    is_sweeping = @is_sweeping()
+    if @sweep.is_due(@terms.pager) { @begin_sweep() }
+    is_sweeping = @sweep.page is not none
     @terms.allow_reprieves(not @sweep.needs_recent_pages() and not @is_reading_ahead())
     if is_sweeping or @stack.depth == @ahead_from {
       if @pager().meter.has_spent(budget) { return none }
@@ -444,19 +445,15 @@ fn Filler.run<E>(
   }
 }
 
-// Whether a sweep comes before the jobs. One that's due begins here, and the try then starts
-// afresh.
-fn Filler.is_sweeping(edit self) -> Bool {
-  proved require @stack.depth > 0
-  claim @stack.depth > 0 and result == (@sweep.page is not none)
+// Begins a sweep, unless it would be too long. The try then starts afresh.
+fn Filler.begin_sweep(edit self) {
+  proved require @stack.depth > 0 and @sweep.is_due(@terms.pager)
+  claim @stack.depth > 0
 
-  if @sweep.page is none and @sweep.begin_if_due(@terms.pager, @stack.first_goal()) {
-    @forget_reads()
-    @stack.unwind()
-    @terms.end_reprieves()
-  }
-
-  @sweep.page is not none
+  if not @sweep.begin(@terms.pager, @stack.first_goal()) { return }
+  @forget_reads()
+  @stack.unwind()
+  @terms.end_reprieves()
 }
 
 // Either computes more of the sweep's page, moves on to the next, or ends the sweep at a fault. It
@@ -587,7 +584,7 @@ fn Filler.has_skipped_goal(self) -> Bool {
 }
 
 // Moves the top job to its next unknown term, and returns whether it has one.
-fn Filler.skip_known_terms(edit self) -> Bool {
+inline fn Filler.skip_known_terms(edit self) -> Bool {
   proved require @stack.depth > 0
   claim @stack.depth > 0 and if result { @stack.has_next_term() }
 
@@ -673,7 +670,7 @@ fn Filler.settle(edit self, cell: Cell, work: Int) {
   @aim(cursor + 1, end)
 }
 
-fn Filler.store(edit self, term: Int, cell: Cell, work: Int) {
+inline fn Filler.store(edit self, term: Int, cell: Cell, work: Int) {
   proved require @stack.layout.has_term(term) and Outcome.known(cell).is_within(@stack.layout)
   claim @pager().frame_of(@pager().layout.page_of(term)) is not none
 
@@ -695,7 +692,7 @@ fn Filler.skip(edit self) {
 
 // Either computes or skips at least the top job's next term, or pushes a job for a term that it
 // needs.
-fn Filler.work_on_top_job<E>(
+inline fn Filler.work_on_top_job<E>(
   edit self,
   budget: Budget?,
   formula: pure fn(Int, edit Terms) -> Int fails Fault | E,
@@ -796,7 +793,7 @@ fn Filler.first_to_fill(self, term: Int) -> Int? {
 }
 
 // Makes one attempt at a term.
-fn attempt<E>(
+inline fn attempt<E>(
   edit terms: Terms,
   term: Int,
   on_failure: OnFailure,

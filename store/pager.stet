@@ -251,7 +251,7 @@ pub fn Pager.needs_reload(self, page: Int) -> Bool {
 }
 
 // Stores what's known of a term. If its page isn't anywhere, it's given a blank frame.
-pub fn Pager.put(edit self, term: Int, cell: Cell, work: Int) {
+pub inline fn Pager.put(edit self, term: Int, cell: Cell, work: Int) {
   require @layout.has_term(term)
   require if cell is :failed(culprit) { @layout.has_term(culprit) }
   claim @frame_of(@layout.page_of(term)) is not none
@@ -451,7 +451,7 @@ pub fn Pager.copy_values(self, first: Int, edit out: [Int]) -> Size {
 }
 
 // Returns the first unknown term from `first` up to `end`, which are on one page, or else `end`.
-pub fn Pager.first_unknown(edit self, first: Int, end: Int) -> Int {
+pub inline fn Pager.first_unknown(edit self, first: Int, end: Int) -> Int {
   require @layout.is_on_page(@layout.page_of(first), first, end)
   claim first <= result <= end
 

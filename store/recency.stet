@@ -13,8 +13,8 @@ pub type Recency {
   links: List<Link>,
   oldest: Int,
   reprieves: List<Size>,
-  // Whether a frame gets any when it's used.
-  allows_reprieves: Bool = true,
+  // How many a frame gets when it's used.
+  new_reprieves: Size = most_reprieves,
   // The clock ticks for each use of a frame, and each frame has the time of its last one.
   pub readonly clock: Int = 0,
   last_uses: List<Int>,
@@ -66,7 +66,7 @@ pub fn Recency.touch(edit self, frame: Int) {
   require 0 <= frame < @frame_count()
   claim @is_newest(frame)
 
-  @reprieves[frame] = if @allows_reprieves { most_reprieves } else { 0 }
+  @reprieves[frame] = @new_reprieves
   tally.add(edit @clock, 1)
   @last_uses[frame] = @clock
   @make_newest(frame)
@@ -87,7 +87,10 @@ pub fn Recency.release(edit self, frame: Int) {
 
 // No frame is passed over until it has been used again.
 pub fn Recency.end_reprieves(edit self) { @reprieves.fill(0) }
-pub fn Recency.allow_reprieves(edit self, is_allowed: Bool) { @allows_reprieves = is_allowed }
+
+pub fn Recency.allow_reprieves(edit self, is_allowed: Bool) {
+  @new_reprieves = if is_allowed { most_reprieves } else { 0 }
+}
 
 // Chooses a frame to reuse. It's the oldest, except that those that are still wanted go to the back
 // of the queue. Fewer than half can do so at once, so the frame that was used last is never chosen,

@@ -47,7 +47,7 @@ pub fn Sweep.begin_read(edit self) {
 // Whether the read relies on memory to hold the pages that it used last.
 pub fn Sweep.needs_recent_pages(self) -> Bool { @has_swept and @reach is not none }
 
-pub fn Sweep.note_stored(edit self, page: Int) {
+pub inline fn Sweep.note_stored(edit self, page: Int) {
   require @layout.has_page(page)
 
   if replace(edit @filled_by[page], @read_number) != @read_number {
@@ -59,7 +59,7 @@ pub fn Sweep.note_stored(edit self, page: Int) {
 //
 // A page has to last until the one that's a reach ahead has been filled. The pages that are used
 // meanwhile are within a reach on either side of it, so a reach can be half of memory.
-pub fn Sweep.note_fault(edit self, reader: Int, term: Int, frames: Size) {
+pub inline fn Sweep.note_fault(edit self, reader: Int, term: Int, frames: Size) {
   require @layout.has_term(reader), @layout.has_term(term)
 
   @page = none
@@ -69,15 +69,21 @@ pub fn Sweep.note_fault(edit self, reader: Int, term: Int, frames: Size) {
   if distance > 0 { @has_worked = false }
 }
 
-// Begins a sweep up to the goal's page if the read has wasted enough, and returns whether it has.
-pub fn Sweep.begin_if_due(edit self, pager: Pager, goal: Int) -> Bool {
-  proved require pager.layout == @layout and @layout.has_term(goal)
+// How many more pages' worth of terms the read has computed than it has filled pages.
+inline fn Sweep.waste(self, pager: Pager) -> Int {
+  @layout.page_of(pager.meter.effort.terms_computed).saturating_sub(@pages_filled)
+}
 
-  reach = @reach else return false
-  if @has_worked { return false }
-  waste = (pager.meter.effort.terms_computed / @layout.page_size).saturating_sub(@pages_filled)
-  if waste < @patience { return false }
+// Whether the read has wasted enough for a sweep to be considered. This comes before each step.
+pub inline fn Sweep.is_due(self, pager: Pager) -> Bool {
+  @reach is not none and not @has_worked and @waste(pager) >= @patience
+}
 
+// Begins a sweep up to the goal's page if that's short enough, and returns whether it has.
+pub fn Sweep.begin(edit self, pager: Pager, goal: Int) -> Bool {
+  proved require pager.layout == @layout and @layout.has_term(goal) and @is_due(pager)
+
+  (reach, waste) = (@reach else never, @waste(pager))
   @patience = waste.saturating_add(waste / 4).saturating_add(1)
   end = @layout.page_of(goal)
   lowest = end - min(waste, end) * pages_per_waste

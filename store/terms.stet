@@ -223,7 +223,7 @@ fn Terms.depend_on(edit self, page: Int, cell: Cell, offset: Int) {
   proved require @pager.has_offset(page, offset)
   claim @pager.ledger.has_noted(@page, page) and @pager.keeps_cells_of(old @pager)
 
-  @pager.note_read(@page, page)
+  if page != @page { @pager.note_read(@page, page) }
   @note_reach(@page, page, cell)
   if @log is none and cell is :value(_) { @views[page] = View { epoch: @epoch, offset } }
 }
@@ -260,7 +260,7 @@ fn Terms.end_views(edit self) {
 
 // These are the pager's methods of the same names. A view mustn't outlast one that can evict a
 // page.
-internal fn Terms.cell(edit self, term: Int) -> Cell {
+internal inline fn Terms.cell(edit self, term: Int) -> Cell {
   proved require @pager.layout.has_term(term)
   claim result == (old @pager).stored(term) and result == @pager.stored(term)
   claim if result is :failed(culprit) { @pager.layout.has_term(culprit) }
@@ -285,7 +285,7 @@ internal inline fn Terms.first_unknown(edit self, first: Int, end: Int) -> Int {
   @pager.first_unknown(first, end)
 }
 
-internal fn Terms.put(edit self, term: Int, cell: Cell, work: Int) {
+internal inline fn Terms.put(edit self, term: Int, cell: Cell, work: Int) {
   proved require @pager.layout.has_term(term)
   proved require if cell is :failed(culprit) { @pager.layout.has_term(culprit) }
   claim @pager.frame_of(@pager.layout.page_of(term)) is not none
