@@ -52,6 +52,7 @@ pub type Filler {
   attempts_at_once: Bool = false,
 }
   claim @skips.layout == @stack.layout and @sweep.layout == @stack.layout
+  claim if @ahead is some(ahead) { ahead.layout == @stack.layout }
   claim @stack.layout == @terms.pager.layout and @stack.log_room == @terms.replay.capacity()
   // A formula's reads only peek, and so miss what's on the disk, during a read's last try.
   claim if @terms.is_peeking { @stack.current_try is :strict }

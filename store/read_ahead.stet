@@ -17,7 +17,7 @@ const most_later_terms = 1000
 
 // What one attempt at the term `reader` has read.
 pub data Extent {
-  reader: Int,
+  reader: Size,
   // When the attempt began, by the pager's clock.
   began: Int,
   lowest: Int = Int.max_value(),
@@ -34,6 +34,7 @@ pub fn Extent.note_read(edit self, term: Int) {
 // It works outward from the term that was missing. What's left is from `low` up to `below`, and
 // from `above` up to `high`.
 pub type ReadAhead {
+  pub readonly layout: Layout,
   pub readonly reader: Int,
   pub readonly wait: Wait,
   low: Size,
@@ -47,12 +48,19 @@ pub type ReadAhead {
   // Whether one of its terms has run out of room, or needed the reader.
   pub readonly is_wary: Bool = false,
 }
+  claim @low <= @below <= @wait.term <= @above <= @high <= @layout.length
+  claim every method { @layout == old @layout and @high == old @high }
 
 pub fn ReadAhead.new(pager: Pager, wait: Wait, extent: Extent) -> ReadAhead {
   proved require pager.layout.has_term(wait.term)
+  proved require wait.reads >= 0
+  claim result.layout == pager.layout
+
+  // It goes no further than the reader or a term that's been read, or twice that far if it may.
+  spec farthest = max(extent.reader, max(extent.highest, wait.term))
+  claim result.high - 1 <= if extent.later_terms > 1000 { 2 * farthest } else { farthest }
 
   (term, length) = (wait.term, pager.layout.length)
-  reach = wait.reads.clamp(0, length)
   highest = extent.highest.clamp(term, length)
   horizon = if extent.later_terms > most_later_terms { 2 * highest } else { highest }
 
@@ -63,14 +71,15 @@ pub fn ReadAhead.new(pager: Pager, wait: Wait, extent: Extent) -> ReadAhead {
     (0, min(extent.reader, length))
   }
 
-  low = if term > extent.highest { term } else { max(term - reach, floor) }
-  high = if term < extent.lowest { term } else { max(min(term + reach, ceiling), term) }
+  low = term - if term > extent.highest { 0 } else { min(wait.reads, term - floor) }
+  high = term + if term < extent.lowest { 0 } else { min(wait.reads, ceiling - term) }
 
   // An attempt that has used every frame and needs another can't keep its pages anyway.
   has_outgrown_memory = not pager.has_frame_unused_since(extent.began)
     and pager.frame_of(pager.layout.page_of(term)) is none
 
   ReadAhead {
+    layout: pager.layout,
     reader: extent.reader,
     wait,
     low,
@@ -97,28 +106,29 @@ pub fn ReadAhead.note_bad_term(edit self, pager: Pager) {
 
 // Returns the first term and the end of the next run to fill, or none if it's time to stop.
 pub fn ReadAhead.next_run(edit self, pager: Pager) -> (Int, Int)? {
-  claim if result is some((first, end)) { pager.layout.is_run(first, end) }
+  proved require pager.layout == @layout
+  claim if result is some((first, end)) { @layout.is_run(first, end) and end <= @high }
 
   if @has_spent_its_share(pager) { return none }
   loop {
-    (first, end) = try @take_nearest_run(pager.layout)
-    page = pager.layout.page_of(first)
+    (first, end) = try @take_nearest_run()
+    page = @layout.page_of(first)
     if pager.is_full(page) { continue }
     has_room = pager.frame_of(page) is not none or pager.has_frame_unused_since(@spares_from)
     return if has_room { (first, end) } else { none }
   }
 }
 
-fn ReadAhead.take_nearest_run(edit self, layout: Layout) -> (Int, Int)? {
-  claim if result is some((first, end)) { layout.is_run(first, end) }
+fn ReadAhead.take_nearest_run(edit self) -> (Int, Int)? {
+  claim if result is some((first, end)) { @layout.is_run(first, end) and end <= @high }
 
   (can_rise, can_fall) = (@above < @high, @low < @below)
   if can_rise and (not can_fall or @above - @wait.term <= @wait.term - @below) {
-    end = min(layout.end_term(layout.page_of(@above)), @high)
+    end = min(@layout.end_term(@layout.page_of(@above)), @high)
     return (replace(edit @above, end), end)
   }
 
   if not can_fall { return none }
-  first = max(layout.first_term(layout.page_of(@below - 1)), @low)
+  first = max(@layout.first_term(@layout.page_of(@below - 1)), @low)
   (first, replace(edit @below, first))
 }

@@ -22,7 +22,7 @@ pub type Sweep {
   // Whether no term has missed an earlier page since the last sweep began.
   has_worked: Bool = false,
   // How many pages the read has to have wasted before a sweep is considered again.
-  patience: Int = 1,
+  patience: Int where it > 0 = 1,
   // The last read that stored a term on each page. If a number comes round again, a sweep is only
   // made a little sooner.
   filled_by: List<u32>,
