@@ -1,5 +1,11 @@
 # Notes
 
+## Open questions
+- **May the formula be run ahead once a term has made a thousand reads of any kind?** The ticket only
+  allows it after a thousand reads of later terms. So a term in the middle that adds up all the others in
+  rising order is run a thousand times as it passes itself. That's still in step with its reads, but
+  it's about 500 units for each, against 5 for the first or the last term.
+
 ## Rules that must always hold
 1. A term has the same value whether it was kept, reloaded or recomputed.
 2. A page that costs less to rebuild than to reload, by the recorded counts, is never saved.

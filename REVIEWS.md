@@ -1,5 +1,7 @@
 # Reviews
 
+Bugs 1 to 3 below have been fixed, and later pages now count toward a page's cost.
+
 ## 2027-01-07, at 6db5f19
 
 ### Bugs, worst first

@@ -3,7 +3,10 @@
 // A formula can't be paused. So when it reads a missing term, its attempt is abandoned, a job for
 // that term goes on the stack, and the attempt is made again when that job is done.
 //
-// A read can be paused between attempts, though, since all that it has to do is on the stack.
+// That's slow if it keeps evicting its own pages, or keeps running one long term again. sweep.stet
+// and read_ahead.stet say what to compute before it's missed in those cases.
+//
+// A read can be paused between attempts, since all that it has left to do is kept here.
 //
 // An importer's release checks the guards of each function that takes a formula again, and without
 // the help of claims. So any step whose guard needs a claim goes in a function that takes none.
@@ -411,8 +414,12 @@ fn Filler.run<E>(
     invariant @stack.goal() == (old @stack).goal()
 
     if @sweep.is_due(@terms.pager) { @begin_sweep() }
-    is_sweeping = @sweep.page is not none
+
+    // A reprieve would crowd out a sweep's latest pages, or keep a wrong guess in memory.
     @terms.allow_reprieves(not @sweep.needs_recent_pages() and not @is_reading_ahead())
+
+    // The top job waits while there's a sweep, or while terms are being read ahead for it.
+    is_sweeping = @sweep.page is not none
     if is_sweeping or @stack.depth == @ahead_from {
       if @pager().meter.has_spent(budget) { return none }
       if is_sweeping { @sweep_on(budget, formula) } else { @read_ahead() }

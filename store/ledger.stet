@@ -38,7 +38,7 @@ pub type Record {
   span_count: u8 where it <= most_spans = 0,
   // Whether it has read a page that there was no room to list.
   pub readonly has_unlisted: Bool = false,
-  // Its cost includes no other page that's later than this one.
+  // Its cost includes no other page with a higher number than this.
   last_counted: u32 = 0,
   pub readonly burden: Burden = Burden {},
 }

@@ -375,6 +375,7 @@ pub fn Pager.forget(edit self, page: Int) {
   @ledger.forget(page)
 }
 
+// Ends a round of forgetting.
 pub fn Pager.recount(edit self) { @ledger.recount() }
 
 // Whether all of a page's terms are stored, in memory or on the disk.

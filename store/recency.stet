@@ -88,6 +88,7 @@ pub fn Recency.release(edit self, frame: Int) {
 // No frame is passed over until it has been used again.
 pub fn Recency.end_reprieves(edit self) { @reprieves.fill(0) }
 
+// While they aren't allowed, a frame that's used goes on to be chosen strictly by its age.
 pub fn Recency.allow_reprieves(edit self, is_allowed: Bool) {
   @new_reprieves = if is_allowed { most_reprieves } else { 0 }
 }

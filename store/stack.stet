@@ -7,7 +7,7 @@ import ./problem { Circle, Problem }
 import ./replay { Bookmark, Replay }
 
 // Reads beyond a waiting term are made one by one, until there have been this many. A term that
-// has made more has its faults read ahead.
+// keeps faulting after this many has other terms read ahead for it.
 const most_lone_reads = 1024
 
 type LoneReads = u16 where it <= most_lone_reads
