@@ -484,7 +484,7 @@ fn Filler.sweep_on<E>(
   match attempt(edit @terms, term, :mark, formula) {
     :known(cell) => {
       @store(term, cell, @terms.work)
-      if term + 1 < end { _ = fill(edit @terms, term + 1, end, budget, formula) }
+      _ = fill(edit @terms, term, end, budget, formula)
     }
     :missing(other) => @note_fault(term, other)
   }
@@ -592,7 +592,7 @@ fn Filler.has_skipped_goal(self) -> Bool {
 }
 
 // Moves the top job to its next unknown term, and returns whether it has one.
-inline fn Filler.skip_known_terms(edit self) -> Bool {
+fn Filler.skip_known_terms(edit self) -> Bool {
   proved require @stack.depth > 0
   claim @stack.depth > 0 and if result { @stack.has_next_term() }
 
@@ -678,7 +678,7 @@ fn Filler.settle(edit self, cell: Cell, work: Int) {
   @aim(cursor + 1, end)
 }
 
-inline fn Filler.store(edit self, term: Int, cell: Cell, work: Int) {
+fn Filler.store(edit self, term: Int, cell: Cell, work: Int) {
   proved require @stack.layout.has_term(term) and Outcome.known(cell).is_within(@stack.layout)
   claim @pager().frame_of(@pager().layout.page_of(term)) is not none
 

@@ -260,7 +260,7 @@ fn Terms.end_views(edit self) {
 
 // These are the pager's methods of the same names. A view mustn't outlast one that can evict a
 // page.
-internal inline fn Terms.cell(edit self, term: Int) -> Cell {
+internal fn Terms.cell(edit self, term: Int) -> Cell {
   proved require @pager.layout.has_term(term)
   claim result == (old @pager).stored(term) and result == @pager.stored(term)
   claim if result is :failed(culprit) { @pager.layout.has_term(culprit) }
