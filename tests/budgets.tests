@@ -1,9 +1,7 @@
 // Reads of one term that pause at a budget, and carry on later.
 
 import pages { Effort, Options, Reading, Sequence, Terms }
-import ./formulas { tiny, triangular }
-
-const small_pages = Options { page_size: 16, memory_pages: 2, disk_pages: 0 }
+import ./formulas { small_pages, tiny, triangular }
 
 fn effort_of(reading: Reading) -> Effort {
   :paused(effort) = reading else panic("the read gave {reading}")

@@ -1,9 +1,7 @@
 // Formulas that are corrected from one term on.
 
 import pages { Effort, Options, PageReport, Problem, Sequence, Terms }
-import ./formulas { TooLarge, checked_fibonacci, flat_from, tiny, triangular }
-
-const small_pages = Options { page_size: 16, memory_pages: 2, disk_pages: 0 }
+import ./formulas { TooLarge, checked_fibonacci, flat_from, small_pages, tiny, triangular }
 
 const forgotten = PageReport {
   is_in_memory: false,

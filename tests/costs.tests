@@ -16,14 +16,14 @@ test "a page's work and dependencies are recorded, and don't grow when it's reco
   expect sequence.page_holding(100) is none and sequence.page_holding(-1) is none
 }
 
-fn laborious(n: Int, edit a: Terms) -> Int {
+fn reads_three_pages(n: Int, edit a: Terms) -> Int {
   a.add_work(100)
   if n == 42 { a.get(40) + a.get(3) + a.get(20) } else { n }
 }
 
 test "the work of an attempt that faults isn't counted" {
   var sequence = Sequence(100, tiny)
-  expect sequence.get(43, laborious) == 43
+  expect sequence.get(43, reads_three_pages) == 43
   page = try sequence.page_holding(43)
   expect page.work == 4 * 101 + 3 and page.rebuild_cost == page.work + 2 * 4 * 101
   expect page.dependencies == [Span { first: 0, last: 0 }, Span { first: 5, last: 5 }]

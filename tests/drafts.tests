@@ -1,7 +1,7 @@
 // First drafts of formulas, in which one term is wrong or out of the way.
 
 import pages { Circle, Options, Problem, Sequence, Terms }
-import ./formulas { read_by_budgets }
+import ./formulas { read_by_budgets, sum_of, total_at }
 
 const million = 1_000_000
 
@@ -78,18 +78,10 @@ test "the terms beside a bad one don't each pay for it" {
   expect run[19_999] == 20_000
 }
 
-// Term 0 adds up the others, which are their own numbers.
-fn total_first(n: Int, edit a: Terms) -> Int {
-  if n > 0 { return n }
-  var sum = 0
-  for k in 1..million { sum += a.get(k) }
-  sum
-}
-
 // Term 0 faults on each of its reads, so finishing it would take hundreds of billions of steps.
 test "a read doesn't wait for a neighbor that reads all the later terms" {
   var sequence = Sequence(million)
-  expect sequence.get(5, total_first) == 5
+  expect sequence.get(5, (n, edit a) => total_at(0, million, n, edit a)) == 5
 }
 
 // Terms 0 and 1 read each other, but term 1 reads the end of a chain first.
@@ -133,11 +125,7 @@ test "a chain that does need the term that wraps around is a circle" {
 fn steps_over_a_sum(n: Int, edit a: Terms) -> Int {
   match n {
     0 => 0
-    500 => {
-      var sum = 0
-      for k in 0..n { sum += a.get(k) }
-      sum
-    }
+    500 => sum_of(edit a, 0, n)
     501 => a.get(499) + 2
     else => a.get(n - 1) + 1
   }

@@ -1,6 +1,7 @@
 // Reads that come between a read's calls mustn't get it refused, or keep it from ending.
 
 import pages { Effort, Options, Problem, Reading, Sequence, Terms }
+import ./formulas { sum_of }
 
 const options = Options {
   page_size: 4,
@@ -14,10 +15,11 @@ const options = Options {
 // memory. The pages from term 60 to 91 are the only ones that are dear enough to be saved.
 fn sums(n: Int, edit a: Terms) -> Int {
   if 60 <= n < 92 { a.add_work(1000) }
-  if n < 98 { return n }
-  var sum = 0
-  for k in 0..(if n == 98 { 20 } else { 40 }) { sum += a.get(k) }
-  sum
+  if n < 98 {
+    n
+  } else {
+    sum_of(edit a, 0, if n == 98 { 20 } else { 40 })
+  }
 }
 
 // Those pages are stored whole, apart from term 91.

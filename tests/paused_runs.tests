@@ -1,7 +1,7 @@
 // Runs of terms that pause at a budget, and carry on later.
 
 import pages { Copying, Effort, Options, PausedRun, Problem, Sequence, Terms }
-import ./formulas { TooLarge, checked_fibonacci, tiny, triangular }
+import ./formulas { TooLarge, checked_fibonacci, one_deep_term, tiny, triangular }
 
 fn pause_of(copying: Copying) -> PausedRun {
   :paused(run) = copying else panic("the run is done")
@@ -61,11 +61,6 @@ test "only a call for just the rest of a run carries it on" {
 
   sequence.copy_terms(5, edit out[5..], triangular)
   expect out[19] == 190 and sequence.stats().terms_computed == 20
-}
-
-// Term 2 starts a chain through all the terms from 50 on. The others are their own numbers.
-fn one_deep_term(n: Int, edit a: Terms) -> Int {
-  if n == 2 { a.get(50) } else if 50 <= n < 99 { a.get(n + 1) } else { n }
 }
 
 test "a run that hands over its first terms keeps its work on the next" {

@@ -5,8 +5,9 @@ import pages { Budget, Effort, Options, Problem, Sequence }
 import random
 import ./needs { expect_allowed }
 import ./recipes {
-  Answer, Broken, Recipe, answer_of, circle_recipes, draft_recipes, follow, greedy_recipes,
-  long_recipes, plain_answers, random_options, short_recipes, stored_run, tangled_recipes,
+  Answer, Broken, Recipe, answer_of, circle_recipes, cramped_options, draft_recipes, follow,
+  greedy_recipes, long_recipes, plain_answers, random_options, short_recipes, stored_run,
+  tangled_recipes,
 }
 
 const untouched = Int.min_value()
@@ -137,10 +138,6 @@ test "a read that's cut up gives what plain recursion does" (seed: u64) {
     recipes = short_recipes(edit rng, 1 + rng.below(24), rarity)
     expect_cut_reads_to_match(recipes, random_options(edit rng), edit rng)
   }
-}
-
-fn cramped_options(edit rng: random.Rng) -> Options {
-  Options { ..random_options(edit rng), page_size: 2 << rng.below(4), spare_depth: rng.below(6) }
 }
 
 test "a read that's cut up is only too deep if what it needs doesn't fit" (seed: u64) {

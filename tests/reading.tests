@@ -1,5 +1,5 @@
 import pages { Options, Problem, Reference, Sequence, Terms }
-import ./formulas { fibonacci, tiny, triangular }
+import ./formulas { fibonacci, sum_of, tiny, total_at, triangular }
 
 test "a term has the same value after its page has been dropped" {
   var sequence = Sequence(100, tiny)
@@ -73,12 +73,7 @@ test "a formula that catches a fault can't store a wrong value" {
 }
 
 // Terms 0 to 98 are their own numbers, and term 99 adds them up.
-fn total(n: Int, edit a: Terms) -> Int {
-  if n < 99 { return n }
-  var sum = 0
-  for k in 0..n { sum += a.get(k) }
-  sum
-}
+fn total(n: Int, edit a: Terms) -> Int { total_at(99, 100, n, edit a) }
 
 test "a term can read more pages than memory holds" {
   var sequence = Sequence(100, Options { ..tiny, replay_size: 99 })
@@ -117,10 +112,7 @@ test "a term isn't refused just because a page that it read was evicted while it
 fn table_then_far_terms(n: Int, edit a: Terms) -> Int {
   if n < 16 { return n }
   if n < 1000 { return a.get(n - 1) + 1 }
-  var sum = 0
-  for k in 0..16 { sum += a.get(k) }
-  for k in 100..1000 by 100 { sum += a.get(k) }
-  sum
+  sum_of(edit a, 0, 16) + sum_of(edit a, 100, 1000, stride: 100)
 }
 
 test "a term may fetch its evicted pages again many times, if it gets further each time" {

@@ -248,3 +248,8 @@ pub fn random_options(edit rng: random.Rng) -> Options {
     replay_size: 0,
   }
 }
+
+// The stack is so small that reads often run out of room.
+pub fn cramped_options(edit rng: random.Rng) -> Options {
+  Options { ..random_options(edit rng), page_size: 2 << rng.below(4), spare_depth: rng.below(6) }
+}

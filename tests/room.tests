@@ -2,16 +2,11 @@
 
 import pages { Circle, Options, Problem, Sequence, Terms }
 import random
-import ./formulas { tiny }
+import ./formulas { one_deep_term, tiny, total_at }
 import ./needs { expect_allowed }
 import ./recipes {
-  Answer, Recipe, draft_recipes, greedy_recipes, long_recipes, mix, plain_answers, random_options,
-  short_recipes, stored_answer, stored_run, tangled_recipes,
-}
-
-// Term 2 starts a chain through all the terms from 50 on. The others are their own numbers.
-fn one_deep_term(n: Int, edit a: Terms) -> Int {
-  if n == 2 { a.get(50) } else if 50 <= n < 99 { a.get(n + 1) } else { n }
+  Answer, Recipe, cramped_options, draft_recipes, greedy_recipes, long_recipes, mix, plain_answers,
+  random_options, short_recipes, stored_answer, stored_run, tangled_recipes,
 }
 
 test "a term that's too deep doesn't spoil a later term of its page" {
@@ -44,11 +39,7 @@ test "a term that's too deep doesn't hide a long circle beside it" {
 
 // Term 96 adds up those before it. Term 100 reads 97, and the others are their own numbers.
 fn one_greedy_term(n: Int, edit a: Terms) -> Int {
-  if n == 100 { return a.get(97) }
-  if n != 96 { return n }
-  var sum = 0
-  for k in 0..n { sum += a.get(k) }
-  sum
+  if n == 100 { a.get(97) } else { total_at(96, 96, n, edit a) }
 }
 
 test "a term that reads too much doesn't spoil a term that reads its neighbor" {
@@ -72,12 +63,7 @@ test "a term with many reads isn't refused because of the neighbors of those tha
 }
 
 // The last term adds up the others, which are their own numbers.
-fn long_sum(n: Int, edit a: Terms) -> Int {
-  if n < 199_999 { return n }
-  var sum = 0
-  for k in 0..n { sum += a.get(k) }
-  sum
-}
+fn long_sum(n: Int, edit a: Terms) -> Int { total_at(199_999, 200_000, n, edit a) }
 
 // A fault for each of its reads would take billions of steps.
 test "a term that reads far too much is refused promptly" {
@@ -179,10 +165,6 @@ fn expect_only_allowed_refusals(recipes: [Recipe], options: Options, edit rng: r
       expect_allowed(got, recipes, answers, options, first + copied)
     }
   }
-}
-
-fn cramped_options(edit rng: random.Rng) -> Options {
-  Options { ..random_options(edit rng), page_size: 2 << rng.below(4), spare_depth: rng.below(6) }
 }
 
 test "a read is only too deep if what it needs doesn't fit, at an entry for each page" (seed: u64) {

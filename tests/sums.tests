@@ -2,36 +2,25 @@
 
 import pages { Options, Problem, Sequence, Terms }
 import random
+import ./formulas { sum_of, total_at }
 import ./recipes { Broken, mix }
-
-fn total_first(is_rising: Bool, n: Int, edit a: Terms) -> Int {
-  if n > 0 { return n }
-  var sum = 0
-  for k in 1..300_000 {
-    sum += a.get(if is_rising { k } else { 300_000 - k })
-  }
-
-  sum
-}
 
 test "a term that adds up the later ones spends a hundred units for each at most" {
   is_rising = each(true, false)
   var sequence = Sequence(300_000)
-  expect sequence.get_with_budget(0, 30_000_000, (n, edit a) => total_first(is_rising, n, edit a))
-    == :value(44_999_850_000)
-  expect sequence.stats().work_spent <= 30_000_000
+  reading = sequence.get_with_budget(
+    0,
+    30_000_000,
+    (n, edit a) => total_at(0, 300_000, n, edit a, is_rising),
+  )
+  expect reading == :value(44_999_850_000) and sequence.stats().work_spent <= 30_000_000
 }
 
 // Term 0 adds up the odd terms. The even ones either read it, or start a chain that's too deep.
 fn odd_total(is_read_back: Bool, n: Int, edit a: Terms) -> Int {
   if n % 2 == 1 { return n }
-  if n > 0 {
-    return a.get(if is_read_back { 0 } else { n + 2 })
-  }
-
-  var sum = 0
-  for k in 1..100_000 by 2 { sum += a.get(k) }
-  sum
+  if n == 0 { return sum_of(edit a, 1, 100_000, stride: 2) }
+  a.get(if is_read_back { 0 } else { n + 2 })
 }
 
 test "bad terms between those that a sum reads don't keep it from reading ahead" {
@@ -44,11 +33,7 @@ test "bad terms between those that a sum reads don't keep it from reading ahead"
 // Term 0 adds up the next 2000. The terms after those all read the end of a long chain.
 fn total_before_a_chain(n: Int, edit a: Terms) -> Int {
   match n {
-    0 => {
-      var sum = 0
-      for k in 1..=2000 { sum += a.get(k) }
-      sum
-    }
+    0 => sum_of(edit a, 1, 2001)
     1..=2000 | 10_000 => n
     2001..=9999 => a.get(99_999_999)
     else => a.get(n - 1)
@@ -62,11 +47,7 @@ test "reading ahead gives up on a term that's far dearer than the sum" {
 
 // The last two terms are on different pages. One adds up the terms before it, and one copies that.
 fn copied_total(n: Int, edit a: Terms) -> Int {
-  if n < 99_999 { return n }
-  if n == 100_000 { return a.get(n - 1) }
-  var sum = 0
-  for k in 0..n { sum += a.get(k) }
-  sum
+  if n == 100_000 { a.get(n - 1) } else { total_at(99_999, 99_999, n, edit a) }
 }
 
 test "a sum that doesn't fit is refused promptly, however it's reached" {
