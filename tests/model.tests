@@ -2,29 +2,11 @@
 
 import pages { Options, Sequence }
 import random
-import ./needs { expect_allowed }
+import ./calls { Model, Run }
+import ./needs { expect_allowed, expect_answer }
 import ./recipes {
-  Answer, Recipe, busy_chain_recipes, circle_recipes, long_recipes, plain_answers, random_options,
-  short_recipes, stored_answer, stored_run, tangled_recipes,
-}
-
-// A run has the values before its first bad term, leaves the rest alone, and fails as that term
-// does.
-fn expect_run_to_match(
-  edit sequence: Sequence,
-  recipes: [Recipe],
-  answers: [Answer],
-  edit rng: random.Rng,
-) {
-  (first, untouched) = (rng.below(recipes.size), rng.below(1000))
-  var out = List.filled(1 + rng.below(recipes.size - first), untouched)
-  failure = stored_run(edit sequence, recipes, first, edit out)
-
-  expected = answers[first..first + out.size]
-  good = expected.find_where(answer => answer is not :value(_)) else out.size
-  expect out[..good].map(value => Answer.value(value)) == expected[..good]
-  expect out[good..].all(value => value == untouched)
-  expect failure == expected.get(good)
+  Recipe, busy_chain_recipes, circle_recipes, long_recipes, plain_answers, random_options,
+  short_recipes, stored_answer, tangled_recipes,
 }
 
 fn expect_within_limits(sequence: Sequence, options: Options) {
@@ -36,15 +18,17 @@ fn expect_within_limits(sequence: Sequence, options: Options) {
 }
 
 fn expect_reads_to_match(recipes: [Recipe], options: Options, edit rng: random.Rng) {
-  answers = plain_answers(recipes)
   var sequence = Sequence(recipes.size, options)
+  var model = Model(recipes, options, may_lack_room: false)
   for _ in 0..20 {
     if rng.below(4) == 0 {
-      expect_run_to_match(edit sequence, recipes, answers, edit rng)
+      first = rng.below(recipes.size)
+      run = Run { first, end: first + 1 + rng.below(recipes.size - first) }
+      _ = model.check(edit sequence, run, none)
     }
 
     term = rng.below(recipes.size)
-    expect stored_answer(edit sequence, recipes, term) == answers[term]
+    expect stored_answer(edit sequence, recipes, term) == model.answers[term]
     expect_within_limits(sequence, options)
   }
 }
@@ -88,16 +72,6 @@ test "a chain of terms that each read a few pages is read, however small the rep
   expect_reads_to_match(recipes, options, edit rng)
 }
 
-// A circle that doesn't fit on the stack has its length, but only its first terms.
-fn expect_same(got: Answer, expected: Answer) {
-  if got is :circle(part) and expected is :circle(whole) {
-    expect part.length == whole.length and part.terms.size > 0
-    expect whole.terms.starts_with(part.terms)
-  } else {
-    expect got == expected
-  }
-}
-
 fn expect_no_lies(recipes: [Recipe], options: Options) {
   answers = plain_answers(recipes)
   var sequence = Sequence(recipes.size, options)
@@ -126,10 +100,11 @@ test "a circle that's longer than the stack doesn't run out of replay" (seed: u6
 fn expect_circle_to_be_reported(good: Int, route: Int, options: Options, edit rng: random.Rng) {
   recipes = tangled_recipes(edit rng, good, good + route)
   answers = plain_answers(recipes)
-  var sequence = Sequence(recipes.size, Options { ..options, spare_depth: good + 4 + rng.below(4) })
+  shallow = Options { ..options, spare_depth: good + 4 + rng.below(4) }
+  var sequence = Sequence(recipes.size, shallow)
   for _ in 0..3 {
     term = rng.below(recipes.size)
-    expect_same(stored_answer(edit sequence, recipes, term), answers[term])
+    expect_answer(stored_answer(edit sequence, recipes, term), answers, shallow, term)
   }
 }
 

@@ -98,11 +98,17 @@ pub fn expect_allowed(
 ) {
   var needs = Map<Int, Need>()
   _ = need_of(recipes, answers, options.page_size, term, edit needs)
-  match (got, answers[term]) {
-    (:too_deep, _) => expect may_be_too_deep(recipes, answers, options, term, needs)
-    (:too_many_reads(greedy), _) => expect may_read_too_much(recipes, options, greedy, needs)
+  match got {
+    :too_deep => expect may_be_too_deep(recipes, answers, options, term, needs)
+    :too_many_reads(greedy) => expect may_read_too_much(recipes, options, greedy, needs)
+    else => expect_answer(got, answers, options, term)
+  }
+}
 
-    // A circle that doesn't fit on the stack has its length, but only its first terms.
+// Expects a read of `term` to have given the plain answer. A circle that doesn't fit on the stack
+// has its length, but only its first terms.
+pub fn expect_answer(got: Answer, answers: [Answer], options: Options, term: Int) {
+  match (got, answers[term]) {
     (:circle(part), :circle(whole)) if whole.length > stack_size(answers, options) => {
       expect part.length == whole.length and part.terms.size > 0
       expect whole.terms.starts_with(part.terms)

@@ -67,23 +67,6 @@ pub fn stored_answer(edit sequence: Sequence, recipes: [Recipe], term: Int) -> A
   }
 }
 
-// Copies a run of terms, and returns its failure if it has one.
-pub fn stored_run(
-  edit sequence: Sequence,
-  recipes: [Recipe],
-  first: Int,
-  edit out: [Int],
-) -> Answer? {
-  sequence.copy_terms(first, edit out, (n, edit a) => follow(recipes, n, edit a)) catch failure {
-    match failure {
-      Broken(broken) => return :broken(broken.term)
-      Problem(problem) => return answer_of(problem)
-    }
-  }
-
-  none
-}
-
 // The plain version. `path` has the terms that are waiting for this one.
 fn plain_answer(recipes: [Recipe], n: Int, path: [Int], edit known: Map<Int, Int>) -> Answer {
   if known.get(n) is some(value) { return :value(value) }

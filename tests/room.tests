@@ -2,11 +2,12 @@
 
 import pages { Circle, Options, Problem, Sequence, Terms }
 import random
+import ./calls { Model, Run }
 import ./formulas { one_deep_term, tiny, total_at }
 import ./needs { expect_allowed }
 import ./recipes {
   Answer, Recipe, cramped_options, draft_recipes, greedy_recipes, long_recipes, mix, plain_answers,
-  random_options, short_recipes, stored_answer, stored_run, tangled_recipes,
+  random_options, short_recipes, stored_answer, tangled_recipes,
 }
 
 test "a term that's too deep doesn't spoil a later term of its page" {
@@ -147,23 +148,17 @@ test "a term whose own recursion fits is never refused, whatever its neighbors d
   expect_room_for_small_terms(long_recipes(edit rng, 1 + rng.below(60), 1000), edit rng)
 }
 
-// Reads terms and runs at random. A run is judged by the first term that it doesn't copy.
+// Reads terms and runs at random.
 fn expect_only_allowed_refusals(recipes: [Recipe], options: Options, edit rng: random.Rng) {
-  answers = plain_answers(recipes)
-  var sequence = Sequence(recipes.size, options)
+  var sequence = Sequence(recipes.size, options), model = Model(recipes, options)
   for _ in 0..8 {
     term = rng.below(recipes.size)
-    expect_allowed(stored_answer(edit sequence, recipes, term), recipes, answers, options, term)
+    got = stored_answer(edit sequence, recipes, term)
+    expect_allowed(got, recipes, model.answers, options, term)
 
-    (first, untouched) = (rng.below(recipes.size), Int.min_value())
-    var out = List.filled(1 + rng.below(min(recipes.size - first, 10)), untouched)
-    failure = stored_run(edit sequence, recipes, first, edit out)
-    copied = out.find(untouched) else out.size
-    expect out[..copied].map(value => Answer.value(value)) == answers[first..first + copied]
-    expect (failure is none) == (copied == out.size)
-    if failure is some(got) {
-      expect_allowed(got, recipes, answers, options, first + copied)
-    }
+    first = rng.below(recipes.size)
+    run = Run { first, end: first + 1 + rng.below(min(recipes.size - first, 10)) }
+    _ = model.check(edit sequence, run, none)
   }
 }
 
