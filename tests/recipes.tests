@@ -136,6 +136,15 @@ pub fn long_recipes(edit rng: random.Rng, length: Int, rarity: Int) -> List<Reci
   })
 }
 
+pub fn random_recipes(edit rng: random.Rng, rarity: Int) -> List<Recipe> {
+  length = 1 + rng.below(30)
+  if rng.below(4) == 0 {
+    long_recipes(edit rng, length, 20 * rarity)
+  } else {
+    short_recipes(edit rng, length, rarity)
+  }
+}
+
 // The first half of the terms read nothing. Each of the rest makes up to 30 reads of three of
 // those, and at some point reads the term before it.
 pub fn busy_chain_recipes(edit rng: random.Rng, length: Int) -> List<Recipe> {
@@ -235,4 +244,9 @@ pub fn random_options(edit rng: random.Rng) -> Options {
 // The stack is so small that reads often run out of room.
 pub fn cramped_options(edit rng: random.Rng) -> Options {
   Options { ..random_options(edit rng), page_size: 2 << rng.below(4), spare_depth: rng.below(6) }
+}
+
+// Every page that's evicted is saved, so each ends up holding all of its terms.
+pub fn lossless_options(edit rng: random.Rng) -> Options {
+  Options { ..random_options(edit rng), disk_pages: 30, reload_cost: 0, replay_size: 10_000 }
 }

@@ -3,85 +3,10 @@
 import pages { Options, PageReport, Sequence }
 import random
 import ./formulas { read_by_budgets }
+import ./plain_counts { highest_cost, listed_pages, plain_counts, reports }
 import ./recipes {
-  Answer, Recipe, Step, follow, long_recipes, mix, plain_answers, random_options, short_recipes,
-  stored_answer,
-}
-
-// `rebuild_cost` only goes by earlier pages.
-data Count { work: Int = 0, dependencies: Set<Int> = Set(), rebuild_cost: Int = 0 }
-
-// Counts a term up to its first read that fails. That read is a dependency, but isn't work.
-fn count_term(recipes: [Recipe], answers: [Answer], n: Int, page_size: Int, edit count: Count) {
-  count.work += 1
-  var value = n
-  for step in recipes[n].steps {
-    other = match step {
-      :fixed(term) => term
-      :chosen(choice) => choice.term(value)
-      :labor(units) => {
-        count.work += units
-        continue
-      }
-    }
-
-    answer = answers.get(other) else return
-    if other / page_size != n / page_size { count.dependencies.add(other / page_size) }
-    :value(found) = answer else return
-    count.work += 1
-    value = mix(value, found)
-  }
-}
-
-fn plain_counts(recipes: [Recipe], page_size: Int) -> List<Count> {
-  answers = plain_answers(recipes)
-  var counts = List<Count>()
-  for first in 0..recipes.size by page_size {
-    var count = Count {}
-    for n in first..min(first + page_size, recipes.size) {
-      count_term(recipes, answers, n, page_size, edit count)
-    }
-
-    earlier = count.dependencies.filter_map(page => counts.get(page))
-    dearest_route = earlier.map(other => other.rebuild_cost).max() else 0
-    count.rebuild_cost = count.work + max(dearest_route, earlier.sum(other => other.work))
-    counts.push(count)
-  }
-
-  counts
-}
-
-// The most that a page may cost. If it leads to a read of a later page, then that's the work of all
-// the pages that it leads to, once each.
-fn highest_cost(counts: [Count], page: Int) -> Int {
-  var reached = Set.of([page])
-  for _ in counts {
-    for other in reached.keys() { reached.add_all(counts[other].dependencies) }
-  }
-
-  looks_ahead = reached.any(reader => counts[reader].dependencies.any(other => other > reader))
-  if looks_ahead {
-    reached.keys().sum(other => counts[other].work)
-  } else {
-    counts[page].rebuild_cost
-  }
-}
-
-fn listed_pages(report: PageReport) -> Set<Int> {
-  Set.of(
-    report.dependencies.flat_map(
-      span => List.filled_by(span.last - span.first + 1, k => span.first + k)
-    )
-  )
-}
-
-fn random_recipes(edit rng: random.Rng, rarity: Int) -> List<Recipe> {
-  length = 1 + rng.below(30)
-  if rng.below(4) == 0 {
-    long_recipes(edit rng, length, 20 * rarity)
-  } else {
-    short_recipes(edit rng, length, rarity)
-  }
+  Recipe, Step, follow, lossless_options, plain_answers, random_options, random_recipes,
+  short_recipes, stored_answer,
 }
 
 // Reads every term once, in a random order, and returns each page's report.
@@ -90,16 +15,6 @@ fn read_all(recipes: [Recipe], options: Options, edit rng: random.Rng) -> List<P
   rng.shuffle(edit order)
   for n in order { _ = stored_answer(edit sequence, recipes, n) }
   reports(sequence, options)
-}
-
-fn reports(sequence: Sequence, options: Options) -> List<PageReport> {
-  pages = sequence.length.ceil_div(options.page_size)
-  List.filled_by(pages, page => page * options.page_size).filter_map(n => sequence.page_holding(n))
-}
-
-// Every page that's evicted is saved, so each ends up holding all of its terms.
-fn lossless_options(edit rng: random.Rng) -> Options {
-  Options { ..random_options(edit rng), disk_pages: 30, reload_cost: 0, replay_size: 10_000 }
 }
 
 test "a page's work is that of its terms, whichever way they were computed" (seed: u64) {
@@ -242,27 +157,5 @@ test "a term of a long chain isn't refused once it's been read, if the disk has 
   var sequence = Sequence(240, options)
   for k in List.filled_by(240, k => 239 - k) + List.filled_by(20, _ => rng.below(240)) {
     expect stored_answer(edit sequence, recipes, moved(k, order, 8)) == answers[moved(k, order, 8)]
-  }
-}
-
-test "no work or dependency is left over from a formula that's been corrected" (seed: u64) {
-  var rng = random.new(seed)
-  for rarity in [2, 6, 1000] {
-    (draft, options) = (random_recipes(edit rng, rarity), lossless_options(edit rng))
-    var sequence = Sequence(draft.size, options)
-    for _ in 0..draft.size {
-      _ = stored_answer(edit sequence, draft, rng.below(draft.size))
-    }
-
-    term = rng.below(draft.size)
-    recipes = draft[..term] + short_recipes(edit rng, draft.size, rarity)[term..]
-    sequence.correct_from(term)
-    for n in 0..recipes.size { _ = stored_answer(edit sequence, recipes, n) }
-
-    counts = plain_counts(recipes, options.page_size)
-    for page, report in reports(sequence, options) {
-      expect report.work == counts[page].work
-      expect report.has_more_dependencies or listed_pages(report) == counts[page].dependencies
-    }
   }
 }

@@ -1,3 +1,5 @@
+// What's recorded of each page's work, dependencies and cost to rebuild, in worked examples.
+
 import pages { Effort, Options, Problem, Sequence, Span, Terms }
 import ./formulas { read_by_budgets, tiny, triangular }
 
