@@ -110,6 +110,20 @@ test "the highest term is one that this read computed, and not one that it passe
   expect effort_of(sequence.get_with_budget(7, 2, first_reads_fourth)).highest_term == 2
 }
 
+fn last_reads_two_others(n: Int, edit a: Terms) -> Int {
+  if n == 99 { a.get(50) + a.get(2) } else { n }
+}
+
+test "the highest term doesn't fall while a read computes lower ones" {
+  var sequence = Sequence(100, tiny), highest = List<Int?>()
+  while sequence.get_with_budget(99, 1, last_reads_two_others) is :paused(effort) {
+    highest.push(effort.highest_term)
+  }
+
+  expect highest[..3] == [96, 97, 98] and highest.size > 3 and highest[3..].all(term => term == 98)
+  expect sequence.get_with_budget(99, 0, last_reads_two_others) == :value(52)
+}
+
 test "a read whose term has been computed doesn't pause to fill the rest of its page" {
   var sequence = Sequence(100, tiny)
   for n in [3, 7, 11] { _ = sequence.get(n, laborious) }

@@ -1,7 +1,9 @@
 // Formulas that are corrected from one term on. corrections_at_random.tests draws its own.
 
 import pages { Effort, Options, PageReport, Problem, Sequence, Terms }
-import ./formulas { TooLarge, checked_fibonacci, flat_from, small_pages, tiny, triangular }
+import ./formulas {
+  TooLarge, checked_fibonacci, flat_from, small_pages, tiny, total_at, triangular,
+}
 
 const forgotten = PageReport {
   is_in_memory: false,
@@ -85,6 +87,20 @@ test "a paused run is given up too, even if it ends before the corrected term" {
   expect sequence.copy_terms_with_budget(20, edit out, 0, (n, edit a) => flat_from(99, n, edit a))
       is :paused(run)
     and run.effort == Effort {}
+}
+
+fn two_lags(counts_from: Int, n: Int, edit a: Terms) -> Int {
+  if n < 1000 { return n }
+  if n < counts_from { a.get(n - 757) +% a.get(n - 280) } else { a.get(n - 1) + 1 }
+}
+
+test "a paused read of two long lags is given up, and its earlier terms are still right" {
+  var sequence = Sequence(200_000, Options { page_size: 16, memory_pages: 256, disk_pages: 256 })
+  expect sequence.get_with_budget(199_999, 300_000, (n, edit a) => two_lags(200_000, n, edit a))
+    is :paused(_)
+  sequence.correct_from(50_000)
+  expect sequence.get(199_999, (n, edit a) => two_lags(50_000, n, edit a))
+    == 7_953_055_732_591_612_697
 }
 
 fn halvings(zero_from: Int, n: Int, edit a: Terms) -> Int {
@@ -267,4 +283,24 @@ test "that correction isn't taken for a change that wasn't announced" {
   expect read_each(edit sequence, [10_001, 2, 8191], is_corrected: false) == [111, 111, 0]
   sequence.correct_from(10_000)
   expect read_each(edit sequence, [10_001, 2, 5000, 11_000, 1], is_corrected: true) == [222; 5]
+}
+
+fn total_of_others(zero_from: Int, n: Int, edit a: Terms) -> Int {
+  if n < zero_from { total_at(0, 300_000, n, edit a) } else { 0 }
+}
+
+test "a sum of later terms follows their correction, whether its read had paused or ended" {
+  var sequence = Sequence(300_000)
+  if each(true, false) {
+    expect sequence.get_with_budget(
+      0,
+      1_000_000,
+      (n, edit a) => total_of_others(300_000, n, edit a),
+    ) is :paused(_)
+  } else {
+    expect sequence.get(0, (n, edit a) => total_of_others(300_000, n, edit a)) == 44_999_850_000
+  }
+
+  sequence.correct_from(100_000)
+  expect sequence.get(0, (n, edit a) => total_of_others(100_000, n, edit a)) == 4_999_950_000
 }

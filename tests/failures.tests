@@ -28,6 +28,21 @@ test "a bad term doesn't spoil the others on its page" {
   expect sequence.get(2, by_twos) == 1
 }
 
+data NoTermZero {}
+
+fn thousand_over(n: Int, edit _a: Terms) -> Int {
+  if n == 0 { fail NoTermZero {} }
+  1000 / n
+}
+
+test "a sequence that starts at 1 has its formula run for term 0, which may fail" {
+  var sequence = Sequence(1000), out = [0; 5]
+  expect sequence.get(5, thousand_over) == 200 and sequence.stats().terms_computed == 6
+  sequence.copy_terms(1, edit out, thousand_over)
+  expect out == [1000, 500, 333, 250, 200]
+  expect sequence.get(0, thousand_over) fails NoTermZero {}
+}
+
 fn turns_faults_into_failures(n: Int, edit a: Terms) -> Int {
   if n == 0 {
     0
@@ -74,6 +89,27 @@ test "once the formula has changed, a read says so and computes nothing" {
   }) fails Problem.formula_changed
 
   expect sequence.stats() == before
+}
+
+fn negated(n: Int, edit _a: Terms) -> Int { -n }
+
+test "a run notices a changed formula, and later runs compute nothing and write nothing" {
+  var sequence = Sequence(100, tiny), out = [77; 4]
+  for n in [3, 7, 11] { expect sequence.get(n, (k, edit _a) => k) == n }
+  expect sequence.copy_terms(0, edit out, negated) fails Problem.formula_changed
+
+  before = sequence.stats()
+  for first in [8, 50] {
+    expect sequence.copy_terms(first, edit out, negated) fails Problem.formula_changed
+    expect sequence.copy_terms_with_budget(
+      first,
+      edit out,
+      0,
+      negated,
+    ) fails Problem.formula_changed
+  }
+
+  expect sequence.stats() == before and out == [77; 4]
 }
 
 // If it's denied the term before, it tries one that's outside the sequence.

@@ -7,6 +7,25 @@ test "a term has the same value after its page has been dropped" {
   expect sequence.stats().drops > 0
 }
 
+const extremes = [Int.min_value(), Int.max_value(), 0, -1]
+
+fn extreme(n: Int, edit _a: Terms) -> Int { extremes[n % 4] }
+
+test "the lowest and highest values survive being dropped, and being saved" {
+  disk_pages = each(0, 10)
+  options = if disk_pages == 0 { tiny } else { Options { ..tiny, disk_pages, reload_cost: 0 } }
+  var sequence = Sequence(40, options)
+  for _ in 0..2 {
+    var out = [7; 40]
+    sequence.copy_terms(0, edit out, extreme)
+    expect out == List.filled_by(40, n => extremes[n % 4])
+  }
+
+  for n in [0, 1] { expect sequence.get(n, extreme) == extremes[n] }
+  stats = sequence.stats()
+  expect if disk_pages == 0 { stats.drops > 0 } else { stats.terms_computed == 40 }
+}
+
 test "the formula isn't run past the term that's asked for" {
   var sequence = Sequence(1000)
   expect sequence.get(92, fibonacci) == 7_540_113_804_746_346_429

@@ -16,6 +16,25 @@ test "a term that adds up the later ones spends a hundred units for each at most
   expect reading == :value(44_999_850_000) and sequence.stats().work_spent <= 30_000_000
 }
 
+test "a term in the middle pays for its first thousand later reads, if they rise" {
+  (is_rising, most_work) = each((true, 20_000_000), (false, 3_000_000))
+  var sequence = Sequence(30_000)
+  expect sequence.get(15_000, (n, edit a) => total_at(15_000, 30_000, n, edit a, is_rising))
+    == 449_970_000
+  expect sequence.stats().work_spent <= most_work
+}
+
+// Term 2000 reads just a thousand later terms.
+fn total_before_a_panic(n: Int, edit a: Terms) -> Int {
+  if n > 3000 { panic("the formula was run for term {n}") }
+  total_at(2000, 3001, n, edit a)
+}
+
+test "a sum's earlier reads don't count toward running the formula past its highest" {
+  var sequence = Sequence(10_000)
+  expect sequence.get(2000, total_before_a_panic) == 4_499_500
+}
+
 // Term 0 adds up the odd terms. The even ones either read it, or start a chain that's too deep.
 fn odd_total(is_read_back: Bool, n: Int, edit a: Terms) -> Int {
   if n % 2 == 1 { return n }
