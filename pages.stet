@@ -5,7 +5,7 @@ pub module
 
 must only panic explicitly
 
-import ./store/filler as filling { Filler }
+import ./store/fetcher as fetching { Fetcher }
 import ./store/layout { Layout }
 import ./store/ledger
 import ./store/meter
@@ -17,23 +17,23 @@ import ./store/terms
 
 pub type Budget = meter.Budget
 pub type Circle = problem.Circle
-pub type Copying = filling.Copying
+pub type Copying = fetching.Copying
 pub type Effort = meter.Effort
 pub type Fault = terms.Fault
 pub type FrameCount = sizes.FrameCount
 pub type Options = sizes.Options
 pub type PageSize = sizes.PageSize
-pub type PausedRun = filling.PausedRun
+pub type PausedRun = fetching.PausedRun
 pub type Problem = problem.Problem
-pub type Reading = filling.Reading
+pub type Reading = fetching.Reading
 pub type Reference = problem.Reference
 pub type Span = ledger.Span
 pub type Stats = pager.Stats
 pub type Terms = terms.Terms
 
 // The terms from 0 up to, but not including, `length`.
-pub unique type Sequence { pub readonly length: Size, filler: Filler }
-  claim @length == @filler.pager().layout.length
+pub unique type Sequence { pub readonly length: Size, fetcher: Fetcher }
+  claim @length == @fetcher.pager().layout.length
 
 // What has been recorded about a page. Work is one unit for each term, one for each read, and
 // whatever the formula adds by `Terms.add_work`.
@@ -53,10 +53,10 @@ pub data PageReport {
 // the disk, that's about 390 bytes for each page of the sequence, so small pages cost a lot.
 pub fn Sequence.new(length: Size, options: Options = Options {}) -> Sequence {
   require length.ceil_div(options.page_size) <= 1 << 32  // A page's number is kept in 32 bits.
-  claim result.length == length and result.filler.pager().layout.page_size == options.page_size
-  claim result.filler.pager().follows(options)
+  claim result.length == length and result.fetcher.pager().layout.page_size == options.page_size
+  claim result.fetcher.pager().follows(options)
 
-  Sequence { length, filler: Filler(Layout(length, options.page_size), options) }
+  Sequence { length, fetcher: Fetcher(Layout(length, options.page_size), options) }
 }
 
 // Returns a term. `formula(n, terms)` computes term n, and reads others by `terms.get`. Pass the
@@ -68,10 +68,10 @@ pub fn Sequence.get<E>(
   term: Int,
   formula: pure fn(Int, edit Terms) -> Int fails Fault | E,
 ) -> Int fails Problem | E {
-  spec before = (old @filler).pager()
+  spec before = (old @fetcher).pager()
 
   claim if succeeds {
-    0 <= term < @length and @filler.pager().stored(term) == :value(result)
+    0 <= term < @length and @fetcher.pager().stored(term) == :value(result)
   }
 
   claim if 0 <= term < @length and before.stored(term) is :value(value) and not before.is_spoiled {
@@ -79,12 +79,12 @@ pub fn Sequence.get<E>(
   }
 
   claim if 0 <= term < @length and before.is_spoiled {
-    fails Problem.formula_changed and identical(@filler.pager(), before)
+    fails Problem.formula_changed and identical(@fetcher.pager(), before)
   }
 
   if not 0 <= term < @length { fail Problem.no_such_term(term) }
-  reading = @filler.get(term, none, formula) catch CircleOnStack(_) {
-    fail Problem.circular(@filler.circle())
+  reading = @fetcher.get(term, none, formula) catch CircleOnStack(_) {
+    fail Problem.circular(@fetcher.filler.circle())
   }
 
   reading.without_pause()
@@ -98,15 +98,15 @@ pub fn Sequence.get_with_budget<E>(
   budget: Budget,
   formula: pure fn(Int, edit Terms) -> Int fails Fault | E,
 ) -> Reading fails Problem | E {
-  spec before = (old @filler).pager()
+  spec before = (old @fetcher).pager()
 
   // Claims like this one follow the budget all the way to where each attempt begins.
-  claim before Filler.get(budget: passed) { passed == budget }
+  claim before Fetcher.get(budget: passed) { passed == budget }
 
   claim if succeeds {
     0 <= term < @length and match result {
-      :value(value) => @filler.pager().stored(term) == :value(value)
-      :paused(_) => @filler.pager().meter.spent >= min(budget, meter.most_work)
+      :value(value) => @fetcher.pager().stored(term) == :value(value)
+      :paused(_) => @fetcher.pager().meter.spent >= min(budget, meter.most_work)
     }
   }
 
@@ -115,12 +115,12 @@ pub fn Sequence.get_with_budget<E>(
   }
 
   claim if 0 <= term < @length and before.is_spoiled {
-    fails Problem.formula_changed and identical(@filler.pager(), before)
+    fails Problem.formula_changed and identical(@fetcher.pager(), before)
   }
 
   if not 0 <= term < @length { fail Problem.no_such_term(term) }
-  @filler.get(term, budget, formula) catch CircleOnStack(_) {
-    fail Problem.circular(@filler.circle())
+  @fetcher.get(term, budget, formula) catch CircleOnStack(_) {
+    fail Problem.circular(@fetcher.filler.circle())
   }
 }
 
@@ -145,7 +145,7 @@ pub fn Sequence.copy_terms_with_budget<E>(
   formula: pure fn(Int, edit Terms) -> Int fails Fault | E,
 ) -> Copying fails Problem | E {
   claim if succeeds and result is :paused(run) {
-    @filler.pager().meter.spent >= min(budget, meter.most_work)
+    @fetcher.pager().meter.spent >= min(budget, meter.most_work)
       and run.filled < out.size
       and out[run.filled..] == (old out)[run.filled..]
   }
@@ -162,12 +162,12 @@ fn Sequence.copy_run<E>(
   budget: Budget?,
   formula: pure fn(Int, edit Terms) -> Int fails Fault | E,
 ) -> Copying fails Problem | E {
-  claim before Filler.copy_terms(budget: passed) { passed == budget }
+  claim before Fetcher.copy_terms(budget: passed) { passed == budget }
 
   if not 0 <= first <= @length { fail Problem.no_such_term(first) }
   if out.size > @length - first { fail Problem.no_such_term(@length) }
-  @filler.copy_terms(first, edit out, budget, formula) catch CircleOnStack(_) {
-    fail Problem.circular(@filler.circle())
+  @fetcher.copy_terms(first, edit out, budget, formula) catch CircleOnStack(_) {
+    fail Problem.circular(@fetcher.filler.circle())
   }
 }
 
@@ -177,39 +177,39 @@ fn Sequence.copy_run<E>(
 // It forgets that term's page and each later one, along with any earlier page that may rest on
 // those. It also gives up any paused read.
 pub fn Sequence.correct_from(edit self, term: Int) fails Problem {
-  spec before = (old @filler).pager()
+  spec before = (old @fetcher).pager()
   spec corrected = before.layout.page_of(term)
 
   claim never allocates
   claim if 0 <= term < @length {
-    succeeds and @filler.pager().has_forgotten_from(before, corrected)
+    succeeds and @fetcher.pager().has_forgotten_from(before, corrected)
   } else {
     fails Problem.no_such_term(named) and named == term and identical(self, old self)
   }
 
   // Nothing from the old formula is left for a read of this term or a later one to find.
   claim if succeeds {
-    every later in term..@length { @filler.pager().stored(later) is :unknown }
+    every later in term..@length { @fetcher.pager().stored(later) is :unknown }
   }
 
   // So that forgetting everything wouldn't pass, pages that only read each other are all kept.
-  claim if succeeds and (old @filler).reads_stay_before(corrected) {
-    every page in 0..corrected { @filler.pager().keeps_page_of(before, page) }
+  claim if succeeds and (old @fetcher).filler.reads_stay_before(corrected) {
+    every page in 0..corrected { @fetcher.pager().keeps_page_of(before, page) }
   }
 
   if not 0 <= term < @length { fail Problem.no_such_term(term) }
-  @filler.correct_from(term)
+  @fetcher.correct_from(term)
 }
 
-pub fn Sequence.stats(self) -> Stats { @filler.pager().stats }
+pub fn Sequence.stats(self) -> Stats { @fetcher.pager().stats }
 
 // Describes the page that holds a term, without filling or touching it.
 pub fn Sequence.page_holding(self, term: Int) -> PageReport? {
   if not 0 <= term < @length { return none }
 
-  page = @filler.pager().layout.page_of(term)
-  location = @filler.pager().locations[page]
-  record = @filler.pager().ledger.records[page]
+  page = @fetcher.pager().layout.page_of(term)
+  location = @fetcher.pager().locations[page]
+  record = @fetcher.pager().ledger.records[page]
   PageReport {
     is_in_memory: location.frame is not none,
     is_on_disk: location.slot is not none,

@@ -5,8 +5,6 @@
 //
 // That's slow if it keeps evicting its own pages, or keeps running one long term again. sweep.stet
 // and read_ahead.stet say what to compute before it's missed in those cases.
-//
-// A read can be paused between attempts, since all that it has left to do is kept here.
 
 import ./attempts { Outcome, attempt, can_fill, fill }
 import ./bank { Cell }
@@ -25,32 +23,17 @@ import ./terms { Fault, Terms }
 // is probably evicting the pages that it needs, which takes exponential time.
 const most_overruns = 16
 
-// How a call with a budget ended, if it didn't fail.
-pub type Reading = value(Int) | paused(Effort)
-pub type Copying = done | paused(PausedRun)
-
-// `filled` is how many of the run's first terms this call filled in.
-pub data PausedRun { filled: Size, effort: Effort }
-
-// A read that's waiting to be asked for the terms from `first` up to `end`.
-data PausedRead { first: Int, end: Int, effort: Effort, has_jobs: Bool }
-
 pub type Filler {
   terms: Terms,
   stack: Stack,
   skips: Skips,
-  sweep: Sweep,
+  pub readonly sweep: Sweep,
   // What to read ahead once the term that was missing is ready.
   ahead: ReadAhead? = none,
   // While that's being done, the depth of the reader's job. The jobs above it are reading ahead.
   ahead_from: Size = 0,
   // How many terms this try has skipped for running out of room.
   overruns: Size = 0,
-  // Whether the read in hand has unfinished jobs on the stack.
-  has_jobs: Bool = false,
-  paused: PausedRead? = none,
-  // Whether the job that has just started makes its first attempt without looking at its page.
-  attempts_at_once: Bool = false,
 }
   claim @skips.layout == @stack.layout and @sweep.layout == @stack.layout
   claim if @ahead is some(ahead) { ahead.layout == @stack.layout }
@@ -58,22 +41,9 @@ pub type Filler {
   // A formula's reads only peek, and so miss what's on the disk, during a read's last try.
   claim if @terms.is_peeking { @stack.current_try is :strict }
   claim every method { @stack.layout == old @stack.layout }
-  claim every method except [
-    copy_terms,
-    get,
-    fetch,
-    resume_for,
-    start,
-    start_filling,
-    start_reporting,
-  ] { @stack.goal() == (old @stack).goal() }
-
-pub fn Reading.without_pause(self) -> Int {
-  proved require self is :value(_)
-
-  :value(value) = self else never
-  value
-}
+  claim every method except [finish, resume_for, start, start_filling, start_reporting] {
+    @stack.goal() == (old @stack).goal()
+  }
 
 pub fn Filler.new(layout: Layout, options: Options) -> Filler {
   claim result.pager().layout == layout and result.pager().follows(options)
@@ -95,77 +65,10 @@ pub fn Filler.circle(self) -> Circle {
   @stack.circle()
 }
 
-// Copies the terms from `first` on, or as many as the budget allows.
-pub fn Filler.copy_terms<E>(
-  edit self,
-  first: Size,
-  edit out: [Int],
-  budget: Budget?,
-  formula: pure fn(Int, edit Terms) -> Int fails Fault | E,
-) -> Copying fails Problem | CircleOnStack | E {
-  proved require first + out.size <= @pager().layout.length
-  claim if fails CircleOnStack(_) { @can_list_circle() }
-  claim if succeeds and result is :paused(run) {
-    @pager().meter.has_spent(budget)
-      and run.filled < out.size
-      and out[run.filled..] == (old out)[run.filled..]
-  }
-
-  claim before Filler.fetch(budget: passed) { passed == budget }
-
-  end = first + out.size
-  @begin_call(first, end)
-  var done = 0
-  while done < out.size {
-    _ = @fetch(first + done, end, budget, formula)
-      else return :paused(PausedRun { filled: done, effort: @pause(first + done, end) })
-
-    done += @pager().copy_values(first + done, edit out[done..])
-  }
-
-  :done
-}
-
-// Reads a term of the sequence, or fails with the reason that it has no value.
-pub fn Filler.get<E>(
-  edit self,
-  term: Size,
-  budget: Budget?,
-  formula: pure fn(Int, edit Terms) -> Int fails Fault | E,
-) -> Reading fails Problem | CircleOnStack | E {
-  proved require @pager().layout.has_term(term)
-  claim never allocates
-  claim if fails CircleOnStack(_) { @can_list_circle() }
-  claim if succeeds {
-    match result {
-      :value(value) => @pager().stored(term) == :value(value) and not @pager().is_spoiled
-      :paused(_) => @pager().meter.has_spent(budget)
-    }
-  }
-
-  claim before Filler.fetch(budget: passed) { passed == budget }
-
-  // A term that's stored is given as it is, whatever the formula would say now.
-  claim if (old self).pager().stored(term) is :value(value) and not (old self).pager().is_spoiled {
-    succeeds and result == :value(value)
-  }
-
-  claim if (old self).pager().is_spoiled {
-    fails Problem.formula_changed and identical(@pager(), (old self).pager())
-  }
-
-  if @pager().is_spoiled { fail Problem.formula_changed }
-
-  @begin_call(term, term + 1)
-  value = @fetch(term, term + 1, budget, formula) else return :paused(@pause(term, term + 1))
-  :value(value)
-}
-
 // Forgets what may have come from the old formula, for this term or a later one.
-pub fn Filler.correct_from(edit self, term: Int) {
+pub fn Filler.forget_from(edit self, term: Int) {
   proved require @pager().layout.has_term(term)
 
-  @paused = none
   @terms.forget_from(@pager().layout.page_of(term))
 
   // A term that ran out of room may fit now, even on a page that's kept. If there's none, the list
@@ -173,40 +76,50 @@ pub fn Filler.correct_from(edit self, term: Int) {
   if not @skips.is_empty() { @skips.clear() }
 }
 
-// Carries on the paused read if it's waiting for just these terms, or else begins a new one.
-fn Filler.begin_call(edit self, first: Int, end: Int) {
-  if @paused is some(waiting) and waiting.first == first and waiting.end == end {
-    @terms.start_meter(waiting.effort)
-    (@has_jobs, @paused) = (waiting.has_jobs, none)
-  } else {
-    @terms.start_meter(Effort {})
-    @has_jobs = false
-  }
+pub fn Filler.is_on_last_try(self) -> Bool { @stack.depth > 0 and @stack.current_try is :strict }
+
+// Starts a call of a read that has done this much already. Unfinished jobs are only kept if they're
+// that read's, or another's that's still paused.
+pub fn Filler.begin_call(edit self, effort: Effort, keeps_jobs: Bool) {
+  @terms.start_meter(effort)
+  if not keeps_jobs { @stack.clear() }
 }
 
-// Ends a call that has these terms left to read. If another read is still waiting, then this one
-// has made no attempt, and isn't remembered.
-fn Filler.pause(edit self, first: Int, end: Int) -> Effort {
-  effort = @pager().meter.effort
-  if @paused is none {
-    @paused = PausedRead { first, end, effort, has_jobs: @has_jobs }
-  }
+// Returns what's stored for a term. Its page is brought into memory, unless `leaves_pages` is set.
+pub fn Filler.look_up(edit self, term: Int, leaves_pages: Bool) -> Cell {
+  proved require @pager().layout.has_term(term)
+  claim result == (old self).pager().stored(term) and result == @pager().stored(term)
+  claim if result is :failed(culprit) { @pager().layout.has_term(culprit) }
 
-  effort
+  if leaves_pages { @terms.cell_in_place(term) } else { @terms.cell(term) }
 }
 
-// Returns a term's value, or none if the budget is spent first.
-//
-// If the term is missing, its page is filled, but not with terms from `end` on that have never been
-// computed.
-fn Filler.fetch<E>(
+// Returns whether there are unfinished jobs that can go on for a term that has no value yet. A read
+// goes straight back to those, since reloading the term's page first could use up each budget.
+pub fn Filler.resume_for(edit self, term: Int) -> Bool {
+  proved require @pager().layout.has_term(term)
+  claim if result {
+    @pager().stored(term) is not :value(_)
+      and @stack.depth > 0
+      and (@stack.is_reporting() or @stack.goal() == term)
+  }
+
+  if @stack.depth == 0 or @pager().peek(term) is :value(_) { return false }
+  if @stack.is_reporting() or @stack.move_goal(term) { return true }
+  @stack.clear()
+  false
+}
+
+// Carries on the jobs for a term, until it has a value, it's found why it fails, or the budget is
+// spent. In the last case, this returns none.
+pub fn Filler.finish<E>(
   edit self,
   term: Int,
-  end: Int,
   budget: Budget?,
   formula: pure fn(Int, edit Terms) -> Int fails Fault | E,
 ) -> Int? fails Problem | CircleOnStack | E {
-  proved require @pager().layout.has_term(term) and term < end
+  proved require @pager().layout.has_term(term) and @stack.depth > 0
+  proved require @stack.is_reporting() or @stack.goal() == term
   claim if fails CircleOnStack(_) { @can_list_circle() }
   claim if succeeds {
     if result is some(value) {
@@ -217,19 +130,6 @@ fn Filler.fetch<E>(
   }
 
   claim before Filler.run(budget: passed) { passed == budget }
-
-  claim if (old self).pager().stored(term) is :value(value) and not (old self).pager().is_spoiled {
-    succeeds and result == value
-  }
-
-  if @pager().is_spoiled { fail Problem.formula_changed }
-
-  if not @resume_for(term) {
-    stored = if @must_leave_pages() { @terms.cell_in_place(term) } else { @terms.cell(term) }
-    if stored is :value(value) { return value }
-    if @pager().meter.has_spent(budget) { return none }
-    if stored is :unknown { @start_filling(term, end) } else { @start_reporting(stored) }
-  }
 
   if not @stack.is_reporting() {
     cell = @run(budget, formula) else @stored_value(term)
@@ -248,30 +148,6 @@ fn Filler.fetch<E>(
   fail Problem.formula_changed
 }
 
-// Whether another read is paused on its last try, or after a sweep has begun. If its pages were
-// evicted, it would be refused or have to sweep again. So this one mustn't evict them, or make its
-// own pages seem more recent.
-fn Filler.must_leave_pages(self) -> Bool {
-  waiting = @paused else return false
-  waiting.has_jobs and @stack.current_try is :strict
-    or waiting.effort.terms_computed > 0 and @sweep.needs_recent_pages()
-}
-
-// Returns whether this read has unfinished jobs that can go on for a term that has no value yet. It
-// goes straight back to those, since reloading the term's page first could use up each budget.
-fn Filler.resume_for(edit self, term: Int) -> Bool {
-  proved require @pager().layout.has_term(term)
-  claim if result {
-    @pager().stored(term) is not :value(_)
-      and @stack.depth > 0
-      and (@stack.is_reporting() or @stack.goal() == term)
-  }
-
-  if not @has_jobs or @pager().peek(term) is :value(_) { return false }
-  @has_jobs = @stack.is_reporting() or @stack.move_goal(term)
-  @has_jobs
-}
-
 // A term may get its value before its job is done, and then the read needn't pause.
 fn Filler.stored_value(edit self, term: Int) -> Cell {
   proved require @pager().layout.has_term(term)
@@ -284,9 +160,11 @@ fn Filler.stored_value(edit self, term: Int) -> Cell {
   if @pager().peek(term) is :value(_) { @terms.cell(term) } else { :unknown }
 }
 
-fn Filler.start_filling(edit self, term: Int, end: Int) {
+// Sets a job to fill the page of an unknown term, but not with terms from `end` on that have never
+// been computed.
+pub fn Filler.start_filling(edit self, term: Int, end: Int) {
   proved require @pager().layout.has_term(term) and term < end
-  claim @stack.depth == 1 and @stack.goal() == term
+  claim @stack.depth == 1 and @stack.goal() == term and @stack.has_next_term()
 
   page = @pager().layout.page_of(term)
   page_end = @pager().layout.end_term(page)
@@ -294,10 +172,8 @@ fn Filler.start_filling(edit self, term: Int, end: Int) {
   // A page that has been full is filled again in full, so that its checksum is compared.
   fill_end = if @pager().has_been_full(page) { page_end } else { min(end, page_end) }
 
-  // If the page was left on the disk, reloading it first could use up the budget. A paused read
-  // would then have been replaced by one that made no attempt.
-  @attempts_at_once = @pager().needs_reload(page)
-  first = if @has_skips(page) or @attempts_at_once {
+  // On a page that was left on the disk, this is the only term that's known to be missing.
+  first = if @has_skips(page) or @pager().needs_reload(page) {
     term
   } else {
     @pager().layout.first_term(page)
@@ -314,7 +190,8 @@ fn Filler.has_skips(self, page: Int) -> Bool {
   @skips.first_untried(page) > @stack.layout.first_term(page) and @pager().holds(page)
 }
 
-fn Filler.start_reporting(edit self, failure: Cell) {
+// Sets a job to find out why a term has failed.
+pub fn Filler.start_reporting(edit self, failure: Cell) {
   proved require failure is :failed(term) and @pager().layout.has_term(term)
   claim @stack.depth == 1 and @stack.is_reporting()
 
@@ -322,7 +199,6 @@ fn Filler.start_reporting(edit self, failure: Cell) {
   @start(culprit, culprit, culprit + 1, :report)
 }
 
-// An attempt always follows, so this replaces any read that's paused.
 fn Filler.start(edit self, goal: Int, first: Int, end: Int, on_failure: OnFailure) {
   proved require @stack.layout.has_term(goal)
   proved require @stack.layout.is_on_page(@stack.layout.page_of(goal), first, end)
@@ -330,11 +206,10 @@ fn Filler.start(edit self, goal: Int, first: Int, end: Int, on_failure: OnFailur
     and @stack.goal() == goal
     and @stack.is_reporting() == (on_failure is :report)
 
-  (@has_jobs, @paused) = (true, none)
-
   // A run starts again for each page, and so does the report of a failure, but those are one read.
   if @pager().meter.effort.terms_computed == 0 { @sweep.begin_read() }
   @terms.set_peeking(false)
+  @terms.allow_reprieves(not @sweep.needs_recent_pages())
   @forget_reads()
   @stack.start(goal, first, end, @terms.replay.bookmark(0), on_failure)
 }
@@ -431,7 +306,7 @@ fn Filler.run<E>(
       // The goal was computed, but its page was evicted while the job waited for another.
       @aim_at_goal()
     } else if @stack.depth == 1 {
-      @has_jobs = false
+      @stack.clear()
       return cell
     } else {
       @hand_down(cell)
@@ -584,7 +459,7 @@ fn Filler.skip_known_terms(edit self) -> Bool {
 
   Job { cursor, end, .. } = @stack.top()
   if cursor >= end { return false }
-  if @stack.on_failure() is :report or replace(edit @attempts_at_once, false) { return true }
+  if @stack.on_failure() is :report { return true }
 
   next = @terms.first_unknown(cursor, end)
   if next != cursor { @aim(next, end) }
@@ -686,7 +561,7 @@ fn Filler.skip(edit self) {
 
 // Either computes or skips at least the top job's next term, or pushes a job for a term that it
 // needs.
-inline fn Filler.work_on_top_job<E>(
+pub inline fn Filler.work_on_top_job<E>(
   edit self,
   budget: Budget?,
   formula: pure fn(Int, edit Terms) -> Int fails Fault | E,

@@ -11,6 +11,12 @@ fn Filler.start_try(edit self, term: Int, wanted: Try) {
   }
 }
 
+fn Filler.compute(edit self, term: Int, formula: pure fn(Int, edit Terms) -> Int fails Fault) {
+  @begin_call(Effort {}, keeps_jobs: false)
+  @start_filling(term, term + 1)
+  expect @finish(term, none, formula) is not none
+}
+
 // Terms 12 and 14 read page 0. The others read nothing.
 fn reads_page_0(n: Int, edit a: Terms) -> Int {
   if n == 12 or n == 14 { a.get(0) } else { n }
@@ -18,7 +24,7 @@ fn reads_page_0(n: Int, edit a: Terms) -> Int {
 
 test "the last try reloads nothing for a term that isn't needed" {
   var filler = Filler(Layout(16, 4), Options { memory_pages: 2, reload_cost: 0 })
-  for n in [3, 7, 11] { _ = filler.get(n, none, reads_page_0) }
+  for n in [3, 7, 11] { filler.compute(n, reads_page_0) }
   filler.start_try(15, :strict)
   expect filler.run(none, reads_page_0) == :value(15)
   expect filler.pager().stats.reloads == 0 and filler.pager().needs_reload(0)
@@ -26,7 +32,7 @@ test "the last try reloads nothing for a term that isn't needed" {
 
 test "the last try evicts what earlier ones left behind before anything that it needs" {
   var filler = Filler(Layout(64, 4), Options { memory_pages: 3, disk_pages: 0 })
-  for n in [3, 11, 19] { _ = filler.get(n, none, (k, edit _a) => k) }
+  for n in [3, 11, 19] { filler.compute(n, (k, edit _a) => k) }
   filler.start_try(63, :strict)
   expect filler.run(none, (k, edit a) => if k == 63 { a.get(40) + a.get(44) } else { k })
     == :value(84)

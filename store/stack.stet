@@ -196,6 +196,8 @@ pub fn Stack.start(
   @current_try = :eager
 }
 
+pub fn Stack.clear(edit self) { @depth = 0 }
+
 // Starts the next try at the goal, after one has run out of room, or fails if that was the last.
 pub fn Stack.start_again(edit self, take problem: Problem) fails Problem {
   proved require @depth > 0
