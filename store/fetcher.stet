@@ -186,7 +186,7 @@ fn Fetcher.fetch<E>(
 // own pages seem more recent.
 fn Fetcher.must_leave_pages(self) -> Bool {
   waiting = @paused else return false
-  @filler.is_on_last_try()
+  @filler.guards_memory()
     or waiting.effort.terms_computed > 0 and @filler.sweep.needs_recent_pages()
 }
 

@@ -14,32 +14,26 @@ import ./options { Options }
 import ./pager { Pager }
 import ./problem { Circle, Problem }
 import ./read_ahead { Extent, ReadAhead }
-import ./skips { Skips }
-import ./stack { CircleOnStack, Job, OnFailure, Stack, Try, Wait }
+import ./stack { CircleOnStack, Job, OnFailure, Stack, Wait }
 import ./sweep { Sweep }
 import ./terms { Fault, Terms }
-
-// A few terms that run out of room are just skipped. But if it keeps happening, then filling ahead
-// is probably evicting the pages that it needs, which takes exponential time.
-const most_overruns = 16
+import ./tries { Tries }
 
 pub type Filler {
   terms: Terms,
   stack: Stack,
-  skips: Skips,
+  tries: Tries,
   pub readonly sweep: Sweep,
   // What to read ahead once the term that was missing is ready.
   ahead: ReadAhead? = none,
   // While that's being done, the depth of the reader's job. The jobs above it are reading ahead.
   ahead_from: Size = 0,
-  // How many terms this try has skipped for running out of room.
-  overruns: Size = 0,
 }
-  claim @skips.layout == @stack.layout and @sweep.layout == @stack.layout
+  claim @tries.skips.layout == @stack.layout and @sweep.layout == @stack.layout
   claim if @ahead is some(ahead) { ahead.layout == @stack.layout }
   claim @stack.layout == @terms.pager.layout and @stack.log_room == @terms.replay.capacity()
   // A formula's reads only peek, and so miss what's on the disk, during a read's last try.
-  claim if @terms.is_peeking { @stack.current_try is :strict }
+  claim if @terms.is_peeking { @tries.current is :strict }
   claim every method { @stack.layout == old @stack.layout }
   claim every method except [finish, resume_for, start, start_filling, start_reporting] {
     @stack.goal() == (old @stack).goal()
@@ -50,7 +44,7 @@ pub fn Filler.new(layout: Layout, options: Options) -> Filler {
 
   terms = Terms(layout, options)
   stack = Stack(layout, options.spare_depth, terms.replay)
-  Filler { stack, terms, skips: Skips(layout), sweep: Sweep(layout) }
+  Filler { stack, terms, tries: Tries(layout), sweep: Sweep(layout) }
 }
 
 pub fn Filler.pager(self) -> read Pager { @terms.pager }
@@ -73,10 +67,11 @@ pub fn Filler.forget_from(edit self, term: Int) {
 
   // A term that ran out of room may fit now, even on a page that's kept. If there's none, the list
   // may never have been written to, and clearing it would take memory.
-  if not @skips.is_empty() { @skips.clear() }
+  if not @tries.skips.is_empty() { @tries.skips.clear() }
 }
 
-pub fn Filler.is_on_last_try(self) -> Bool { @stack.depth > 0 and @stack.current_try is :strict }
+// Whether there are unfinished jobs whose pages have to stay in memory.
+pub fn Filler.guards_memory(self) -> Bool { @stack.depth > 0 and @tries.current.guards_memory }
 
 // Starts a call of a read that has done this much already. Unfinished jobs are only kept if they're
 // that read's, or another's that's still paused.
@@ -173,21 +168,13 @@ pub fn Filler.start_filling(edit self, term: Int, end: Int) {
   fill_end = if @pager().has_been_full(page) { page_end } else { min(end, page_end) }
 
   // On a page that was left on the disk, this is the only term that's known to be missing.
-  first = if @has_skips(page) or @pager().needs_reload(page) {
+  first = if @tries.has_skips(page, @pager()) or @pager().needs_reload(page) {
     term
   } else {
     @pager().layout.first_term(page)
   }
 
   @start(term, first, fill_end, :mark)
-}
-
-// Whether a page is stored without some terms that were skipped lately. A read of it leaves those
-// alone, since they'd probably run out of room again.
-fn Filler.has_skips(self, page: Int) -> Bool {
-  proved require @stack.layout.has_page(page)
-
-  @skips.first_untried(page) > @stack.layout.first_term(page) and @pager().holds(page)
 }
 
 // Sets a job to find out why a term has failed.
@@ -211,13 +198,14 @@ fn Filler.start(edit self, goal: Int, first: Int, end: Int, on_failure: OnFailur
   @terms.set_peeking(false)
   @terms.allow_reprieves(not @sweep.needs_recent_pages())
   @forget_reads()
+  @tries.begin_first()
   @stack.start(goal, first, end, @terms.replay.bookmark(0), on_failure)
 }
 
 // Forgets what all the jobs have read, and what they were going to read ahead.
 fn Filler.forget_reads(edit self) {
   @terms.replay.forget_from(0)
-  (@ahead, @ahead_from) = (none, 0)
+  @end_reading_ahead()
 }
 
 // Skips the top job's next term, which has run out of room, if this try may. Otherwise it makes
@@ -225,24 +213,16 @@ fn Filler.forget_reads(edit self) {
 fn Filler.give_way(edit self, take problem: Problem) {
   proved require @stack.has_next_term()
   claim @stack.depth > 0
-  claim fails == (old @stack.current_try is :strict and (old @stack).is_next_needed())
+  claim fails == (old @tries.current is :strict and (old @stack).is_next_needed())
 
   if not @stack.is_next_needed() {
     if @is_reading_ahead() { return @skip_ahead() }
-    match @stack.current_try {
-      :wary if @overruns < most_overruns => {
-        @overruns += 1
-        return @skip()
-      }
-      :strict => return @skip()
-      :eager | :wary => {}
-    }
+    if @tries.excuses_overrun() { return @skip() }
   }
 
+  @tries.begin_next(problem)
   @forget_reads()
-  @stack.start_again(problem)
-  @skips.clear()
-  @overruns = 0
+  @stack.unwind(fills_on: false)
 
   // The pages that the last try left behind mustn't crowd out those that are needed.
   @terms.end_reprieves()
@@ -299,7 +279,7 @@ fn Filler.run<E>(
     }
 
     cell = @terms.cell(@stack.top().goal)
-    if cell is :unknown and @has_skipped_goal() {
+    if cell is :unknown and @tries.has_skipped_goal(@stack) {
       _ = @stack.pop()
       @skip()
     } else if cell is :unknown {
@@ -321,7 +301,7 @@ fn Filler.begin_sweep(edit self) {
 
   if not @sweep.begin(@terms.pager, @stack.first_goal()) { return }
   @forget_reads()
-  @stack.unwind()
+  @stack.unwind(fills_on: true)
   @terms.end_reprieves()
 }
 
@@ -387,12 +367,13 @@ fn Filler.begin_reading_ahead(edit self, wait: Wait) {
 
   if @is_reading_ahead() { return }
   edit ahead = @ahead else return
-  if ahead.wait != wait or not @stack.allows_reading_ahead() { return }
+  if ahead.wait != wait or not @tries.allows_reading_ahead(@stack) { return }
   ahead.begin(@terms.pager)
   @ahead_from = @stack.depth
+  @tries.begin_reading_ahead()
 
   // A reprieve would have one of the reader's pages evicted in place of an older one.
-  if @stack.current_try is :strict { @terms.end_reprieves() }
+  if @tries.current.guards_memory { @terms.end_reprieves() }
 }
 
 // Adds a job for the next run of terms to read ahead, or else goes back to the reader.
@@ -404,7 +385,12 @@ fn Filler.read_ahead(edit self) {
     if @stack.add_run(first, end, @terms.replay) { return }
   }
 
+  @end_reading_ahead()
+}
+
+fn Filler.end_reading_ahead(edit self) {
   (@ahead, @ahead_from) = (none, 0)
+  @tries.end_reading_ahead()
 }
 
 // Whether the job that has just ended was for a run that's read ahead, or is as far as that can go.
@@ -421,6 +407,7 @@ fn Filler.skip_ahead(edit self) {
   claim @stack.depth > 0
 
   if edit @ahead is some(ahead) { ahead.note_bad_term(@terms.pager) }
+  @tries.note_bad_term_ahead()
   @drop_jobs_above(@ahead_from + 1)
   @skip()
 }
@@ -433,23 +420,6 @@ fn Filler.drop_jobs_above(edit self, depth: Int) {
     @terms.replay.forget_from(@stack.top().bookmark.start)
     _ = @stack.pop()
   }
-}
-
-// How much is done for terms that may not be needed. Reading ahead has tries of its own, so that a
-// bad term that it comes across doesn't cost the read one.
-fn Filler.manner(self) -> Try {
-  if @stack.current_try is :strict or not @is_reading_ahead() { return @stack.current_try }
-  if @ahead?.is_wary == true { :wary } else { :eager }
-}
-
-// Whether the top job's goal has been skipped. The term that's waiting for it has to be too.
-fn Filler.has_skipped_goal(self) -> Bool {
-  proved require @stack.depth > 0
-  claim if result { @stack.depth > 1 }
-
-  if @stack.depth == 1 or @manner() is :eager { return false }
-  Job { goal, is_needed, .. } = @stack.top()
-  not is_needed and goal < @skips.first_untried(@stack.layout.page_of(goal))
 }
 
 // Moves the top job to its next unknown term, and returns whether it has one.
@@ -544,7 +514,7 @@ fn Filler.store(edit self, term: Int, cell: Cell, work: Int) {
   claim @pager().frame_of(@pager().layout.page_of(term)) is not none
 
   @terms.put(term, cell, work.saturating_add(1))
-  @skips.note_stored(@stack.layout.page_of(term))
+  @tries.skips.note_stored(@stack.layout.page_of(term))
   @sweep.note_stored(@stack.layout.page_of(term))
 }
 
@@ -555,7 +525,7 @@ fn Filler.skip(edit self) {
   claim @stack.depth > 0
 
   Job { cursor, end, .. } = @stack.top()
-  @skips.note_skip(cursor, is_stored: @pager().holds(@stack.layout.page_of(cursor)))
+  @tries.skips.note_skip(cursor, is_stored: @pager().holds(@stack.layout.page_of(cursor)))
   @aim(cursor + 1, end)
 }
 
@@ -575,11 +545,11 @@ pub inline fn Filler.work_on_top_job<E>(
   claim before attempt(terms) { terms.pager.meter.is_under(budget, in_hand: 0) }
   claim before fill(budget: passed) { passed == budget }
   claim before attempt(terms) {
-    if terms.is_peeking { old @stack.current_try is :strict }
+    if terms.is_peeking { old @tries.current is :strict }
   }
 
   claim before fill(terms) {
-    if terms.is_peeking { old @stack.current_try is :strict }
+    if terms.is_peeking { old @tries.current is :strict }
   }
 
   term = @begin_attempt()
@@ -587,7 +557,7 @@ pub inline fn Filler.work_on_top_job<E>(
     :known(cell) => {
       @settle(cell, @terms.work)
       Job { cursor, end, .. } = @stack.top()
-      @terms.set_peeking(@stack.current_try is :strict)
+      @terms.set_peeking(@tries.peeks(is_needed: false))
       if cursor < end { @aim(fill(edit @terms, cursor, end, budget, formula), end) }
     }
     :missing(other) => @wait_for(other)
@@ -602,7 +572,7 @@ fn Filler.begin_attempt(edit self) -> Int {
   Job { cursor, bookmark, .. } = @stack.top()
   @terms.begin(@pager().layout.page_of(cursor), bookmark)
   @terms.extent = Extent { reader: cursor, began: @pager().clock() }
-  @terms.set_peeking(@stack.current_try is :strict and not @stack.is_next_needed())
+  @terms.set_peeking(@tries.peeks(@stack.is_next_needed()))
   cursor
 }
 
@@ -616,7 +586,7 @@ fn Filler.wait_for(edit self, term: Int) {
   wait = Wait { term, reads: @terms.logged_reads, work: @terms.work }
   if @stack.circle_closed_by(term) is some(lowest) { return @end_wait(wait, :failed(lowest)) }
 
-  first = @first_to_fill(term)
+  first = @tries.first_to_fill(term, @stack, @pager())
   if first is none and not @stack.is_next_needed() { return @skip() }
 
   if @is_reading_ahead() {
@@ -629,34 +599,7 @@ fn Filler.wait_for(edit self, term: Int) {
   if @stack.top().is_set_back(wait) { @terms.end_reprieves() }
 
   // A job that's retraced relies on the terms that its page already has.
-  if @stack.current_try is :strict { @terms.touch(@terms.page) }
+  if @tries.current.guards_memory { @terms.touch(@terms.page) }
+  if @stack.is_full() and not @tries.current.makes_room { return @give_way(:too_deep) }
   @stack.push(wait, first, edit @terms.replay) catch problem { @give_way(problem) }
-}
-
-// Says where to start filling the page of a term that the top job's next term has read. If there's
-// nowhere, the term is either computed alone or not at all, depending on whether it's needed.
-fn Filler.first_to_fill(self, term: Int) -> Int? {
-  proved require @stack.has_next_term() and @stack.layout.has_term(term)
-  claim if result is some(first) {
-    @stack.layout.is_on_page(@stack.layout.page_of(term), first, term + 1)
-  }
-
-  layout = @stack.layout
-  (page, reader, is_needed) = (layout.page_of(term), @stack.top().cursor, @stack.is_next_needed())
-  match @manner() {
-    :eager if is_needed and page == layout.page_of(reader) and @has_skips(page) => none
-    :eager => layout.first_term(page)
-    :wary if not is_needed and term >= reader => none
-
-    // A page that has been dropped has lost its good terms too. A needed term can get those one by
-    // one, and doing so keeps a long circle from filling each page below it over and over.
-    :wary if not is_needed and @skips.was_stored(page) and not @pager().holds(page) =>
-      layout.first_term(page)
-    :wary => if @skips.first_untried(page) <= term { @skips.first_untried(page) } else { none }
-
-    // A term is run again for each fault, so a fault on each of many reads takes quadratic time.
-    // But so does filling a page again for each term of a chain that runs through it.
-    :strict if is_needed and page != layout.page_of(reader) => layout.first_term(page)
-    :strict => none
-  }
 }

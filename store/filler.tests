@@ -1,11 +1,11 @@
 // The later tries are hard to reach from outside, and a mistake in them often only costs time.
 
-import ./stack { Try }
+import ./tries { Try }
 
 // Gives way until a read of `term` is on the try that's wanted.
 fn Filler.start_try(edit self, term: Int, wanted: Try) {
   @start_filling(term, term + 1)
-  while @stack.current_try != wanted {
+  while @tries.current != wanted {
     @aim_at_goal()
     @give_way(:too_deep)
   }
@@ -16,6 +16,8 @@ fn Filler.compute(edit self, term: Int, formula: pure fn(Int, edit Terms) -> Int
   @start_filling(term, term + 1)
   expect @finish(term, none, formula) is not none
 }
+
+fn Filler.first_to_fill(self, term: Int) -> Int? { @tries.first_to_fill(term, @stack, @pager()) }
 
 // Terms 12 and 14 read page 0. The others read nothing.
 fn reads_page_0(n: Int, edit a: Terms) -> Int {
@@ -50,7 +52,6 @@ test "a page is filled again past its skipped terms, or in full if it has been d
 
   // From here on, the reader is a term that isn't known to be needed.
   filler.stack.start(63, 60, 64, filler.terms.replay.bookmark(0), :mark)
-  filler.stack.start_again(:too_deep)
   expect filler.first_to_fill(0) is none and filler.first_to_fill(3) == 1
 
   for n in [4, 8] { filler.terms.put(n, :value(n), work: 1) }

@@ -45,8 +45,7 @@ pub type ReadAhead {
   spares_from: Int,
   // The work that the read will have spent when this has to stop.
   work_limit: Int = 0,
-  // Whether one of its terms has run out of room, or needed the reader.
-  pub readonly is_wary: Bool = false,
+  has_second_share: Bool = false,
 }
   claim @low <= @below <= @wait.term <= @above <= @high <= @layout.length
   claim every method { @layout == old @layout and @high == old @high }
@@ -101,7 +100,7 @@ pub fn ReadAhead.has_spent_its_share(self, pager: Pager) -> Bool {
 
 // The first bad term may have taken all of the share, so the others get a new one.
 pub fn ReadAhead.note_bad_term(edit self, pager: Pager) {
-  if not replace(edit @is_wary, true) { @begin(pager) }
+  if not replace(edit @has_second_share, true) { @begin(pager) }
 }
 
 // Returns the first term and the end of the next run to fill, or none if it's time to stop.

@@ -43,17 +43,6 @@ pub data Job {
 // A term that fails is normally just marked, since the reader may not depend on it.
 pub type OnFailure = mark | report
 
-// A page is filled with terms that a read may not need, and those may run out of room. So the read
-// then gets another try, which does less for them.
-pub type Try =
-  // Every term gets whatever it reads.
-  | eager
-  // A term that isn't known to be needed is skipped if it has to wait for a later term or one that
-  // was skipped, or if it runs out of room. So one bad term costs the others next to nothing.
-  | wary
-  // Such a term gets only what's in memory, so it can't evict a page that's needed.
-  | strict
-
 // Listing a circle takes memory, so that's left until the work has stopped.
 pub data CircleOnStack {}
 
@@ -71,7 +60,6 @@ pub type Stack {
   has_been_full: Bool = false,
   // The first terms of the chain whose failure is to be reported, in case that's a circle.
   route: List<Int>,
-  pub readonly current_try: Try = :eager,
 }
   claim @depth <= @jobs.size and @layout.page_count <= @route.size and @jobs.size == @route.size + 1
   claim every k in 0..@depth {
@@ -193,43 +181,19 @@ pub fn Stack.start(
   @jobs[0] = first_job(goal, first, end, bookmark, on_failure)
   @route[0] = goal
   (@depth, @packed, @has_gap, @has_been_full) = (1, 0, false, false)
-  @current_try = :eager
 }
 
 pub fn Stack.clear(edit self) { @depth = 0 }
 
-// Starts the next try at the goal, after one has run out of room, or fails if that was the last.
-pub fn Stack.start_again(edit self, take problem: Problem) fails Problem {
+// Leaves just the first job, which fills its page again. It goes on past its goal if `fills_on` is
+// set and it was going to.
+pub fn Stack.unwind(edit self, fills_on: Bool) {
   proved require @depth > 0
-  claim @depth > 0 and fails == (old @current_try is :strict)
+  claim @depth == 1
 
-  next: Try = match @current_try {
-    :eager => :wary
-    :wary => :strict
-    :strict => fail problem
-  }
-
-  @start_try(next, end: @first_goal() + 1)
-}
-
-// Starts the present try afresh.
-pub fn Stack.unwind(edit self) {
-  proved require @depth > 0
-  claim @depth > 0 and @current_try == old @current_try
-
-  @start_try(@current_try, end: max(@jobs[0].end, @first_goal() + 1))
-}
-
-// Leaves just the first job, which fills its page again up to `end`.
-fn Stack.start_try(edit self, next: Try, end: Int) {
-  proved require @depth > 0
-    and @first_goal() < end <= @layout.end_term(@layout.page_of(@first_goal()))
-  claim @depth == 1 and @current_try == next
-
-  Job { goal, bookmark, on_failure, .. } = @jobs[0]
+  Job { goal, end, bookmark, on_failure, .. } = @jobs[0]
   first = if on_failure is :report { goal } else { @layout.first_term(@layout.page_of(goal)) }
-  @start(goal, first, end, bookmark, on_failure)
-  @current_try = next
+  @start(goal, first, if fills_on { max(end, goal + 1) } else { goal + 1 }, bookmark, on_failure)
 }
 
 // Makes a term the goal, if the first job was going to fill it anyway, and returns whether it's the
@@ -331,13 +295,12 @@ pub fn Stack.push(edit self, wait: Wait, first: Int?, edit replay: Replay) fails
 
 pub fn Stack.is_full(self) -> Bool { @depth == @jobs.size }
 
-// Whether reading ahead for the top job can't get the read refused. It takes frames, so the last
-// try only allows it if no job below could miss a page as a result.
-pub fn Stack.allows_reading_ahead(self) -> Bool {
+// Whether each job below the top one can replay all that it has read, and so needs none of its
+// pages.
+pub fn Stack.has_logged_waiting_reads(self) -> Bool {
   proved require @depth > 0
 
-  @current_try is not :strict
-    or not @has_been_full and @jobs[..@depth - 1].all(job => job.has_logged_all_reads())
+  not @has_been_full and @jobs[..@depth - 1].all(job => job.has_logged_all_reads())
 }
 
 // Adds a job that fills the terms from `first` up to `end`, though none is waiting for them.
@@ -415,8 +378,7 @@ fn Stack.add_job(edit self, goal: Int, first: Int?, edit replay: Replay) fails P
 // On a small stack, a chain has to count as long before it runs out of room.
 fn Stack.long_chain(self) -> Int { min(most_lone_reads, @jobs.size.ceil_div(2)) }
 
-// Makes room on a full stack. A first try just gives up, since it may be following terms that
-// nobody needs.
+// Makes room on a full stack.
 //
 // Once the jobs that can be retraced are off, a chain of earlier terms has one entry for each page.
 // If that frees nothing, the chain may be a circle that's longer than the stack. If it is, or if it
@@ -427,7 +389,6 @@ fn Stack.make_room(edit self, edit replay: Replay) fails Problem {
   claim @depth > 0 and @top().is_waiting() and replay.capacity() == @log_room
   claim if succeeds { @depth < @jobs.size }
 
-  if @current_try is :eager { fail Problem.too_deep }
   @has_been_full = true
 
   // The job after a gap has to stay, since no job is waiting for it that could retrace it.

@@ -1,13 +1,12 @@
 const done = -1
 
-// Starts a second try on a stack of eight entries. At each step, the top term makes two reads and
+// Starts a stack of eight entries. At each step, the top term makes two reads and
 // then waits for the given term, or else it's done. Returns the goals that are left on the stack,
 // having checked that their reads are too.
 fn goals_left(goal: Int, steps: [Int]) -> List<Int> {
   var replay = Replay(0, 8)
   var stack = Stack(Layout(64, 16), spare_depth: 3, replay: replay)
   stack.start(goal, goal, goal + 1, replay.bookmark(0), :mark)
-  stack.start_again(:too_deep)
   for term in steps {
     replay.forget_from(stack.top().bookmark.start)
     if term == done {
