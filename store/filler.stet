@@ -260,7 +260,7 @@ fn Filler.run<E>(
     @terms.allow_reprieves(not @sweep.needs_recent_pages() and not @is_reading_ahead())
 
     // The top job waits while there's a sweep, or while terms are being read ahead for it.
-    is_sweeping = @sweep.page is not none
+    is_sweeping = @sweep.is_under_way()
     if is_sweeping or @stack.depth == @ahead_from {
       if @pager().meter.has_spent(budget) { return none }
       if is_sweeping { @sweep_on(budget, formula) } else { @read_ahead() }
@@ -305,58 +305,18 @@ fn Filler.begin_sweep(edit self) {
   @terms.end_reprieves()
 }
 
-// Either computes more of the sweep's page, moves on to the next, or ends the sweep at a fault. It
-// may also just reload the page, if that spends the budget.
+// Does the next part of the sweep that's under way.
 fn Filler.sweep_on<E>(
   edit self,
   budget: Budget?,
   formula: pure fn(Int, edit Terms) -> Int fails Fault | E,
 ) fails Problem | E {
-  proved require @stack.depth > 0 and @sweep.page is not none
+  proved require @stack.depth > 0 and @sweep.is_under_way()
   claim @stack.depth > 0
-  claim before attempt(terms) {
-    terms.pager.meter.is_under(budget, in_hand: 0) and not terms.is_peeking
-  }
+  claim before Sweep.advance(budget: passed) { passed == budget }
 
-  claim before fill(terms, _, _, passed) { passed == budget and not terms.is_peeking }
-
-  (term, end) = @begin_sweep_attempt() else return
-  if @pager().meter.has_spent(budget) { return }
-  match attempt(edit @terms, term, :mark, formula) {
-    :known(cell) => {
-      @store(term, cell, @terms.work)
-      _ = fill(edit @terms, term, end, budget, formula)
-    }
-    :missing(other) => @note_fault(term, other)
-  }
-}
-
-// Prepares for an attempt at the first unknown term of the sweep's page, and returns that term and
-// the page's end. If the page is full, the sweep moves on instead.
-fn Filler.begin_sweep_attempt(edit self) -> (Int, Int)? {
-  proved require @stack.depth > 0 and @sweep.page is not none
-  claim @stack.depth > 0
-  claim if result is some((term, end)) {
-    @pager().layout.is_run(term, end) and not @terms.is_peeking
-  }
-
-  page = @sweep.page else never
-  end = @pager().layout.end_term(page)
-  term = @terms.first_unknown(@pager().layout.first_term(page), end)
-  if term == end {
-    @sweep.move_to(page + 1, @stack.first_goal())
-    return none
-  }
-
-  @terms.begin(page, none)
-  @terms.set_peeking(false)
-  (term, end)
-}
-
-fn Filler.note_fault(edit self, reader: Int, term: Int) {
-  proved require @stack.layout.has_term(reader) and @stack.layout.has_term(term)
-
-  @sweep.note_fault(reader, term, @pager().memory.sheet_count())
+  page = @sweep.advance(edit @terms, @stack.first_goal(), budget, formula) else return
+  @note_stored(page)
 }
 
 fn Filler.is_reading_ahead(self) -> Bool { @ahead_from > 0 }
@@ -505,17 +465,16 @@ fn Filler.settle(edit self, cell: Cell, work: Int) {
     @stack.layout.is_page_of(@stack.layout.page_of(goal), cursor + 1)
   }
 
-  @store(cursor, cell, work)
+  @terms.put(cursor, cell, work)
+  @note_stored(@stack.layout.page_of(cursor))
   @aim(cursor + 1, end)
 }
 
-fn Filler.store(edit self, term: Int, cell: Cell, work: Int) {
-  proved require @stack.layout.has_term(term) and Outcome.known(cell).is_within(@stack.layout)
-  claim @pager().frame_of(@pager().layout.page_of(term)) is not none
+fn Filler.note_stored(edit self, page: Int) {
+  proved require @stack.layout.has_page(page)
 
-  @terms.put(term, cell, work.saturating_add(1))
-  @tries.skips.note_stored(@stack.layout.page_of(term))
-  @sweep.note_stored(@stack.layout.page_of(term))
+  @tries.skips.note_stored(page)
+  @sweep.note_stored(page)
 }
 
 // Moves past the top job's next term, and leaves it unknown. If the goal does turn out to need it,
@@ -582,7 +541,7 @@ fn Filler.wait_for(edit self, term: Int) {
   claim @stack.depth > 0
   claim if fails CircleOnStack(_) { @can_list_circle() }
 
-  @note_fault(@stack.top().cursor, term)
+  @sweep.note_fault(@stack.top().cursor, term, @terms.pager)
   wait = Wait { term, reads: @terms.logged_reads, work: @terms.work }
   if @stack.circle_closed_by(term) is some(lowest) { return @end_wait(wait, :failed(lowest)) }
 

@@ -54,7 +54,7 @@ test "a page is filled again past its skipped terms, or in full if it has been d
   filler.stack.start(63, 60, 64, filler.terms.replay.bookmark(0), :mark)
   expect filler.first_to_fill(0) is none and filler.first_to_fill(3) == 1
 
-  for n in [4, 8] { filler.terms.put(n, :value(n), work: 1) }
+  for n in [4, 8] { filler.terms.put(n, :value(n), work: 0) }
   expect filler.first_to_fill(0) == 0
 
   // A needed term gets it alone.

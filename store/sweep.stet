@@ -4,9 +4,13 @@
 // page is then evicted before its other readers come to it, which takes exponential time. A sweep
 // fills every page up to the goal's, so if terms only look a little way back, it never faults.
 
+import ./attempts { attempt, fill }
 import ./layout { Layout }
+import ./meter { Budget }
 import ./pager { Pager }
+import ./problem { Problem }
 import ./tally
+import ./terms { Fault, Terms }
 
 // A sweep may fill this many pages for each one that the read has wasted. So a read that needs few
 // pages never pays for a long sweep, and one that stalls wastes about a quarter of a pass.
@@ -15,7 +19,7 @@ const pages_per_waste = 4
 pub type Sweep {
   pub readonly layout: Layout,
   // The page that's being filled, while there's a sweep.
-  pub readonly page: Size? = none,
+  page: Size? = none,
   has_swept: Bool = false,
   // How far back the read's faults have gone, in pages, or none if a sweep can't follow them.
   reach: Int? = 0,
@@ -44,6 +48,8 @@ pub fn Sweep.begin_read(edit self) {
   (@patience, @read_number, @pages_filled) = (1, @read_number +% 1, 0)
 }
 
+pub fn Sweep.is_under_way(self) -> Bool { @page is not none }
+
 // Whether the read relies on memory to hold the pages that it used last.
 pub fn Sweep.needs_recent_pages(self) -> Bool { @has_swept and @reach is not none }
 
@@ -59,13 +65,14 @@ pub inline fn Sweep.note_stored(edit self, page: Int) {
 //
 // A page has to last until the one that's a reach ahead has been filled. The pages that are used
 // meanwhile are within a reach on either side of it, so a reach can be half of memory.
-pub inline fn Sweep.note_fault(edit self, reader: Int, term: Int, frames: Size) {
-  require @layout.has_term(reader), @layout.has_term(term)
+pub fn Sweep.note_fault(edit self, reader: Int, term: Int, pager: Pager) {
+  proved require @layout.has_term(reader) and @layout.has_term(term)
 
   @page = none
   reach = @reach else return
   distance = @layout.page_of(reader) - @layout.page_of(term)
-  @reach = if term < reader and distance <= frames / 2 { max(reach, distance) } else { none }
+  can_follow = term < reader and distance <= pager.memory.sheet_count() / 2
+  @reach = if can_follow { max(reach, distance) } else { none }
   if distance > 0 { @has_worked = false }
 }
 
@@ -115,8 +122,61 @@ fn last_checkpoint(pager: Pager, first: Size, end: Int, size: Int) -> Size? {
 }
 
 // Has the sweep go on from a page, or ends it at the goal's. That's left to the goal's job.
-pub fn Sweep.move_to(edit self, page: Size, goal: Int) {
+fn Sweep.move_to(edit self, page: Size, goal: Int) {
   require @layout.has_term(goal)
 
   @page = if page < @layout.page_of(goal) { page } else { none }
+}
+
+// Either computes more of the sweep's page and returns that page, moves on to the next, or ends the
+// sweep at a fault. It may also just reload the page, if that spends the budget.
+pub fn Sweep.advance<E>(
+  edit self,
+  edit terms: Terms,
+  goal: Int,
+  budget: Budget?,
+  formula: pure fn(Int, edit Terms) -> Int fails Fault | E,
+) -> Int? fails Problem | E {
+  proved require @is_under_way() and terms.pager.layout == @layout and @layout.has_term(goal)
+  claim terms.pager.layout == @layout and terms.replay.capacity() == (old terms).replay.capacity()
+  claim not terms.is_peeking or (old terms).is_peeking
+  claim if succeeds and result is some(page) { @layout.has_page(page) }
+  claim before attempt(view) {
+    view.pager.meter.is_under(budget, in_hand: 0) and not view.is_peeking
+  }
+
+  claim before fill(view, _, _, passed) { passed == budget and not view.is_peeking }
+
+  (term, end) = try @begin_attempt(edit terms, goal)
+  if terms.pager.meter.has_spent(budget) { return none }
+  match attempt(edit terms, term, :mark, formula) {
+    :known(cell) => {
+      terms.put(term, cell, terms.work)
+      _ = fill(edit terms, term, end, budget, formula)
+      @page
+    }
+    :missing(other) => {
+      @note_fault(term, other, terms.pager)
+      none
+    }
+  }
+}
+
+// Prepares for an attempt at the first unknown term of the sweep's page, and returns that term and
+// the page's end. If the page is full, the sweep moves on instead.
+fn Sweep.begin_attempt(edit self, edit terms: Terms, goal: Int) -> (Int, Int)? {
+  proved require @is_under_way() and terms.pager.layout == @layout and @layout.has_term(goal)
+  claim if result is some((term, end)) { @layout.is_run(term, end) and not terms.is_peeking }
+
+  page = @page else never
+  end = @layout.end_term(page)
+  term = terms.first_unknown(@layout.first_term(page), end)
+  if term == end {
+    @move_to(page + 1, goal)
+    return none
+  }
+
+  terms.begin(page, none)
+  terms.set_peeking(false)
+  (term, end)
 }

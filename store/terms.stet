@@ -285,13 +285,14 @@ internal inline fn Terms.first_unknown(edit self, first: Int, end: Int) -> Int {
   @pager.first_unknown(first, end)
 }
 
-internal inline fn Terms.put(edit self, term: Int, cell: Cell, work: Int) {
+// `work` is what the formula did, and the term itself is one more unit.
+internal fn Terms.put(edit self, term: Int, cell: Cell, work: Int) {
   proved require @pager.layout.has_term(term)
   proved require if cell is :failed(culprit) { @pager.layout.has_term(culprit) }
   claim @pager.frame_of(@pager.layout.page_of(term)) is not none
 
   @end_views()
-  @pager.put(term, cell, work)
+  @pager.put(term, cell, work.saturating_add(1))
 }
 
 internal fn Terms.note_read(edit self, page: Int, other: Int, cell: Cell) {
