@@ -196,8 +196,8 @@ fn Filler.start(edit self, goal: Int, first: Int, end: Int, on_failure: OnFailur
   // A run starts again for each page, and so does the report of a failure, but those are one read.
   if @pager().meter.effort.terms_computed == 0 { @sweep.begin_read() }
   @terms.set_peeking(false)
-  @terms.allow_reprieves(not @sweep.needs_recent_pages())
   @forget_reads()
+  @update_reprieves()
   @tries.begin_first()
   @stack.start(goal, first, end, @terms.replay.bookmark(0), on_failure)
 }
@@ -221,11 +221,32 @@ fn Filler.give_way(edit self, take problem: Problem) {
   }
 
   @tries.begin_next(problem)
-  @forget_reads()
-  @stack.unwind(fills_on: false)
+  @restart(fills_on: false)
+}
 
-  // The pages that the last try left behind mustn't crowd out those that are needed.
-  @terms.end_reprieves()
+// Starts the try afresh from the first job, which goes on past its goal if `fills_on` is set.
+fn Filler.restart(edit self, fills_on: Bool) {
+  proved require @stack.depth > 0
+  claim @stack.depth > 0
+
+  @forget_reads()
+  @stack.unwind(fills_on)
+
+  // The pages that were left behind mustn't crowd out those that are needed.
+  @terms.change_reprieves(:end)
+}
+
+// A reprieve would crowd out a sweep's latest pages.
+inline fn Filler.update_reprieves(edit self) {
+  @terms.change_reprieves(
+    if @is_reading_ahead() {
+      @tries.reprieves_ahead()
+    } else if @sweep.needs_recent_pages() {
+      :withhold
+    } else {
+      :grant
+    }
+  )
 }
 
 // Works until the stack's only job is done, and returns the cell of its goal. Returns none if the
@@ -255,9 +276,7 @@ fn Filler.run<E>(
     invariant @stack.goal() == (old @stack).goal()
 
     if @sweep.is_due(@terms.pager) { @begin_sweep() }
-
-    // A reprieve would crowd out a sweep's latest pages, or keep a wrong guess in memory.
-    @terms.allow_reprieves(not @sweep.needs_recent_pages() and not @is_reading_ahead())
+    @update_reprieves()
 
     // The top job waits while there's a sweep, or while terms are being read ahead for it.
     is_sweeping = @sweep.is_under_way()
@@ -299,10 +318,7 @@ fn Filler.begin_sweep(edit self) {
   proved require @stack.depth > 0 and @sweep.is_due(@terms.pager)
   claim @stack.depth > 0
 
-  if not @sweep.begin(@terms.pager, @stack.first_goal()) { return }
-  @forget_reads()
-  @stack.unwind(fills_on: true)
-  @terms.end_reprieves()
+  if @sweep.begin(@terms.pager, @stack.first_goal()) { @restart(fills_on: true) }
 }
 
 // Does the next part of the sweep that's under way.
@@ -331,9 +347,6 @@ fn Filler.begin_reading_ahead(edit self, wait: Wait) {
   ahead.begin(@terms.pager)
   @ahead_from = @stack.depth
   @tries.begin_reading_ahead()
-
-  // A reprieve would have one of the reader's pages evicted in place of an older one.
-  if @tries.current.guards_memory { @terms.end_reprieves() }
 }
 
 // Adds a job for the next run of terms to read ahead, or else goes back to the reader.
@@ -555,7 +568,7 @@ fn Filler.wait_for(edit self, term: Int) {
   }
 
   // Pages that are only kept in case a chain goes on mustn't crowd out those that this term reads.
-  if @stack.top().is_set_back(wait) { @terms.end_reprieves() }
+  if @stack.top().is_set_back(wait) { @terms.change_reprieves(:end) }
 
   // A job that's retraced relies on the terms that its page already has.
   if @tries.current.guards_memory { @terms.touch(@terms.page) }

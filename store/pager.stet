@@ -7,7 +7,7 @@ import ./layout { Layout, most_pages }
 import ./ledger { Ledger }
 import ./meter { Effort, Meter }
 import ./options { Options }
-import ./recency { Recency }
+import ./recency { Recency, ReprieveChange }
 import ./tally
 import ./worth { worth_of }
 
@@ -348,9 +348,9 @@ pub fn Pager.note_read(edit self, page: Int, other: Int) {
   @ledger.note_read(page, other)
 }
 
-// Has the pages that are now in memory evicted strictly by their age, unless they're used again.
-pub fn Pager.end_reprieves(edit self) { @recency.end_reprieves() }
-pub fn Pager.allow_reprieves(edit self, is_allowed: Bool) { @recency.allow_reprieves(is_allowed) }
+pub inline fn Pager.change_reprieves(edit self, change: ReprieveChange) {
+  @recency.change_reprieves(change)
+}
 
 pub fn Pager.spoil(edit self) { @is_spoiled = true }
 

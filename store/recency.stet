@@ -2,9 +2,19 @@
 
 import ./tally
 
-// A frame that's still wanted is passed over this many times before it's taken anyway. In trials,
-// 8 to 40 did about equally well.
+// A frame that's still wanted gets a reprieve, which means that it's passed over. It gets this many
+// for each use, and is then taken anyway. In trials, 8 to 40 did about equally well.
 const most_reprieves = 16
+
+// Reprieves may crowd out the pages that a read needs, so the read can change them.
+pub type ReprieveChange =
+  // From now on, a frame gets them when it's used.
+  | grant
+  // From now on it doesn't, but it keeps those that it has.
+  | withhold
+  // No frame keeps those that it has.
+  | end
+  | withhold_and_end
 
 type Link { older: Int, newer: Int }
 
@@ -15,6 +25,8 @@ pub type Recency {
   reprieves: List<Size>,
   // How many a frame gets when it's used.
   new_reprieves: Size = most_reprieves,
+  // Those from this time or earlier have ended.
+  reprieves_ended: Int = 0,
   // The clock ticks for each use of a frame, and each frame has the time of its last one.
   pub readonly clock: Int = 0,
   last_uses: List<Int>,
@@ -85,12 +97,13 @@ pub fn Recency.release(edit self, frame: Int) {
   @reprieves[frame] = 0
 }
 
-// No frame is passed over until it has been used again.
-pub fn Recency.end_reprieves(edit self) { @reprieves.fill(0) }
-
-// While they aren't allowed, a frame that's used goes on to be chosen strictly by its age.
-pub fn Recency.allow_reprieves(edit self, is_allowed: Bool) {
-  @new_reprieves = if is_allowed { most_reprieves } else { 0 }
+pub inline fn Recency.change_reprieves(edit self, change: ReprieveChange) {
+  match change {
+    :grant => @new_reprieves = most_reprieves
+    :withhold => @new_reprieves = 0
+    :end => @reprieves_ended = @clock
+    :withhold_and_end => (@new_reprieves, @reprieves_ended) = (0, @clock)
+  }
 }
 
 // Chooses a frame to reuse. It's the oldest, except that those that are still wanted go to the back
@@ -104,7 +117,8 @@ pub fn Recency.choose(edit self, is_wanted: fn(Int) -> Bool) -> Int {
   for passed in 0..(@links.size - 1) / 2 {
     invariant @links.size == old @links.size and @places[newest] == @links.size - 1 - passed
 
-    if @reprieves[@oldest] == 0 or not is_wanted(@oldest) { break }
+    has_reprieve = @reprieves[@oldest] > 0 and @last_uses[@oldest] > @reprieves_ended
+    if not has_reprieve or not is_wanted(@oldest) { break }
     @reprieves[@oldest] -= 1
     @make_newest(@oldest)
   }

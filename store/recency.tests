@@ -50,3 +50,14 @@ test "a wanted frame outlasts the others, but not forever" {
 
   expect chosen.find(0) == 3 * (most_reprieves + 1)
 }
+
+test "a wanted frame is taken in its turn if its reprieves were withheld, or have ended" {
+  (before_use, after_use) = (each(ReprieveChange.all), each(ReprieveChange.all))
+  var recency = Recency(4)
+  recency.change_reprieves(before_use)
+  for frame in 0..4 { recency.touch(frame) }
+  recency.change_reprieves(after_use)
+
+  is_spared = before_use is :grant | :end and after_use is :grant | :withhold
+  expect recency.choose(frame => frame == 0) == if is_spared { 1 } else { 0 }
+}

@@ -7,6 +7,7 @@ import ./options { Options }
 import ./pager { Pager }
 import ./reaches { Reaches }
 import ./read_ahead { Extent }
+import ./recency { ReprieveChange }
 import ./replay { Bookmark, Replay }
 import ./tally
 
@@ -311,10 +312,9 @@ internal fn Terms.touch(edit self, page: Int) {
 
 internal fn Terms.set_peeking(edit self, is_peeking: Bool) { @is_peeking = is_peeking }
 internal fn Terms.start_meter(edit self, effort: Effort) { @pager.start_meter(effort) }
-internal fn Terms.end_reprieves(edit self) { @pager.end_reprieves() }
 
-internal fn Terms.allow_reprieves(edit self, is_allowed: Bool) {
-  @pager.allow_reprieves(is_allowed)
+internal inline fn Terms.change_reprieves(edit self, change: ReprieveChange) {
+  @pager.change_reprieves(change)
 }
 
 internal fn Terms.spoil(edit self) { @pager.spoil() }

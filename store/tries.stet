@@ -6,6 +6,7 @@
 import ./layout { Layout }
 import ./pager { Pager }
 import ./problem { Problem }
+import ./recency { ReprieveChange }
 import ./skips { Skips }
 import ./stack { Stack }
 
@@ -78,6 +79,12 @@ pub fn Tries.allows_reading_ahead(self, stack: Stack) -> Bool {
   proved require stack.depth > 0
 
   not @current.guards_memory or stack.has_logged_waiting_reads()
+}
+
+// While terms are being read ahead, a new reprieve would keep a wrong guess in memory. And an old
+// one would have one of the reader's pages evicted in place of an older page.
+pub fn Tries.reprieves_ahead(self) -> ReprieveChange {
+  if @current.guards_memory { :withhold_and_end } else { :withhold }
 }
 
 // Reading ahead has tries of its own, so that a bad term that it comes across doesn't cost the read
