@@ -24,13 +24,10 @@ pub type Filler {
   stack: Stack,
   tries: Tries,
   pub readonly sweep: Sweep,
-  // What to read ahead once the term that was missing is ready.
-  ahead: ReadAhead? = none,
-  // While that's being done, the depth of the reader's job. The jobs above it are reading ahead.
-  ahead_from: Size = 0,
+  ahead: ReadAhead = :idle,
 }
   claim @tries.skips.layout == @stack.layout and @sweep.layout == @stack.layout
-  claim if @ahead is some(ahead) { ahead.layout == @stack.layout }
+  claim @ahead.is_for(@stack.layout)
   claim @stack.layout == @terms.pager.layout and @stack.log_room == @terms.replay.capacity()
   // A formula's reads only peek, and so miss what's on the disk, during a read's last try.
   claim if @terms.is_peeking { @tries.current is :strict }
@@ -205,7 +202,7 @@ fn Filler.start(edit self, goal: Int, first: Int, end: Int, on_failure: OnFailur
 // Forgets what all the jobs have read, and what they were going to read ahead.
 fn Filler.forget_reads(edit self) {
   @terms.replay.forget_from(0)
-  @end_reading_ahead()
+  @ahead.end(edit @tries)
 }
 
 // Skips the top job's next term, which has run out of room, if this try may. Otherwise it makes
@@ -216,7 +213,12 @@ fn Filler.give_way(edit self, take problem: Problem) {
   claim fails == (old @tries.current is :strict and (old @stack).is_next_needed())
 
   if not @stack.is_next_needed() {
-    if @is_reading_ahead() { return @skip_ahead() }
+    // A term that's being read ahead is skipped along with whatever it was waiting for.
+    if @ahead.note_bad_term(edit @tries, @terms.pager) is some(depth) {
+      @stack.pop_to(depth, edit @terms.replay)
+      return @skip()
+    }
+
     if @tries.excuses_overrun() { return @skip() }
   }
 
@@ -239,7 +241,7 @@ fn Filler.restart(edit self, fills_on: Bool) {
 // A reprieve would crowd out a sweep's latest pages.
 inline fn Filler.update_reprieves(edit self) {
   @terms.change_reprieves(
-    if @is_reading_ahead() {
+    if @ahead.is_under_way() {
       @tries.reprieves_ahead()
     } else if @sweep.needs_recent_pages() {
       :withhold
@@ -248,6 +250,10 @@ inline fn Filler.update_reprieves(edit self) {
     }
   )
 }
+
+// What the filler does next. The top job waits while there's a sweep, or while terms are being read
+// ahead for it.
+type Step = sweep | read_ahead | attempt | end_job
 
 // Works until the stack's only job is done, and returns the cell of its goal. Returns none if the
 // budget is spent first, and can then be called again.
@@ -275,42 +281,62 @@ fn Filler.run<E>(
     // The first job stays on the stack until the end, so the cell that's returned is its goal's.
     invariant @stack.goal() == (old @stack).goal()
 
-    if @sweep.is_due(@terms.pager) { @begin_sweep() }
-    @update_reprieves()
-
-    // The top job waits while there's a sweep, or while terms are being read ahead for it.
-    is_sweeping = @sweep.is_under_way()
-    if is_sweeping or @stack.depth == @ahead_from {
-      if @pager().meter.has_spent(budget) { return none }
-      if is_sweeping { @sweep_on(budget, formula) } else { @read_ahead() }
-      continue
-    }
-
-    if @skip_known_terms() {
-      if @pager().meter.has_spent(budget) { return none }
-      @work_on_top_job(budget, formula)
-      continue
-    }
-
-    if @has_finished_run_ahead() {
-      @drop_jobs_above(@ahead_from)
-      continue
-    }
-
-    cell = @terms.cell(@stack.top().goal)
-    if cell is :unknown and @tries.has_skipped_goal(@stack) {
-      _ = @stack.pop()
-      @skip()
-    } else if cell is :unknown {
-      // The goal was computed, but its page was evicted while the job waited for another.
-      @aim_at_goal()
-    } else if @stack.depth == 1 {
-      @stack.clear()
-      return cell
-    } else {
-      @hand_down(cell)
+    step = @prepare_step()
+    if step is not :end_job and @pager().meter.has_spent(budget) { return none }
+    match step {
+      :sweep => @sweep_on(budget, formula)
+      :read_ahead => @ahead.advance(edit @stack, edit @tries, @terms.pager, @terms.replay)
+      :attempt => @work_on_top_job(budget, formula)
+      :end_job => if @end_job() is some(cell) { return cell }
     }
   }
+}
+
+inline fn Filler.prepare_step(edit self) -> Step {
+  proved require @stack.depth > 0
+  claim @stack.depth > 0
+  claim if result is :sweep { @sweep.is_under_way() }
+  claim if result is :attempt { @stack.has_next_term() }
+
+  if @sweep.is_due(@terms.pager) { @begin_sweep() }
+  @update_reprieves()
+  if @sweep.is_under_way() { return :sweep }
+  if @ahead.holds_up(@stack) { return :read_ahead }
+  if @skip_known_terms() { :attempt } else { :end_job }
+}
+
+// Deals with a top job that has no terms left to fill. If it was the only job and it has found its
+// goal, this returns the goal's cell.
+fn Filler.end_job(edit self) -> Cell? fails Problem {
+  proved require @stack.depth > 0
+  claim if succeeds {
+    if result is some(cell) {
+      cell is not :unknown and @stack.goal() is some(goal) and cell == @pager().stored(goal)
+    } else {
+      @stack.depth > 0
+    }
+  }
+
+  if @ahead.depth_to_return_to(@stack, @terms.pager) is some(depth) {
+    @stack.pop_to(depth, edit @terms.replay)
+    return none
+  }
+
+  cell = @terms.cell(@stack.top().goal)
+  if cell is :unknown and @tries.has_skipped_goal(@stack) {
+    _ = @stack.pop()
+    @skip()
+  } else if cell is :unknown {
+    // The goal was computed, but its page was evicted while the job waited for another.
+    @aim_at_goal()
+  } else if @stack.depth == 1 {
+    @stack.clear()
+    return cell
+  } else {
+    @hand_down(cell)
+  }
+
+  none
 }
 
 // Begins a sweep, unless it would be too long. The try then starts afresh.
@@ -333,66 +359,6 @@ fn Filler.sweep_on<E>(
 
   page = @sweep.advance(edit @terms, @stack.first_goal(), budget, formula) else return
   @note_stored(page)
-}
-
-fn Filler.is_reading_ahead(self) -> Bool { @ahead_from > 0 }
-
-// Begins to read ahead, if that was planned for the wait that the top job has just ended.
-fn Filler.begin_reading_ahead(edit self, wait: Wait) {
-  proved require @stack.depth > 0
-
-  if @is_reading_ahead() { return }
-  edit ahead = @ahead else return
-  if ahead.wait != wait or not @tries.allows_reading_ahead(@stack) { return }
-  ahead.begin(@terms.pager)
-  @ahead_from = @stack.depth
-  @tries.begin_reading_ahead()
-}
-
-// Adds a job for the next run of terms to read ahead, or else goes back to the reader.
-fn Filler.read_ahead(edit self) {
-  proved require @stack.depth > 0
-  claim @stack.depth > 0
-
-  if edit @ahead is some(ahead) and ahead.next_run(@terms.pager) is some((first, end)) {
-    if @stack.add_run(first, end, @terms.replay) { return }
-  }
-
-  @end_reading_ahead()
-}
-
-fn Filler.end_reading_ahead(edit self) {
-  (@ahead, @ahead_from) = (none, 0)
-  @tries.end_reading_ahead()
-}
-
-// Whether the job that has just ended was for a run that's read ahead, or is as far as that can go.
-fn Filler.has_finished_run_ahead(self) -> Bool {
-  claim if result { @is_reading_ahead() }
-
-  ahead = @ahead else return false
-  @is_reading_ahead() and (@stack.depth - 1 == @ahead_from or ahead.has_spent_its_share(@pager()))
-}
-
-// Skips the term that's being read ahead, along with whatever it was waiting for.
-fn Filler.skip_ahead(edit self) {
-  proved require @stack.has_next_term()
-  claim @stack.depth > 0
-
-  if edit @ahead is some(ahead) { ahead.note_bad_term(@terms.pager) }
-  @tries.note_bad_term_ahead()
-  @drop_jobs_above(@ahead_from + 1)
-  @skip()
-}
-
-fn Filler.drop_jobs_above(edit self, depth: Int) {
-  proved require depth > 0 and @stack.depth > 0
-  claim @stack.depth > 0 and if (old @stack).has_next_term() { @stack.has_next_term() }
-
-  while @stack.depth > depth {
-    @terms.replay.forget_from(@stack.top().bookmark.start)
-    _ = @stack.pop()
-  }
 }
 
 // Moves the top job to its next unknown term, and returns whether it has one.
@@ -458,7 +424,7 @@ fn Filler.end_wait(edit self, wait: Wait, cell: Cell) {
   @terms.note_read(layout.page_of(cursor), layout.page_of(wait.term), cell)
   if cell is :value(value) {
     @terms.replay.record(bookmark, wait.reads, value)
-    @begin_reading_ahead(wait)
+    @ahead.begin(wait, @stack, edit @tries, @terms.pager)
   } else {
     @settle(cell, wait.work)
   }
@@ -561,11 +527,8 @@ fn Filler.wait_for(edit self, term: Int) {
   first = @tries.first_to_fill(term, @stack, @pager())
   if first is none and not @stack.is_next_needed() { return @skip() }
 
-  if @is_reading_ahead() {
-    if @stack.is_full() or @ahead?.reader == term { return @skip_ahead() }
-  } else if @stack.top().keeps_faulting_late(wait) {
-    @ahead = ReadAhead(@terms.pager, wait, @terms.extent)
-  }
+  if @ahead.cannot_wait_for(term, @stack) { return @give_way(:too_deep) }
+  @ahead.note_fault(wait, @terms.extent, @stack, @terms.pager)
 
   // Pages that are only kept in case a chain goes on mustn't crowd out those that this term reads.
   if @stack.top().is_set_back(wait) { @terms.change_reprieves(:end) }

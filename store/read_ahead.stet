@@ -6,8 +6,10 @@
 
 import ./layout { Layout }
 import ./pager { Pager }
-import ./stack { Wait }
+import ./replay { Replay }
+import ./stack { Stack, Wait }
 import ./tally
+import ./tries { Tries }
 
 // The guess may be wrong, so reading ahead may only spend this many times what an attempt does.
 const most_attempts_worth = 8
@@ -31,12 +33,104 @@ pub fn Extent.note_read(edit self, term: Int) {
   (@lowest, @highest) = (min(@lowest, term), max(@highest, term))
 }
 
-// It works outward from the term that was missing. What's left is from `low` up to `below`, and
-// from `above` up to `high`.
-pub type ReadAhead {
-  pub readonly layout: Layout,
-  pub readonly reader: Int,
-  pub readonly wait: Wait,
+pub type ReadAhead =
+  | idle
+  // It begins once the term that was missing is ready.
+  | planned(Plan)
+  // The reader's job is at this depth, and the jobs above it are reading ahead.
+  | under_way(Plan, Depth)
+
+type Depth = Size where it > 0
+
+pub spec fn ReadAhead.is_for(self, layout: Layout) -> Bool {
+  match self {
+    :idle => true
+    :planned(plan) | :under_way(plan, _) => plan.layout == layout
+  }
+}
+
+pub fn ReadAhead.is_under_way(self) -> Bool { self is :under_way(_, _) }
+
+// Whether the top job is the reader's, which waits until reading ahead has ended.
+pub fn ReadAhead.holds_up(self, stack: Stack) -> Bool {
+  self is :under_way(_, depth) and depth == stack.depth
+}
+
+// Plans to read ahead for the top job's next term, if it keeps faulting after many reads.
+pub fn ReadAhead.note_fault(edit self, wait: Wait, extent: Extent, stack: Stack, pager: Pager) {
+  proved require stack.depth > 0 and pager.layout.has_term(wait.term) and wait.reads >= 0
+
+  if @is_under_way() or not stack.top().keeps_faulting_late(wait) { return }
+  self = :planned(Plan(pager, wait, extent))
+}
+
+// Begins, if that was planned for the wait that the top job has just ended.
+pub fn ReadAhead.begin(edit self, wait: Wait, stack: Stack, edit tries: Tries, pager: Pager) {
+  proved require stack.depth > 0
+
+  :planned(planned) = self else return
+  if planned.wait != wait or not tries.allows_reading_ahead(stack) { return }
+  var plan = copy planned
+  plan.begin_share(pager)
+  self = :under_way(plan, stack.depth)
+  tries.begin_reading_ahead()
+}
+
+// Adds a job for the next run of terms, or else goes back to the reader.
+pub fn ReadAhead.advance(
+  edit self,
+  edit stack: Stack,
+  edit tries: Tries,
+  pager: Pager,
+  replay: Replay,
+) {
+  proved require @is_for(pager.layout) and stack.layout == pager.layout
+  proved require stack.depth > 0 and stack.log_room == replay.capacity()
+
+  if edit self is :under_way(plan, _) and plan.next_run(pager) is some((first, end)) {
+    if stack.add_run(first, end, replay) { return }
+  }
+
+  @end(edit tries)
+}
+
+pub fn ReadAhead.end(edit self, edit tries: Tries) {
+  self = :idle
+  tries.end_reading_ahead()
+}
+
+// If the job that has just ended was for a run, or is as far as reading ahead can go, returns the
+// depth of the reader's job.
+pub fn ReadAhead.depth_to_return_to(self, stack: Stack, pager: Pager) -> Depth? {
+  :under_way(plan, depth) = self else return none
+  if stack.depth - 1 == depth or plan.has_spent_its_share(pager) { depth } else { none }
+}
+
+// Whether a term that's being read ahead can't wait for this one.
+pub fn ReadAhead.cannot_wait_for(self, term: Int, stack: Stack) -> Bool {
+  self is :under_way(plan, _) and (stack.is_full() or plan.reader == term)
+}
+
+// Notes that a term of a run has run out of room, or needs the reader. Returns the depth of that
+// run's job, or none if nothing is being read ahead.
+pub fn ReadAhead.note_bad_term(edit self, edit tries: Tries, pager: Pager) -> Int? {
+  claim if result is some(depth) { depth > 0 }
+
+  if edit self is :under_way(plan, depth) {
+    plan.note_bad_term(pager)
+    tries.note_bad_term_ahead()
+    return depth + 1
+  }
+
+  none
+}
+
+// The terms to read ahead for one fault. It works outward from the term that was missing. What's
+// left is from `low` up to `below`, and from `above` up to `high`.
+type Plan {
+  layout: Layout,
+  reader: Int,
+  wait: Wait,
   low: Size,
   below: Size,
   above: Size,
@@ -50,7 +144,7 @@ pub type ReadAhead {
   claim @low <= @below <= @wait.term <= @above <= @high <= @layout.length
   claim every method { @layout == old @layout and @high == old @high }
 
-pub fn ReadAhead.new(pager: Pager, wait: Wait, extent: Extent) -> ReadAhead {
+fn Plan.new(pager: Pager, wait: Wait, extent: Extent) -> Plan {
   proved require pager.layout.has_term(wait.term)
   proved require wait.reads >= 0
   claim result.layout == pager.layout
@@ -77,7 +171,7 @@ pub fn ReadAhead.new(pager: Pager, wait: Wait, extent: Extent) -> ReadAhead {
   has_outgrown_memory = not pager.has_frame_unused_since(extent.began)
     and pager.frame_of(pager.layout.page_of(term)) is none
 
-  ReadAhead {
+  Plan {
     layout: pager.layout,
     reader: extent.reader,
     wait,
@@ -89,22 +183,22 @@ pub fn ReadAhead.new(pager: Pager, wait: Wait, extent: Extent) -> ReadAhead {
   }
 }
 
-pub fn ReadAhead.begin(edit self, pager: Pager) {
+fn Plan.begin_share(edit self, pager: Pager) {
   allowance = @wait.work.saturating_mul(most_attempts_worth)
   @work_limit = pager.meter.effort.work_spent.saturating_add(allowance)
 }
 
-pub fn ReadAhead.has_spent_its_share(self, pager: Pager) -> Bool {
+fn Plan.has_spent_its_share(self, pager: Pager) -> Bool {
   pager.meter.effort.work_spent >= @work_limit
 }
 
 // The first bad term may have taken all of the share, so the others get a new one.
-pub fn ReadAhead.note_bad_term(edit self, pager: Pager) {
-  if not replace(edit @has_second_share, true) { @begin(pager) }
+fn Plan.note_bad_term(edit self, pager: Pager) {
+  if not replace(edit @has_second_share, true) { @begin_share(pager) }
 }
 
 // Returns the first term and the end of the next run to fill, or none if it's time to stop.
-pub fn ReadAhead.next_run(edit self, pager: Pager) -> (Int, Int)? {
+fn Plan.next_run(edit self, pager: Pager) -> (Int, Int)? {
   proved require pager.layout == @layout
   claim if result is some((first, end)) { @layout.is_run(first, end) and end <= @high }
 
@@ -118,7 +212,7 @@ pub fn ReadAhead.next_run(edit self, pager: Pager) -> (Int, Int)? {
   }
 }
 
-fn ReadAhead.take_nearest_run(edit self) -> (Int, Int)? {
+fn Plan.take_nearest_run(edit self) -> (Int, Int)? {
   claim if result is some((first, end)) { @layout.is_run(first, end) and end <= @high }
 
   (can_rise, can_fall) = (@above < @high, @low < @below)

@@ -431,6 +431,18 @@ fn Stack.take_off(edit self, first: Size, count: Size, edit replay: Replay) {
   (@depth, @packed) = (to, to - 1)
 }
 
+// Takes off the jobs above a depth, and forgets their reads.
+pub fn Stack.pop_to(edit self, depth: Int, edit replay: Replay) {
+  proved require depth > 0 and @depth > 0 and replay.capacity() == @log_room
+  claim @depth > 0 and if (old self).has_next_term() { @has_next_term() }
+  claim replay.capacity() == @log_room
+
+  while @depth > depth {
+    replay.forget_from(@top().bookmark.start)
+    _ = @pop()
+  }
+}
+
 // Ends the top job, and returns what the one below it was waiting for.
 pub fn Stack.pop(edit self) -> Wait {
   proved require @depth > 1
