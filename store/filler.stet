@@ -62,9 +62,8 @@ pub fn Filler.forget_from(edit self, term: Int) {
 
   @terms.forget_from(@pager().layout.page_of(term))
 
-  // A term that ran out of room may fit now, even on a page that's kept. If there's none, the list
-  // may never have been written to, and clearing it would take memory.
-  if not @tries.skips.is_empty() { @tries.skips.clear() }
+  // A term that ran out of room may fit now, even on a page that's kept.
+  @tries.skips.clear()
 }
 
 // Whether there are unfinished jobs whose pages have to stay in memory.

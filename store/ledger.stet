@@ -7,6 +7,8 @@
 // on the whole cost of one that it reads while no cost includes its own work. After that, it takes
 // on the part that leads straight away from it, through ever earlier pages or ever later ones.
 
+import ./untouched
+
 // The pages from `first` to `last`, including both.
 pub data Span { first: u32, last: u32 }
 
@@ -187,8 +189,7 @@ pub fn Ledger.forget(edit self, page: Int) {
     record == if other == page { Record {} } else { (old @records)[other] }
   }
 
-  // Writing to memory that's never been used would make the program take more.
-  if @records[page] != (Record {}) { @records[page] = Record {} }
+  untouched.reset(edit @records, page, Record {})
 }
 
 // Notes which pages no cost includes any more, after some have been forgotten. A page that's kept
@@ -201,7 +202,5 @@ pub fn Ledger.recount(edit self) {
     if record.burden.cost() > 0 { end = max(end, Int(record.last_counted) + 1) }
   }
 
-  for page, edit is_counted in @are_counted {
-    if page >= end and is_counted { is_counted = false }
-  }
+  for page in end..@are_counted.size { untouched.reset(edit @are_counted, page, false) }
 }

@@ -9,6 +9,7 @@ import ./meter { Effort, Meter }
 import ./options { Options }
 import ./recency { Recency, ReprieveChange }
 import ./tally
+import ./untouched
 import ./worth { worth_of }
 
 // What has happened to a sequence's pages since it was made.
@@ -369,9 +370,8 @@ pub fn Pager.forget(edit self, page: Int) {
 
   if slot is some(freed) { @disk.release(freed) }
 
-  // Writing to memory that's never been used would make the program take more.
-  if @locations[page] != (Location {}) { @locations[page] = Location {} }
-  if @checksums[page] is not none { @checksums[page] = none }
+  untouched.reset(edit @locations, page, Location {})
+  untouched.reset(edit @checksums, page, none)
   @ledger.forget(page)
 }
 

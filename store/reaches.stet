@@ -5,6 +5,7 @@
 // since a term can fail by way of others that were only ever on the stack, as on a circle.
 
 import ./bank { Cell }
+import ./untouched
 
 // Only later pages count, so each of these page numbers is 0 if there's no such page.
 pub data Reach {
@@ -74,6 +75,5 @@ pub fn Reaches.may_change(self, page: Int, corrected: Int) -> Bool {
 pub fn Reaches.forget(edit self, page: Int) {
   require 0 <= page < @pages.size
 
-  // Writing to memory that's never been used would make the program take more.
-  if @pages[page] != (Reach {}) { @pages[page] = Reach {} }
+  untouched.reset(edit @pages, page, Reach {})
 }

@@ -4,6 +4,7 @@
 // would each term of that page in turn.
 
 import ./layout { Layout }
+import ./untouched
 
 pub type Skips {
   pub readonly layout: Layout,
@@ -11,6 +12,7 @@ pub type Skips {
   ends: List<Size>,
   // Whether each page has been stored anywhere since then. It isn't if all its terms were skipped.
   were_stored: List<Bool>,
+  has_any: Bool = false,
 }
   claim @ends.size == @layout.page_count and @were_stored.size == @layout.page_count
   claim every method { @layout == old @layout }
@@ -22,14 +24,16 @@ pub fn Skips.new(layout: Layout) -> Skips {
   Skips { layout, ends: List<Size>.filled(pages, 0), were_stored: List.filled(pages, false) }
 }
 
-pub fn Skips.is_empty(self) -> Bool { @ends.all(end => end == 0) }
-pub fn Skips.clear(edit self) { @ends.fill(0) }
+pub fn Skips.clear(edit self) {
+  if not replace(edit @has_any, false) { return }
+  for page in 0..@ends.size { untouched.reset(edit @ends, page, 0) }
+}
 
 pub fn Skips.note_skip(edit self, term: Int, is_stored: Bool) {
   require @layout.has_term(term)
 
   page = @layout.page_of(term)
-  (@ends[page], @were_stored[page]) = (term + 1, is_stored)
+  (@ends[page], @were_stored[page], @has_any) = (term + 1, is_stored, true)
 }
 
 pub fn Skips.note_stored(edit self, page: Int) {
