@@ -214,7 +214,7 @@ pub fn Sequence.page_holding(self, term: Int) -> PageReport? {
     is_in_memory: location.frame is not none,
     is_on_disk: location.slot is not none,
     work: record.work,
-    rebuild_cost: record.rebuild_cost(),
+    rebuild_cost: @fetcher.pager().ledger.rebuild_cost(page),
     dependencies: record.dependencies().list(),
     has_more_dependencies: record.has_unlisted,
   }

@@ -30,8 +30,14 @@ fn Burden.add(edit self, listed_work: Work, cost: Work) {
   (@listed_work, @dearest) = (@listed_work.saturating_add(listed_work), max(@dearest, cost))
 }
 
-// A page's burden if it only counted the routes that keep going one way.
-data OneWay { earlier: Burden = Burden {}, later: Burden = Burden {} }
+// What a page's cost gains from routes by way of later pages. Most pages have none, so these are
+// kept apart from the records, where they stay untouched.
+data Detours {
+  // The routes that lead straight on, through ever later pages.
+  later: Burden = Burden {},
+  // The cost of the dearest route, whichever ways it turns.
+  dearest: Work = 0,
+}
 
 pub type Record {
   // The work of the page's own terms, or of the most of them that it has held.
@@ -42,7 +48,8 @@ pub type Record {
   pub readonly has_unlisted: Bool = false,
   // Its cost includes no other page with a higher number than this.
   last_counted: u32 = 0,
-  pub readonly burden: Burden = Burden {},
+  // The routes that begin at an earlier page, and never come back as far as this one.
+  earlier: Burden = Burden {},
 }
 
 pub fn Record.dependencies(self) -> [Span] { @spans[..@span_count] }
@@ -53,24 +60,6 @@ pub spec fn Record.lists(self, page: Int) -> Bool {
 
 pub spec fn Record.lists_only_below(self, end: Int) -> Bool {
   every k in 0..@span_count { @spans[k].last < end }
-}
-
-// What it costs to rebuild the page when the pages that it reads are gone too.
-//
-// Adding up their own costs would count a page that they share once for each route to it, which
-// grows exponentially. So this takes the longest route, or all the direct dependencies if they come
-// to more. The true cost is at least that.
-pub fn Record.rebuild_cost(self) -> Int {
-  claim result == min(@recorded_cost(), Int.max_value())
-
-  @work.saturating_add(@burden.cost())
-}
-
-// The same cost in exact arithmetic, for claims.
-pub spec fn Record.recorded_cost(self) -> Int { @work + max(@burden.dearest, @burden.listed_work) }
-
-pub spec fn Record.is_blank(self) -> Bool {
-  @recorded_cost() == 0 and @span_count == 0 and not @has_unlisted
 }
 
 // Adds a page to the dependencies, and returns false if it's there already or there's no room.
@@ -102,16 +91,18 @@ fn Record.list(edit self, page: u32) -> Bool {
 
 pub type Ledger {
   pub readonly records: List<Record>,
+  detours: List<Detours>,
   // Whether each page's work may be part of another's cost.
   are_counted: List<Bool>,
-  // These are only written for pages whose costs include later ones, so most never take memory.
-  one_ways: List<OneWay>,
-} where records.size <= 1 << 32, are_counted.size == records.size, one_ways.size == records.size
+} where records.size <= 1 << 32, are_counted.size == records.size, detours.size == records.size
   claim every record in @records { record.lists_only_below(@records.size) }
+  claim every page, record in @records {
+    if record.last_counted <= page { @detours[page] == Detours {} }
+  }
   // Until a page is forgotten, nothing that has been recorded is lost, and it never gets cheaper.
   claim every method except [forget] {
-    @records.size == old @records.size and every page, record in old @records {
-      @records[page].recorded_cost() >= record.recorded_cost() and every other: Int {
+    @records.size == old @records.size and every page in 0..@records.size {
+      @recorded_cost(page) >= (old self).recorded_cost(page) and every other: Int {
         if (old self).has_noted(page, other) { @has_noted(page, other) }
       }
     }
@@ -123,15 +114,60 @@ pub spec fn Ledger.has_noted(self, page: Int, other: Int) -> Bool {
     or @records.get(page) is some(record) and (record.lists(other) or record.has_unlisted)
 }
 
+// Whether a page has no recorded work, cost or dependencies.
+pub spec fn Ledger.is_blank(self, page: Int) -> Bool {
+  @records.get(page) is some(record)
+    and @recorded_cost(page) == 0
+    and record.span_count == 0
+    and not record.has_unlisted
+}
+
+// Whether all that's recorded of a page is as it was.
+pub spec fn Ledger.keeps_page_of(self, before: Ledger, page: Int) -> Bool {
+  identical(@records.get(page), before.records.get(page))
+    and @detours.get(page) == before.detours.get(page)
+}
+
 pub fn Ledger.new(pages: Size) -> Ledger {
   require pages <= 1 << 32
   claim result.records.size == pages
 
   Ledger {
     records: List.filled(pages, Record {}),
+    detours: List.filled(pages, Detours {}),
     are_counted: List.filled(pages, false),
-    one_ways: List.filled(pages, OneWay {}),
   }
+}
+
+// What all the pages that a page reads add to its cost.
+pub fn Ledger.burden(self, page: Int) -> Burden {
+  require 0 <= page < @records.size
+
+  (earlier, detours) = (@records[page].earlier, @detours[page])
+  Burden {
+    listed_work: earlier.listed_work.saturating_add(detours.later.listed_work),
+    dearest: max(earlier.dearest, detours.dearest),
+  }
+}
+
+// What it costs to rebuild a page when the pages that it reads are gone too.
+//
+// Adding up their own costs would count a page that they share once for each route to it, which
+// grows exponentially. So this takes the longest route, or all the direct dependencies if they come
+// to more. The true cost is at least that.
+pub fn Ledger.rebuild_cost(self, page: Int) -> Work {
+  require 0 <= page < @records.size
+  claim result == min(@recorded_cost(page), Int.max_value())
+
+  @records[page].work.saturating_add(@burden(page).cost())
+}
+
+// The same cost in exact arithmetic, for claims.
+pub spec fn Ledger.recorded_cost(self, page: Int) -> Int {
+  record = @records.get(page) else return 0
+  detours = @detours.get(page) else return 0
+  listed_work = record.earlier.listed_work + detours.later.listed_work
+  record.work + max(max(record.earlier.dearest, detours.dearest), listed_work)
 }
 
 // Notes that the terms that a page now holds took this much work. Computing them again after the
@@ -152,54 +188,62 @@ pub fn Ledger.note_read(edit self, page: Int, other: Int) {
   // can't have counted it in turn.
   claim if other < page and @records[other].last_counted <= other
       or other != page and not (old @are_counted)[page] {
-    @records[page].recorded_cost() >= @records[page].work + @records[other].rebuild_cost()
+    @recorded_cost(page) >= @records[page].work + @rebuild_cost(other)
   }
 
   if other == page { return }
 
   is_new = @records[page].list(u32(other))
-  Record { work, last_counted, .. } = @records[other]
-  listed_work = if is_new { work } else { 0 }
-
-  var own = @one_way(page)
-  onward = if other < page { @one_way(other).earlier } else { @one_way(other).later }
-  one_way_cost = work.saturating_add(onward.cost())
-  edit way = if other < page { own.earlier } else { own.later }
-  way.add(listed_work, one_way_cost)
-
-  cost = if @are_counted[page] { one_way_cost } else { @records[other].rebuild_cost() }
-  edit record = @records[page]
-  record.burden.add(listed_work, cost)
-  record.last_counted = max(record.last_counted, max(u32(other), last_counted))
-  if record.last_counted > page { @one_ways[page] = own }
-  @are_counted[other] = true
+  @add_route(page, other, listed_work: if is_new { @records[other].work } else { 0 })
 }
 
-fn Ledger.one_way(self, page: Int) -> OneWay {
-  require 0 <= page < @records.size
+// The cost of `other`, counting only the routes that go on leading away from `page`.
+fn Ledger.straight_cost(self, page: Int, other: Int) -> Work {
+  require 0 <= other < @records.size
 
-  record = @records[page]
-  if record.last_counted > page { @one_ways[page] } else { OneWay { earlier: record.burden } }
+  onward = if other < page { @records[other].earlier } else { @detours[other].later }
+  @records[other].work.saturating_add(onward.cost())
+}
+
+// Counts the route from a page through another that it reads toward its cost.
+fn Ledger.add_route(edit self, page: Int, other: Int, listed_work: Work) {
+  require 0 <= page < @records.size, 0 <= other < @records.size, other != page
+
+  straight = @straight_cost(page, other)
+  cost = if @are_counted[page] { straight } else { @rebuild_cost(other) }
+  last_counted = max(u32(other), @records[other].last_counted)
+  @are_counted[other] = true
+
+  edit record = @records[page]
+  record.last_counted = max(record.last_counted, last_counted)
+  if record.last_counted <= page { return record.earlier.add(listed_work, cost) }
+
+  edit detours = @detours[page]
+  detours.dearest = max(detours.dearest, cost)
+  edit way = if other < page { record.earlier } else { detours.later }
+  way.add(listed_work, straight)
 }
 
 pub fn Ledger.forget(edit self, page: Int) {
   require 0 <= page < @records.size
   claim @records.size == old @records.size
-  claim every other, record in @records {
-    record == if other == page { Record {} } else { (old @records)[other] }
+  claim @records[page] == Record {} and @detours[page] == Detours {}
+  claim every other in 0..@records.size {
+    if other != page { @keeps_page_of(old self, other) }
   }
 
   untouched.reset(edit @records, page, Record {})
+  untouched.reset(edit @detours, page, Detours {})
 }
 
 // Notes which pages no cost includes any more, after some have been forgotten. A page that's kept
 // keeps its cost, so that may still include a forgotten one.
 pub fn Ledger.recount(edit self) {
-  claim identical(@records, old @records)
+  claim identical(@records, old @records) and @detours == old @detours
 
   var end = 0
-  for record in @records {
-    if record.burden.cost() > 0 { end = max(end, Int(record.last_counted) + 1) }
+  for page, record in @records {
+    if @burden(page).cost() > 0 { end = max(end, Int(record.last_counted) + 1) }
   }
 
   for page in end..@are_counted.size { untouched.reset(edit @are_counted, page, false) }

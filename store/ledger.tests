@@ -4,13 +4,17 @@ fn ledger_of(pages: Size, work: Int) -> Ledger {
   ledger
 }
 
+fn Ledger.costs(self) -> List<Int> {
+  List.filled_by(@records.size, page => Int(@rebuild_cost(page)))
+}
+
 test "a page that two routes lead to is counted once" {
   var ledger = ledger_of(100, 10)
   for page in 1..100 {
     for other in max(page - 2, 0)..page { ledger.note_read(page, other) }
   }
 
-  expect ledger.records[99].rebuild_cost() == 1000
+  expect ledger.rebuild_cost(99) == 1000
 }
 
 test "many cheap dependencies add up, however often they're read" {
@@ -20,20 +24,20 @@ test "many cheap dependencies add up, however often they're read" {
   }
 
   expect ledger.records[99].dependencies() == [Span { first: 0, last: 98 }]
-  expect ledger.records[99].rebuild_cost() == 1000
+  expect ledger.rebuild_cost(99) == 1000
 }
 
 test "pages that read each other don't get dearer each time" {
   var ledger = ledger_of(2, 10)
   for round in 0..50 { ledger.note_read(round % 2, 1 - round % 2) }
-  expect ledger.records.map(record => record.rebuild_cost()) == [20, 20]
+  expect ledger.costs() == [20, 20]
 }
 
 test "a dependency that there's no room to list still counts if it's the dearest" {
   var ledger = ledger_of(100, 10)
   ledger.note_work(50, 5000)
   for other in 0..=50 by 2 { ledger.note_read(99, other) }
-  expect ledger.records[99].has_unlisted and ledger.records[99].rebuild_cost() == 5010
+  expect ledger.records[99].has_unlisted and ledger.rebuild_cost(99) == 5010
 }
 
 type Page = Int where 0 <= it < 30
@@ -49,7 +53,7 @@ test "just the pages that were read are listed, each once" (reads: [Page]) {
   expect Set.of(listed).size == listed.size
     and listed.all(page => reads.any(other => other == page))
   expect record.has_unlisted or listed.size == Set.of(reads).size
-  expect record.burden.listed_work == listed.size
+  expect ledger.burden(30).listed_work == listed.size
 }
 
 type FewPages = Int where 0 <= it < 6
@@ -68,7 +72,7 @@ test "no page's work counts twice in one cost, whatever is read or forgotten" (e
       }
     }
 
-    expect ledger.records.all(record => (record.rebuild_cost() & ~0x11_1111) == 0)
+    expect ledger.costs().all(cost => (cost & ~0x11_1111) == 0)
   }
 }
 
@@ -81,5 +85,5 @@ test "a chain counts in full either way, though each of its pages also reads the
     page += step
   }
 
-  expect ledger.records[page].rebuild_cost() == 1000
+  expect ledger.rebuild_cost(page) == 1000
 }

@@ -102,7 +102,7 @@ pub type Pager {
   }
   // No page is ever on the disk that would be cheaper to rebuild, even as its counts change.
   claim every page, location in @locations {
-    if location.slot is not none { @ledger.records[page].recorded_cost() > @reload_cost }
+    if location.slot is not none { @ledger.recorded_cost(page) > @reload_cost }
   }
 
 // What's stored for a term of a page, whether that's in memory or on the disk.
@@ -143,16 +143,13 @@ pub spec fn Pager.keeps_others_of(self, before: Pager, term: Int) -> Bool {
 
 // Whether a page is nowhere, has no recorded work or dependencies, and counts as never full.
 pub spec fn Pager.is_blank(self, page: Int) -> Bool {
-  not @holds(page)
-    and @ledger.records.get(page) is some(record)
-    and record.is_blank()
-    and @checksums.get(page) is some(none)
+  not @holds(page) and @ledger.is_blank(page) and @checksums.get(page) is some(none)
 }
 
 // Whether a page is where it was, with the same record and checksum.
 pub spec fn Pager.keeps_page_of(self, before: Pager, page: Int) -> Bool {
   @locations.get(page) == before.locations.get(page)
-    and identical(@ledger.records.get(page), before.ledger.records.get(page))
+    and @ledger.keeps_page_of(before.ledger, page)
     and @checksums.get(page) == before.checksums.get(page)
 }
 
@@ -561,9 +558,7 @@ fn Pager.evict(edit self, page: Int, frame: Int) {
     if other != page { @keeps_frame(other, was) }
   }
 
-  claim before Disk.save(page: saved) {
-    (old @ledger).records[saved].recorded_cost() > old @reload_cost
-  }
+  claim before Disk.save(page: saved) { (old @ledger).recorded_cost(saved) > old @reload_cost }
 
   // So that never saving anything wouldn't pass, a page that's plainly worth saving is saved.
   claim if (old self).is_worth_saving(page) { @locations[page].slot is not none }
@@ -595,7 +590,7 @@ fn Pager.save(edit self, page: Int, frame: Int) -> Bool {
     }
   }
 
-  if @ledger.records[page].rebuild_cost() <= @reload_cost { return false }
+  if @ledger.rebuild_cost(page) <= @reload_cost { return false }
 
   worth = worth_of(@ledger, page)
   slot = if @locations[page].slot is some(own) {
@@ -614,7 +609,7 @@ fn Pager.save(edit self, page: Int, frame: Int) -> Bool {
 
 // Whether a page is dearer to rebuild than to reload, and its own work alone outbids a slot.
 spec fn Pager.is_worth_saving(self, page: Int) -> Bool {
-  @ledger.records[page].recorded_cost() > @reload_cost
+  @ledger.recorded_cost(page) > @reload_cost
     and @disk.cheapest() is some(slot)
     and @disk.slots.get(slot) is some(cheapest)
     and cheapest.worth < @ledger.records[page].work

@@ -51,5 +51,5 @@ test "a forgotten page may be filled with other terms, for less work" {
 
   pager.put(7, :value(2), work: 5)
   expect pager.cell(7) == :value(2) and not pager.is_spoiled
-  expect pager.ledger.records[7].rebuild_cost() == 5
+  expect pager.ledger.rebuild_cost(7) == 5
 }

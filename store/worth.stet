@@ -14,11 +14,11 @@ pub fn worth_of(ledger: Ledger, page: Int) -> Int {
   claim result >= ledger.records[page].work
 
   record = ledger.records[page]
-  cost = record.rebuild_cost()
-  var worth = max(record.work, share_of_tick(record.burden.dearest, cost, record.work))
+  cost = ledger.rebuild_cost(page)
+  var worth = max(record.work, share_of_tick(ledger.burden(page).dearest, cost, record.work))
   for span in record.dependencies() {
-    farthest = ledger.records[if span.first < page { span.first } else { span.last }]
-    worth = max(worth, share_of_tick(farthest.rebuild_cost(), cost, record.work))
+    farthest = if span.first < page { span.first } else { span.last }
+    worth = max(worth, share_of_tick(ledger.rebuild_cost(farthest), cost, record.work))
   }
 
   worth
