@@ -12,7 +12,7 @@ fn formula(n: Int, edit terms: Terms) -> Int {
   terms.get(terms.get(n - 1)).checked_add(n) else fail Overflow {}
 }
 
-pub fn read_both_ways(edit sequence: Sequence, term: Int, edit out: [Int], budget: Budget) -> Int {
+pub fn make_every_call(edit sequence: Sequence, term: Int, edit out: [Int], budget: Budget) -> Int {
   // That rules out recursion too, so no chain of faults can overflow the program's stack.
   claim never panics except [tally.add]
 

@@ -539,14 +539,14 @@ fn holds_frontier(
   some(some(page)) = page_in_frame.get(frame) else return false
   record = ledger.records.get(page) else return false
   nearby = page_in_frame.size / 8
-  var reach = 1
+  var lookback = 1
   for span in record.dependencies() {
-    if page - span.first <= nearby { reach = max(reach, page - span.first) }
+    if page - span.first <= nearby { lookback = max(lookback, page - span.first) }
   }
 
   locations.get(page) is some(here)
     and here.slot is none
-    and locations.get(page + reach) is some(next)
+    and locations.get(page + lookback) is some(next)
     and next.frame is none
 }
 

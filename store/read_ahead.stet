@@ -11,6 +11,9 @@ import ./stack { Stack, Wait }
 import ./tally
 import ./tries { Tries }
 
+// A term has others read ahead for it if it faults twice in a row after this many reads.
+const many_reads = 1024
+
 // The guess may be wrong, so reading ahead may only spend this many times what an attempt does.
 const most_attempts_worth = 8
 
@@ -60,7 +63,8 @@ pub fn ReadAhead.holds_up(self, stack: Stack) -> Bool {
 pub fn ReadAhead.note_fault(edit self, wait: Wait, extent: Extent, stack: Stack, pager: Pager) {
   proved require stack.depth > 0 and pager.layout.has_term(wait.term) and wait.reads >= 0
 
-  if @is_under_way() or not stack.top().keeps_faulting_late(wait) { return }
+  last = stack.top().wait else return
+  if @is_under_way() or min(last.reads, wait.reads) < many_reads { return }
   self = :planned(Plan(pager, wait, extent))
 }
 

@@ -1,16 +1,20 @@
-// The explicit stack. Each job on it is waiting for a term that the job above it will find, unless
-// the stack has been full and the jobs between them were taken off.
+// The explicit stack. Each job below the top one has a term that faulted, and the job above it is
+// usually finding the term that was missing. There are two exceptions. If the stack has been full,
+// the jobs between them may have been taken off. And a job that reads ahead fills terms that
+// nothing is waiting for.
 
 import ./chain { Chain }
 import ./layout { Layout }
 import ./problem { Circle, Problem }
 import ./replay { Bookmark, Replay }
 
-// Reads beyond a waiting term are made one by one, until there have been this many. A term that
-// keeps faulting after this many has other terms read ahead for it.
-const most_lone_reads = 1024
+// A chain counts as long once it has made this many reads of earlier terms in a row.
+const long_chain_reads = 1024
 
-type LoneReads = u16 where it <= most_lone_reads
+// A term that may not be needed can't wait for a later one after this many reads.
+const most_unneeded_reads = 1024
+
+type EarlierReads = u16 where it <= long_chain_reads
 
 // An attempt that stopped at a missing term, after this many reads and this much work.
 pub data Wait { term: Int, reads: Int, work: Int }
@@ -23,7 +27,7 @@ pub data Job {
   // This job doesn't fill ahead of need at or after this term.
   limit: Int,
   // How many reads of earlier terms in a row have led to the goal, as far as that matters.
-  earlier_reads: LoneReads = 0,
+  earlier_reads: EarlierReads = 0,
   // What the term at the cursor has read so far.
   bookmark: Bookmark,
   // The last attempt at that term, if it has had one.
@@ -105,11 +109,6 @@ pub fn Job.is_set_back(self, wait: Wait) -> Bool {
   @wait is some(last) and wait.reads <= last.reads
 }
 
-// Whether this is the second fault in a row to come after many reads.
-pub fn Job.keeps_faulting_late(self, wait: Wait) -> Bool {
-  @wait is some(last) and min(last.reads, wait.reads) >= most_lone_reads
-}
-
 // Fetching its pages again is usually all that a term needs after a setback. So it's only refused
 // if it's set back again without having got any further.
 fn Job.begin_wait(edit self, wait: Wait) fails Problem {
@@ -142,11 +141,12 @@ pub fn Stack.new(layout: Layout, spare_depth: Size, replay: Replay) -> Stack {
 
   // The first job can't be taken off, so it has an entry beyond those that a read is promised.
   route = List.filled(layout.page_count + spare_depth, 0)
-  jobs = List.filled(route.size + 1, first_job(0, 0, 0, Bookmark {}, :mark))
+  jobs = List.filled(route.size + 1, Job(0, 0, 0, Bookmark {}, :mark))
   Stack { layout, log_room: proof_only(replay.capacity()), jobs, route }
 }
 
-fn first_job(goal: Int, cursor: Int, end: Int, bookmark: Bookmark, on_failure: OnFailure) -> Job {
+// A job whose goal begins a chain of its own, since no term is waiting for it.
+fn Job.new(goal: Int, cursor: Int, end: Int, bookmark: Bookmark, on_failure: OnFailure) -> Job {
   Job { goal, cursor, end, limit: end, bookmark, chain: Chain(goal), on_failure }
 }
 
@@ -178,7 +178,7 @@ pub fn Stack.start(
   proved require bookmark.start <= @log_room
   claim @depth == 1 and @goal() == goal and @is_reporting() == (on_failure is :report)
 
-  @jobs[0] = first_job(goal, first, end, bookmark, on_failure)
+  @jobs[0] = Job(goal, first, end, bookmark, on_failure)
   @route[0] = goal
   (@depth, @packed, @has_gap, @has_been_full) = (1, 0, false, false)
 }
@@ -283,9 +283,11 @@ pub fn Stack.push(edit self, wait: Wait, first: Int?, edit replay: Replay) fails
   claim @depth > 0 and replay.capacity() == @log_room
   claim if fails { @has_next_term() }
 
-  // A term that reads later ones is run again for each of them, which takes quadratic time. That's
-  // only worth it if the term is needed.
-  if wait.reads >= most_lone_reads and wait.term >= @top().limit_above() and not @is_next_needed() {
+  // A term that has read this much may go on through the rest of the sequence, and have it all
+  // computed. That's only worth it if the term is needed.
+  if wait.reads >= most_unneeded_reads
+      and wait.term >= @top().limit_above()
+      and not @is_next_needed() {
     fail Problem.too_many_reads(@top().cursor)
   }
 
@@ -310,7 +312,7 @@ pub fn Stack.add_run(edit self, first: Int, end: Int, replay: Replay) -> Bool {
   claim @depth > 0
 
   if @is_full() or @top().wait is none or @top().cursor >= @top().end { return false }
-  job = first_job(first, first, end, replay.bookmark(@depth), :mark)
+  job = Job(first, first, end, replay.bookmark(@depth), :mark)
   @jobs[@depth] = Job { ..job, limit: @top().limit_above(), is_needed: false }
   @depth += 1
   true
@@ -347,7 +349,7 @@ fn Stack.add_job(edit self, goal: Int, first: Int?, edit replay: Replay) fails P
   claim if fails { @has_next_term() }
 
   reader = @top().cursor
-  earlier_reads = if goal < reader { min(@top().earlier_reads + 1, most_lone_reads) } else { 0 }
+  earlier_reads = if goal < reader { min(@top().earlier_reads + 1, long_chain_reads) } else { 0 }
   is_long_chain = earlier_reads >= @long_chain() and @on_failure() is :mark
   limit = if is_long_chain { reader } else { @top().limit_above() }
   (cursor, end) = if first is some(term) and goal < limit {
@@ -376,7 +378,7 @@ fn Stack.add_job(edit self, goal: Int, first: Int?, edit replay: Replay) fails P
 }
 
 // On a small stack, a chain has to count as long before it runs out of room.
-fn Stack.long_chain(self) -> Int { min(most_lone_reads, @jobs.size.ceil_div(2)) }
+fn Stack.long_chain(self) -> Int { min(long_chain_reads, @jobs.size.ceil_div(2)) }
 
 // Makes room on a full stack.
 //

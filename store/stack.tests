@@ -70,7 +70,7 @@ test "the job after a gap is never taken off, since nothing could retrace it" {
 
 // A later try may rescue a term that's wrongly refused, so this asks the job itself.
 test "a term is only refused when it's set back without having got any further" (gains: [u8]) {
-  var job = first_job(7, 7, 8, Bookmark {}, :mark), furthest = 8
+  var job = Job(7, 7, 8, Bookmark {}, :mark), furthest = 8
   for gain in [0] + gains {
     furthest += 1 + Int(gain)
     for reads in [8, furthest] { job.begin_wait(Wait { term: 0, reads, work: 0 }) }

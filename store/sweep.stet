@@ -22,7 +22,7 @@ pub type Sweep {
   page: Size? = none,
   has_swept: Bool = false,
   // How far back the read's faults have gone, in pages, or none if a sweep can't follow them.
-  reach: Int? = 0,
+  lookback: Int? = 0,
   // Whether no term has missed an earlier page since the last sweep began.
   has_worked: Bool = false,
   // How many pages the read has to have wasted before a sweep is considered again.
@@ -44,14 +44,14 @@ pub fn Sweep.new(layout: Layout) -> Sweep {
 }
 
 pub fn Sweep.begin_read(edit self) {
-  (@page, @has_swept, @reach, @has_worked) = (none, false, 0, false)
+  (@page, @has_swept, @lookback, @has_worked) = (none, false, 0, false)
   (@patience, @read_number, @pages_filled) = (1, @read_number +% 1, 0)
 }
 
 pub fn Sweep.is_under_way(self) -> Bool { @page is not none }
 
 // Whether the read relies on memory to hold the pages that it used last.
-pub fn Sweep.needs_recent_pages(self) -> Bool { @has_swept and @reach is not none }
+pub fn Sweep.needs_recent_pages(self) -> Bool { @has_swept and @lookback is not none }
 
 pub inline fn Sweep.note_stored(edit self, page: Int) {
   require @layout.has_page(page)
@@ -63,16 +63,17 @@ pub inline fn Sweep.note_stored(edit self, page: Int) {
 
 // Notes that a term has found another missing, which ends any sweep.
 //
-// A page has to last until the one that's a reach ahead has been filled. The pages that are used
-// meanwhile are within a reach on either side of it, so a reach can be half of memory.
+// A page has to last until the last one that may look back to it has been filled. The pages that
+// are used meanwhile are within a lookback on either side of it, so a lookback can be half of
+// memory.
 pub fn Sweep.note_fault(edit self, reader: Int, term: Int, pager: Pager) {
   proved require @layout.has_term(reader) and @layout.has_term(term)
 
   @page = none
-  reach = @reach else return
+  lookback = @lookback else return
   distance = @layout.page_of(reader) - @layout.page_of(term)
   can_follow = term < reader and distance <= pager.memory.sheet_count() / 2
-  @reach = if can_follow { max(reach, distance) } else { none }
+  @lookback = if can_follow { max(lookback, distance) } else { none }
   if distance > 0 { @has_worked = false }
 }
 
@@ -83,14 +84,14 @@ inline fn Sweep.waste(self, pager: Pager) -> Int {
 
 // Whether the read has wasted enough for a sweep to be considered. This comes before each step.
 pub inline fn Sweep.is_due(self, pager: Pager) -> Bool {
-  @reach is not none and not @has_worked and @waste(pager) >= @patience
+  @lookback is not none and not @has_worked and @waste(pager) >= @patience
 }
 
 // Begins a sweep up to the goal's page if that's short enough, and returns whether it has.
 pub fn Sweep.begin(edit self, pager: Pager, goal: Int) -> Bool {
   proved require pager.layout == @layout and @layout.has_term(goal) and @is_due(pager)
 
-  (reach, waste) = (@reach else never, @waste(pager))
+  (lookback, waste) = (@lookback else never, @waste(pager))
   @patience = waste.saturating_add(waste / 4).saturating_add(1)
   end = @layout.page_of(goal)
   lowest = end - min(waste, end) * pages_per_waste
@@ -99,7 +100,7 @@ pub fn Sweep.begin(edit self, pager: Pager, goal: Int) -> Bool {
   first = if lowest <= 0 and @has_swept {
     0
   } else {
-    last_checkpoint(pager, max(lowest, 0), end, reach)
+    last_checkpoint(pager, max(lowest, 0), end, lookback)
       else if lowest <= 0 { 0 } else { return false }
   }
 

@@ -1,9 +1,9 @@
-// Each page does one unit of work, and reads the `reach` pages before it.
-fn worths(pages: Size, reach: Int) -> List<Int> {
+// Each page does one unit of work, and reads the `lookback` pages before it.
+fn worths(pages: Size, lookback: Int) -> List<Int> {
   var ledger = Ledger(pages)
   for page in 0..pages {
     ledger.note_work(page, 1)
-    for other in max(page - reach, 0)..page { ledger.note_read(page, other) }
+    for other in max(page - lookback, 0)..page { ledger.note_read(page, other) }
   }
 
   List.filled_by(pages, page => worth_of(ledger, page))

@@ -11,10 +11,10 @@ mkdir "$copy/store"
 cp package.stet pages.stet "$copy"
 cp store/*.stet "$copy/store"
 sed 's/terms: @route\[..listed\].list()/terms: []/' store/stack.stet > "$copy/store/stack.stet"
-sed '/^pub fn read_both_ways/a\
+sed '/^pub fn make_every_call/a\
   claim never allocates
 ' proved.stet > "$copy/proved.stet"
 grep -q 'claim never allocates' "$copy/proved.stet"
 
 cd "$copy"
-stet prove proved.stet read_both_ways
+stet prove proved.stet make_every_call

@@ -78,10 +78,13 @@ test "the terms beside a bad one don't each pay for it" {
   expect run[19_999] == 20_000
 }
 
-// Term 0 faults on each of its reads, so finishing it would take hundreds of billions of steps.
+// Term 0 adds up the others. Finishing it would be quick, so only the counts show that it's left.
 test "a read doesn't wait for a neighbor that reads all the later terms" {
   var sequence = Sequence(million)
   expect sequence.get(5, (n, edit a) => total_at(0, million, n, edit a)) == 5
+  expect sequence.stats().terms_computed < 2000
+  expect sequence.get_with_budget(0, 0, (n, edit a) => total_at(0, million, n, edit a))
+    is :paused(_)
 }
 
 // Terms 0 and 1 read each other, but term 1 reads the end of a chain first.

@@ -105,11 +105,11 @@ fn random_step(edit rng: random.Rng, n: Int, length: Int, rarity: Int) -> Step {
   is_wild = rng.below(rarity) == 0
   if rng.below(4) == 0 or (n == 0 and not is_wild) { return :labor(rng.below(30)) }
 
-  reach = if rng.below(3) == 0 { n } else { min(n, 3) }
+  lookback = if rng.below(3) == 0 { n } else { min(n, 3) }
   choice = if is_wild {
     Choice { first: -1, count: length + 2 }
   } else {
-    Choice { first: n - reach, count: reach }
+    Choice { first: n - lookback, count: lookback }
   }
 
   if rng.below(3) == 0 { :chosen(choice) } else { :fixed(choice.term(rng.below(choice.count))) }

@@ -76,7 +76,7 @@ test "a small disk spreads its checkpoints along the whole chain" {
   expect longest_rebuild(triangular) <= 2 * 4000 / 40
 }
 
-test "a chain that reaches two pages back gets checkpoints that are two pages long" {
+test "a chain that looks two pages back gets checkpoints that are two pages long" {
   expect longest_rebuild((n, edit a) => if n < 7 { n } else { a.get(n - 7) +% a.get(n - 1) })
     <= 2 * 4000 / 20
 }
@@ -134,7 +134,7 @@ test "a small disk spreads its checkpoints along a chain of later terms too" {
     })
   }
 
-  // A checkpoint is as many pages as the lag reaches over.
+  // A checkpoint is as many pages as the lag spans.
   saved = [0] + pages_on_disk(sequence) + [1000]
   for k in 1..saved.size {
     expect saved[k] - saved[k - 1] <= 2 * 1000 * lag.ceil_div(4) / 40
