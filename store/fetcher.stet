@@ -171,8 +171,7 @@ fn Fetcher.fetch<E>(
     // the disk, that can't wait for a reload, which might use up the budget.
     @paused = none
     if stored is :unknown {
-      @filler.start_filling(term, end)
-      if @is_only_on_disk(term) { @filler.work_on_top_job(budget, formula) }
+      if @filler.start_filling(term, end) { @filler.work_on_top_job(budget, formula) }
     } else {
       @filler.start_reporting(stored)
     }
@@ -188,10 +187,4 @@ fn Fetcher.must_leave_pages(self) -> Bool {
   waiting = @paused else return false
   @filler.guards_memory()
     or waiting.effort.terms_computed > 0 and @filler.sweep.needs_recent_pages()
-}
-
-fn Fetcher.is_only_on_disk(self, term: Int) -> Bool {
-  proved require @pager().layout.has_term(term)
-
-  @pager().needs_reload(@pager().layout.page_of(term))
 }

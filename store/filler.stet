@@ -152,8 +152,8 @@ fn Filler.stored_value(edit self, term: Int) -> Cell {
 }
 
 // Sets a job to fill the page of an unknown term, but not with terms from `end` on that have never
-// been computed.
-pub fn Filler.start_filling(edit self, term: Int, end: Int) {
+// been computed. Returns whether the job begins at that term, and is ready for an attempt at it.
+pub fn Filler.start_filling(edit self, term: Int, end: Int) -> Bool {
   proved require @pager().layout.has_term(term) and term < end
   claim @stack.depth == 1 and @stack.goal() == term and @stack.has_next_term()
 
@@ -163,14 +163,19 @@ pub fn Filler.start_filling(edit self, term: Int, end: Int) {
   // A page that has been full is filled again in full, so that its checksum is compared.
   fill_end = if @pager().has_been_full(page) { page_end } else { min(end, page_end) }
 
-  // On a page that was left on the disk, this is the only term that's known to be missing.
-  first = if @tries.has_skips(page, @pager()) or @pager().needs_reload(page) {
+  // Once a read has computed some terms, a sweep may have to come first.
+  is_ready = @pager().needs_reload(page)
+    or @pager().is_first_unknown(term) and @pager().meter.effort.terms_computed == 0
+
+  first = if is_ready or @tries.has_skips(page, @pager()) {
     term
   } else {
     @pager().layout.first_term(page)
   }
 
   @start(term, first, fill_end, :mark)
+  if is_ready { @terms.touch(page) }
+  is_ready
 }
 
 // Sets a job to find out why a term has failed.
@@ -301,7 +306,10 @@ inline fn Filler.prepare_step(edit self) -> Step {
   @update_reprieves()
   if @sweep.is_under_way() { return :sweep }
   if @ahead.holds_up(@stack) { return :read_ahead }
-  if @skip_known_terms() { :attempt } else { :end_job }
+  if @stack.top().cursor >= @stack.top().end { return :end_job }
+
+  // A term whose failure is to be reported is attempted again, even though it's known.
+  if @stack.on_failure() is :report or @skip_known_terms() { :attempt } else { :end_job }
 }
 
 // Deals with a top job that has no terms left to fill. If it was the only job and it has found its
@@ -362,13 +370,10 @@ fn Filler.sweep_on<E>(
 
 // Moves the top job to its next unknown term, and returns whether it has one.
 fn Filler.skip_known_terms(edit self) -> Bool {
-  proved require @stack.depth > 0
+  proved require @stack.has_next_term()
   claim @stack.depth > 0 and if result { @stack.has_next_term() }
 
   Job { cursor, end, .. } = @stack.top()
-  if cursor >= end { return false }
-  if @stack.on_failure() is :report { return true }
-
   next = @terms.first_unknown(cursor, end)
   if next != cursor { @aim(next, end) }
   next < end

@@ -4,7 +4,7 @@ import ./tries { Try }
 
 // Gives way until a read of `term` is on the try that's wanted.
 fn Filler.start_try(edit self, term: Int, wanted: Try) {
-  @start_filling(term, term + 1)
+  _ = @start_filling(term, term + 1)
   while @tries.current != wanted {
     @aim_at_goal()
     @give_way(:too_deep)
@@ -13,7 +13,7 @@ fn Filler.start_try(edit self, term: Int, wanted: Try) {
 
 fn Filler.compute(edit self, term: Int, formula: pure fn(Int, edit Terms) -> Int fails Fault) {
   @begin_call(Effort {}, keeps_jobs: false)
-  @start_filling(term, term + 1)
+  _ = @start_filling(term, term + 1)
   expect @finish(term, none, formula) is not none
 }
 

@@ -209,8 +209,7 @@ fn Ledger.straight_cost(self, page: Int, other: Int) -> Work {
 fn Ledger.add_route(edit self, page: Int, other: Int, listed_work: Work) {
   require 0 <= page < @records.size, 0 <= other < @records.size, other != page
 
-  straight = @straight_cost(page, other)
-  cost = if @are_counted[page] { straight } else { @rebuild_cost(other) }
+  cost = if @are_counted[page] { @straight_cost(page, other) } else { @rebuild_cost(other) }
   last_counted = max(u32(other), @records[other].last_counted)
   @are_counted[other] = true
 
@@ -218,9 +217,10 @@ fn Ledger.add_route(edit self, page: Int, other: Int, listed_work: Work) {
   record.last_counted = max(record.last_counted, last_counted)
   if record.last_counted <= page { return record.earlier.add(listed_work, cost) }
 
+  straight = @straight_cost(page, other)
   edit detours = @detours[page]
   detours.dearest = max(detours.dearest, cost)
-  edit way = if other < page { record.earlier } else { detours.later }
+  edit way = if other < page { @records[page].earlier } else { detours.later }
   way.add(listed_work, straight)
 }
 
@@ -232,8 +232,8 @@ pub fn Ledger.forget(edit self, page: Int) {
     if other != page { @keeps_page_of(old self, other) }
   }
 
+  if @records[page].last_counted > page { @detours[page] = Detours {} }
   untouched.reset(edit @records, page, Record {})
-  untouched.reset(edit @detours, page, Detours {})
 }
 
 // Notes which pages no cost includes any more, after some have been forgotten. A page that's kept
@@ -243,7 +243,9 @@ pub fn Ledger.recount(edit self) {
 
   var end = 0
   for page, record in @records {
-    if @burden(page).cost() > 0 { end = max(end, Int(record.last_counted) + 1) }
+    if record.span_count > 0 and @burden(page).cost() > 0 {
+      end = max(end, Int(record.last_counted) + 1)
+    }
   }
 
   for page in end..@are_counted.size { untouched.reset(edit @are_counted, page, false) }

@@ -274,7 +274,7 @@ pub inline fn Pager.put(edit self, term: Int, cell: Cell, work: Int) {
   @locations[page].has_unsaved_terms = true
   @put_at(term, at - term, cell)
   @note_computed(page, term, term + 1)
-  @note_filled(term, term + 1, work)
+  @note_frame_filled(frame, page, term, term + 1, work)
 }
 
 // Readies a page that's in memory for `put_at`, and returns its frame.
@@ -316,7 +316,19 @@ pub fn Pager.note_filled(edit self, first: Int, end: Int, work: Int) {
   require @frame_of(@layout.page_of(first)) is not none
 
   page = @layout.page_of(first)
-  frame = @frame_of(page) else never
+  @note_frame_filled(@frame_of(page) else never, page, first, end, work)
+}
+
+inline fn Pager.note_frame_filled(
+  edit self,
+  frame: Int,
+  page: Int,
+  first: Int,
+  end: Int,
+  work: Int,
+) {
+  proved require @frame_of(page) == frame and @layout.is_on_page(page, first, end)
+
   start = @layout.first_term(page)
   size = @layout.end_term(page) - start
   was_full = @memory.progress[frame].filled == size
@@ -341,7 +353,7 @@ pub fn Pager.spend(edit self, work: Int) {
 
 // Notes that a term of `page` has read a term of `other`.
 pub fn Pager.note_read(edit self, page: Int, other: Int) {
-  require @layout.has_page(page), @layout.has_page(other)
+  proved require @layout.has_page(page) and @layout.has_page(other)
 
   @ledger.note_read(page, other)
 }
@@ -395,7 +407,7 @@ pub fn Pager.has_been_full(self, page: Int) -> Bool {
 }
 
 pub fn Pager.cell(edit self, term: Int) -> Cell {
-  require @layout.has_term(term)
+  proved require @layout.has_term(term)
   claim result == (old self).stored(term) and result == @stored(term)
 
   frame = @find(@layout.page_of(term)) else return :unknown
@@ -448,9 +460,17 @@ pub fn Pager.copy_values(self, first: Int, edit out: [Int]) -> Size {
   values.size
 }
 
+// Whether a term's page is in memory, and is filled just up to that term.
+pub inline fn Pager.is_first_unknown(self, term: Int) -> Bool {
+  proved require @layout.has_term(term)
+
+  frame = @frame_of(@layout.page_of(term)) else return false
+  @memory.progress[frame].filled == (term & (@layout.page_size - 1))
+}
+
 // Returns the first unknown term from `first` up to `end`, which are on one page, or else `end`.
 pub inline fn Pager.first_unknown(edit self, first: Int, end: Int) -> Int {
-  require @layout.is_on_page(@layout.page_of(first), first, end)
+  proved require @layout.is_on_page(@layout.page_of(first), first, end)
   claim first <= result <= end
 
   page = @layout.page_of(first)

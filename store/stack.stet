@@ -338,7 +338,7 @@ pub fn Stack.retrace(edit self, goal: Int, edit replay: Replay) fails Problem {
 //
 // But if that leads to a long chain of earlier terms, filling pages is far faster, so it starts
 // again. A chain that's to be reported stays as it is, since a circle is followed term by term.
-fn Stack.add_job(edit self, goal: Int, first: Int?, edit replay: Replay) fails Problem {
+inline fn Stack.add_job(edit self, goal: Int, first: Int?, edit replay: Replay) fails Problem {
   proved require @has_next_term() and @top().is_waiting() and @layout.has_term(goal)
   proved require replay.capacity() == @log_room
   proved require if first is some(term) {

@@ -4,7 +4,8 @@
 // page is then evicted before its other readers come to it, which takes exponential time. A sweep
 // fills every page up to the goal's, so if terms only look a little way back, it never faults.
 
-import ./attempts { attempt, fill }
+import ./attempts { Outcome, attempt, fill }
+import ./bank { Cell }
 import ./layout { Layout }
 import ./meter { Budget }
 import ./pager { Pager }
@@ -152,7 +153,7 @@ pub fn Sweep.advance<E>(
   if terms.pager.meter.has_spent(budget) { return none }
   match attempt(edit terms, term, :mark, formula) {
     :known(cell) => {
-      terms.put(term, cell, terms.work)
+      store(edit terms, term, cell)
       _ = fill(edit terms, term, end, budget, formula)
       @page
     }
@@ -180,4 +181,12 @@ fn Sweep.begin_attempt(edit self, edit terms: Terms, goal: Int) -> (Int, Int)? {
   terms.begin(page, none)
   terms.set_peeking(false)
   (term, end)
+}
+
+// The guards of `Terms.put` need claims, so it can't be inlined where there's a formula.
+fn store(edit terms: Terms, term: Int, cell: Cell) {
+  proved require terms.pager.layout.has_term(term)
+    and Outcome.known(cell).is_within(terms.pager.layout)
+
+  terms.put(term, cell, terms.work)
 }

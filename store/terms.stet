@@ -187,7 +187,7 @@ fn Terms.get_slowly(edit self, term: Int) -> Int? {
   value
 }
 
-fn Terms.look_up(edit self, term: Int) -> Int? {
+inline fn Terms.look_up(edit self, term: Int) -> Int? {
   claim @has_looked_up(old self, term, result)
 
   if not @pager.layout.has_term(term) {
@@ -213,19 +213,19 @@ fn Terms.look_up(edit self, term: Int) -> Int? {
     }
   }
 
-  @note_reach(@page, page, :unknown)
+  if page > @page { @note_reach(@page, page, :unknown) }
   @stop = :missing(term)
   none
 }
 
 // Notes that a page in memory has been read. Unless they're logged, more reads of it can use a
 // view. Those note nothing, so there's only a view once a value has been traced to the page.
-fn Terms.depend_on(edit self, page: Int, cell: Cell, offset: Int) {
+inline fn Terms.depend_on(edit self, page: Int, cell: Cell, offset: Int) {
   proved require @pager.has_offset(page, offset)
   claim @pager.ledger.has_noted(@page, page) and @pager.keeps_cells_of(old @pager)
 
   if page != @page { @pager.note_read(@page, page) }
-  @note_reach(@page, page, cell)
+  if page != @page or cell is :failed(_) { @note_reach(@page, page, cell) }
   if @log is none and cell is :value(_) { @views[page] = View { epoch: @epoch, offset } }
 }
 
@@ -287,7 +287,7 @@ internal inline fn Terms.first_unknown(edit self, first: Int, end: Int) -> Int {
 }
 
 // `work` is what the formula did, and the term itself is one more unit.
-internal fn Terms.put(edit self, term: Int, cell: Cell, work: Int) {
+internal inline fn Terms.put(edit self, term: Int, cell: Cell, work: Int) {
   proved require @pager.layout.has_term(term)
   proved require if cell is :failed(culprit) { @pager.layout.has_term(culprit) }
   claim @pager.frame_of(@pager.layout.page_of(term)) is not none
