@@ -167,8 +167,8 @@ fn Fetcher.fetch<E>(
     if stored is :value(value) { return value }
     if @pager().meter.has_spent(budget) { return none }
 
-    // This replaces any paused read, so an attempt has to follow. If the term's page was left on
-    // the disk, that can't wait for a reload, which might use up the budget.
+    // This replaces any paused read, so an attempt has to follow. It's made at once if it can be.
+    // That's faster, and reloading a page that was left on the disk might use up the budget first.
     @paused = none
     if stored is :unknown {
       if @filler.start_filling(term, end) { @filler.work_on_top_job(budget, formula) }

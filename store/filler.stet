@@ -4,7 +4,8 @@
 // that term goes on the stack, and the attempt is made again when that job is done.
 //
 // That's slow if it keeps evicting its own pages, or keeps running one long term again. sweep.stet
-// and read_ahead.stet say what to compute before it's missed in those cases.
+// and read_ahead.stet compute terms before they're missed in those cases. tries.stet says what's
+// done for terms that a read may not need.
 
 import ./attempts { Outcome, attempt, can_fill, fill }
 import ./bank { Cell }
@@ -101,8 +102,8 @@ pub fn Filler.resume_for(edit self, term: Int) -> Bool {
   false
 }
 
-// Carries on the jobs for a term, until it has a value, it's found why it fails, or the budget is
-// spent. In the last case, this returns none.
+// Carries on the jobs for a term, and returns its value or fails with the reason that it has none.
+// Returns none if the budget is spent first.
 pub fn Filler.finish<E>(
   edit self,
   term: Int,
@@ -163,7 +164,8 @@ pub fn Filler.start_filling(edit self, term: Int, end: Int) -> Bool {
   // A page that has been full is filled again in full, so that its checksum is compared.
   fill_end = if @pager().has_been_full(page) { page_end } else { min(end, page_end) }
 
-  // Once a read has computed some terms, a sweep may have to come first.
+  // On a page that was left on the disk, only this term is known to be missing. In memory, it's
+  // often the page's next, though a sweep may have to come first if the read has computed others.
   is_ready = @pager().needs_reload(page)
     or @pager().is_first_unknown(term) and @pager().meter.effort.terms_computed == 0
 
@@ -174,6 +176,8 @@ pub fn Filler.start_filling(edit self, term: Int, end: Int) -> Bool {
   }
 
   @start(term, first, fill_end, :mark)
+
+  // Looking for its next term would have counted as a use of the page.
   if is_ready { @terms.touch(page) }
   is_ready
 }
@@ -193,6 +197,7 @@ fn Filler.start(edit self, goal: Int, first: Int, end: Int, on_failure: OnFailur
   claim @stack.depth == 1
     and @stack.goal() == goal
     and @stack.is_reporting() == (on_failure is :report)
+  claim @stack.top().cursor == first and @stack.top().end == end
 
   // A run starts again for each page, and so does the report of a failure, but those are one read.
   if @pager().meter.effort.terms_computed == 0 { @sweep.begin_read() }
@@ -209,8 +214,8 @@ fn Filler.forget_reads(edit self) {
   @ahead.end(edit @tries)
 }
 
-// Skips the top job's next term, which has run out of room, if this try may. Otherwise it makes
-// another try, or fails if this was the last.
+// Skips the top job's next term, which can't wait for the one that it has read, if this try may.
+// Otherwise it makes another try, or fails with the problem if this was the last.
 fn Filler.give_way(edit self, take problem: Problem) {
   proved require @stack.has_next_term()
   claim @stack.depth > 0

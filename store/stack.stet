@@ -177,6 +177,7 @@ pub fn Stack.start(
   proved require @layout.has_term(goal) and @layout.is_on_page(@layout.page_of(goal), first, end)
   proved require bookmark.start <= @log_room
   claim @depth == 1 and @goal() == goal and @is_reporting() == (on_failure is :report)
+  claim @top().cursor == first and @top().end == end
 
   @jobs[0] = Job(goal, first, end, bookmark, on_failure)
   @route[0] = goal
@@ -433,7 +434,7 @@ fn Stack.take_off(edit self, first: Size, count: Size, edit replay: Replay) {
   (@depth, @packed) = (to, to - 1)
 }
 
-// Takes off the jobs above a depth, and forgets their reads.
+// Ends the jobs above a depth, and forgets their reads.
 pub fn Stack.pop_to(edit self, depth: Int, edit replay: Replay) {
   proved require depth > 0 and @depth > 0 and replay.capacity() == @log_room
   claim @depth > 0 and if (old self).has_next_term() { @has_next_term() }

@@ -213,6 +213,7 @@ inline fn Terms.look_up(edit self, term: Int) -> Int? {
     }
   }
 
+  // Only a later page that was sought can matter to a correction.
   if page > @page { @note_reach(@page, page, :unknown) }
   @stop = :missing(term)
   none
@@ -225,6 +226,8 @@ inline fn Terms.depend_on(edit self, page: Int, cell: Cell, offset: Int) {
   claim @pager.ledger.has_noted(@page, page) and @pager.keeps_cells_of(old @pager)
 
   if page != @page { @pager.note_read(@page, page) }
+
+  // A value from the reader's own page rests on nothing new.
   if page != @page or cell is :failed(_) { @note_reach(@page, page, cell) }
   if @log is none and cell is :value(_) { @views[page] = View { epoch: @epoch, offset } }
 }

@@ -17,7 +17,9 @@ import ./stack { Stack }
 // `makes_room` is whether jobs are taken off a full stack. A first try just gives up, since it may
 // be following terms that nobody needs.
 //
-// `guards_memory` is whether the pages that are needed have to stay in memory.
+// `guards_memory` is whether the pages that are needed have to stay in memory. Then a waiting
+// term's page counts as used, other reads move no page while this one is paused, and `peeks`,
+// `allows_reading_ahead` and `reprieves_ahead` below are stricter.
 pub table Try | most_overruns: Size? | makes_room: Bool | guards_memory: Bool {
   // Every term gets whatever it reads.
   eager       | 0                    | false            | false
@@ -69,8 +71,7 @@ pub fn Tries.excuses_overrun(edit self) -> Bool {
   true
 }
 
-// Whether the top job's next term, or else any term that follows it on its page, only gets what's
-// in memory. It then can't evict a page that's needed.
+// Whether a term only gets what's in memory, so that it can't evict a page that's needed.
 pub fn Tries.peeks(self, is_needed: Bool) -> Bool { @current.guards_memory and not is_needed }
 
 // Reading ahead takes frames. So where memory is guarded, it's only allowed if no job that's
