@@ -96,6 +96,7 @@ pub type Ledger {
   are_counted: List<Bool>,
 } where records.size <= 1 << 32, are_counted.size == records.size, detours.size == records.size
   claim every record in @records { record.lists_only_below(@records.size) }
+  claim every record in @records { record.last_counted < @records.size }
   claim every page, record in @records {
     if record.last_counted <= page { @detours[page] == Detours {} }
   }
@@ -248,5 +249,5 @@ pub fn Ledger.recount(edit self) {
     }
   }
 
-  for page in end..@are_counted.size { untouched.reset(edit @are_counted, page, false) }
+  untouched.reset_all(edit @are_counted[end..], false)
 }

@@ -25,8 +25,7 @@ pub fn Skips.new(layout: Layout) -> Skips {
 }
 
 pub fn Skips.clear(edit self) {
-  if not replace(edit @has_any, false) { return }
-  for page in 0..@ends.size { untouched.reset(edit @ends, page, 0) }
+  if replace(edit @has_any, false) { untouched.reset_all(edit @ends, 0) }
 }
 
 pub fn Skips.note_skip(edit self, term: Int, is_stored: Bool) {
