@@ -18,24 +18,23 @@ pub type ReprieveChange =
 
 type Link { older: Int, newer: Int }
 
-// When a frame was last used, and how many of the reprieves that it got then are left.
-data LastUse { time: Int = 0, reprieves: Size = 0 }
-
 // The ring is closed, so the newest frame is the one that's "older" than the oldest.
 pub type Recency {
   links: List<Link>,
   oldest: Int,
+  reprieves: List<Size>,
   // How many a frame gets when it's used.
   new_reprieves: Size = most_reprieves,
   // Those from this time or earlier have ended.
   reprieves_ended: Int = 0,
   // The clock ticks for each use of a frame, and each frame has the time of its last one.
   pub readonly clock: Int = 0,
-  last_uses: List<LastUse>,
+  last_uses: List<Int>,
   // Each frame's place in the queue, where the oldest is at 0.
   places: ProofOnly<List<Int>>,
 }
-  claim @last_uses.size == @links.size and @places.size == @links.size
+  claim @reprieves.size == @links.size and @places.size == @links.size
+  claim @last_uses.size == @links.size
   claim 0 <= @oldest < @links.size and @places[@oldest] == 0
   // No two frames have one place, and the links lead to the places on either side.
   claim every frame in 0..@links.size, other in 0..@links.size {
@@ -68,7 +67,8 @@ pub fn Recency.new(frames: Size) -> Recency {
   Recency {
     links,
     oldest: 0,
-    last_uses: List.filled(frames, LastUse {}),
+    reprieves: List<Size>.filled(frames, 0),
+    last_uses: List.filled(frames, 0),
     places: proof_only(range_list(0, frames)),
   }
 }
@@ -78,12 +78,13 @@ pub fn Recency.touch(edit self, frame: Int) {
   proved require 0 <= frame < @frame_count()
   claim @is_newest(frame)
 
+  @reprieves[frame] = @new_reprieves
   tally.add(edit @clock, 1)
-  @last_uses[frame] = LastUse { time: @clock, reprieves: @new_reprieves }
+  @last_uses[frame] = @clock
   @make_newest(frame)
 }
 
-pub fn Recency.is_oldest_unused_since(self, time: Int) -> Bool { @last_uses[@oldest].time <= time }
+pub fn Recency.is_oldest_unused_since(self, time: Int) -> Bool { @last_uses[@oldest] <= time }
 
 // Notes that a frame is free, which makes it the next to be chosen.
 pub fn Recency.release(edit self, frame: Int) {
@@ -93,7 +94,7 @@ pub fn Recency.release(edit self, frame: Int) {
   @make_newest(frame)
   @places = proof_only(@places.map(place => if place == @links.size - 1 { 0 } else { place + 1 }))
   @oldest = frame
-  @last_uses[frame].reprieves = 0
+  @reprieves[frame] = 0
 }
 
 pub inline fn Recency.change_reprieves(edit self, change: ReprieveChange) {
@@ -116,9 +117,9 @@ pub fn Recency.choose(edit self, is_wanted: fn(Int) -> Bool) -> Int {
   for passed in 0..(@links.size - 1) / 2 {
     invariant @links.size == old @links.size and @places[newest] == @links.size - 1 - passed
 
-    LastUse { time, reprieves } = @last_uses[@oldest]
-    if reprieves == 0 or time <= @reprieves_ended or not is_wanted(@oldest) { break }
-    @last_uses[@oldest].reprieves = reprieves - 1
+    has_reprieve = @reprieves[@oldest] > 0 and @last_uses[@oldest] > @reprieves_ended
+    if not has_reprieve or not is_wanted(@oldest) { break }
+    @reprieves[@oldest] -= 1
     @make_newest(@oldest)
   }
 
