@@ -275,7 +275,7 @@ pub fn Stack.circle(self) -> Circle {
 
 // Makes the top job wait, and adds a job for the term that it has read. If `first` is given, that
 // job may fill its page from there on.
-pub fn Stack.push(edit self, wait: Wait, first: Int?, edit replay: Replay) fails Problem {
+pub inline fn Stack.push(edit self, wait: Wait, first: Int?, edit replay: Replay) fails Problem {
   proved require @has_next_term() and @layout.has_term(wait.term) and replay.capacity() == @log_room
   proved require if first is some(term) {
     @layout.is_on_page(@layout.page_of(wait.term), term, wait.term + 1)

@@ -187,7 +187,7 @@ fn Terms.get_slowly(edit self, term: Int) -> Int? {
   value
 }
 
-inline fn Terms.look_up(edit self, term: Int) -> Int? {
+fn Terms.look_up(edit self, term: Int) -> Int? {
   claim @has_looked_up(old self, term, result)
 
   if not @pager.layout.has_term(term) {
